@@ -1,0 +1,68 @@
+// The marks that a user declares, and how they're recognized among a list's words.
+
+// One of these may follow any mark, as in `do.,`.
+const punctuation = ",;:."
+
+pub type Meaning =
+  | word
+  | field
+  | phrase(Text)  // It holds the characters that end a phrase.
+
+pub data Mark { text: Text, meaning: Meaning }
+
+// A mark for one word of the entry above.
+pub fn Mark.word(text: Str) -> Mark { Mark { text, meaning: :word } }
+
+// A mark for a whole field of the entry above. It only counts when it's alone in its field.
+pub fn Mark.field(text: Str) -> Mark { Mark { text, meaning: :field } }
+
+// A mark for the leading words of the entry above, up to the first that ends with one of the
+// characters in ends_at. It only counts at the start of a field, or after another phrase mark.
+pub fn Mark.phrase(text: Str, ends_at: Str = ",") -> Mark {
+  Mark { text, meaning: :phrase(ends_at) }
+}
+
+// One use of a mark in a list, with the punctuation that's attached to it, if any.
+pub data Ditto { meaning: Meaning, suffix: Text }
+
+// Where a word stands in its field. It's leading if only phrase marks come before it.
+pub type Position = alone | leading | later
+
+// Where a mark doesn't fit, it's ordinary text, as a phrase mark is in "London — Paris".
+table fits(meaning: Meaning, position: Position) -> Bool {
+  :field     | :alone             => true
+  :phrase(_) | :alone or :leading => true
+  :word      | _                  => true
+  _          | _                  => false
+}
+
+// One text may be declared with several meanings, and the widest that fits wins.
+table breadth(meaning: Meaning) -> Int {
+  :word      => 1
+  :phrase(_) => 2
+  :field     => 3
+}
+
+// Returns what a word means if it's a mark, or none if it's ordinary text.
+pub fn recognize(word: Str, position: Position, marks: [Mark]) -> Ditto? {
+  // Ordinary words are never taken for marks.
+  claim if result is some(ditto) {
+    any mark in marks {
+      word == mark.text + ditto.suffix and ditto.meaning == mark.meaning
+    }
+  }
+
+  fitting = marks.filter(mark => mark.spells(word) and fits(mark.meaning, position))
+  best = try fitting.max_by(mark => (mark.text.size, breadth(mark.meaning)))
+  Ditto { meaning: best.meaning, suffix: word[best.text.size..] }
+}
+
+fn Mark.spells(self, word: Str) -> Bool {
+  suffix = word.strip_prefix(@text) else return false
+  if suffix.is_empty() { return true }
+  suffix.char_count() == 1 and (punctuation.contains(suffix) or @meaning.is_phrase_end(suffix))
+}
+
+pub fn Meaning.is_phrase_end(self, character: Str) -> Bool {
+  self is :phrase(ends) and ends.contains(character)
+}

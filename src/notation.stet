@@ -1,0 +1,42 @@
+// What a user declares about a list.
+import ./marks { Mark }
+
+// How a line is divided into fields.
+pub type Fields =
+  | whole_line          // The line is one field.
+  | separated_by(Text)  // This text is between fields. There's no quoting.
+  | aligned             // A tab, or two or more spaces, is between fields.
+
+// How a list is written. The same notation serves for adding marks and for expanding them.
+pub type Notation { pub readonly marks: List<Mark>, pub readonly fields: Fields }
+
+// Each of these is a declaration that could never match, so marks would be missed in silence.
+pub type NotationError = mark_is_not_one_word(Text) | mark_contains_separator(Text) | bad_separator
+
+pub NotationError is Shown {
+  fn text(self) -> Text {
+    match self {
+      :mark_is_not_one_word(mark) => "the mark '{mark}' is blank or has a space in it"
+      :mark_contains_separator(mark) => "the mark '{mark}' contains the field separator"
+      :bad_separator => "the field separator is empty or has a line or page break in it"
+    }
+  }
+}
+
+pub fn Notation.new(marks: [Mark], take fields: Fields = :whole_line) -> Notation
+    fails NotationError {
+  for mark in marks {
+    if mark.text.is_blank() or mark.text.chars.any(c => c.is_space()) {
+      fail :mark_is_not_one_word(mark.text)
+    }
+  }
+
+  if fields is :separated_by(separator) {
+    if separator.is_empty() or separator.has('\n') or separator.has('\u{c}') { fail :bad_separator }
+    if marks.first_where(mark => mark.text.contains(separator)) is some(mark) {
+      fail :mark_contains_separator(mark.text)
+    }
+  }
+
+  Notation { marks, fields }
+}
