@@ -1,0 +1,41 @@
+// Where text stands on a page in a fixed-width font, and what stands over it.
+import unicode
+
+const tab_width = 8
+
+// The columns from start up to but not including end, counted from 0.
+pub data Span { start: Int, end: Int }
+
+pub fn Span.contains(self, other: Span) -> Bool { @start <= other.start and other.end <= @end }
+
+// Returns the column that's reached by printing text from the column start.
+pub fn column_after(start: Int, text: Str) -> Int {
+  var column = start, is_first = true
+  for part in text.split('\t') {
+    if not is_first { column = (column + 1).round_up(tab_width) }
+    column += unicode.display_width(part)
+    is_first = false
+  }
+
+  column
+}
+
+// What stands over a span. It's tangled if two spans above overlap it, or if it shares the one
+// above with a neighbor.
+pub type Overhead = nothing | one(Size) | tangled
+
+// Says what stands over each of spans. Both lists have to run from left to right.
+pub fn line_up(spans: [Span], above: [Span]) -> List<Overhead> {
+  found = spans.map(span => overhead(span, above))
+  List.filled_by(found.size, i => {
+    is_shared =
+      found[i] is :one(_) and (found.get(i - 1) == found[i] or found.get(i + 1) == found[i])
+    if is_shared { Overhead.tangled } else { found[i] }
+  })
+}
+
+pub fn overhead(span: Span, above: [Span]) -> Overhead {
+  first = above.partition_point(other => other.end <= span.start)
+  count = above.partition_point(other => other.start < span.end) - first
+  if count <= 0 { :nothing } else if count == 1 { :one(first) } else { :tangled }
+}

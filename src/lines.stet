@@ -1,0 +1,105 @@
+// Takes a line apart into fields and words, in such a way that it can be put back exactly.
+import unicode
+
+import ./columns { Span, column_after }
+import ./marks { Ditto, Mark, Position, recognize }
+import ./notation { Fields, Notation }
+
+// In aligned columns, this much space ends a field.
+pub const field_gap = 2
+
+pub data Word {
+  space: Text,  // The whitespace before it.
+  text: Text,
+  span: Span,
+  ditto: Ditto? = none,  // What it means, if it's a mark.
+}
+
+// A field that follows a separator counts its columns from there, so that its words line up with
+// those above however long the earlier fields are.
+pub data Field {
+  words: List<Word> = [],
+  trailing: Text = "",  // The whitespace after the last word.
+  origin: Int = 0,      // The column of the line from which its columns are counted.
+}
+
+// The columns from the field's first word to its last.
+pub fn Field.span(self) -> Span {
+  Span { start: @words.first()?.span.start else 0, end: @words.last()?.span.end else 0 }
+}
+
+// The column just after the field's trailing whitespace.
+pub fn Field.end(self) -> Int { column_after(@span().end, @trailing) }
+
+pub fn parse(line: Str, notation: Notation) -> List<Field> {
+  var fields = match notation.fields {
+    :whole_line => split_at_separators(line, "")
+    :separated_by(separator) => split_at_separators(line, separator)
+    :aligned => split_at_gaps(read_words(line, 0))
+  }
+
+  for edit field in fields { find_marks(edit field.words, notation.marks) }
+  fields
+}
+
+pub fn print(fields: [Field], layout: Fields) -> Text {
+  var line = ""
+  for i, field in fields {
+    if i > 0 and layout is :separated_by(separator) { line.add(separator) }
+    for word in field.words { line.add("{word.space}{word.text}") }
+    line.add(field.trailing)
+  }
+
+  line
+}
+
+fn split_at_separators(line: Str, separator: Str) -> List<Field> {
+  var fields = List<Field>(), origin = 0
+  for text in line.split_text(separator) {
+    fields.push(read_words(text, origin))
+    origin = column_after(column_after(origin, text), separator)
+  }
+
+  fields
+}
+
+// Each gap goes with the field that follows it.
+fn split_at_gaps(take line: Field) -> List<Field> {
+  var fields = List<Field>(), words = List<Word>()
+  for word in take line.words {
+    is_gap = word.space.has('\t') or column_after(0, word.space) >= field_gap
+    if is_gap and not words.is_empty() { fields.push(Field { words: replace(edit words, []) }) }
+    words.push(word)
+  }
+
+  fields.push(Field { words, trailing: line.trailing })
+  fields
+}
+
+fn read_words(field: Str, origin: Int) -> Field {
+  var words = List<Word>(), rest = field, column = 0
+  loop {
+    decreases rest.size
+
+    (space, after_space) = unicode.split_prefix_where(rest, c => c.is_space())
+    (text, after_word) = unicode.split_prefix_where(after_space, c => not c.is_space())
+    if text.is_empty() { return Field { words, trailing: space, origin } }
+
+    start = column_after(column, space)
+    column = column_after(start, text)
+    words.push(Word { space, text, span: Span { start, end: column } })
+    rest = after_word
+  }
+}
+
+fn find_marks(edit words: [Word], marks: [Mark]) {
+  var position: Position = if words.size == 1 { :alone } else { :leading }
+  for edit word in words {
+    word.ditto = recognize(word.text, position, marks)
+    if not word.is_phrase_mark() { position = :later }
+  }
+}
+
+pub fn Word.is_mark(self) -> Bool { @ditto is not none }
+
+pub fn Word.is_phrase_mark(self) -> Bool { @ditto?.meaning is some(:phrase(_)) }
