@@ -15,6 +15,13 @@ pub data Word {
   ditto: Ditto? = none,  // What it means, if it's a mark.
 }
 
+pub fn Word.is_mark(self) -> Bool { @ditto is not none }
+
+pub fn Word.is_phrase_mark(self) -> Bool { @ditto?.meaning is some(:phrase(_)) }
+
+// Whether it has more before it than the one space that parts any two words.
+pub fn Word.is_padded(self) -> Bool { @space.char_count() > 1 or @space == "\t" }
+
 // A field that follows a separator counts its columns from there, so that its words line up with
 // those above however long the earlier fields are.
 pub data Field {
@@ -30,6 +37,11 @@ pub fn Field.span(self) -> Span {
 
 // The column just after the field's trailing whitespace.
 pub fn Field.end(self) -> Int { column_after(@span().end, @trailing) }
+
+// The whitespace before the field's first word.
+pub fn Field.gap(self) -> Str {
+  if @words.is_empty() { "" } else { @words[0].space }
+}
 
 pub fn parse(line: Str, notation: Notation) -> List<Field> {
   var fields = match notation.fields {
@@ -99,7 +111,3 @@ fn find_marks(edit words: [Word], marks: [Mark]) {
     if not word.is_phrase_mark() { position = :later }
   }
 }
-
-pub fn Word.is_mark(self) -> Bool { @ditto is not none }
-
-pub fn Word.is_phrase_mark(self) -> Bool { @ditto?.meaning is some(:phrase(_)) }

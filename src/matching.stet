@@ -1,0 +1,93 @@
+// Pairs a line's fields and words with those of the entry above: by counting where that works, and
+// otherwise by column.
+import ./columns { Overhead, Span, line_up }
+import ./lines { Field, Word, field_gap }
+import ./notation { Fields }
+
+// Why a mark has no clear source.
+pub table Reason            | explanation: Str {
+  first_on_page             | "is in the first entry on its page"
+  nothing_above             | "has nothing above it"
+  not_lined_up              | "doesn't line up with any one word or field above"
+  count_and_column_disagree | "means one thing by counting and another by its column"
+}
+
+// The index of the matching field or word above.
+pub type Match = found(Size) | unclear(Reason)
+
+table by_column(overhead: Overhead) -> Match {
+  :one(i)  => :found(i)
+  :nothing => :unclear(:nothing_above)
+  :tangled => :unclear(:not_lined_up)
+}
+
+// Returns a match for each word of a field, though only those of its marks mean anything.
+pub fn match_words(words: [Word], above: [Word]) -> List<Match> {
+  counted = if words.size == above.size { words.size } else { leading_marks(words, above) }
+  overheads = line_up(words.map(word => word.span), above.map(word => word.span))
+
+  // Marks that are typed close together may fall under words by chance, so they're believed only
+  // if every one does.
+  all_line_up = every i in counted..words.size { not words[i].is_mark() or overheads[i] is :one(_) }
+
+  List.filled_by(words.size, i => {
+    is_placed = is_set_off(words, i, above)
+    match overheads[i] {
+      :one(other) if i < counted and other != i and is_placed =>
+        Match.unclear(:count_and_column_disagree)
+      _ if i < counted => :found(i)
+      :one(other) if other < counted or not (is_placed or all_line_up) => :unclear(:not_lined_up)
+      overhead => by_column(overhead)
+    }
+  })
+}
+
+// When two fields differ in length, only a closely typed run of marks at the start can be counted.
+fn leading_marks(words: [Word], above: [Word]) -> Size {
+  run = words.find_where(word => not word.is_mark()) else words.size
+  is_close = every i in 0..run { not is_set_off(words, i, above) }
+  if is_close and run <= above.size { run } else { 0 }
+}
+
+// Whether extra space shows that a word was put in its column on purpose.
+fn is_set_off(words: [Word], i: Size, above: [Word]) -> Bool {
+  word = words[i]
+  if words.get(i + 1) is some(next) and next.is_padded() { return true }
+  if i > 0 { return word.is_padded() }
+  above.first() is some(first)
+    and word.space.size > first.space.size
+    and word.span.start > first.span.start
+}
+
+// Returns a match for each field of a line.
+pub fn match_fields(fields: [Field], above: [Field], layout: Fields) -> List<Match> {
+  if layout is :aligned { return match_aligned_fields(fields, above) }
+  List.filled_by(fields.size, i => if i < above.size {
+    Match.found(i)
+  } else {
+    :unclear(:nothing_above)
+  })
+}
+
+// A blank field leaves no trace among aligned columns, so two lines with as many fields needn't
+// have the same ones. Counting wins only if the columns agree with it, or if the lines are ragged:
+// spaced alike, and not in columns at all.
+fn match_aligned_fields(fields: [Field], above: [Field]) -> List<Match> {
+  overheads = line_up(fields.map(field => field.span()), above.map(field => field.span()))
+  if fields.size != above.size { return overheads.map(by_column) }
+
+  is_in_columns = not overheads.has(:tangled)
+  is_spaced_alike = every i in 0..fields.size { fields[i].gap() == above[i].gap() }
+  List.filled_by(fields.size, i => {
+    if is_spaced_alike or is_same_column(fields[i].span(), above[i].span()) {
+      return Match.found(i)
+    }
+
+    if is_in_columns { by_column(overheads[i]) } else { :unclear(:count_and_column_disagree) }
+  })
+}
+
+// Fields in different columns have at least a gap between them.
+fn is_same_column(a: Span, b: Span) -> Bool {
+  a.start < b.end + field_gap and b.start < a.end + field_gap
+}
