@@ -8,6 +8,11 @@ pub data Span { start: Int, end: Int }
 
 pub fn Span.contains(self, other: Span) -> Bool { @start <= other.start and other.end <= @end }
 
+// The part of the span that's within room.
+pub fn Span.clipped_to(self, room: Span) -> Span {
+  Span { start: min(max(@start, room.start), room.end), end: min(max(@end, room.start), room.end) }
+}
+
 // Returns the column that's reached by printing text from the column start.
 pub fn column_after(start: Int, text: Str) -> Int {
   var column = start, is_first = true

@@ -12,12 +12,18 @@ pub data Word {
   space: Text,  // The whitespace before it.
   text: Text,
   span: Span,
-  ditto: Ditto? = none,  // What it means, if it's a mark.
+  ditto: Ditto? = none,    // What it means, if it's a mark.
+  unfilled: Size? = none,  // If it's a mark with no source, its index among those of its entry.
 }
 
 pub fn Word.is_mark(self) -> Bool { @ditto is not none }
 
 pub fn Word.is_phrase_mark(self) -> Bool { @ditto?.meaning is some(:phrase(_)) }
+
+pub fn Word.is_field_mark(self) -> Bool { @ditto?.meaning is some(:field) }
+
+// Whether it's a mark that may stand for any number of words.
+pub fn Word.hides_count(self) -> Bool { @is_phrase_mark() or @is_field_mark() }
 
 // Whether it has more before it than the one space that parts any two words.
 pub fn Word.is_padded(self) -> Bool { @space.char_count() > 1 or @space == "\t" }
@@ -42,6 +48,10 @@ pub fn Field.end(self) -> Int { column_after(@span().end, @trailing) }
 pub fn Field.gap(self) -> Str {
   if @words.is_empty() { "" } else { @words[0].space }
 }
+
+pub fn Field.has_mark(self) -> Bool { @words.any(word => word.is_mark()) }
+
+pub fn is_spaces(text: Str) -> Bool { text.bytes.all(byte => byte == ' ') }
 
 pub fn parse(line: Str, notation: Notation) -> List<Field> {
   var fields = match notation.fields {

@@ -25,6 +25,21 @@ pub fn Mark.phrase(text: Str, ends_at: Str = ",") -> Mark {
 // One use of a mark in a list, with the punctuation that's attached to it, if any.
 pub data Ditto { meaning: Meaning, suffix: Text }
 
+// Gives the last word of a mark's source the mark's own punctuation, if it has any. A period that
+// doesn't end a phrase is kept, since it may belong to an abbreviation.
+pub fn Ditto.punctuate(self, word: Str) -> Text {
+  if @suffix.is_empty() or word.ends_with(@suffix) { return word }
+  last = last_character(word)
+  is_replaced = ",;:".contains(last) or @meaning.is_phrase_end(last)
+  (if is_replaced { word.trim_suffix(last) } else { word }) + @suffix
+}
+
+pub fn last_character(word: Str) -> Str {
+  var rest = word
+  _ = rest.next_back()
+  word[rest.size..]
+}
+
 // Where a word stands in its field. It's leading if only phrase marks come before it.
 pub type Position = alone | leading | later
 

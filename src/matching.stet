@@ -23,7 +23,7 @@ table by_column(overhead: Overhead) -> Match {
 
 // Returns a match for each word of a field, though only those of its marks mean anything.
 pub fn match_words(words: [Word], above: [Word]) -> List<Match> {
-  counted = if words.size == above.size { words.size } else { leading_marks(words, above) }
+  counted = countable_words(words, above)
   overheads = line_up(words.map(word => word.span), above.map(word => word.span))
 
   // Marks that are typed close together may fall under words by chance, so they're believed only
@@ -42,8 +42,12 @@ pub fn match_words(words: [Word], above: [Word]) -> List<Match> {
   })
 }
 
-// When two fields differ in length, only a closely typed run of marks at the start can be counted.
-fn leading_marks(words: [Word], above: [Word]) -> Size {
+// How many words, from the start of a field, can be paired by counting.
+fn countable_words(words: [Word], above: [Word]) -> Size {
+  if above.any(word => word.hides_count()) { return 0 }
+  if words.size == above.size { return words.size }
+
+  // The lengths differ, so only a closely typed run of marks at the start can be counted.
   run = words.find_where(word => not word.is_mark()) else words.size
   is_close = every i in 0..run { not is_set_off(words, i, above) }
   if is_close and run <= above.size { run } else { 0 }

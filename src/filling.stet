@@ -1,0 +1,117 @@
+// Fills in the marks of one line from the entry above.
+import ./columns { Span, column_after }
+import ./lines { Field, Word, field_gap, is_spaces, parse }
+import ./marks { Ditto }
+import ./matching { Match, match_fields }
+import ./notation { Notation }
+import ./sources { Cause, find_sources, without_source }
+
+// A mark that was left as it is. Its column is counted from the start of the line.
+pub data Unfilled { text: Text, column: Int, cause: Cause }
+
+// A line whose marks have been filled in as far as they can be. Its words' spans are those of the
+// page as it was given, since that's what the next line's marks were lined up with. An Entry with
+// no fields stands for the top of a page.
+pub data Entry { fields: List<Field> = [], unfilled: List<Unfilled> = [] }
+
+pub fn Entry.is_top_of_page(self) -> Bool { @fields.is_empty() }
+
+pub fn fill(line: Str, above: Entry, notation: Notation) -> Entry {
+  fields = parse(line, notation)
+  if not fields.any(field => field.has_mark()) { return Entry { fields } }
+
+  matches = match_fields(fields, above.fields, notation.fields)
+  var filler = Filler { is_aligned: notation.fields is :aligned }
+  for i, field in fields {
+    limit = if filler.is_aligned { fields.get(i + 1)?.span().start } else { none }
+    filler.add_field(field, above, matches[i], limit else Int.max_value())
+  }
+
+  filler.entry
+}
+
+// Builds an Entry from left to right. Padding shrinks or grows to keep each word in its column.
+type Filler {
+  is_aligned: Bool,
+  entry: Entry = Entry {},
+  words: List<Word> = [],  // The field so far.
+  column: Int = 0,         // Where the text that's been written ends.
+  span_end: Int = 0,       // Where its last word ends on the given page.
+  is_after_mark: Bool = false,
+}
+
+// The next field begins at the column limit.
+fn Filler.add_field(edit self, field: Field, above: Entry, matched: Match, limit: Int) {
+  if not @is_aligned { (@column, @span_end) = (0, 0) }
+  words_above: [Word] = if matched is :found(i) { above.fields[i].words } else { [] }
+  sources = match matched {
+    :found(_) => find_sources(field.words, words_above)
+    _ if above.is_top_of_page() => without_source(field.words, :unclear(:first_on_page))
+    :unclear(reason) => without_source(field.words, :unclear(reason))
+  }
+
+  for i, word in field.words {
+    match sources[i] {
+      :itself => @add_word(word, is_filled: false)
+      :unfilled(cause) => @leave_mark(word, field.origin, cause)
+      :words(start, end) => {
+        @fill_mark(word, words_above[start..end], field.words.get(i + 1)?.span.start else limit)
+      }
+    }
+  }
+
+  room = field.end() - @column
+  trailing = resized(field.trailing, if room >= 0 { room } else { 1 })
+  @entry.fields.push(Field { words: replace(edit @words, []), trailing, origin: field.origin })
+}
+
+fn Filler.leave_mark(edit self, mark: Word, origin: Int, take cause: Cause) {
+  @add_word(Word { ..mark, unfilled: @entry.unfilled.size }, is_filled: false)
+  @entry.unfilled.push(Unfilled { text: mark.text, column: origin + mark.span.start, cause })
+}
+
+// The next word begins at the column limit.
+fn Filler.fill_mark(edit self, mark: Word, source: [Word], limit: Int) {
+  ditto = mark.ditto else panic("only a mark has a source")
+  whole = Span { start: source[0].span.start, end: source[source.size - 1].span.end }
+
+  // A mark beneath its source passes the source's columns on, so the marks below it needn't be
+  // exactly in line with each other.
+  is_beneath = whole.contains(mark.span) or mark.span.contains(whole)
+  room = Span { start: @span_end, end: limit }
+  for i, word in source {
+    text = if i == source.size - 1 { ditto.punctuate(word.text) } else { word.text }
+    span = if is_beneath { word.span.clipped_to(room) } else { mark.span }
+    if i == 0 {
+      @add_word(Word { space: mark.space, text, span }, is_filled: true)
+    } else {
+      @push(Word { space: word.space, text, span })
+    }
+  }
+}
+
+fn Filler.add_word(edit self, take word: Word, is_filled: Bool) {
+  room = word.span.start - @column
+  is_indent = @words.is_empty() and (not @is_aligned or @entry.fields.is_empty())
+  if is_indent and is_spaces(word.space) {
+    word.space = " ".repeat(room)
+  } else {
+    // Only the padding around a mark may close up altogether.
+    may_close = (is_filled or @is_after_mark) and not @words.is_empty()
+    word.space = resized(word.space, max(room, if may_close { 1 } else { field_gap }))
+  }
+
+  @push(word)
+  @is_after_mark = is_filled
+}
+
+fn Filler.push(edit self, take word: Word) {
+  @column = column_after(column_after(@column, word.space), word.text)
+  @span_end = word.span.end
+  @words.push(word)
+}
+
+// Two or more spaces are padding. Any other whitespace is kept as it is.
+fn resized(space: Str, width: Int) -> Text {
+  if space.size > 1 and is_spaces(space) { " ".repeat(width) } else { space }
+}
