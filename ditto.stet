@@ -3,11 +3,39 @@
 
 pub module
 
+import ./src/expanding
 import ./src/marks
+import ./src/matching
 import ./src/notation as notations
+import ./src/report
 
 pub type Mark = marks.Mark
 pub type Meaning = marks.Meaning
 pub type Notation = notations.Notation
 pub type Fields = notations.Fields
+pub type PageLength = notations.PageLength
 pub type NotationError = notations.NotationError
+pub type Expansion = expanding.Expansion
+pub type UnclearMark = report.UnclearMark
+pub type Occurrence = report.Occurrence
+pub type Reason = matching.Reason
+
+// Some marks have no clear source.
+pub data Unclear { marks: List<UnclearMark> }
+
+pub Unclear is Shown {
+  fn text(self) -> Text { @marks.map(mark => "{mark}").join("; ") }
+}
+
+// Fills in every mark of a list, which has one entry on each line. It fails if any mark has no
+// clear source.
+pub fn expand(list: Str, notation: Notation) -> Text fails Unclear {
+  Expansion { text, unclear } = expand_partly(list, notation)
+  if not unclear.is_empty() { fail Unclear { marks: unclear } }
+  text
+}
+
+// Fills in the marks that have a clear source. The others stay as they are, and are reported.
+pub fn expand_partly(list: Str, notation: Notation) -> Expansion {
+  expanding.expand(list, notation)
+}

@@ -2,7 +2,7 @@
 import ./columns { Span, column_after }
 import ./lines { Field, Word, field_gap, is_spaces, parse }
 import ./marks { Ditto }
-import ./matching { Match, match_fields }
+import ./matching { Match, match_fields, rejoin_fields }
 import ./notation { Notation }
 import ./sources { Cause, find_sources, without_source }
 
@@ -17,8 +17,9 @@ pub data Entry { fields: List<Field> = [], unfilled: List<Unfilled> = [] }
 pub fn Entry.is_top_of_page(self) -> Bool { @fields.is_empty() }
 
 pub fn fill(line: Str, above: Entry, notation: Notation) -> Entry {
-  fields = parse(line, notation)
-  if not fields.any(field => field.has_mark()) { return Entry { fields } }
+  var fields = parse(line, notation)
+  if fields.all(field => field.mark_count() == 0) { return Entry { fields } }
+  if notation.fields is :aligned { fields = rejoin_fields(fields, above.fields, notation.marks) }
 
   matches = match_fields(fields, above.fields, notation.fields)
   var filler = Filler { is_aligned: notation.fields is :aligned }

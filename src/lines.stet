@@ -49,7 +49,7 @@ pub fn Field.gap(self) -> Str {
   if @words.is_empty() { "" } else { @words[0].space }
 }
 
-pub fn Field.has_mark(self) -> Bool { @words.any(word => word.is_mark()) }
+pub fn Field.mark_count(self) -> Int { @words.count(word => word.is_mark()) }
 
 pub fn is_spaces(text: Str) -> Bool { text.bytes.all(byte => byte == ' ') }
 
@@ -73,6 +73,13 @@ pub fn print(fields: [Field], layout: Fields) -> Text {
   }
 
   line
+}
+
+// Reads neighboring aligned fields as one.
+pub fn joined(pieces: [Field], marks: [Mark]) -> Field {
+  var words = pieces.flat_map(piece => piece.words)
+  find_marks(edit words, marks)
+  Field { words, trailing: pieces[pieces.size - 1].trailing }
 }
 
 fn split_at_separators(line: Str, separator: Str) -> List<Field> {

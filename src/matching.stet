@@ -1,7 +1,8 @@
 // Pairs a line's fields and words with those of the entry above: by counting where that works, and
 // otherwise by column.
-import ./columns { Overhead, Span, line_up }
-import ./lines { Field, Word, field_gap }
+import ./columns { Overhead, Span, line_up, overhead }
+import ./lines { Field, Word, field_gap, joined }
+import ./marks { Mark }
 import ./notation { Fields }
 
 // Why a mark has no clear source.
@@ -37,7 +38,7 @@ pub fn match_words(words: [Word], above: [Word]) -> List<Match> {
         Match.unclear(:count_and_column_disagree)
       _ if i < counted => :found(i)
       :one(other) if other < counted or not (is_placed or all_line_up) => :unclear(:not_lined_up)
-      overhead => by_column(overhead)
+      other => by_column(other)
     }
   })
 }
@@ -81,14 +82,37 @@ fn match_aligned_fields(fields: [Field], above: [Field]) -> List<Match> {
   if fields.size != above.size { return overheads.map(by_column) }
 
   is_in_columns = not overheads.has(:tangled)
-  is_spaced_alike = every i in 0..fields.size { fields[i].gap() == above[i].gap() }
+  is_ragged = is_spaced_alike(fields, above)
   List.filled_by(fields.size, i => {
-    if is_spaced_alike or is_same_column(fields[i].span(), above[i].span()) {
-      return Match.found(i)
-    }
+    if is_ragged or is_same_column(fields[i].span(), above[i].span()) { return Match.found(i) }
 
     if is_in_columns { by_column(overheads[i]) } else { :unclear(:count_and_column_disagree) }
   })
+}
+
+// Padding around a word mark looks like a gap between aligned fields. This puts the pieces back
+// together, where they stand under one field.
+pub fn rejoin_fields(fields: [Field], above: [Field], marks: [Mark]) -> List<Field> {
+  if is_spaced_alike(fields, above) { return fields }
+  spans_above = above.map(field => field.span())
+  var rejoined = List<Field>()
+  for pieces in fields.chunks_by(field => overhead(field.span(), spans_above)) {
+    whole = joined(pieces, marks)
+
+    // A field mark would turn into ordinary text, and so go unreported.
+    keeps_marks = 0 < pieces.sum(piece => piece.mark_count()) <= whole.mark_count()
+    if keeps_marks and overhead(whole.span(), spans_above) is :one(_) {
+      rejoined.push(whole)
+    } else {
+      rejoined.extend(pieces)
+    }
+  }
+
+  rejoined
+}
+
+fn is_spaced_alike(fields: [Field], above: [Field]) -> Bool {
+  fields.size == above.size and every i in 0..fields.size { fields[i].gap() == above[i].gap() }
 }
 
 // Fields in different columns have at least a gap between them.

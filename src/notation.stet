@@ -1,6 +1,10 @@
 // What a user declares about a list.
 import ./marks { Mark }
 
+pub const form_feed = "\u{c}"
+
+pub type PageLength = Int where it >= 1
+
 // How a line is divided into fields.
 pub type Fields =
   | whole_line          // The line is one field.
@@ -8,7 +12,11 @@ pub type Fields =
   | aligned             // A tab, or two or more spaces, is between fields.
 
 // How a list is written. The same notation serves for adding marks and for expanding them.
-pub type Notation { pub readonly marks: List<Mark>, pub readonly fields: Fields }
+pub type Notation {
+  pub readonly marks: List<Mark>,
+  pub readonly fields: Fields,
+  pub readonly lines_per_page: PageLength?,
+}
 
 // Each of these is a declaration that could never match, so marks would be missed in silence.
 pub type NotationError = mark_is_not_one_word(Text) | mark_contains_separator(Text) | bad_separator
@@ -23,8 +31,11 @@ pub NotationError is Shown {
   }
 }
 
-pub fn Notation.new(marks: [Mark], take fields: Fields = :whole_line) -> Notation
-    fails NotationError {
+pub fn Notation.new(
+  marks: [Mark],
+  take fields: Fields = :whole_line,
+  lines_per_page: PageLength? = none,
+) -> Notation fails NotationError {
   for mark in marks {
     if mark.text.is_blank() or mark.text.chars.any(c => c.is_space()) {
       fail :mark_is_not_one_word(mark.text)
@@ -32,11 +43,19 @@ pub fn Notation.new(marks: [Mark], take fields: Fields = :whole_line) -> Notatio
   }
 
   if fields is :separated_by(separator) {
-    if separator.is_empty() or separator.has('\n') or separator.has('\u{c}') { fail :bad_separator }
+    if separator.is_empty() or separator.has('\n') or separator.contains(form_feed) {
+      fail :bad_separator
+    }
+
     if marks.first_where(mark => mark.text.contains(separator)) is some(mark) {
       fail :mark_contains_separator(mark.text)
     }
   }
 
-  Notation { marks, fields }
+  Notation { marks, fields, lines_per_page }
+}
+
+// Whether a page begins this many lines after a form feed, or after the start of the list.
+pub fn Notation.starts_page(self, row: Int) -> Bool {
+  row == 0 or (@lines_per_page is some(length) and row % length == 0)
 }

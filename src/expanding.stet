@@ -1,0 +1,42 @@
+// Fills in the marks of a whole list.
+import ./filling { Entry, fill }
+import ./lines { print }
+import ./notation { Notation, form_feed }
+import ./report { Report, UnclearMark }
+
+// A list with as many marks filled in as can be. The others are still in text, and unclear names
+// them all.
+pub data Expansion { text: Text, unclear: List<UnclearMark> }
+
+pub fn expand(list: Str, notation: Notation) -> Expansion {
+  var sections = List<Text>(), report = Report(), first_line = 1
+  for section in list.split_text(form_feed) {
+    lines = section.split_text("\n")
+    sections.push(expand_section(lines, notation, first_line, edit report).join("\n"))
+    first_line += lines.size - 1
+  }
+
+  Expansion { text: sections.join(form_feed), unclear: report.unclear }
+}
+
+// A section is the lines between two form feeds.
+fn expand_section(
+  lines: [Str],
+  notation: Notation,
+  first_line: Int,
+  edit report: Report,
+) -> List<Text> {
+  var expanded = List<Text>(), above = Entry {}
+  for row, line in lines {
+    if notation.starts_page(row) { above = Entry {} }
+    if line.is_blank() {
+      expanded.push(line)
+    } else {
+      above = fill(line, above, notation)
+      expanded.push(print(above.fields, notation.fields))
+      report.add_entry(first_line + row, above.unfilled)
+    }
+  }
+
+  expanded
+}

@@ -1,0 +1,56 @@
+// Traces each mark that couldn't be filled in back to the unclear marks that it depends on.
+import ./filling { Unfilled }
+import ./matching { Reason }
+
+// One mark in a list. Lines and columns are counted from 1, and a column is as a terminal shows it.
+pub data Occurrence { text: Text, line: Int, column: Int }
+
+// A mark with no clear source, and the later marks that can't be filled in until it is.
+pub data UnclearMark { mark: Occurrence, reason: Reason, dependents: List<Occurrence> = [] }
+
+pub UnclearMark is Shown {
+  fn text(self) -> Text {
+    problem = "{@mark.place()}: '{@mark.text}' {@reason.explanation}"
+    if @dependents.is_empty() { return problem }
+    "{problem} (needed by {@dependents.map(mark => mark.place()).join(", ")})"
+  }
+}
+
+pub fn Occurrence.place(self) -> Text { "{@line}:{@column}" }
+
+pub type Report {
+  pub readonly unclear: List<UnclearMark>,
+  // For each unfilled mark of the last entry, the indexes of the unclear marks that it goes back
+  // to.
+  roots_above: List<List<Size>>,
+}
+
+pub fn Report.new() -> Report { Report { unclear: [], roots_above: [] } }
+
+// Call this for every entry, in order.
+pub fn Report.add_entry(edit self, line: Int, marks: [Unfilled]) {
+  var roots = List<List<Size>>()
+  for unfilled in marks {
+    mark = Occurrence { text: unfilled.text, line, column: unfilled.column + 1 }
+    roots.push(match unfilled.cause {
+      :unclear(reason) => @add_unclear(mark, reason)
+      :marks_above(needed) => @add_dependent(mark, needed.flat_map(i => @roots_above[i]))
+    })
+  }
+
+  @roots_above = roots
+}
+
+// Returns the mark's roots, which are just itself.
+fn Report.add_unclear(edit self, mark: Occurrence, reason: Reason) -> List<Size> {
+  @unclear.push(UnclearMark { mark, reason })
+  [@unclear.size - 1]
+}
+
+// Lists the mark once under each of its roots, and returns them without repeats.
+fn Report.add_dependent(edit self, mark: Occurrence, take roots: List<Size>) -> List<Size> {
+  roots.sort()
+  roots.dedup()
+  for root in roots { @unclear[root].dependents.push(mark) }
+  roots
+}

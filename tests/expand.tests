@@ -1,0 +1,69 @@
+import ditto { Mark, Notation, Occurrence, Unclear, UnclearMark, expand, expand_partly }
+
+fn quotes() -> Notation { Notation([Mark.word(`"`)]) }
+
+fn register() -> Notation {
+  Notation([Mark.word(`"`), Mark.field("do.")], :separated_by("|"))
+}
+
+fn reports(list: Str, notation: Notation) -> List<Text> {
+  expand_partly(list, notation).unclear.map(mark => "{mark}")
+}
+
+test "a schedule is filled in, by column where its fields are missing" {
+  marked = """
+    Mon 3 May  09:00  Kings Cross     buffet car
+       do.     11:30      do.            do.
+                      Charing  "      dining  "
+    """
+
+  expect expand(marked, Notation([Mark.word(`"`), Mark.field("do.")], :aligned)) == """
+    Mon 3 May  09:00  Kings Cross     buffet car
+    Mon 3 May  11:30  Kings Cross     buffet car
+                      Charing Cross   dining car
+    """
+}
+
+test "two field marks under one field are reported" {
+  aligned = Notation([Mark.word(`"`), Mark.field("do.")], :aligned)
+  expect expand_partly("Kings Cross\ndo.  do.", aligned).unclear.map(mark => mark.reason)
+    == [:not_lined_up, :not_lined_up]
+}
+
+test "line endings are kept, and marks look past blank lines" {
+  expect expand("a b\r\n\r\n \nc \"\r\n", quotes()) == "a b\r\n\r\n \nc b\r\n"
+  expect expand("", quotes()) == ""
+}
+
+test "an unclear mark is reported with the marks that depend on it, and no others" {
+  list = "Ann||Leeds\ndo.|do.|do.\nMary|master \"|do.\ndo.|do.|York\ndo.|baker|do.\ndo.|do.|do."
+  expansion = expand_partly(list, register())
+  expect expansion.text
+    == "Ann||Leeds\nAnn|do.|Leeds\nMary|master \"|Leeds\nMary|do.|York\nMary|baker|York\nMary|baker|York"
+
+  mark = Occurrence { text: "do.", line: 2, column: 5 }
+  dependents: List<Occurrence> = [
+    Occurrence { text: `"`, line: 3, column: 13 },
+    Occurrence { text: "do.", line: 4, column: 5 },
+  ]
+
+  expect expansion.unclear == [UnclearMark { mark, reason: :nothing_above, dependents }]
+  expect expand(list, register()) fails Unclear { marks: [_] }
+}
+
+test "a mark that depends on two unclear marks is listed under both" {
+  expect reports("\" of \"\ndo.", register()) == [
+    `1:1: '"' is in the first entry on its page (needed by 2:1)`,
+    `1:6: '"' is in the first entry on its page (needed by 2:1)`,
+  ]
+}
+
+test "a mark doesn't reach back past a form feed" {
+  expect reports("a b\n\u{c}\nc \"\nd \"", quotes())
+    == [`3:3: '"' is in the first entry on its page (needed by 4:3)`]
+}
+
+test "a mark doesn't reach back past the end of a page of fixed length" {
+  paged = Notation([Mark.word(`"`)], lines_per_page: 2)
+  expect reports("a\n\"\n\"", paged) == [`3:1: '"' is in the first entry on its page`]
+}
