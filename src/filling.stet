@@ -1,6 +1,6 @@
 // Fills in the marks of one line from the entry above.
 import ./columns { Span, column_after }
-import ./lines { Field, Word, field_gap, is_spaces, parse }
+import ./lines { Field, Phrase, Word, field_gap, is_spaces, parse }
 import ./marks { Ditto }
 import ./matching { Match, match_fields, rejoin_fields }
 import ./notation { Notation }
@@ -46,7 +46,7 @@ fn Filler.add_field(edit self, field: Field, above: Entry, matched: Match, limit
   if not @is_aligned { (@column, @span_end) = (0, 0) }
   words_above: [Word] = if matched is :found(i) { above.fields[i].words } else { [] }
   sources = match matched {
-    :found(_) => find_sources(field.words, words_above)
+    :found(_) => find_sources(field.words, words_above, @entry.unfilled.size)
     _ if above.is_top_of_page() => without_source(field.words, :unclear(:first_on_page))
     :unclear(reason) => without_source(field.words, :unclear(reason))
   }
@@ -80,11 +80,17 @@ fn Filler.fill_mark(edit self, mark: Word, source: [Word], limit: Int) {
   // exactly in line with each other.
   is_beneath = whole.contains(mark.span) or mark.span.contains(whole)
   room = Span { start: @span_end, end: limit }
+  phrase: Phrase? = if mark.is_phrase_mark() {
+    Phrase { meaning: ditto.meaning, size: source.size }
+  } else {
+    none
+  }
+
   for i, word in source {
     text = if i == source.size - 1 { ditto.punctuate(word.text) } else { word.text }
     span = if is_beneath { word.span.clipped_to(room) } else { mark.span }
     if i == 0 {
-      @add_word(Word { space: mark.space, text, span }, is_filled: true)
+      @add_word(Word { space: mark.space, text, span, phrase }, is_filled: true)
     } else {
       @push(Word { space: word.space, text, span })
     }

@@ -2,7 +2,7 @@
 import unicode
 
 import ./columns { Span, column_after }
-import ./marks { Ditto, Mark, Position, recognize }
+import ./marks { Ditto, Mark, Meaning, Position, recognize }
 import ./notation { Fields, Notation }
 
 // In aligned columns, this much space ends a field.
@@ -14,7 +14,11 @@ pub data Word {
   span: Span,
   ditto: Ditto? = none,    // What it means, if it's a mark.
   unfilled: Size? = none,  // If it's a mark with no source, its index among those of its entry.
+  phrase: Phrase? = none,  // The phrase that it begins, if a mark stood for that.
 }
+
+// The meaning of a phrase mark, and how many words it stood for.
+pub data Phrase { meaning: Meaning, size: Size }
 
 pub fn Word.is_mark(self) -> Bool { @ditto is not none }
 

@@ -11,9 +11,10 @@ pub table Reason            | explanation: Str {
   nothing_above             | "has nothing above it"
   not_lined_up              | "doesn't line up with any one word or field above"
   count_and_column_disagree | "means one thing by counting and another by its column"
+  phrase_has_no_end         | "stands for a phrase that has no clear end"
 }
 
-// The index of the matching field or word above.
+// The index of the matching field or word above, or of the word that follows a phrase.
 pub type Match = found(Size) | unclear(Reason)
 
 table by_column(overhead: Overhead) -> Match {
@@ -45,7 +46,7 @@ pub fn match_words(words: [Word], above: [Word]) -> List<Match> {
 
 // How many words, from the start of a field, can be paired by counting.
 fn countable_words(words: [Word], above: [Word]) -> Size {
-  if above.any(word => word.hides_count()) { return 0 }
+  if words.any(word => word.hides_count()) or above.any(word => word.hides_count()) { return 0 }
   if words.size == above.size { return words.size }
 
   // The lengths differ, so only a closely typed run of marks at the start can be counted.

@@ -35,6 +35,7 @@ pub fn Report.add_entry(edit self, line: Int, marks: [Unfilled]) {
     roots.push(match unfilled.cause {
       :unclear(reason) => @add_unclear(mark, reason)
       :marks_above(needed) => @add_dependent(mark, needed.flat_map(i => @roots_above[i]))
+      :earlier_mark(i) => @add_dependent(mark, roots[i])
     })
   }
 

@@ -1,22 +1,55 @@
 // Decides which words of the field above each mark stands for.
 import ./lines { Word }
 import ./matching { Reason, match_words }
+import ./phrases { phrase_size }
 
 // Why a mark can't be filled in.
 pub type Cause =
   | unclear(Reason)
   | marks_above(List<Size>)  // It depends on these unfilled marks of the entry above.
+  | earlier_mark(Size)       // It depends on this unfilled mark of its own entry.
 
 pub type Source =
   | itself             // It's ordinary text.
   | words(Size, Size)  // It repeats this range of the words above.
   | unfilled(Cause)
 
-// Returns a source for each word of a field.
-pub fn find_sources(words: [Word], above: [Word]) -> List<Source> {
+// Returns a source for each word of a field. The earlier fields have unfilled_count unfilled marks.
+pub fn find_sources(words: [Word], above: [Word], unfilled_count: Size) -> List<Source> {
   if above.is_empty() { return without_source(words, :unclear(:nothing_above)) }
   if words.any(word => word.is_field_mark()) { return [copy_of(above, 0, above.size)] }
-  word_sources(words, above)
+
+  var sources = List<Source>(), used = 0
+  for i, word in words {
+    if not word.is_phrase_mark() { break }
+    source = phrase_source(word, words[i + 1..], above, used)
+    sources.push(source)
+    :words(_, end) =
+      source else return sources + after_unknown_phrase(words[i..], above, used, unfilled_count)
+
+    used = end
+  }
+
+  sources + word_sources(words[sources.size..], above, used)
+}
+
+fn phrase_source(mark: Word, following: [Word], above: [Word], start: Size) -> Source {
+  ditto = mark.ditto else panic("only a mark has a source")
+  match phrase_size(ditto, following, above[start..]) {
+    :found(size) => copy_of(above, start, start + size)
+    // An unfilled mark above may hide the punctuation that ends the phrase.
+    :unclear(reason) => blame(unfilled_marks(above[start..]), reason)
+  }
+}
+
+// Returns the sources of all but the first word, which is the unfilled phrase mark with this index.
+// Counting can't go on past it, so only a column can make a later mark clear.
+fn after_unknown_phrase(words: [Word], above: [Word], start: Size, index: Size) -> List<Source> {
+  sources = word_sources(words, above, start)
+  List.filled_by(words.size - 1, i => {
+    is_lost = words[i + 1].is_phrase_mark() or sources[i + 1] is :unfilled(:unclear(_))
+    if is_lost { Source.unfilled(:earlier_mark(index)) } else { sources[i + 1] }
+  })
 }
 
 // The sources in a field none of whose marks can be filled in.
@@ -24,15 +57,20 @@ pub fn without_source(words: [Word], cause: Cause) -> List<Source> {
   words.map(word => if word.is_mark() { Source.unfilled(cause) } else { :itself })
 }
 
-fn word_sources(words: [Word], above: [Word]) -> List<Source> {
-  matches = match_words(words, above)
-  uncountable = unfilled_marks(above.filter(word => word.hides_count()))
+// Matches words against those above from the index start.
+fn word_sources(words: [Word], above: [Word], start: Size) -> List<Source> {
+  matches = match_words(words, above[start..])
+  uncountable = unfilled_marks(above[start..].filter(word => word.hides_count()))
   List.filled_by(words.size, i => match matches[i] {
     _ if not words[i].is_mark() => Source.itself
-    :found(at) => copy_of(above, at, at + 1)
-    :unclear(_) if not uncountable.is_empty() => :unfilled(:marks_above(uncountable))
-    :unclear(reason) => :unfilled(:unclear(reason))
+    :found(at) => copy_of(above, start + at, start + at + 1)
+    :unclear(reason) => blame(uncountable, reason)
   })
+}
+
+// A mark that wasn't matched depends on the unfilled marks above that got in the way, if any did.
+fn blame(obstacles: [Size], reason: Reason) -> Source {
+  :unfilled(if obstacles.is_empty() { :unclear(reason) } else { :marks_above(obstacles) })
 }
 
 fn copy_of(above: [Word], start: Size, end: Size) -> Source {

@@ -1,0 +1,70 @@
+import ditto { Mark, Notation, Reason, expand, expand_partly }
+
+fn index() -> Notation { Notation([Mark.phrase("—"), Mark.word(`"`)]) }
+
+fn bibliography() -> Notation { Notation([Mark.phrase("———", ends_at: ".")]) }
+
+fn reasons(list: Str, notation: Notation) -> List<Reason> {
+  expand_partly(list, notation).unclear.map(mark => mark.reason)
+}
+
+test "each dash stands for one more leading phrase" {
+  expect expand("van Dyke, John Paul, 12\n— — letters, 14\n—, Mary, 15", index())
+    == "van Dyke, John Paul, 12\nvan Dyke, John Paul, letters, 14\nvan Dyke, Mary, 15"
+}
+
+test "a heading with no punctuation is a phrase, and stays one further down" {
+  expect expand("Apples\n— baked, 3\n— stewed, 4", index())
+    == "Apples\nApples baked, 3\nApples stewed, 4"
+
+  expect expand("New York\n—, history of", index()) == "New York\nNew York, history of"
+}
+
+test "a bibliography's dash stands for the whole name" {
+  expect expand("Austen, Jane. Emma.\n———, ed. Letters.\n———. Persuasion.", bibliography())
+    == "Austen, Jane. Emma.\nAusten, Jane, ed. Letters.\nAusten, Jane. Persuasion."
+}
+
+test "an initial's period ends a phrase only if no word follows it" {
+  expect reasons("Fitzgerald, F. Scott. Gatsby.\n———. Tales.", bibliography())
+    == [:phrase_has_no_end]
+  expect expand("Ode, F. 1990.\n———. 1992.", bibliography()) == "Ode, F. 1990.\nOde, F. 1992."
+}
+
+test "columns show where a phrase ends when punctuation doesn't" {
+  above = "Great Western Railway time table"
+  below = "        —             tickets"
+  expect expand("{above}\n{below}", index()) == "{above}\nGreat Western Railway tickets"
+  expect reasons("{above}\n— tickets", index()) == [:phrase_has_no_end]
+}
+
+test "a phrase is unclear when punctuation and columns disagree" {
+  above = "Smith, John, baker"
+  below = "—            miller"
+  expect reasons("{above}\n{below}", index()) == [:count_and_column_disagree]
+}
+
+test "words are counted from the end of the phrase" {
+  expect expand("van der Berg, Ann baker\n—, Mary \"", index())
+    == "van der Berg, Ann baker\nvan der Berg, Mary baker"
+}
+
+test "a dash too many is reported, with the marks after it and below it" {
+  expansion = expand_partly("Apples\n— — — red\n— — green\n— pie", index())
+  expect expansion.text == "Apples\nApples — — red\nApples — green\nApples pie"
+  expect expansion.unclear.map(mark => "{mark}")
+    == ["2:3: '—' has nothing above it (needed by 2:5, 3:3)"]
+}
+
+test "a mark that its column makes clear doesn't depend on an unknown phrase" {
+  above = `—, John    Leeds`
+  below = `—, Mary      "`
+  expansion = expand_partly("{above}\n{below}", index())
+  expect expansion.text == "{above}\n—, Mary    Leeds"
+  expect expansion.unclear.map(mark => mark.dependents.size) == [1]
+}
+
+test "a phrase may lead any field" {
+  expect expand("1|Smith, Ann\n2|—, Bob", Notation([Mark.phrase("—")], :separated_by("|")))
+    == "1|Smith, Ann\n2|Smith, Bob"
+}
