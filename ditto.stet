@@ -13,6 +13,8 @@ pub type Mark = marks.Mark
 pub type Meaning = marks.Meaning
 pub type Notation = notations.Notation
 pub type Fields = notations.Fields
+pub type Blanks = notations.Blanks
+pub type FieldNumber = notations.FieldNumber
 pub type PageLength = notations.PageLength
 pub type NotationError = notations.NotationError
 pub type Expansion = expanding.Expansion

@@ -1,4 +1,5 @@
 // Fills in the marks of one line from the entry above.
+import ./blanks { mark_blanks }
 import ./columns { Span, column_after }
 import ./lines { Field, Phrase, Word, field_gap, is_spaces, parse }
 import ./marks { Ditto }
@@ -18,6 +19,7 @@ pub fn Entry.is_top_of_page(self) -> Bool { @fields.is_empty() }
 
 pub fn fill(line: Str, above: Entry, notation: Notation) -> Entry {
   var fields = parse(line, notation)
+  mark_blanks(edit fields, above.fields, notation)
   if fields.all(field => field.mark_count() == 0) { return Entry { fields } }
   if notation.fields is :aligned { fields = rejoin_fields(fields, above.fields, notation.marks) }
 
@@ -61,13 +63,14 @@ fn Filler.add_field(edit self, field: Field, above: Entry, matched: Match, limit
     }
   }
 
-  room = field.end() - @column
+  room = field.end - @column
   trailing = resized(field.trailing, if room >= 0 { room } else { 1 })
   @entry.fields.push(Field { words: replace(edit @words, []), trailing, origin: field.origin })
 }
 
 fn Filler.leave_mark(edit self, mark: Word, origin: Int, take cause: Cause) {
-  @add_word(Word { ..mark, unfilled: @entry.unfilled.size }, is_filled: false)
+  word = Word { ..mark, unfilled: @entry.unfilled.size }
+  if mark.is_blank() { @push(word) } else { @add_word(word, is_filled: false) }
   @entry.unfilled.push(Unfilled { text: mark.text, column: origin + mark.span.start, cause })
 }
 
@@ -102,6 +105,8 @@ fn Filler.add_word(edit self, take word: Word, is_filled: Bool) {
   is_indent = @words.is_empty() and (not @is_aligned or @entry.fields.is_empty())
   if is_indent and is_spaces(word.space) {
     word.space = " ".repeat(room)
+  } else if word.space.is_empty() {
+    word.space = " ".repeat(max(room, field_gap))  // It fills a blank among aligned columns.
   } else {
     // Only the padding around a mark may close up altogether.
     may_close = (is_filled or @is_after_mark) and not @words.is_empty()

@@ -26,6 +26,9 @@ pub fn Word.is_phrase_mark(self) -> Bool { @ditto?.meaning is some(:phrase(_)) }
 
 pub fn Word.is_field_mark(self) -> Bool { @ditto?.meaning is some(:field) }
 
+// Whether it's a blank field that acts as a mark.
+pub fn Word.is_blank(self) -> Bool { @text.is_empty() }
+
 // Whether it's a mark that may stand for any number of words.
 pub fn Word.hides_count(self) -> Bool { @is_phrase_mark() or @is_field_mark() }
 
@@ -37,6 +40,7 @@ pub fn Word.is_padded(self) -> Bool { @space.char_count() > 1 or @space == "\t" 
 pub data Field {
   words: List<Word> = [],
   trailing: Text = "",  // The whitespace after the last word.
+  end: Int = 0,         // The column just after that whitespace.
   origin: Int = 0,      // The column of the line from which its columns are counted.
 }
 
@@ -44,9 +48,6 @@ pub data Field {
 pub fn Field.span(self) -> Span {
   Span { start: @words.first()?.span.start else 0, end: @words.last()?.span.end else 0 }
 }
-
-// The column just after the field's trailing whitespace.
-pub fn Field.end(self) -> Int { column_after(@span().end, @trailing) }
 
 // The whitespace before the field's first word.
 pub fn Field.gap(self) -> Str {
@@ -83,7 +84,7 @@ pub fn print(fields: [Field], layout: Fields) -> Text {
 pub fn joined(pieces: [Field], marks: [Mark]) -> Field {
   var words = pieces.flat_map(piece => piece.words)
   find_marks(edit words, marks)
-  Field { words, trailing: pieces[pieces.size - 1].trailing }
+  Field { ..pieces[pieces.size - 1], words }
 }
 
 fn split_at_separators(line: Str, separator: Str) -> List<Field> {
@@ -105,7 +106,7 @@ fn split_at_gaps(take line: Field) -> List<Field> {
     words.push(word)
   }
 
-  fields.push(Field { words, trailing: line.trailing })
+  fields.push(Field { words, trailing: line.trailing, end: line.end })
   fields
 }
 
@@ -116,7 +117,9 @@ fn read_words(field: Str, origin: Int) -> Field {
 
     (space, after_space) = unicode.split_prefix_where(rest, c => c.is_space())
     (text, after_word) = unicode.split_prefix_where(after_space, c => not c.is_space())
-    if text.is_empty() { return Field { words, trailing: space, origin } }
+    if text.is_empty() {
+      return Field { words, trailing: space, end: column_after(column, space), origin }
+    }
 
     start = column_after(column, space)
     column = column_after(start, text)

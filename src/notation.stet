@@ -11,15 +11,30 @@ pub type Fields =
   | separated_by(Text)  // This text is between fields. There's no quoting.
   | aligned             // A tab, or two or more spaces, is between fields.
 
+// The first field is number 1.
+pub type FieldNumber = Int where it >= 1
+
+// Which blank fields mean "the same as above".
+pub type Blanks =
+  | stay_blank
+  | repeat_leading  // Those before a line's first text.
+  | repeat_in(List<FieldNumber>)
+  | repeat_all
+
 // How a list is written. The same notation serves for adding marks and for expanding them.
 pub type Notation {
   pub readonly marks: List<Mark>,
   pub readonly fields: Fields,
+  pub readonly blanks: Blanks,
   pub readonly lines_per_page: PageLength?,
 }
 
-// Each of these is a declaration that could never match, so marks would be missed in silence.
-pub type NotationError = mark_is_not_one_word(Text) | mark_contains_separator(Text) | bad_separator
+// With any of these declarations, marks would be missed or misread in silence.
+pub type NotationError =
+  | mark_is_not_one_word(Text)
+  | mark_contains_separator(Text)
+  | bad_separator
+  | field_numbers_need_separator
 
 pub NotationError is Shown {
   fn text(self) -> Text {
@@ -27,6 +42,7 @@ pub NotationError is Shown {
       :mark_is_not_one_word(mark) => "the mark '{mark}' is blank or has a space in it"
       :mark_contains_separator(mark) => "the mark '{mark}' contains the field separator"
       :bad_separator => "the field separator is empty or has a line or page break in it"
+      :field_numbers_need_separator => "fields can be numbered only if they have a separator"
     }
   }
 }
@@ -34,6 +50,7 @@ pub NotationError is Shown {
 pub fn Notation.new(
   marks: [Mark],
   take fields: Fields = :whole_line,
+  take blanks: Blanks = :stay_blank,
   lines_per_page: PageLength? = none,
 ) -> Notation fails NotationError {
   for mark in marks {
@@ -52,7 +69,12 @@ pub fn Notation.new(
     }
   }
 
-  Notation { marks, fields, lines_per_page }
+  // Without separators, one blank would change the numbers of the fields after it.
+  if blanks is :repeat_in(_) and fields is not :separated_by(_) {
+    fail :field_numbers_need_separator
+  }
+
+  Notation { marks, fields, blanks, lines_per_page }
 }
 
 // Whether a page begins this many lines after a form feed, or after the start of the list.

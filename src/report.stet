@@ -3,6 +3,7 @@ import ./filling { Unfilled }
 import ./matching { Reason }
 
 // One mark in a list. Lines and columns are counted from 1, and a column is as a terminal shows it.
+// The text is empty for a blank field that was declared to repeat.
 pub data Occurrence { text: Text, line: Int, column: Int }
 
 // A mark with no clear source, and the later marks that can't be filled in until it is.

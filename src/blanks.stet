@@ -1,0 +1,62 @@
+// Turns each blank field that was declared to repeat into a field mark with no text, so that it's
+// filled in or reported as any other mark is.
+import ./columns { Span, overhead }
+import ./lines { Field, Word, field_gap }
+import ./marks { Ditto }
+import ./notation { Blanks, Notation }
+
+pub fn mark_blanks(edit fields: List<Field>, above: [Field], notation: Notation) {
+  claim if notation.blanks is :stay_blank { fields == old fields }
+
+  if notation.blanks is :stay_blank or above.is_empty() { return }
+  if notation.fields is :aligned {
+    mark_missing_columns(edit fields, above, notation.blanks)
+  } else {
+    mark_empty_fields(edit fields, above, notation.blanks)
+  }
+}
+
+// A field is leading if all before it are blank too.
+fn repeats(blanks: Blanks, index: Size, is_leading: Bool) -> Bool {
+  match blanks {
+    :stay_blank => false
+    :repeat_leading => is_leading
+    :repeat_in(numbers) => numbers.has(index + 1)
+    :repeat_all => true
+  }
+}
+
+fn mark_empty_fields(edit fields: [Field], above: [Field], blanks: Blanks) {
+  var is_leading = true
+  for i, edit field in fields {
+    if not field.words.is_empty() {
+      is_leading = false
+    } else if repeats(blanks, i, is_leading) and i < above.size and not above[i].words.is_empty() {
+      field.words = [blank_mark(above[i])]
+    }
+  }
+}
+
+// Among aligned columns, a blank field is a field above that has clear space beneath it.
+fn mark_missing_columns(edit fields: List<Field>, above: [Field], blanks: Blanks) {
+  spans = fields.map(field => field.span())
+  trailing = replace(edit fields[fields.size - 1].trailing, "")
+  line_end = fields[fields.size - 1].end
+  for i, source in above {
+    Span { start, end } = source.span()
+    with_gaps = Span { start: start - field_gap, end: end + field_gap }
+    if overhead(with_gaps, spans) is :nothing and repeats(blanks, i, end <= spans[0].start) {
+      fields.push(Field { words: [blank_mark(source)] })
+    }
+  }
+
+  fields.sort_by(field => field.span().start)
+
+  // The whitespace at the end of the line goes with whichever field is now last.
+  edit last = fields[fields.size - 1]
+  (last.trailing, last.end) = (trailing, line_end)
+}
+
+fn blank_mark(source: Field) -> Word {
+  Word { space: "", text: "", span: source.span(), ditto: Ditto { meaning: :field, suffix: "" } }
+}
