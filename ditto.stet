@@ -4,6 +4,7 @@
 pub module
 
 import ./src/expanding
+import ./src/marking
 import ./src/marks
 import ./src/matching
 import ./src/notation as notations
@@ -21,6 +22,7 @@ pub type Expansion = expanding.Expansion
 pub type UnclearMark = report.UnclearMark
 pub type Occurrence = report.Occurrence
 pub type Reason = matching.Reason
+pub type NotInFull = marking.NotInFull
 
 // Some marks have no clear source.
 pub data Unclear { marks: List<UnclearMark> }
@@ -40,4 +42,10 @@ pub fn expand(list: Str, notation: Notation) -> Text fails Unclear {
 // Fills in the marks that have a clear source. The others stay as they are, and are reported.
 pub fn expand_partly(list: Str, notation: Notation) -> Expansion {
   expanding.expand(list, notation)
+}
+
+// Replaces what each entry repeats with marks, such that expand restores the list exactly. It fails
+// if the list already has something that expand would take for a mark.
+pub fn add_marks(list: Str, notation: Notation) -> Text fails NotInFull {
+  marking.add_marks(list, notation)
 }

@@ -17,7 +17,7 @@ pub fn mark_blanks(edit fields: List<Field>, above: [Field], notation: Notation)
 }
 
 // A field is leading if all before it are blank too.
-fn repeats(blanks: Blanks, index: Size, is_leading: Bool) -> Bool {
+pub fn repeats(blanks: Blanks, index: Size, is_leading: Bool) -> Bool {
   match blanks {
     :stay_blank => false
     :repeat_leading => is_leading

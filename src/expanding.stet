@@ -1,6 +1,5 @@
 // Fills in the marks of a whole list.
 import ./filling { Entry, fill }
-import ./lines { print }
 import ./notation { Notation, form_feed }
 import ./report { Report, UnclearMark }
 
@@ -33,7 +32,7 @@ fn expand_section(
       expanded.push(line)
     } else {
       above = fill(line, above, notation)
-      expanded.push(print(above.fields, notation.fields))
+      expanded.push(above.text)
       report.add_entry(first_line + row, above.unfilled)
     }
   }

@@ -1,7 +1,7 @@
 // Fills in the marks of one line from the entry above.
 import ./blanks { mark_blanks }
 import ./columns { Span, column_after }
-import ./lines { Field, Phrase, Word, field_gap, is_spaces, parse }
+import ./lines { Field, Phrase, Word, field_gap, first_mark, is_spaces, parse, print }
 import ./marks { Ditto }
 import ./matching { Match, match_fields, rejoin_fields }
 import ./notation { Notation }
@@ -13,14 +13,20 @@ pub data Unfilled { text: Text, column: Int, cause: Cause }
 // A line whose marks have been filled in as far as they can be. Its words' spans are those of the
 // page as it was given, since that's what the next line's marks were lined up with. An Entry with
 // no fields stands for the top of a page.
-pub data Entry { fields: List<Field> = [], unfilled: List<Unfilled> = [] }
+pub data Entry { text: Text = "", fields: List<Field> = [], unfilled: List<Unfilled> = [] }
 
 pub fn Entry.is_top_of_page(self) -> Bool { @fields.is_empty() }
 
-pub fn fill(line: Str, above: Entry, notation: Notation) -> Entry {
+// Returns a line's fields with all their marks found, including any blanks that repeat.
+pub fn read_fields(line: Str, above: Entry, notation: Notation) -> List<Field> {
   var fields = parse(line, notation)
   mark_blanks(edit fields, above.fields, notation)
-  if fields.all(field => field.mark_count() == 0) { return Entry { fields } }
+  fields
+}
+
+pub fn fill(line: Str, above: Entry, notation: Notation) -> Entry {
+  var fields = read_fields(line, above, notation)
+  if first_mark(fields) is none { return Entry { text: line, fields } }
   if notation.fields is :aligned { fields = rejoin_fields(fields, above.fields, notation.marks) }
 
   matches = match_fields(fields, above.fields, notation.fields)
@@ -30,6 +36,7 @@ pub fn fill(line: Str, above: Entry, notation: Notation) -> Entry {
     filler.add_field(field, above, matches[i], limit else Int.max_value())
   }
 
+  filler.entry.text = print(filler.entry.fields, notation.fields)
   filler.entry
 }
 

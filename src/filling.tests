@@ -1,4 +1,3 @@
-import ./lines { print }
 import ./marks { Mark }
 import ./notation { Fields }
 
@@ -7,7 +6,7 @@ fn filled(entries: [Str], fields: Fields = :whole_line) -> Text {
   marks = Notation([Mark.word(`"`), Mark.field("do.")], fields)
   var entry = Entry {}
   for line in entries { entry = fill(line, entry, marks) }
-  print(entry.fields, fields)
+  entry.text
 }
 
 test "a word mark becomes one word, and a field mark a whole field" {

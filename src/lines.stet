@@ -56,6 +56,16 @@ pub fn Field.gap(self) -> Str {
 
 pub fn Field.mark_count(self) -> Int { @words.count(word => word.is_mark()) }
 
+// Returns the text of a line's first mark, and its column in the line.
+pub fn first_mark(fields: [Field]) -> (Text, Int)? {
+  for field in fields {
+    word = field.words.first_where(word => word.is_mark()) else continue
+    return (word.text, field.origin + word.span.start)
+  }
+
+  none
+}
+
 pub fn is_spaces(text: Str) -> Bool { text.bytes.all(byte => byte == ' ') }
 
 pub fn parse(line: Str, notation: Notation) -> List<Field> {
