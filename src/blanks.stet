@@ -32,7 +32,7 @@ fn mark_empty_fields(edit fields: [Field], above: [Field], blanks: Blanks) {
     if not field.words.is_empty() {
       is_leading = false
     } else if repeats(blanks, i, is_leading) and i < above.size and not above[i].words.is_empty() {
-      field.words = [blank_mark(above[i])]
+      field.words = [blank_mark(above[i], field.origin)]
     }
   }
 }
@@ -46,7 +46,7 @@ fn mark_missing_columns(edit fields: List<Field>, above: [Field], blanks: Blanks
     Span { start, end } = source.span()
     with_gaps = Span { start: start - field_gap, end: end + field_gap }
     if overhead(with_gaps, spans) is :nothing and repeats(blanks, i, end <= spans[0].start) {
-      fields.push(Field { words: [blank_mark(source)] })
+      fields.push(Field { words: [blank_mark(source, start)] })
     }
   }
 
@@ -57,6 +57,7 @@ fn mark_missing_columns(edit fields: List<Field>, above: [Field], blanks: Blanks
   (last.trailing, last.end) = (trailing, line_end)
 }
 
-fn blank_mark(source: Field) -> Word {
-  Word { space: "", text: "", span: source.span(), ditto: Ditto { meaning: :field, suffix: "" } }
+fn blank_mark(source: Field, line_column: Int) -> Word {
+  ditto = Ditto { meaning: :field, suffix: "" }
+  Word { space: "", text: "", span: source.span(), line_column, ditto }
 }

@@ -1,18 +1,18 @@
 // Fills in the marks of a whole list.
 import ./filling { Entry, fill }
 import ./notation { Notation, form_feed }
-import ./report { Report, UnclearMark }
+import ./report { Origin, Report, UnclearMark }
 
 // A list with as many marks filled in as can be. The others are still in text, and unclear names
 // them all.
 pub data Expansion { text: Text, unclear: List<UnclearMark> }
 
 pub fn expand(list: Str, notation: Notation) -> Expansion {
-  var sections = List<Text>(), report = Report(), first_line = 1
+  var sections = List<Text>(), report = Report(), origin = Origin {}
   for section in list.split_text(form_feed) {
     lines = section.split_text("\n")
-    sections.push(expand_section(lines, notation, first_line, edit report).join("\n"))
-    first_line += lines.size - 1
+    sections.push(expand_section(lines, notation, origin, edit report).join("\n"))
+    origin = origin.after(lines)
   }
 
   Expansion { text: sections.join(form_feed), unclear: report.unclear }
@@ -22,7 +22,7 @@ pub fn expand(list: Str, notation: Notation) -> Expansion {
 fn expand_section(
   lines: [Str],
   notation: Notation,
-  first_line: Int,
+  origin: Origin,
   edit report: Report,
 ) -> List<Text> {
   var expanded = List<Text>(), above = Entry {}
@@ -33,7 +33,7 @@ fn expand_section(
     } else {
       above = fill(line, above, notation)
       expanded.push(above.text)
-      report.add_entry(first_line + row, above.unfilled)
+      report.add_entry(origin.of_row(row), above.unfilled)
     }
   }
 

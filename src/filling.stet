@@ -63,7 +63,7 @@ fn Filler.add_field(edit self, field: Field, above: Entry, matched: Match, limit
   for i, word in field.words {
     match sources[i] {
       :itself => @add_word(word, is_filled: false)
-      :unfilled(cause) => @leave_mark(word, field.origin, cause)
+      :unfilled(cause) => @leave_mark(word, cause)
       :words(start, end) => {
         @fill_mark(word, words_above[start..end], field.words.get(i + 1)?.span.start else limit)
       }
@@ -72,13 +72,13 @@ fn Filler.add_field(edit self, field: Field, above: Entry, matched: Match, limit
 
   room = field.end - @column
   trailing = resized(field.trailing, if room >= 0 { room } else { 1 })
-  @entry.fields.push(Field { words: replace(edit @words, []), trailing, origin: field.origin })
+  @entry.fields.push(Field { words: replace(edit @words, []), trailing })
 }
 
-fn Filler.leave_mark(edit self, mark: Word, origin: Int, take cause: Cause) {
+fn Filler.leave_mark(edit self, mark: Word, take cause: Cause) {
   word = Word { ..mark, unfilled: @entry.unfilled.size }
   if mark.is_blank() { @push(word) } else { @add_word(word, is_filled: false) }
-  @entry.unfilled.push(Unfilled { text: mark.text, column: origin + mark.span.start, cause })
+  @entry.unfilled.push(Unfilled { text: mark.text, column: mark.line_column, cause })
 }
 
 // The next word begins at the column limit.

@@ -12,6 +12,7 @@ pub data Word {
   space: Text,  // The whitespace before it.
   text: Text,
   span: Span,
+  line_column: Int = 0,    // Where it starts in the whole line, for reporting a mark.
   ditto: Ditto? = none,    // What it means, if it's a mark.
   unfilled: Size? = none,  // If it's a mark with no source, its index among those of its entry.
   phrase: Phrase? = none,  // The phrase that it begins, if a mark stood for that.
@@ -56,11 +57,9 @@ pub fn Field.gap(self) -> Str {
 
 pub fn Field.mark_count(self) -> Int { @words.count(word => word.is_mark()) }
 
-// Returns the text of a line's first mark, and its column in the line.
-pub fn first_mark(fields: [Field]) -> (Text, Int)? {
+pub fn first_mark(fields: [Field]) -> Word? {
   for field in fields {
-    word = field.words.first_where(word => word.is_mark()) else continue
-    return (word.text, field.origin + word.span.start)
+    if field.words.first_where(word => word.is_mark()) is some(mark) { return mark }
   }
 
   none
@@ -121,7 +120,7 @@ fn split_at_gaps(take line: Field) -> List<Field> {
 }
 
 fn read_words(field: Str, origin: Int) -> Field {
-  var words = List<Word>(), rest = field, column = 0
+  var words = List<Word>(), rest = field, column = 0, line_column = origin
   loop {
     decreases rest.size
 
@@ -133,7 +132,9 @@ fn read_words(field: Str, origin: Int) -> Field {
 
     start = column_after(column, space)
     column = column_after(start, text)
-    words.push(Word { space, text, span: Span { start, end: column } })
+    line_column = column_after(line_column, space)
+    words.push(Word { space, text, span: Span { start, end: column }, line_column })
+    line_column += column - start
     rest = after_word
   }
 }

@@ -3,7 +3,7 @@ import ./drafting { WordMarks, draft }
 import ./filling { Entry, fill, read_fields }
 import ./lines { first_mark }
 import ./notation { Notation, form_feed }
-import ./report { Occurrence }
+import ./report { Occurrence, Origin }
 
 // The list already has text that would be read as a mark, or a blank that would be filled in, so
 // expanding couldn't restore it.
@@ -17,25 +17,25 @@ pub NotInFull is Shown {
 }
 
 pub fn add_marks(list: Str, notation: Notation) -> Text fails NotInFull {
-  var sections = List<Text>(), first_line = 1
+  var sections = List<Text>(), origin = Origin {}
   for section in list.split_text(form_feed) {
     lines = section.split_text("\n")
-    sections.push(mark_section(lines, notation, first_line).join("\n"))
-    first_line += lines.size - 1
+    sections.push(mark_section(lines, notation, origin).join("\n"))
+    origin = origin.after(lines)
   }
 
   sections.join(form_feed)
 }
 
 // A section is the lines between two form feeds.
-fn mark_section(lines: [Str], notation: Notation, first_line: Int) -> List<Text> fails NotInFull {
+fn mark_section(lines: [Str], notation: Notation, origin: Origin) -> List<Text> fails NotInFull {
   var marked = List<Text>(), above = Entry {}
   for row, line in lines {
     if notation.starts_page(row) { above = Entry {} }
     if line.is_blank() {
       marked.push(line)
     } else {
-      (text, entry) = mark_line(line, above, notation, first_line + row)
+      (text, entry) = mark_line(line, above, notation, origin.of_row(row))
       marked.push(text)
       above = entry
     }
@@ -45,11 +45,11 @@ fn mark_section(lines: [Str], notation: Notation, first_line: Int) -> List<Text>
 }
 
 // Returns the line to write, and the entry that a reader makes of it.
-fn mark_line(line: Str, above: Entry, notation: Notation, number: Int) -> (Text, Entry)
+fn mark_line(line: Str, above: Entry, notation: Notation, origin: Origin) -> (Text, Entry)
     fails NotInFull {
   fields = read_fields(line, above, notation)
-  if first_mark(fields) is some((text, column)) {
-    fail NotInFull { mark: Occurrence { text, line: number, column: column + 1 } }
+  if first_mark(fields) is some(mark) {
+    fail NotInFull { mark: origin.locate(mark.text, mark.line_column) }
   }
 
   if not above.is_top_of_page() {

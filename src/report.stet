@@ -1,4 +1,5 @@
 // Traces each mark that couldn't be filled in back to the unclear marks that it depends on.
+import ./columns { column_after }
 import ./filling { Unfilled }
 import ./matching { Reason }
 
@@ -19,6 +20,24 @@ pub UnclearMark is Shown {
 
 pub fn Occurrence.place(self) -> Text { "{@line}:{@column}" }
 
+// Where some text begins in a list. After a form feed, that may be partway along a line.
+pub data Origin { line: Int = 1, column: Int = 1 }
+
+// Where the text's line with this index begins.
+pub fn Origin.of_row(self, row: Int) -> Origin {
+  if row == 0 { self } else { Origin { line: @line + row } }
+}
+
+// Where the text ends, if these are its lines.
+pub fn Origin.after(self, lines: [Str]) -> Origin {
+  last = @of_row(lines.size - 1)
+  Origin { ..last, column: last.column + column_after(0, lines[lines.size - 1]) }
+}
+
+pub fn Origin.locate(self, text: Str, offset: Int) -> Occurrence {
+  Occurrence { text, line: @line, column: @column + offset }
+}
+
 pub type Report {
   pub readonly unclear: List<UnclearMark>,
   // For each unfilled mark of the last entry, the indexes of the unclear marks that it goes back
@@ -29,10 +48,10 @@ pub type Report {
 pub fn Report.new() -> Report { Report { unclear: [], roots_above: [] } }
 
 // Call this for every entry, in order.
-pub fn Report.add_entry(edit self, line: Int, marks: [Unfilled]) {
+pub fn Report.add_entry(edit self, origin: Origin, marks: [Unfilled]) {
   var roots = List<List<Size>>()
   for unfilled in marks {
-    mark = Occurrence { text: unfilled.text, line, column: unfilled.column + 1 }
+    mark = origin.locate(unfilled.text, unfilled.column)
     roots.push(match unfilled.cause {
       :unclear(reason) => @add_unclear(mark, reason)
       :marks_above(needed) => @add_dependent(mark, needed.flat_map(i => @roots_above[i]))

@@ -67,3 +67,12 @@ test "a mark doesn't reach back past the end of a page of fixed length" {
   paged = Notation([Mark.word(`"`)], lines_per_page: 2)
   expect reports("a\n\"\n\"", paged) == [`3:1: '"' is in the first entry on its page`]
 }
+
+test "a form feed in the middle of a line doesn't restart the reported columns" {
+  unclear = expand_partly("a \"\u{c}b \"", quotes()).unclear
+  expect unclear.map(found => found.mark.place()) == ["1:3", "1:6"]
+}
+
+test "a reported column allows for a tab inside a field" {
+  expect expand_partly("Ann|a\t\"", register()).unclear[0].mark.column == 9
+}

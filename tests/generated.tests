@@ -1,0 +1,169 @@
+// Tries the package's rules on lists made from a few pieces, so that entries often repeat.
+import ditto { Blanks, Fields, Mark, Notation, add_marks, expand, expand_partly }
+import random { Rng }
+import unicode
+
+const words: List<Text> = [
+  "a", "Ely", "Ely,", "Leeds", "Leeds,", "Jonathan", "J.", "東京", "2\"", ",",
+]
+
+const spaces: List<Text> = [" ", " ", " ", " ", "  ", "     ", "\t", "|", " | ", "   |", "\u{a0}"]
+const breaks: List<Text> = ["\n", "\n", "\n", "\n", "\n", "\n", "\r\n", "\n\n", "\n\u{c}", "\u{c}"]
+const mark_texts: List<Text> = ["\"", "\"", "\",", "do.", "—", "—,"]
+
+const marks: List<Mark> = [
+  Mark.word(`"`),
+  Mark.field("do."),
+  Mark.phrase("—", ",."),
+  Mark.field(`"`),
+]
+
+fn pick(edit rng: Rng, choices: [Text]) -> Text { choices[rng.below(choices.size)] }
+
+// Each line is the one before, with a few of its words and spaces changed.
+fn untidy_list(edit rng: Rng, vocabulary: [Text]) -> Text {
+  var list = ""
+  var pieces = List.filled_by(6, _ => pick(edit rng, vocabulary) + pick(edit rng, spaces))
+  for _ in 0..12 {
+    pieces[rng.below(6)] = pick(edit rng, vocabulary) + pick(edit rng, spaces)
+    if rng.below(6) == 0 { list.add(pick(edit rng, spaces)) }
+    line = pieces[..6 - rng.below(3) * rng.below(3)].join("")
+    list.add(if rng.below(4) == 0 { line } else { line.trim_end() })
+    list.add(pick(edit rng, breaks))
+  }
+
+  list
+}
+
+fn some_marks(edit rng: Rng) -> List<Mark> { marks.filter(_ => rng.below(4) > 0) }
+
+test "any full list gets marks that restore it exactly" (seed: Int) {
+  var rng = random.new(seed)
+  list = untidy_list(edit rng, words)
+  notation = Notation(some_marks(edit rng), each(Fields.whole_line, :aligned, :separated_by("|")))
+  expect expand(list, notation) == list
+  expect expand(add_marks(list, notation), notation) == list
+}
+
+test "when blanks repeat, a full list is restored exactly or refused for a blank" (seed: Int) {
+  var rng = random.new(seed)
+  list = untidy_list(edit rng, words)
+  notation = Notation(
+    some_marks(edit rng),
+    each(Fields.aligned, :separated_by("|")),
+    each(Blanks.repeat_leading, :repeat_all),
+  )
+  marked = add_marks(list, notation) catch refusal {
+    expect refusal.mark.text == ""
+    return
+  }
+
+  expect expand(marked, notation) == list
+}
+
+test "every mark that's left is reported, on its own line" (seed: Int) {
+  var rng = random.new(seed)
+  list = untidy_list(edit rng, mark_texts + ["Ely", "Leeds,", "Jonathan"])
+  fields = each(Fields.whole_line, :aligned, :separated_by("|"))
+  blanks = each(Blanks.stay_blank, :repeat_all)
+
+  // Each text is also a word mark, so it's a mark wherever it's a whole word.
+  notation = Notation(marks + [Mark.word("do."), Mark.word("—")], fields, blanks)
+  expansion = expand_partly(list, notation)
+  reported = Set.of(expansion.unclear.flat_map(unclear => unclear.dependents + [unclear.mark]))
+  for row, line in expansion.text.split_text("\n") {
+    spaced = if fields is :separated_by(bar) { line.replace(bar, " ") } else { copy line }
+    for text in mark_texts {
+      expect unicode.words(spaced).count(word => word == text)
+        == reported.count(mark => mark.line == row + 1 and mark.text == text)
+    }
+  }
+}
+
+test "expanding puts one word for each word mark, and changes no other word" (seed: Int) {
+  var rng = random.new(seed)
+  list = untidy_list(edit rng, [`"`, `"`, "a", "Ely", "Jonathan"]).replace("\u{a0}", " ")
+  notation = Notation([Mark.word(`"`)], each(Fields.whole_line, :aligned))
+  expanded = expand_partly(list, notation).text
+  (before, after) = (list.words().list(), expanded.words().list())
+  expect before.size == after.size
+  expect every i, word in before { word == `"` or word == after[i] }
+}
+
+// A register of three columns, in which each cell is blank, a mark or a name.
+type Cell = blank | mark | short | long
+
+table shown(cell: Cell) -> Str {
+  :blank => ""
+  :mark  => "do."
+  :short => "Ely"
+  :long  => "Kings Lynn"
+}
+
+fn printed(row: [Str], fields: Fields) -> Text {
+  if fields is :aligned {
+    row.map(text => text.pad_end(12)).join("").trim_end()
+  } else {
+    row.join("|")
+  }
+}
+
+// A cell once the register is expanded. An unknown one has the line of the mark that it goes back
+// to.
+type Value = known(Cell) | unknown(Int)
+
+// This model works down each column of cells, and knows nothing of text or layout.
+test "a register expands as a plain model says" (rows: List<[Cell; 3]>) {
+  fields = each(Fields.aligned, :separated_by("|"))
+  blanks = each(Blanks.stay_blank, :repeat_all)
+  var values = [Value.known(:blank); 3], list = "", expected = "", links = List<(Int, Int)>()
+  for index, row in rows.filter(row => row.any(cell => cell != :blank)) {
+    line = index + 1
+    for i, cell in row {
+      values[i] = match cell {
+        :mark if values[i] == :known(:blank) => :unknown(line)
+        :mark => values[i]
+        :blank if blanks is :repeat_all => values[i]
+        else => :known(cell)
+      }
+
+      if values[i] is :unknown(root) { links.push((root, line)) }
+    }
+
+    list.add("{printed(row.map(shown), fields)}\n")
+    cells = List.filled_by(3, i => if values[i] is :known(cell) { cell } else { row[i] })
+    expected.add("{printed(cells.map(shown), fields)}\n")
+  }
+
+  expansion = expand_partly(list, Notation([Mark.field("do.")], fields, blanks))
+  expect expansion.text == expected
+  reported = expansion.unclear.flat_map(unclear => {
+    (unclear.dependents + [unclear.mark]).map(mark => (unclear.mark.line, mark.line))
+  })
+
+  expect reported.sorted() == links.sorted()
+}
+
+test "every repeated field of a register gets a mark, except at the top of a page" (
+  rows: List<[Cell; 3]>,
+) {
+  fields = each(Fields.aligned, :separated_by("|"))
+  full = rows
+    .map(row => row.map(cell => if cell is :mark { Cell.long } else { cell }))
+    .filter(row => row.any(cell => cell != :blank))
+  var list = "", expected = ""
+  for index, row in full {
+    marked = List.filled_by(3, i => {
+      if index % 4 > 0 and row[i] != :blank and row[i] == full[index - 1][i] {
+        Cell.mark
+      } else {
+        row[i]
+      }
+    })
+
+    list.add("{printed(row.map(shown), fields)}\n")
+    expected.add("{printed(marked.map(shown), fields)}\n")
+  }
+
+  expect add_marks(list, Notation([Mark.field("do.")], fields, lines_per_page: 4)) == expected
+}
