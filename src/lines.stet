@@ -124,8 +124,8 @@ fn read_words(field: Str, origin: Int) -> Field {
   loop {
     decreases rest.size
 
-    (space, after_space) = unicode.split_prefix_where(rest, c => c.is_space())
-    (text, after_word) = unicode.split_prefix_where(after_space, c => not c.is_space())
+    (space, after_space) = unicode.split_prefix_where(rest, parts_words)
+    (text, after_word) = unicode.split_prefix_where(after_space, c => not parts_words(c))
     if text.is_empty() {
       return Field { words, trailing: space, end: column_after(column, space), origin }
     }
@@ -138,6 +138,9 @@ fn read_words(field: Str, origin: Int) -> Field {
     rest = after_word
   }
 }
+
+// A file's byte order mark isn't part of its first word, or a mark would copy it down the list.
+fn parts_words(c: Char) -> Bool { c.is_space() or c == '\u{feff}' }
 
 fn find_marks(edit words: [Word], marks: [Mark]) {
   var position: Position = if words.size == 1 { :alone } else { :leading }

@@ -76,3 +76,7 @@ test "a form feed in the middle of a line doesn't restart the reported columns" 
 test "a reported column allows for a tab inside a field" {
   expect expand_partly("Ann|a\t\"", register()).unclear[0].mark.column == 9
 }
+
+test "a byte order mark isn't copied down" {
+  expect expand("\u{feff}Ann|1\ndo.|2", register()) == "\u{feff}Ann|1\nAnn|2"
+}
