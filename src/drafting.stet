@@ -12,6 +12,7 @@ import ./phrases { phrase_size }
 pub type WordMarks = counted_or_beneath | beneath_only | no_words
 
 pub fn draft(fields: [Field], above: [Field], notation: Notation, word_marks: WordMarks) -> Text {
+  last_with_text = fields.find_last_where(field => not field.words.is_empty())
   var pen = Pen {}, is_leading = true
   for i, matched in match_fields(fields, above, notation.fields) {
     field = fields[i]
@@ -19,7 +20,7 @@ pub fn draft(fields: [Field], above: [Field], notation: Notation, word_marks: Wo
     if i > 0 and notation.fields is :separated_by(separator) { pen.start_field(separator) }
 
     is_repeat = not field.words.is_empty() and spelled(field.words) == spelled(source)
-    is_only_text_left = is_leading and fields[i + 1..].all(later => later.words.is_empty())
+    is_only_text_left = is_leading and last_with_text == i
     if is_repeat and repeats(notation.blanks, i, is_leading) and not is_only_text_left {
       pen.holds_column = true
     } else {

@@ -48,5 +48,6 @@ fn may_run_on(word: Str, next: Str) -> Bool {
 fn size_by_column(following: [Word], above: [Word]) -> Size? {
   next = try following.first()
   if not next.is_padded() { return none }
-  1 + try above[1..].find_where(word => word.span.start == next.span.start)
+  size = above.partition_point(word => word.span.start < next.span.start)
+  if size > 0 and above.get(size)?.span.start == next.span.start { size } else { none }
 }

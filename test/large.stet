@@ -1,0 +1,33 @@
+// Checks that long lists, long lines and long chains of unclear marks are handled in good time.
+import ditto { Mark, Notation }
+
+const marks: List<Mark> = [Mark.word(`"`), Mark.field("do."), Mark.phrase("—")]
+const size = 100_000
+
+fn main() {
+  var schedule = ""
+  for i in 0..size {
+    schedule.add("Day {(i / 50).zero_pad(4)}  {i.zero_pad(6)}  Leeds, City Station  bay {i % 7}\n")
+  }
+
+  check_round_trip("many lines", schedule, Notation(marks, :aligned))
+  check_round_trip("many words", long_lines("word "), Notation(marks))
+  check_round_trip("many phrases", long_lines("phrase,  "), Notation(marks))
+  check_round_trip("many columns", long_lines("field  "), Notation(marks, :aligned, :repeat_all))
+  check_round_trip("many blanks", long_lines("|"), Notation(marks, :separated_by("|")))
+
+  unclear = ditto.expand_partly("do.\n".repeat(size), Notation(marks)).unclear
+  if unclear.map(mark => mark.dependents.size) != [size - 1] { panic("the chain was lost") }
+}
+
+fn long_lines(piece: Str) -> Text {
+  "{piece.repeat(size)}the first\n{piece.repeat(size)}the second"
+}
+
+fn check_round_trip(name: Str, full: Str, notation: Notation) {
+  start = Clock.monotonic()
+  marked = ditto.add_marks(full, notation)
+  if marked == full { panic("no marks were added") }
+  if ditto.expand(marked, notation) != full { panic("the list wasn't restored") }
+  Console.print("{name}: {Clock.monotonic() - start}")
+}
