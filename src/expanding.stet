@@ -1,6 +1,8 @@
 // Fills in the marks of a whole list.
+import ../proofs/lemmas { splits_at_byte }
 import ./filling { Entry, fill }
 import ./notation { Notation, form_feed }
+import ./reading { last_entry, lines_of, list_reads_as, reading, section_reads_as, sections_of }
 import ./report { Origin, Report, UnclearMark }
 
 // A list with as many marks filled in as can be. The others are still in text, and unclear names
@@ -8,25 +10,57 @@ import ./report { Origin, Report, UnclearMark }
 pub data Expansion { text: Text, unclear: List<UnclearMark> }
 
 pub fn expand(list: Str, notation: Notation) -> Expansion {
+  claim every full: Text {
+    if list_reads_as(list, full, notation) { result.text == full and result.unclear.is_empty() }
+  }
+
+  proof splits_at_byte(list, form_feed)
   var sections = List<Text>(), report = Report(), origin = Origin {}
-  for section in list.split_text(form_feed) {
-    lines = section.split_text("\n")
-    sections.push(expand_section(lines, notation, origin, edit report).join("\n"))
-    origin = origin.after(lines)
+  for at, section in list.split_text(form_feed) {
+    invariant sections.size == at
+    invariant every full: Text {
+      if list_reads_as(list, full, notation) {
+        sections == sections_of(full)[..at] and report.unclear.is_empty()
+      }
+    }
+
+    sections.push(expand_section(section, notation, edit origin, edit report))
+  }
+
+  prove every full: Text { sections_of(full).join(form_feed) == full } by {
+    parts_rejoin(full, sections_of(full), form_feed)
   }
 
   Expansion { text: sections.join(form_feed), unclear: report.unclear }
 }
 
-// A section is the lines between two form feeds.
+// A section is the text between two form feeds. This moves origin from its start to its end.
 fn expand_section(
-  lines: [Str],
+  section: Str,
   notation: Notation,
-  origin: Origin,
+  edit origin: Origin,
   edit report: Report,
-) -> List<Text> {
+) -> Text {
+  claim every full: List<u8> {
+    if section_reads_as(section, full, notation) {
+      result == full and report.unclear == old report.unclear
+    }
+  }
+
+  proof splits_at_byte(section, "\n")
+  lines = section.split_text("\n")
   var expanded = List<Text>(), above = Entry {}
   for row, line in lines {
+    invariant expanded.size == row
+    invariant last_entry(lines[..row], notation) == above
+    invariant every i in 0..row {
+      if reading(lines[..i], lines[i], notation) is some(text) { expanded[i] == text }
+    }
+
+    invariant if every i in 0..row { reading(lines[..i], lines[i], notation) is not none } {
+      report.unclear == old report.unclear
+    }
+
     if notation.starts_page(row) { above = Entry {} }
     if line.is_blank() {
       expanded.push(line)
@@ -37,5 +71,13 @@ fn expand_section(
     }
   }
 
-  expanded
+  origin = origin.after(lines)
+  prove every full: List<u8> {
+    if section_reads_as(section, full, notation) { expanded.join("\n") == full }
+  } by {
+    prove expanded == lines_of(full)
+    parts_rejoin(full, expanded, "\n")
+  }
+
+  expanded.join("\n")
 }

@@ -25,6 +25,11 @@ pub fn read_fields(line: Str, above: Entry, notation: Notation) -> List<Field> {
 }
 
 pub fn fill(line: Str, above: Entry, notation: Notation) -> Entry {
+  // A line with no marks is left exactly as it is.
+  claim if first_mark(read_fields(line, above, notation)) is none {
+    result.text == line and result.unfilled.is_empty()
+  }
+
   var fields = read_fields(line, above, notation)
   if first_mark(fields) is none { return Entry { text: line, fields } }
   if notation.fields is :aligned { fields = rejoin_fields(fields, above.fields, notation.marks) }

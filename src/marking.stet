@@ -1,8 +1,12 @@
 // Adds marks to a full list, using only those that read back as what they replaced.
+import ../proofs/lemmas { join_lacks, one_more_line, parts_lack, split_undoes_join, splits_at_byte }
 import ./drafting { WordMarks, draft }
 import ./filling { Entry, fill, read_fields }
 import ./lines { first_mark }
 import ./notation { Notation, form_feed }
+import ./reading {
+  entry_of, is_blank, last_entry, lines_read_as, list_reads_as, section_reads_as, sections_of,
+}
 import ./report { Occurrence, Origin }
 
 // The list already has text that would be read as a mark, or a blank that would be filled in, so
@@ -17,36 +21,112 @@ pub NotInFull is Shown {
 }
 
 pub fn add_marks(list: Str, notation: Notation) -> Text fails NotInFull {
+  claim if succeeds { list_reads_as(result, list, notation) }
+
+  proof splits_at_byte(list, form_feed)
+  proof parts_lack(list, '\u{c}', '\u{c}')
   var sections = List<Text>(), origin = Origin {}
-  for section in list.split_text(form_feed) {
-    lines = section.split_text("\n")
-    sections.push(mark_section(lines, notation, origin).join("\n"))
-    origin = origin.after(lines)
+  for at, section in list.split_text(form_feed) {
+    invariant sections.size == at
+    invariant every i in 0..at {
+      section_reads_as(sections[i], sections_of(list)[i], notation)
+    }
+
+    invariant every marked in sections { not marked.has('\u{c}') }
+
+    sections.push(mark_section(section, notation, edit origin))
   }
 
+  proof split_undoes_join(sections, form_feed)
   sections.join(form_feed)
 }
 
-// A section is the lines between two form feeds.
-fn mark_section(lines: [Str], notation: Notation, origin: Origin) -> List<Text> fails NotInFull {
+// A section is the text between two form feeds. This moves origin from its start to its end.
+fn mark_section(section: Str, notation: Notation, edit origin: Origin) -> Text fails NotInFull {
+  proved require not section.has('\u{c}')
+  claim if succeeds {
+    section_reads_as(result, section, notation) and not result.has('\u{c}')
+  }
+
+  proof splits_at_byte(section, "\n")
+  proof parts_lack(section, '\n', '\n')
+  proof parts_lack(section, '\n', '\u{c}')
+  lines = section.split_text("\n")
+  marked = mark_lines(lines, notation, origin)
+  origin = origin.after(lines)
+  proof split_undoes_join(marked, "\n")
+  proof join_lacks(marked, "\n", '\u{c}')
+  marked.join("\n")
+}
+
+fn mark_lines(lines: [Str], notation: Notation, origin: Origin) -> List<Text> fails NotInFull {
+  proved require every line in lines { is_unbroken(line) }
+  claim if succeeds {
+    lines_read_as(result, lines, notation) and every line in result { is_unbroken(line) }
+  }
+
+  // The first entry on each page is written in full.
+  claim if succeeds {
+    every i in 0..lines.size {
+      if opens_page(lines, i, notation) { result[i] == lines[i] }
+    }
+  }
+
   var marked = List<Text>(), above = Entry {}
   for row, line in lines {
-    if notation.starts_page(row) { above = Entry {} }
-    if line.is_blank() {
-      marked.push(line)
-    } else {
-      (text, entry) = mark_line(line, above, notation, origin.of_row(row))
-      marked.push(text)
-      above = entry
+    invariant marked.size == row
+    invariant last_entry(marked, notation) == above
+    invariant lines_read_as(marked, lines[..row], notation)
+    invariant every text in marked { is_unbroken(text) }
+    invariant if opens_page(lines, row, notation) {
+      notation.starts_page(row) or above.is_top_of_page()
     }
+
+    invariant every i in 0..row {
+      if opens_page(lines, i, notation) { marked[i] == lines[i] }
+    }
+
+    if notation.starts_page(row) { above = Entry {} }
+    prove is_blank(line) == line.is_blank()
+    text: Text = if line.is_blank() {
+      line
+    } else {
+      mark_line(line, edit above, notation, origin.of_row(row))
+    }
+
+    prove is_blank(text) == line.is_blank()
+    proof one_more_line(marked, lines[..row], text, line, notation)
+    prove lines[..row] + [line] == lines[..row + 1]
+    spec earlier = marked
+    marked.push(text)
+    prove marked[..row] == earlier
   }
 
   marked
 }
 
-// Returns the line to write, and the entry that a reader makes of it.
-fn mark_line(line: Str, above: Entry, notation: Notation, origin: Origin) -> (Text, Entry)
+// Whether only blank lines come between the top of a page and this row.
+spec fn opens_page(lines: [Str], row: Int, notation: Notation) -> Bool {
+  decreases row
+
+  if row <= 0 or row > lines.size { return row == 0 }
+  if notation.lines_per_page is some(length) and row % length == 0 { return true }
+  is_blank(lines[row - 1]) and opens_page(lines, row - 1, notation)
+}
+
+// Returns the line to write, and replaces above with the entry that a reader makes of it.
+fn mark_line(line: Str, edit above: Entry, notation: Notation, origin: Origin) -> Text
     fails NotInFull {
+  // A line is refused only if it already has a mark.
+  claim fails == (first_mark(read_fields(line, old above, notation)) is not none)
+  claim if succeeds {
+    entry_of(result, old above, notation) == above
+      and above.text == line
+      and above.unfilled.is_empty()
+  }
+
+  claim if succeeds and result != line { is_one_entry(result) and not (old above).is_top_of_page() }
+
   fields = read_fields(line, above, notation)
   if first_mark(fields) is some(mark) {
     fail NotInFull { mark: origin.locate(mark.text, mark.line_column) }
@@ -54,17 +134,21 @@ fn mark_line(line: Str, above: Entry, notation: Notation, origin: Origin) -> (Te
 
   if not above.is_top_of_page() {
     for word_marks in WordMarks.all {
+      invariant above == old above
+
       text = draft(fields, above.fields, notation, word_marks)
       entry = fill(text, above, notation)
       if entry.text == line and entry.unfilled.is_empty() and is_one_entry(text) {
-        return (text, entry)
+        above = entry
+        return text
       }
     }
   }
 
-  (line, fill(line, above, notation))
+  above = fill(line, above, notation)
+  line
 }
 
-fn is_one_entry(text: Str) -> Bool {
-  not text.is_blank() and not text.contains("\n") and not text.contains(form_feed)
-}
+fn is_one_entry(text: Str) -> Bool { not text.is_blank() and is_unbroken(text) }
+
+fn is_unbroken(text: Str) -> Bool { not text.has('\n') and not text.has('\u{c}') }

@@ -49,6 +49,8 @@ pub fn Report.new() -> Report { Report { unclear: [], roots_above: [] } }
 
 // Call this for every entry, in order.
 pub fn Report.add_entry(edit self, origin: Origin, marks: [Unfilled]) {
+  claim if marks.is_empty() { @unclear == old @unclear }
+
   var roots = List<List<Size>>()
   for unfilled in marks {
     mark = origin.locate(unfilled.text, unfilled.column)

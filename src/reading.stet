@@ -1,0 +1,67 @@
+// What it means for a marked list to read as a full one. Adding marks and expanding them each make
+// their claims in these terms, and proved.stet puts the two together. None of this is ever run.
+import ./filling { Entry, fill }
+import ./notation { Notation }
+
+pub spec fn sections_of(list: [u8]) -> [[u8]] { list.parts('\u{c}') }
+
+pub spec fn lines_of(section: [u8]) -> [[u8]] { section.parts('\n') }
+
+pub spec fn list_reads_as(marked: [u8], full: [u8], notation: Notation) -> Bool {
+  sections_of(marked).size == sections_of(full).size and every i in 0..sections_of(full).size {
+    section_reads_as(sections_of(marked)[i], sections_of(full)[i], notation)
+  }
+}
+
+pub spec fn section_reads_as(marked: [u8], full: [u8], notation: Notation) -> Bool {
+  opaque
+  lines_read_as(lines_of(marked), lines_of(full), notation)
+}
+
+pub spec fn lines_read_as(marked: [[u8]], full: [[u8]], notation: Notation) -> Bool {
+  marked.size == full.size
+    and every i in 0..full.size { reading(marked[..i], marked[i], notation) == full[i] }
+}
+
+// What a line expands to after the earlier lines of its section, or none if any mark in it is left.
+pub spec fn reading(earlier: [[u8]], line: [u8], notation: Notation) -> [u8]? {
+  if is_blank(line) { return line }
+  above = try if notation.starts_page(earlier.size) {
+    some(Entry {})
+  } else {
+    last_entry(earlier, notation)
+  }
+
+  entry = try entry_of(line, above, notation)
+  if entry.unfilled.is_empty() { entry.text.bytes } else { none }
+}
+
+// The last entry on the page that these lines end on.
+pub spec fn last_entry(lines: [[u8]], notation: Notation) -> Entry? {
+  decreases lines.size
+
+  line = lines.last() else return Entry {}
+  earlier = lines[..lines.size - 1]
+  above = try if notation.starts_page(earlier.size) {
+    some(Entry {})
+  } else {
+    last_entry(earlier, notation)
+  }
+
+  if is_blank(line) { above } else { entry_of(line, above, notation) }
+}
+
+pub spec fn is_blank(line: [u8]) -> Bool {
+  opaque
+  if not is_utf8(line) { return false }
+  text: Str = line
+  text.is_blank()
+}
+
+pub spec fn entry_of(line: [u8], above: Entry, notation: Notation) -> Entry? {
+  opaque
+  if is_utf8(line) { filled(line, above, notation) } else { none }
+}
+
+// To a proof, this is none if the call doesn't return.
+fn filled(line: Str, above: Entry, notation: Notation) -> Entry? { fill(line, above, notation) }
