@@ -17,7 +17,6 @@ pub fn expand(list: Str, notation: Notation) -> Expansion {
   proof splits_at_byte(list, form_feed)
   var sections = List<Text>(), report = Report(), origin = Origin {}
   for at, section in list.split_text(form_feed) {
-    invariant sections.size == at
     invariant every full: Text {
       if list_reads_as(list, full, notation) {
         sections == sections_of(full)[..at] and report.unclear.is_empty()
@@ -27,9 +26,7 @@ pub fn expand(list: Str, notation: Notation) -> Expansion {
     sections.push(expand_section(section, notation, edit origin, edit report))
   }
 
-  prove every full: Text { sections_of(full).join(form_feed) == full } by {
-    parts_rejoin(full, sections_of(full), form_feed)
-  }
+  prove every full: Text { sections_of(full).join(form_feed) == full }
 
   Expansion { text: sections.join(form_feed), unclear: report.unclear }
 }

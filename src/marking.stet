@@ -1,5 +1,5 @@
 // Adds marks to a full list, using only those that read back as what they replaced.
-import ../proofs/lemmas { join_lacks, one_more_line, parts_lack, split_undoes_join, splits_at_byte }
+import ../proofs/lemmas { one_more_line, splits_at_byte }
 import ./drafting { WordMarks, draft }
 import ./filling { Entry, fill, read_fields }
 import ./lines { first_mark }
@@ -24,7 +24,6 @@ pub fn add_marks(list: Str, notation: Notation) -> Text fails NotInFull {
   claim if succeeds { list_reads_as(result, list, notation) }
 
   proof splits_at_byte(list, form_feed)
-  proof parts_lack(list, '\u{c}', '\u{c}')
   var sections = List<Text>(), origin = Origin {}
   for at, section in list.split_text(form_feed) {
     invariant sections.size == at
@@ -37,7 +36,6 @@ pub fn add_marks(list: Str, notation: Notation) -> Text fails NotInFull {
     sections.push(mark_section(section, notation, edit origin))
   }
 
-  proof split_undoes_join(sections, form_feed)
   sections.join(form_feed)
 }
 
@@ -49,13 +47,9 @@ fn mark_section(section: Str, notation: Notation, edit origin: Origin) -> Text f
   }
 
   proof splits_at_byte(section, "\n")
-  proof parts_lack(section, '\n', '\n')
-  proof parts_lack(section, '\n', '\u{c}')
   lines = section.split_text("\n")
   marked = mark_lines(lines, notation, origin)
   origin = origin.after(lines)
-  proof split_undoes_join(marked, "\n")
-  proof join_lacks(marked, "\n", '\u{c}')
   marked.join("\n")
 }
 
@@ -75,15 +69,12 @@ fn mark_lines(lines: [Str], notation: Notation, origin: Origin) -> List<Text> fa
   var marked = List<Text>(), above = Entry {}
   for row, line in lines {
     invariant marked.size == row
+
+    // A reader of what's been written has the same entry above, and has restored each line so far.
     invariant last_entry(marked, notation) == above
-    invariant lines_read_as(marked, lines[..row], notation)
-    invariant every text in marked { is_unbroken(text) }
+      and lines_read_as(marked, lines[..row], notation)
     invariant if opens_page(lines, row, notation) {
       notation.starts_page(row) or above.is_top_of_page()
-    }
-
-    invariant every i in 0..row {
-      if opens_page(lines, i, notation) { marked[i] == lines[i] }
     }
 
     if notation.starts_page(row) { above = Entry {} }
@@ -96,7 +87,6 @@ fn mark_lines(lines: [Str], notation: Notation, origin: Origin) -> List<Text> fa
 
     prove is_blank(text) == line.is_blank()
     proof one_more_line(marked, lines[..row], text, line, notation)
-    prove lines[..row] + [line] == lines[..row + 1]
     spec earlier = marked
     marked.push(text)
     prove marked[..row] == earlier
@@ -134,8 +124,6 @@ fn mark_line(line: Str, edit above: Entry, notation: Notation, origin: Origin) -
 
   if not above.is_top_of_page() {
     for word_marks in WordMarks.all {
-      invariant above == old above
-
       text = draft(fields, above.fields, notation, word_marks)
       entry = fill(text, above, notation)
       if entry.text == line and entry.unfilled.is_empty() and is_one_entry(text) {
