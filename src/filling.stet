@@ -119,10 +119,11 @@ fn Filler.add_word(edit self, take word: Word, is_filled: Bool) {
     word.space = " ".repeat(room)
   } else if word.space.is_empty() {
     word.space = " ".repeat(max(room, field_gap))  // It fills a blank among aligned columns.
+  } else if (is_filled or @is_after_mark) and not @words.is_empty() {
+    // This is a mark's own padding. Any that stayed inside an aligned field would split it in two.
+    word.space = resized(word.space, if @is_aligned { 1 } else { max(room, 1) })
   } else {
-    // Only the padding around a mark may close up altogether.
-    may_close = (is_filled or @is_after_mark) and not @words.is_empty()
-    word.space = resized(word.space, max(room, if may_close { 1 } else { field_gap }))
+    word.space = resized(word.space, max(room, field_gap))
   }
 
   @push(word)

@@ -27,6 +27,12 @@ test "columns stay in line whether the mark is shorter or longer than its source
   expect filled(["| Leeds | 4   |", "|  do.  | do. |"], :separated_by("|")) == "| Leeds | 4 |"
 }
 
+test "a word mark's padding doesn't split an aligned field" {
+  above = `Robert Smith   12`
+  below = `Mary     "     14`
+  expect filled([above, below], :aligned) == "Mary Smith     14"
+}
+
 test "fields stay apart when there's no room" {
   expect filled(["Kings Cross  4", "do.  5"], :aligned) == "Kings Cross  5"
 }
