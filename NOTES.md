@@ -10,3 +10,20 @@
 3. A mark with no clear source is never guessed at. It stays as it is, and I'm told of it and of each later mark that depends on it.
 4. A blank field stays blank, unless I declared that it repeats.
 5. Expanding changes only the marks and the padding that keeps columns in line.
+
+## Other rules
+- A line of only whitespace isn't an entry. Marks look past it, and it counts toward `lines_per_page`.
+- A form feed restarts the count of a page's lines. Running heads aren't recognized, so one counts as its page's first entry.
+- A mark under a blank field is reported, since it may mean either the blank or the last value before it.
+- A blank that's declared to repeat stays blank under another blank, and in a page's first entry. Under an unfilled mark it stays blank, and is reported as a dependent with no text.
+- `add_marks` refuses a list with a true blank that `expand` would fill in.
+- A mark that depends on several unclear marks is listed under each.
+- Reports count lines by line feeds, and columns as a terminal shows them, with a tab stop every 8. Both start at 1.
+- The punctuation that may follow a mark is one of `, ; : .`, or one of a phrase mark's own endings. It replaces the source's, apart from an abbreviation's period.
+- A phrase mark under the same mark stands for the same phrase.
+- Where no punctuation ends a phrase, columns may. Failing that, the phrase is the rest of the field if that's one word, or the mark has punctuation, or nothing follows the mark. Otherwise it's reported.
+- A period after one or two letters and before another word, as in "F. Scott", is no clear end for a phrase. Such a mark is reported, and `add_marks` writes the phrase in full.
+- Among aligned fields, columns win over an equal count, since blanks make counts unreliable. Lines whose gaps are all alike are counted.
+- A separated field's columns are counted from its separator.
+- Two or more spaces are padding, which grows or shrinks to keep what follows in its column. Tabs and line endings are kept.
+- For a repeat, `add_marks` prefers a declared blank, then a field mark, then phrase marks, then word marks. It uses no mark that's wider than what it replaces, and never blanks a whole entry.
