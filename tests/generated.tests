@@ -61,6 +61,32 @@ test "when blanks repeat, a full list is restored exactly or refused for a blank
   expect expand(marked, notation) == list
 }
 
+test "any marks and separator either restore a list, or refuse it at one of its marks" (
+  texts: [Text; 5],
+  seed: Int,
+) {
+  var rng = random.new(seed)
+  odd_marks: List<Mark> = [
+    Mark.word(texts[0]),
+    Mark.field(texts[1]),
+    Mark.phrase(texts[2], texts[3]),
+  ]
+  notation = Notation(
+    odd_marks,
+    each(Fields.aligned, :separated_by(texts[4]), :separated_by("  ")),
+  ) catch _ {
+    return
+  }
+
+  list = untidy_list(edit rng, words + [texts[3], texts[4], "\u{200b}", "e\u{301}"])
+  marked = add_marks(list, notation) catch refusal {
+    expect odd_marks.any(mark => refusal.mark.text.starts_with(mark.text))
+    return
+  }
+
+  expect expand(marked, notation) == list
+}
+
 test "every mark that's left is reported, on its own line" (seed: Int) {
   var rng = random.new(seed)
   list = untidy_list(edit rng, mark_texts + ["Ely", "Leeds,", "Jonathan"])
