@@ -13,7 +13,7 @@
 
 ## Other rules
 - A line of only whitespace isn't an entry. Marks look past it, and it counts toward `lines_per_page`.
-- A form feed restarts the count of a page's lines. Running heads aren't recognized, so one counts as its page's first entry.
+- A form feed restarts the count of a page's lines, and the rest of its own line is the first. Running heads aren't recognized, so one counts as its page's first entry.
 - A mark under a blank field is reported, since it may mean either the blank or the last value before it.
 - A blank that's declared to repeat stays blank under another blank, and in a page's first entry. Under an unfilled mark it stays blank, and is reported as a dependent with no text.
 - `add_marks` refuses a list with a true blank that `expand` would fill in.

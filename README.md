@@ -55,7 +55,7 @@ Fields are matched with those of the entry above, and then words within their fi
 ## What's proved and what's tested
 `add_marks` reads each marked line back on every call, and uses fewer marks if the line wouldn't be restored. With that check in place, these are proved for every call that returns:
 - If `add_marks` accepts a list, `expand` with the same notation succeeds and restores it byte for byte (proved.stet).
-- Among the lines that `add_marks` writes, the first entry on each page is unchanged. Dividing the list at its form feeds is only tested.
-- A line in which no mark is found is neither refused by `add_marks` nor changed by `expand`, and a blank is never taken for a mark under `:stay_blank`. Finding all the marks is only tested.
+- When the lines between two form feeds are marked, the first entry on each page is left as it was. Cutting the list into those lines is only tested.
+- When one line is read, no blank is taken for a mark under `:stay_blank`. If no mark is found, the line expands to itself and isn't refused. Finding all the marks is only tested.
 
 The rest is only tested, with examples, generated lists and a plain model of a register: which words a mark stands for, which repeats get marks, which declared blanks repeat, the padding, and the report of unclear marks and their dependents. Some indexes and sums are checked at run time. test/large.stet tries lists of 100,000 lines, and lines of 100,000 words.
