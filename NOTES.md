@@ -20,7 +20,7 @@
 - A mark that depends on several unclear marks is listed under each.
 - Reports count lines by line feeds, and columns as a terminal shows them, with a tab stop every 8. Both start at 1.
 - The punctuation that may follow a mark is one of `, ; : .`, or one of a phrase mark's own endings. It replaces the source's, apart from an abbreviation's period.
-- A phrase mark under the same mark stands for the same phrase.
+- A phrase mark under the same mark stands for the same phrase, so counting goes on past it even if that phrase is unknown. After any other unfilled phrase mark, a mark that no column makes clear depends on that one.
 - Where no punctuation ends a phrase, columns may. Failing that, the phrase is the rest of the field if that's one word, or the mark has punctuation, or nothing follows the mark. Otherwise it's reported.
 - A period after one or two letters and before another word, as in "F. Scott", is no clear end for a phrase. Such a mark is reported, and `add_marks` writes the phrase in full.
 - Among aligned fields, columns win over an equal count, since blanks make counts unreliable. Lines whose gaps are all alike are counted.

@@ -19,15 +19,20 @@ pub fn find_sources(words: [Word], above: [Word], unfilled_count: Size) -> List<
   if above.is_empty() { return without_source(words, :unclear(:nothing_above)) }
   if words.any(word => word.is_field_mark()) { return [copy_of(above, 0, above.size)] }
 
-  var sources = List<Source>(), used = 0
+  var sources = List<Source>(), used = 0, next_unfilled = unfilled_count
   for i, word in words {
     if not word.is_phrase_mark() { break }
     source = phrase_source(word, words[i + 1..], above, used)
     sources.push(source)
-    :words(_, end) =
-      source else return sources + after_unknown_phrase(words[i..], above, used, unfilled_count)
-
-    used = end
+    if source is :words(_, end) {
+      used = end
+    } else if above.get(used)?.ditto?.meaning == word.ditto?.meaning {
+      // It stands for just what the unfilled mark above it does, so counting can go on.
+      used += 1
+      next_unfilled += 1
+    } else {
+      return sources + after_unknown_phrase(words[i..], above, used, next_unfilled)
+    }
   }
 
   sources + word_sources(words[sources.size..], above, used)

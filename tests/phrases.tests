@@ -68,3 +68,22 @@ test "a phrase may lead any field" {
   expect expand("1|Smith, Ann\n2|—, Bob", Notation([Mark.phrase("—")], :separated_by("|")))
     == "1|Smith, Ann\n2|Smith, Bob"
 }
+
+test "marks after a dash under an unclear dash depend on their own sources" {
+  expect expand_partly("—, —, \" red\n—, —, \" green", index()).unclear.map(mark => "{mark}") == [
+    "1:1: '—,' is in the first entry on its page (needed by 2:1)",
+    "1:4: '—,' is in the first entry on its page (needed by 2:4)",
+    `1:7: '"' is in the first entry on its page (needed by 2:7)`,
+  ]
+
+  expect expand_partly("—, Ann, 3\n—, —, 4", index()).text == "—, Ann, 3\n—, Ann, 4"
+}
+
+test "a mark after a phrase of unknown length depends on that phrase, unless its column is clear" {
+  above = `", John    Leeds`
+  (below, filled, dependents) =
+    each((`—, Mary      "`, `—, Mary    Leeds`, 1), (`—, Mary "`, `—, Mary "`, 2))
+  expansion = expand_partly("{above}\n{below}", index())
+  expect expansion.text == "{above}\n{filled}"
+  expect expansion.unclear.map(mark => mark.dependents.size) == [dependents]
+}

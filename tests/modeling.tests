@@ -1,0 +1,41 @@
+// What the plain models share. A model works on cells, words or phrases, and calls none of the
+// package's code.
+import ditto { Fields, Occurrence, Reason, UnclearMark }
+
+// What a cell, a word or a phrase holds once it's expanded. An unknown one has the unclear marks
+// that it goes back to.
+pub type Value = known(Text) | unknown(List<Occurrence>)
+
+// The report that a model expects.
+pub data Ledger { unclear: List<UnclearMark> = [] }
+
+pub fn Ledger.no_source(edit self, mark: Occurrence, reason: Reason) -> Value {
+  @unclear.push(UnclearMark { mark, reason })
+  :unknown([mark])
+}
+
+// Returns the value of a mark that repeats source.
+pub fn Ledger.repeat(edit self, mark: Occurrence, source: Value) -> Value {
+  for edit unclear in @unclear {
+    if source is :unknown(roots) and roots.has(unclear.mark) { unclear.dependents.push(mark) }
+  }
+
+  source
+}
+
+// What expanding writes where this text was given.
+pub fn Value.or_given(self, given: Str) -> Text {
+  if self is :known(text) { text } else { given }
+}
+
+// The mark, if it's written next on this line. These lists have no wide characters or tabs.
+pub fn occurrence(mark: Str, line_number: Int, line_so_far: Str) -> Occurrence {
+  Occurrence { text: mark, line: line_number, column: line_so_far.char_count() + 1 }
+}
+
+// Each layout, with a first field to put before the one that's modeled.
+pub const layouts: List<(Fields, Text)> = [
+  (:whole_line, ""),
+  (:separated_by("|"), "7|"),
+  (:aligned, "7  "),
+]

@@ -1,0 +1,67 @@
+// Compares phrase marks with a model of an index, whose entries are lists of phrases.
+import ditto { Mark, Notation, expand_partly }
+
+import ./modeling { Ledger, Value, layouts, occurrence }
+
+table Phrase | text: Str {
+  short      | "Ely"
+  long       | "Apples"
+  two_words  | "van Dyke"
+}
+
+type DashCount = Int where 0 <= it <= 3
+type Phrases = List<Phrase> where 1 <= it.size <= 3
+
+// Some dashes, as "—" or "—,", and then phrases that are written out.
+data MarkedEntry { dashes: DashCount, has_commas: Bool, phrases: Phrases }
+
+const page_length = 6
+
+test "an index expands as a plain model says" (entries: List<MarkedEntry>) {
+  (fields, first_field) = each(layouts)
+  var ledger = Ledger {}, above = List<Value>(), list = "", expected = ""
+  for row, entry in entries {
+    dash = if entry.has_commas { "—," } else { "—" }
+    var values = List<Value>(), line = copy first_field, lost: Value? = none
+    for i in 0..entry.dashes {
+      mark = occurrence(dash, row + 1, line)
+      line.add("{dash} ")
+      if row % page_length == 0 {
+        values.push(ledger.no_source(mark, :first_on_page))
+      } else if lost is some(earlier) {
+        values.push(ledger.repeat(mark, earlier))
+      } else if i >= above.size {
+        lost = ledger.no_source(mark, :nothing_above)
+        values.push(:unknown([mark]))
+      } else if not entry.has_commas and has_no_end(above[i]) {
+        lost = ledger.no_source(mark, :phrase_has_no_end)
+        values.push(:unknown([mark]))
+      } else {
+        values.push(
+          ledger.repeat(mark, if entry.has_commas { with_comma(above[i]) } else { above[i] })
+        )
+      }
+    }
+
+    for i, phrase in entry.phrases {
+      values.push(:known(if i + 1 < entry.phrases.size { "{phrase.text}," } else { phrase.text }))
+    }
+
+    list.add("{line}{entry.phrases.map(phrase => phrase.text).join(", ")}\n")
+    expected.add("{first_field}{values.map(value => value.or_given(dash)).join(" ")}\n")
+    above = values
+  }
+
+  expansion = expand_partly(list, Notation([Mark.phrase("—")], fields, lines_per_page: page_length))
+  expect expansion.text == expected
+  expect expansion.unclear == ledger.unclear
+}
+
+// With no comma on either line, a dash could stand for one of these words or for all of them.
+fn has_no_end(phrase: Value) -> Bool {
+  phrase is :known(text) and text.has(' ') and not text.ends_with(",")
+}
+
+fn with_comma(phrase: Value) -> Value {
+  if phrase is :known(text) { :known("{text.trim_suffix(",")},") } else { phrase }
+}
