@@ -26,4 +26,4 @@
 - Among aligned fields, columns win over an equal count, since blanks make counts unreliable. Lines whose gaps are all alike are counted.
 - A separated field's columns are counted from its separator.
 - Two or more spaces are padding, which grows or shrinks to keep what follows in its column. Tabs and line endings are kept.
-- For a repeat, `add_marks` prefers a declared blank, then a field mark, then phrase marks, then word marks. It uses no mark that's wider than what it replaces, and never blanks a whole entry.
+- For a repeat, `add_marks` prefers a declared blank, then a field mark, then phrase marks, then word marks. It uses no mark that's wider than what it replaces, and never blanks a whole entry. A repeat stays in full if its mark would be misread, as when its padding would split an aligned field.

@@ -69,3 +69,9 @@ test "text that only resembles a mark is accepted" {
   expect add_marks("nails 2\"\nnails 3\"", quotes()) == "nails 2\"\n\"     3\""
   expect add_marks("Ely, A — B\nEly, A — C", Notation([Mark.phrase("—")])) == "Ely, A — B\n—, A — C"
 }
+
+test "a word stays when its mark's padding would split an aligned field" {
+  full = "0  Al Ely Jonathan\n1  Ely Ely Jonathan\n2  Al Ely Jonathan"
+  expect add_marks(full, Notation([Mark.word(`"`)], :aligned))
+    == "0  Al Ely Jonathan\n1  Ely \" \"\n2  Al Ely Jonathan"
+}

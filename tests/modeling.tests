@@ -33,9 +33,13 @@ pub fn occurrence(mark: Str, line_number: Int, line_so_far: Str) -> Occurrence {
   Occurrence { text: mark, line: line_number, column: line_so_far.char_count() + 1 }
 }
 
-// Each layout, with a first field to put before the one that's modeled.
-pub const layouts: List<(Fields, Text)> = [
-  (:whole_line, ""),
-  (:separated_by("|"), "7|"),
-  (:aligned, "7  "),
-]
+pub const layouts: List<Fields> = [:whole_line, :separated_by("|"), :aligned]
+
+// A field to put before the one that's modeled. It never repeats the one above.
+pub fn numbering(row: Size, fields: Fields) -> Text {
+  match fields {
+    :whole_line => ""
+    :separated_by(separator) => "{row % 10}{separator}"
+    :aligned => "{row % 10}  "
+  }
+}

@@ -1,7 +1,7 @@
 // Compares phrase marks with a model of an index, whose entries are lists of phrases.
-import ditto { Mark, Notation, expand_partly }
+import ditto { Mark, Notation, add_marks, expand_partly }
 
-import ./modeling { Ledger, Value, layouts, occurrence }
+import ./modeling { Ledger, Value, layouts, numbering, occurrence }
 
 table Phrase | text: Str {
   short      | "Ely"
@@ -18,11 +18,11 @@ data MarkedEntry { dashes: DashCount, has_commas: Bool, phrases: Phrases }
 const page_length = 6
 
 test "an index expands as a plain model says" (entries: List<MarkedEntry>) {
-  (fields, first_field) = each(layouts)
+  fields = each(layouts)
   var ledger = Ledger {}, above = List<Value>(), list = "", expected = ""
   for row, entry in entries {
     dash = if entry.has_commas { "—," } else { "—" }
-    var values = List<Value>(), line = copy first_field, lost: Value? = none
+    var values = List<Value>(), line = numbering(row, fields), lost: Value? = none
     for i in 0..entry.dashes {
       mark = occurrence(dash, row + 1, line)
       line.add("{dash} ")
@@ -48,7 +48,7 @@ test "an index expands as a plain model says" (entries: List<MarkedEntry>) {
     }
 
     list.add("{line}{entry.phrases.map(phrase => phrase.text).join(", ")}\n")
-    expected.add("{first_field}{values.map(value => value.or_given(dash)).join(" ")}\n")
+    expected.add("{numbering(row, fields)}{values.map(value => value.or_given(dash)).join(" ")}\n")
     above = values
   }
 
@@ -64,4 +64,28 @@ fn has_no_end(phrase: Value) -> Bool {
 
 fn with_comma(phrase: Value) -> Value {
   if phrase is :known(text) { :known("{text.trim_suffix(",")},") } else { phrase }
+}
+
+// add_marks checks its lines with the code that expands them, so this test asks the model instead.
+test "just the leading phrases that repeat get dashes" (entries: List<Phrases>) {
+  fields = each(layouts)
+  var list = "", expected = ""
+  for row, phrases in entries {
+    above: [Phrase] = if row % page_length == 0 { [] } else { entries[row - 1] }
+    written = List.filled_by(phrases.size, i => {
+      // A bare dash at the end of a line would bring back the comma that follows its phrase above.
+      would_add_comma = i + 1 == phrases.size and i + 1 < above.size
+      if above.first_items(i + 1) == phrases[..i + 1] and not would_add_comma {
+        "—"
+      } else {
+        phrases[i].text
+      }
+    })
+
+    list.add("{numbering(row, fields)}{phrases.map(phrase => phrase.text).join(", ")}\n")
+    expected.add("{numbering(row, fields)}{written.join(", ")}\n")
+  }
+
+  marked = add_marks(list, Notation([Mark.phrase("—")], fields, lines_per_page: page_length))
+  expect marked == expected
 }

@@ -1,8 +1,8 @@
 // Compares word marks with two models: lines that are typed close up, whose words are counted, and
 // a grid, whose words are found by column.
-import ditto { Fields, Mark, Notation, expand_partly }
+import ditto { Fields, Mark, Notation, add_marks, expand_partly }
 
-import ./modeling { Ledger, Value, layouts, occurrence }
+import ./modeling { Ledger, Value, layouts, numbering, occurrence }
 
 table Word | text: Str {
   mark     | `"`
@@ -16,7 +16,7 @@ type Words = List<Word> where 1 <= it.size <= 4
 const page_length = 5
 
 fn quotes(fields: Fields) -> Notation {
-  Notation([Mark.word(`"`), Mark.phrase("—")], fields, lines_per_page: page_length)
+  Notation([Mark.word(`"`)], fields, lines_per_page: page_length)
 }
 
 // If a line isn't as long as the one above, only the marks that open it can be counted. This writes
@@ -33,13 +33,13 @@ fn countable(words: [Word], size_above: Size) -> List<Word> {
 }
 
 test "words that are typed close up expand as counting says" (lines: List<Words>) {
-  (fields, first_field) = each(layouts)
+  fields = each(layouts)
 
   // Counting starts after a phrase, however many words that has.
   (phrase, dash) = each(("", ""), ("van Dyke, ", "—, "))
   var ledger = Ledger {}, above = List<Value>(), list = "", expected = ""
   for row, words in lines {
-    is_top = row % page_length == 0
+    (first_field, is_top) = (numbering(row, fields), row % page_length == 0)
     var values = List<Value>(), line = first_field + if is_top { phrase } else { dash }
     for i, word in countable(words, if is_top { words.size } else { above.size }) {
       mark = occurrence(`"`, row + 1, line)
@@ -56,7 +56,8 @@ test "words that are typed close up expand as counting says" (lines: List<Words>
     above = values
   }
 
-  expansion = expand_partly(list, quotes(fields))
+  notation = Notation([Mark.word(`"`), Mark.phrase("—")], fields, lines_per_page: page_length)
+  expansion = expand_partly(list, notation)
   expect expansion.text == expected
   expect expansion.unclear == ledger.unclear
 }
@@ -127,4 +128,60 @@ test "a grid of words expands as its columns say" (grid: List<Slots>) {
   expansion = expand_partly(list, quotes(fields))
   expect expansion.text == expected
   expect expansion.unclear == ledger.unclear
+}
+
+// add_marks checks its lines with the code that expands them, so these tests ask the models
+// instead.
+
+type Choice = Int where 0 <= it < 3
+
+test "among lines of as many words, just those that repeat get marks" (lines: List<[Choice; 3]>) {
+  fields = each(layouts)
+  is_ragged = each(false, true)
+  names: [Str; 3] = if is_ragged { ["Al", "Ely", "Jonathan"] } else { ["Ann", "Ely", "Leo"] }
+  full = lines.map(choices => choices.map(choice => names[choice]))
+  var list = ""
+  for row, words in full { list.add("{numbering(row, fields)}{words.join(" ")}\n") }
+
+  marked = add_marks(list, quotes(fields)).lines()
+  expect marked.size == full.size
+  for row, words in full {
+    written = marked[row].trim_prefix(numbering(row, fields)).words().list()
+    expect written.size == words.size
+    for i, word in words {
+      // In a ragged aligned field, a mark's padding may read as a gap, and then the word stays.
+      if fields is :aligned and is_ragged and written[i] == word { continue }
+      is_repeat = row % page_length > 0 and word == full[row - 1][i]
+      expect written[i] == if is_repeat { `"` } else { word }
+    }
+  }
+}
+
+test "in a grid, a word that repeats the one over it gets a mark, and each mark reads right" (
+  grid: List<Slots>,
+) {
+  full = texts_of(grid).map(slots => slots.map(text => text.replace(`"`, Word.long.text)))
+  marked = add_marks(full.map(slots => "{printed(slots)}\n").join(""), quotes(:whole_line)).lines()
+  expect marked.size == full.size
+  var ledger = Ledger {}, above = List<Value?>()
+  for row, slots in full {
+    line = marked[row].pad_end(slots.size * slot_width)
+    written = List.filled_by(slots.size, i => copy line[i * slot_width..][..slot_width].trim_end())
+    above = read_slots(written, above, row, "", edit ledger)
+    expect above.map(value => value?.or_given(`"`) else "") == slots
+
+    // Where counting and columns could disagree, add_marks may leave a word in full.
+    if row % page_length > 0 and not may_disagree(slots, full[row - 1]) {
+      expect every i, text in slots {
+        (written[i] == `"`) == (text != "" and text == full[row - 1][i])
+      }
+    }
+  }
+
+  expect ledger.unclear.is_empty()
+}
+
+fn may_disagree(slots: [Text], above: [Text]) -> Bool {
+  slots.count(text => text == "") == above.count(text => text == "")
+    and any i, text in slots { (text == "") != (above[i] == "") }
 }
