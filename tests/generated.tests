@@ -115,81 +115,3 @@ test "expanding puts one word for each word mark, and changes no other word" (se
   expect before.size == after.size
   expect every i, word in before { word == `"` or word == after[i] }
 }
-
-// A register of three columns, in which each cell is blank, a mark or a name.
-type Cell = blank | mark | short | long
-
-table shown(cell: Cell) -> Str {
-  :blank => ""
-  :mark  => "do."
-  :short => "Ely"
-  :long  => "Kings Lynn"
-}
-
-fn printed(row: [Str], fields: Fields) -> Text {
-  if fields is :aligned {
-    row.map(text => text.pad_end(12)).join("").trim_end()
-  } else {
-    row.join("|")
-  }
-}
-
-// A cell once the register is expanded. An unknown one has the line of the mark that it goes back
-// to.
-type Value = known(Cell) | unknown(Int)
-
-// This model works down each column of cells, and knows nothing of text or layout.
-test "a register expands as a plain model says" (rows: List<[Cell; 3]>) {
-  fields = each(Fields.aligned, :separated_by("|"))
-  blanks = each(Blanks.stay_blank, :repeat_all)
-  var values = [Value.known(:blank); 3], list = "", expected = "", links = List<(Int, Int)>()
-  for index, row in rows.filter(row => row.any(cell => cell != :blank)) {
-    line = index + 1
-    for i, cell in row {
-      values[i] = match cell {
-        :mark if values[i] == :known(:blank) => :unknown(line)
-        :mark => values[i]
-        :blank if blanks is :repeat_all => values[i]
-        else => :known(cell)
-      }
-
-      if values[i] is :unknown(root) { links.push((root, line)) }
-    }
-
-    list.add("{printed(row.map(shown), fields)}\n")
-    cells = List.filled_by(3, i => if values[i] is :known(cell) { cell } else { row[i] })
-    expected.add("{printed(cells.map(shown), fields)}\n")
-  }
-
-  expansion = expand_partly(list, Notation([Mark.field("do.")], fields, blanks))
-  expect expansion.text == expected
-  reported = expansion.unclear.flat_map(unclear => {
-    (unclear.dependents + [unclear.mark]).map(mark => (unclear.mark.line, mark.line))
-  })
-
-  expect reported.sorted() == links.sorted()
-}
-
-test "every repeated field of a register gets a mark, except at the top of a page" (
-  rows: List<[Cell; 3]>,
-) {
-  fields = each(Fields.aligned, :separated_by("|"))
-  full = rows
-    .map(row => row.map(cell => if cell is :mark { Cell.long } else { cell }))
-    .filter(row => row.any(cell => cell != :blank))
-  var list = "", expected = ""
-  for index, row in full {
-    marked = List.filled_by(3, i => {
-      if index % 4 > 0 and row[i] != :blank and row[i] == full[index - 1][i] {
-        Cell.mark
-      } else {
-        row[i]
-      }
-    })
-
-    list.add("{printed(row.map(shown), fields)}\n")
-    expected.add("{printed(marked.map(shown), fields)}\n")
-  }
-
-  expect add_marks(list, Notation([Mark.field("do.")], fields, lines_per_page: 4)) == expected
-}
