@@ -64,7 +64,7 @@ fn expand_section(
     } else {
       above = fill(line, above, notation)
       expanded.push(above.text)
-      report.add_entry(origin.of_row(row), above.unfilled)
+      report.add_entry(origin.of_row(row, line), above.unfilled)
     }
   }
 

@@ -82,7 +82,7 @@ fn mark_lines(lines: [Str], notation: Notation, origin: Origin) -> List<Text> fa
     text: Text = if line.is_blank() {
       line
     } else {
-      mark_line(line, edit above, notation, origin.of_row(row))
+      mark_line(line, edit above, notation, origin.of_row(row, line))
     }
 
     prove is_blank(text) == line.is_blank()

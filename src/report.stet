@@ -20,22 +20,29 @@ pub UnclearMark is Shown {
 
 pub fn Occurrence.place(self) -> Text { "{@line}:{@column}" }
 
-// Where some text begins in a list. After a form feed, that may be partway along a line.
-pub data Origin { line: Int = 1, column: Int = 1 }
+// Where some text begins in a list. After a form feed, that may be partway along a line. The text's
+// first tab then changes width, which moves all from the offset first_stop on by tab_shift.
+pub data Origin { line: Int = 1, column: Int = 1, first_stop: Int = 0, tab_shift: Int = 0 }
 
 // Where the text's line with this index begins.
-pub fn Origin.of_row(self, row: Int) -> Origin {
-  if row == 0 { self } else { Origin { line: @line + row } }
+pub fn Origin.of_row(self, row: Int, line: Str) -> Origin {
+  if row > 0 { return Origin { line: @line + row } }
+  tab = line.find('\t') else return self
+  first_stop = column_after(0, line[..tab + 1])
+  width = column_after(@column - 1, line[..tab + 1]) - (@column - 1)
+  Origin { ..self, first_stop, tab_shift: width - first_stop }
 }
 
 // Where the text ends, if these are its lines.
 pub fn Origin.after(self, lines: [Str]) -> Origin {
-  last = @of_row(lines.size - 1)
-  Origin { ..last, column: last.column + column_after(0, lines[lines.size - 1]) }
+  last = lines[lines.size - 1]
+  end = @of_row(lines.size - 1, last).locate("", column_after(0, last))
+  Origin { line: end.line, column: end.column }
 }
 
 pub fn Origin.locate(self, text: Str, offset: Int) -> Occurrence {
-  Occurrence { text, line: @line, column: @column + offset }
+  shift = if offset >= @first_stop { @tab_shift } else { 0 }
+  Occurrence { text, line: @line, column: @column + offset + shift }
 }
 
 pub type Report {

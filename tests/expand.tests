@@ -80,3 +80,8 @@ test "a reported column allows for a tab inside a field" {
 test "a byte order mark isn't copied down" {
   expect expand("\u{feff}Ann|1\ndo.|2", register()) == "\u{feff}Ann|1\nAnn|2"
 }
+
+test "a form feed in the middle of a line doesn't move the tab stops" {
+  unclear = expand_partly("abc\u{c}\" x\t\" y\u{c}\t\"", quotes()).unclear
+  expect unclear.map(found => found.mark.place()) == ["1:4", "1:9", "1:17"]
+}
