@@ -2,7 +2,7 @@
 import ../proofs/lemmas { one_more_line, splits_at_byte }
 import ./drafting { WordMarks, draft }
 import ./filling { Entry, fill, read_fields }
-import ./lines { first_mark }
+import ./lines { Field, first_mark }
 import ./notation { Notation, form_feed }
 import ./reading {
   entry_of, is_blank, last_entry, lines_read_as, list_reads_as, section_reads_as, sections_of,
@@ -82,7 +82,7 @@ fn mark_lines(lines: [Str], notation: Notation, origin: Origin) -> List<Text> fa
     text: Text = if line.is_blank() {
       line
     } else {
-      mark_line(line, edit above, notation, origin.of_row(row, line))
+      mark_line(line, edit above, lines[row + 1..], notation, origin.of_row(row, line))
     }
 
     prove is_blank(text) == line.is_blank()
@@ -105,7 +105,7 @@ spec fn opens_page(lines: [Str], row: Int, notation: Notation) -> Bool {
 }
 
 // Returns the line to write, and replaces above with the entry that a reader makes of it.
-fn mark_line(line: Str, edit above: Entry, notation: Notation, origin: Origin) -> Text
+fn mark_line(line: Str, edit above: Entry, below: [Str], notation: Notation, origin: Origin) -> Text
     fails NotInFull {
   // A line is refused only if it already has a mark.
   claim fails == (first_mark(read_fields(line, old above, notation)) is not none)
@@ -126,7 +126,8 @@ fn mark_line(line: Str, edit above: Entry, notation: Notation, origin: Origin) -
     for word_marks in WordMarks.all {
       text = draft(fields, above.fields, notation, word_marks)
       entry = fill(text, above, notation)
-      if entry.text == line and entry.unfilled.is_empty() and is_one_entry(text) {
+      reads_back = entry.text == line and entry.unfilled.is_empty() and is_one_entry(text)
+      if reads_back and not leaves_blank_below(entry, fields, below, notation) {
         above = entry
         return text
       }
@@ -135,6 +136,15 @@ fn mark_line(line: Str, edit above: Entry, notation: Notation, origin: Origin) -
 
   above = fill(line, above, notation)
   line
+}
+
+// Marks can make an aligned field narrower than it is in full. The next entry may then seem to have
+// a blank beneath it, and would be refused.
+fn leaves_blank_below(marked: Entry, full: [Field], below: [Str], notation: Notation) -> Bool {
+  if notation.fields is not :aligned or notation.blanks is :stay_blank { return false }
+  if marked.fields.map(field => field.span()) == full.map(field => field.span()) { return false }
+  next = below.first_where(line => not line.is_blank()) else return false
+  first_mark(read_fields(next, marked, notation)) is not none
 }
 
 fn is_one_entry(text: Str) -> Bool { not text.is_blank() and is_unbroken(text) }

@@ -75,3 +75,10 @@ test "a word stays when its mark's padding would split an aligned field" {
   expect add_marks(full, Notation([Mark.word(`"`)], :aligned))
     == "0  Al Ely Jonathan\n1  Ely \" \"\n2  Al Ely Jonathan"
 }
+
+test "a word stays when its mark would leave a blank in the entry below" {
+  notation = Notation([Mark.word(`"`)], :aligned, :repeat_leading)
+  above = "Leeds Ely\nEly Ely  a a\n\n"
+  expect add_marks("{above}       York", notation) == "{above}       York"
+  expect add_marks("{above}York", notation) == "Leeds Ely\nEly \"    a a\n\nYork"
+}

@@ -92,3 +92,22 @@ test "expanding puts one word for each word mark, and changes no other word" (se
   expect before.size == after.size
   expect every i, word in before { word == `"` or word == after[i] }
 }
+
+test "when blanks repeat, a list that has nothing to fill in is accepted and restored" (seed: Int) {
+  var rng = random.new(seed)
+  notation = Notation(
+    some_marks(edit rng),
+    each(Fields.aligned, :separated_by("|")),
+    each(Blanks.repeat_leading, :repeat_all),
+  )
+
+  // Most untidy lists have a blank that would be filled in, so those lines are left out.
+  var list = ""
+  for line in untidy_list(edit rng, words).split_text("\n") {
+    longer = "{list}{" ".repeat(rng.below(3) * rng.below(4))}{line}\n"
+    expansion = expand_partly(longer, notation)
+    if expansion.text == longer and expansion.unclear.is_empty() { list = longer }
+  }
+
+  expect expand(add_marks(list, notation), notation) == list
+}
