@@ -4,6 +4,7 @@
 pub module
 
 import ./src/expanding
+import ./src/full_lists { pages_open_in_full }
 import ./src/marking
 import ./src/marks
 import ./src/matching
@@ -47,5 +48,8 @@ pub fn expand_partly(list: Str, notation: Notation) -> Expansion {
 // Replaces what each entry repeats with marks, such that expand restores the list exactly. It fails
 // if the list already has something that expand would take for a mark.
 pub fn add_marks(list: Str, notation: Notation) -> Text fails NotInFull {
+  // The first entry on each page is written in full.
+  claim if succeeds { pages_open_in_full(result, list, notation) }
+
   marking.add_marks(list, notation)
 }

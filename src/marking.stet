@@ -2,6 +2,7 @@
 import ../proofs/lemmas { one_more_line, splits_at_byte }
 import ./drafting { WordMarks, draft }
 import ./filling { Entry, fill, read_fields }
+import ./full_lists { opens_page, pages_open_in_full, section_opens_in_full }
 import ./lines { Field, first_mark }
 import ./notation { Notation, form_feed }
 import ./reading {
@@ -22,6 +23,7 @@ pub NotInFull is Shown {
 
 pub fn add_marks(list: Str, notation: Notation) -> Text fails NotInFull {
   claim if succeeds { list_reads_as(result, list, notation) }
+  claim if succeeds { pages_open_in_full(result, list, notation) }
 
   proof splits_at_byte(list, form_feed)
   var sections = List<Text>(), origin = Origin {}
@@ -29,6 +31,7 @@ pub fn add_marks(list: Str, notation: Notation) -> Text fails NotInFull {
     invariant sections.size == at
     invariant every i in 0..at {
       section_reads_as(sections[i], sections_of(list)[i], notation)
+        and section_opens_in_full(sections[i], sections_of(list)[i], notation)
     }
 
     invariant every marked in sections { not marked.has('\u{c}') }
@@ -45,6 +48,8 @@ fn mark_section(section: Str, notation: Notation, edit origin: Origin) -> Text f
   claim if succeeds {
     section_reads_as(result, section, notation) and not result.has('\u{c}')
   }
+
+  claim if succeeds { section_opens_in_full(result, section, notation) }
 
   proof splits_at_byte(section, "\n")
   lines = section.split_text("\n")
@@ -93,15 +98,6 @@ fn mark_lines(lines: [Str], notation: Notation, origin: Origin) -> List<Text> fa
   }
 
   marked
-}
-
-// Whether only blank lines come between the top of a page and this row.
-spec fn opens_page(lines: [Str], row: Int, notation: Notation) -> Bool {
-  decreases row
-
-  if row <= 0 or row > lines.size { return row == 0 }
-  if notation.lines_per_page is some(length) and row % length == 0 { return true }
-  is_blank(lines[row - 1]) and opens_page(lines, row - 1, notation)
 }
 
 // Returns the line to write, and replaces above with the entry that a reader makes of it.
