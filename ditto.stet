@@ -4,11 +4,12 @@
 pub module
 
 import ./src/expanding
-import ./src/full_lists { pages_open_in_full }
+import ./src/full_lists { has_declared_blank, has_marked_entry, pages_open_in_full }
 import ./src/marking
 import ./src/marks
 import ./src/matching
 import ./src/notation as notations
+import ./src/reading { sections_of }
 import ./src/report
 
 pub type Mark = marks.Mark
@@ -50,6 +51,12 @@ pub fn expand_partly(list: Str, notation: Notation) -> Expansion {
 pub fn add_marks(list: Str, notation: Notation) -> Text fails NotInFull {
   // The first entry on each page is written in full.
   claim if succeeds { pages_open_in_full(result, list, notation) }
+
+  // A list that has a mark is refused. So may one with a blank that repeats, but no other is.
+  spec has_mark = any section in sections_of(list) { has_marked_entry(section, notation) }
+  spec has_blank = any section in sections_of(list) { has_declared_blank(section, notation) }
+
+  claim if has_mark { fails NotInFull } else { succeeds or has_blank }
 
   marking.add_marks(list, notation)
 }

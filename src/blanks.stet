@@ -1,18 +1,39 @@
 // Turns each blank field that was declared to repeat into a field mark with no text, so that it's
 // filled in or reported as any other mark is.
 import ./columns { Span, overhead }
-import ./lines { Field, Word, field_gap }
+import ./lines { Field, Word, field_gap, has_mark }
 import ./marks { Ditto }
 import ./notation { Blanks, Notation }
 
 pub fn mark_blanks(edit fields: List<Field>, above: [Field], notation: Notation) {
   claim if notation.blanks is :stay_blank { fields == old fields }
+  claim if has_mark(old fields) { has_mark(fields) }
+  claim if notation.fields is not :aligned {
+    marks_declared_blanks(old fields, fields, notation.blanks)
+  }
 
   if notation.blanks is :stay_blank or above.is_empty() { return }
   if notation.fields is :aligned {
     mark_missing_columns(edit fields, above, notation.blanks)
   } else {
     mark_empty_fields(edit fields, above, notation.blanks)
+  }
+}
+
+// Whether the field with this index is blank, and the user declared that it repeats.
+pub spec fn is_declared_blank(fields: [Field], index: Int, blanks: Blanks) -> Bool {
+  fields.get(index) is some(field) and field.words.is_empty() and match blanks {
+    :stay_blank => false
+    :repeat_leading => every i in 0..index { fields[i].words.is_empty() }
+    :repeat_in(numbers) => any number in numbers { number == index + 1 }
+    :repeat_all => true
+  }
+}
+
+// Whether marked differs from fields only in their declared blanks.
+pub spec fn marks_declared_blanks(fields: [Field], marked: [Field], blanks: Blanks) -> Bool {
+  marked.size == fields.size and every i in 0..fields.size {
+    marked[i] == fields[i] or is_declared_blank(fields, i, blanks)
   }
 }
 
@@ -27,8 +48,12 @@ pub fn repeats(blanks: Blanks, index: Size, is_leading: Bool) -> Bool {
 }
 
 fn mark_empty_fields(edit fields: [Field], above: [Field], blanks: Blanks) {
+  claim marks_declared_blanks(old fields, fields, blanks)
+
   var is_leading = true
   for i, edit field in fields {
+    invariant is_leading == every earlier in 0..i { (old fields)[earlier].words.is_empty() }
+
     if not field.words.is_empty() {
       is_leading = false
     } else if repeats(blanks, i, is_leading) and i < above.size and not above[i].words.is_empty() {
@@ -39,6 +64,8 @@ fn mark_empty_fields(edit fields: [Field], above: [Field], blanks: Blanks) {
 
 // Among aligned columns, a blank field is a field above that has clear space beneath it.
 fn mark_missing_columns(edit fields: List<Field>, above: [Field], blanks: Blanks) {
+  claim if has_mark(old fields) { has_mark(fields) }
+
   spans = fields.map(field => field.span())
   trailing = replace(edit fields[fields.size - 1].trailing, "")
   line_end = fields[fields.size - 1].end

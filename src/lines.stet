@@ -57,7 +57,15 @@ pub fn Field.gap(self) -> Str {
 
 pub fn Field.mark_count(self) -> Int { @words.count(word => word.is_mark()) }
 
+pub spec fn has_mark(fields: [Field]) -> Bool {
+  any field in fields {
+    any word in field.words { word.ditto is not none }
+  }
+}
+
 pub fn first_mark(fields: [Field]) -> Word? {
+  claim (result is not none) == has_mark(fields)
+
   for field in fields {
     if field.words.first_where(word => word.is_mark()) is some(mark) { return mark }
   }

@@ -2,11 +2,15 @@
 import ../proofs/lemmas { one_more_line, splits_at_byte }
 import ./drafting { WordMarks, draft }
 import ./filling { Entry, fill, read_fields }
-import ./full_lists { opens_page, pages_open_in_full, section_opens_in_full }
-import ./lines { Field, first_mark }
+import ./full_lists {
+  has_declared_blank, has_marked_entry, is_marked_entry, line_has_declared_blank, opens_page,
+  pages_open_in_full, section_opens_in_full,
+}
+import ./lines { Field, first_mark, has_mark }
 import ./notation { Notation, form_feed }
 import ./reading {
-  entry_of, is_blank, last_entry, lines_read_as, list_reads_as, section_reads_as, sections_of,
+  entry_of, fields_of, is_blank, last_entry, lines_read_as, list_reads_as, section_reads_as,
+  sections_of,
 }
 import ./report { Occurrence, Origin }
 
@@ -24,6 +28,15 @@ pub NotInFull is Shown {
 pub fn add_marks(list: Str, notation: Notation) -> Text fails NotInFull {
   claim if succeeds { list_reads_as(result, list, notation) }
   claim if succeeds { pages_open_in_full(result, list, notation) }
+  claim if succeeds {
+    every section in sections_of(list) { not has_marked_entry(section, notation) }
+  }
+
+  claim if fails {
+    any section in sections_of(list) {
+      has_marked_entry(section, notation) or has_declared_blank(section, notation)
+    }
+  }
 
   proof splits_at_byte(list, form_feed)
   var sections = List<Text>(), origin = Origin {}
@@ -32,6 +45,7 @@ pub fn add_marks(list: Str, notation: Notation) -> Text fails NotInFull {
     invariant every i in 0..at {
       section_reads_as(sections[i], sections_of(list)[i], notation)
         and section_opens_in_full(sections[i], sections_of(list)[i], notation)
+        and not has_marked_entry(sections_of(list)[i], notation)
     }
 
     invariant every marked in sections { not marked.has('\u{c}') }
@@ -50,6 +64,10 @@ fn mark_section(section: Str, notation: Notation, edit origin: Origin) -> Text f
   }
 
   claim if succeeds { section_opens_in_full(result, section, notation) }
+  claim if succeeds { not has_marked_entry(section, notation) }
+  claim if fails {
+    has_marked_entry(section, notation) or has_declared_blank(section, notation)
+  }
 
   proof splits_at_byte(section, "\n")
   lines = section.split_text("\n")
@@ -71,9 +89,20 @@ fn mark_lines(lines: [Str], notation: Notation, origin: Origin) -> List<Text> fa
     }
   }
 
+  claim if succeeds {
+    every line in lines { not is_marked_entry(line, notation) }
+  }
+
+  claim if fails {
+    any line in lines {
+      is_marked_entry(line, notation) or line_has_declared_blank(line, notation)
+    }
+  }
+
   var marked = List<Text>(), above = Entry {}
   for row, line in lines {
     invariant marked.size == row
+    invariant every i in 0..row { not is_marked_entry(lines[i], notation) }
 
     // A reader of what's been written has the same entry above, and has restored each line so far.
     invariant last_entry(marked, notation) == above
@@ -105,6 +134,8 @@ fn mark_line(line: Str, edit above: Entry, below: [Str], notation: Notation, ori
     fails NotInFull {
   // A line is refused only if it already has a mark.
   claim fails == (first_mark(read_fields(line, old above, notation)) is not none)
+  claim fields_of(line, notation) is some(fields)
+    and if has_mark(fields) { fails } else { succeeds or line_has_declared_blank(line, notation) }
   claim if succeeds {
     entry_of(result, old above, notation) == above
       and above.text == line

@@ -1,6 +1,7 @@
 // What it means for a marked list to read as a full one. Adding marks and expanding them each make
 // their claims in these terms, and proved.stet puts the two together. None of this is ever run.
 import ./filling { Entry, fill }
+import ./lines { Field, parse }
 import ./notation { Notation }
 
 pub spec fn sections_of(list: [u8]) -> [[u8]] { list.parts('\u{c}') }
@@ -63,5 +64,12 @@ pub spec fn entry_of(line: [u8], above: Entry, notation: Notation) -> Entry? {
   if is_utf8(line) { filled(line, above, notation) } else { none }
 }
 
-// To a proof, this is none if the call doesn't return.
+pub spec fn fields_of(line: [u8], notation: Notation) -> List<Field>? {
+  opaque
+  if is_utf8(line) { parsed(line, notation) } else { none }
+}
+
+// To a proof, each of these is none if its call doesn't return.
+fn parsed(line: Str, notation: Notation) -> List<Field>? { parse(line, notation) }
+
 fn filled(line: Str, above: Entry, notation: Notation) -> Entry? { fill(line, above, notation) }
