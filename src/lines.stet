@@ -2,7 +2,7 @@
 import unicode
 
 import ./columns { Span, column_after }
-import ./marks { Ditto, Mark, Meaning, Position, recognize }
+import ./marks { Ditto, Mark, Meaning, Position, is_reading_of, recognize }
 import ./notation { Fields, Notation }
 
 // In aligned columns, this much space ends a field.
@@ -75,7 +75,39 @@ pub fn first_mark(fields: [Field]) -> Word? {
 
 pub fn is_spaces(text: Str) -> Bool { text.bytes.all(byte => byte == ' ') }
 
+// Where the word with this index stands in its field.
+spec fn position_in(words: [Word], index: Int) -> Position {
+  if words.size == 1 { return :alone }
+  is_leading = every i in 0..index { words.get(i)?.ditto?.meaning is some(:phrase(_)) }
+  if is_leading { :leading } else { :later }
+}
+
+// Whether a field's marks are just those of its words that were declared, and count where they are.
+pub spec fn has_marks_found(words: [Word], marks: [Mark]) -> Bool {
+  every i, word in words {
+    is_reading_of(word.text, word.ditto, position_in(words, i), marks)
+  }
+}
+
+pub spec fn word_bytes(words: [Word]) -> [u8] {
+  words.flat_map(word => word.space.bytes + word.text.bytes)
+}
+
+pub spec fn field_bytes(field: Field) -> [u8] { word_bytes(field.words) + field.trailing.bytes }
+
+pub spec fn separator_of(layout: Fields) -> [u8] {
+  if layout is :separated_by(separator) { separator.bytes } else { [] }
+}
+
+pub spec fn line_bytes(fields: [Field], layout: Fields) -> [u8] {
+  fields.map(field => field_bytes(field)).join(separator_of(layout))
+}
+
 pub fn parse(line: Str, notation: Notation) -> List<Field> {
+  // Nothing in the line is lost, and no mark is missed.
+  claim line_bytes(result, notation.fields) == line
+  claim every field in result { has_marks_found(field.words, notation.marks) }
+
   var fields = match notation.fields {
     :whole_line => split_at_separators(line, "")
     :separated_by(separator) => split_at_separators(line, separator)
@@ -87,8 +119,12 @@ pub fn parse(line: Str, notation: Notation) -> List<Field> {
 }
 
 pub fn print(fields: [Field], layout: Fields) -> Text {
+  claim result == line_bytes(fields, layout)
+
   var line = ""
   for i, field in fields {
+    invariant line == line_bytes(fields[..i], layout)
+
     if i > 0 and layout is :separated_by(separator) { line.add(separator) }
     for word in field.words { line.add("{word.space}{word.text}") }
     line.add(field.trailing)
@@ -105,6 +141,8 @@ pub fn joined(pieces: [Field], marks: [Mark]) -> Field {
 }
 
 fn split_at_separators(line: Str, separator: Str) -> List<Field> {
+  claim result.map(field => field_bytes(field)) == line.text_parts(separator)
+
   var fields = List<Field>(), origin = 0
   for text in line.split_text(separator) {
     fields.push(read_words(text, origin))
@@ -116,8 +154,12 @@ fn split_at_separators(line: Str, separator: Str) -> List<Field> {
 
 // Each gap goes with the field that follows it.
 fn split_at_gaps(take line: Field) -> List<Field> {
+  claim line_bytes(result, :aligned) == field_bytes(old line)
+
   var fields = List<Field>(), words = List<Word>()
-  for word in take line.words {
+  for at, word in take line.words {
+    invariant line_bytes(fields, :aligned) + word_bytes(words) == word_bytes((old line).words[..at])
+
     is_gap = word.space.has('\t') or column_after(0, word.space) >= field_gap
     if is_gap and not words.is_empty() { fields.push(Field { words: replace(edit words, []) }) }
     words.push(word)
@@ -128,8 +170,11 @@ fn split_at_gaps(take line: Field) -> List<Field> {
 }
 
 fn read_words(field: Str, origin: Int) -> Field {
+  claim field_bytes(result) == field
+
   var words = List<Word>(), rest = field, column = 0, line_column = origin
   loop {
+    invariant word_bytes(words) + rest.bytes == field
     decreases rest.size
 
     (space, after_space) = unicode.split_prefix_where(rest, parts_words)
@@ -151,8 +196,16 @@ fn read_words(field: Str, origin: Int) -> Field {
 fn parts_words(c: Char) -> Bool { c.is_space() or c == '\u{feff}' }
 
 fn find_marks(edit words: [Word], marks: [Mark]) {
+  claim has_marks_found(words, marks)
+  claim every i, word in words { word == Word { ..(old words)[i], ditto: word.ditto } }
+
   var position: Position = if words.size == 1 { :alone } else { :leading }
-  for edit word in words {
+  for at, edit word in words {
+    invariant at == words.size or position == position_in(words, at)
+    invariant every i in 0..at {
+      is_reading_of(words[i].text, words[i].ditto, position_in(words, i), marks)
+    }
+
     word.ditto = recognize(word.text, position, marks)
     if not word.is_phrase_mark() { position = :later }
   }

@@ -60,16 +60,32 @@ table breadth(meaning: Meaning) -> Int {
 
 // Returns what a word means if it's a mark, or none if it's ordinary text.
 pub fn recognize(word: Str, position: Position, marks: [Mark]) -> Ditto? {
-  // Ordinary words are never taken for marks.
-  claim if result is some(ditto) {
-    any mark in marks {
-      word == mark.text + ditto.suffix and ditto.meaning == mark.meaning
-    }
-  }
+  claim is_reading_of(word, result, position, marks)
 
   fitting = marks.filter(mark => mark.spells(word) and fits(mark.meaning, position))
   best = try fitting.max_by(mark => (mark.text.size, breadth(mark.meaning)))
   Ditto { meaning: best.meaning, suffix: word[best.text.size..] }
+}
+
+// Ordinary words are never taken for marks, and no mark is missed.
+pub spec fn is_reading_of(word: [u8], reading: Ditto?, position: Position, marks: [Mark]) -> Bool {
+  opaque
+  ditto = reading else return every mark in marks {
+    not counts_at(mark.meaning, position)
+      or every ending in ["", ",", ";", ":", "."] { word != mark.text + ending }
+  }
+
+  counts_at(ditto.meaning, position) and utf8_chars(ditto.suffix).size <= 1 and any mark in marks {
+    word == mark.text + ditto.suffix and ditto.meaning == mark.meaning
+  }
+}
+
+spec fn counts_at(meaning: Meaning, position: Position) -> Bool {
+  match meaning {
+    :word => true
+    :field => position is :alone
+    :phrase(_) => position is not :later
+  }
 }
 
 fn Mark.spells(self, word: Str) -> Bool {
