@@ -3,6 +3,7 @@
 
 pub module
 
+import ./src/dependence { is_report_of, leftovers_of }
 import ./src/expanding
 import ./src/full_lists { has_declared_blank, has_marked_entry, pages_open_in_full }
 import ./src/marking
@@ -36,6 +37,12 @@ pub Unclear is Shown {
 // Fills in every mark of a list, which has one entry on each line. It fails if any mark has no
 // clear source.
 pub fn expand(list: Str, notation: Notation) -> Text fails Unclear {
+  // It succeeds just when no mark is left, and otherwise gives the whole report.
+  claim succeeds
+    == every entry in leftovers_of(sections_of(list), notation) { entry.marks.is_empty() }
+  claim if fails Unclear { marks } { marks == expand_partly(list, notation).unclear }
+  claim if succeeds { result == expand_partly(list, notation).text }
+
   Expansion { text, unclear } = expand_partly(list, notation)
   if not unclear.is_empty() { fail Unclear { marks: unclear } }
   text
@@ -43,6 +50,9 @@ pub fn expand(list: Str, notation: Notation) -> Text fails Unclear {
 
 // Fills in the marks that have a clear source. The others stay as they are, and are reported.
 pub fn expand_partly(list: Str, notation: Notation) -> Expansion {
+  // Each mark that's left is reported, as unclear or under every unclear mark that it depends on.
+  claim is_report_of(result.unclear, leftovers_of(sections_of(list), notation))
+
   expanding.expand(list, notation)
 }
 

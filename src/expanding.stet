@@ -1,5 +1,6 @@
 // Fills in the marks of a whole list.
 import ../proofs/lemmas { splits_at_byte }
+import ./dependence { is_report_of, leftovers_in, leftovers_of, line_after }
 import ./filling { Entry, fill }
 import ./notation { Notation, form_feed }
 import ./reading { last_entry, lines_of, list_reads_as, reading, section_reads_as, sections_of }
@@ -14,6 +15,8 @@ pub fn expand(list: Str, notation: Notation) -> Expansion {
     if list_reads_as(list, full, notation) { result.text == full and result.unclear.is_empty() }
   }
 
+  claim is_report_of(result.unclear, leftovers_of(sections_of(list), notation))
+
   proof splits_at_byte(list, form_feed)
   var sections = List<Text>(), report = Report(), origin = Origin {}
   for at, section in list.split_text(form_feed) {
@@ -22,6 +25,9 @@ pub fn expand(list: Str, notation: Notation) -> Expansion {
         sections == sections_of(full)[..at] and report.unclear.is_empty()
       }
     }
+
+    invariant origin.line == line_after(sections_of(list)[..at])
+    invariant report.entries == leftovers_of(sections_of(list)[..at], notation)
 
     sections.push(expand_section(section, notation, edit origin, edit report))
   }
@@ -44,6 +50,10 @@ fn expand_section(
     }
   }
 
+  claim origin.line == old origin.line + lines_of(section).size - 1
+  claim report.entries
+    == old report.entries + leftovers_in(lines_of(section), old origin.line, notation)
+
   proof splits_at_byte(section, "\n")
   lines = section.split_text("\n")
   var expanded = List<Text>(), above = Entry {}
@@ -57,6 +67,9 @@ fn expand_section(
     invariant if every i in 0..row { reading(lines[..i], lines[i], notation) is not none } {
       report.unclear == old report.unclear
     }
+
+    invariant report.entries
+      == old report.entries + leftovers_in(lines[..row], origin.line, notation)
 
     if notation.starts_page(row) { above = Entry {} }
     if line.is_blank() {

@@ -27,14 +27,18 @@ pub spec fn lines_read_as(marked: [[u8]], full: [[u8]], notation: Notation) -> B
 // What a line expands to after the earlier lines of its section, or none if any mark in it is left.
 pub spec fn reading(earlier: [[u8]], line: [u8], notation: Notation) -> [u8]? {
   if is_blank(line) { return line }
-  above = try if notation.starts_page(earlier.size) {
-    some(Entry {})
-  } else {
-    last_entry(earlier, notation)
-  }
-
+  above = try entry_above(earlier, notation)
   entry = try entry_of(line, above, notation)
   if entry.unfilled.is_empty() { entry.text.bytes } else { none }
+}
+
+// The entry that a line is read against, after the earlier lines of its section.
+pub spec fn entry_above(earlier: [[u8]], notation: Notation) -> Entry? {
+  if starts_page(earlier.size, notation) { Entry {} } else { last_entry(earlier, notation) }
+}
+
+pub spec fn starts_page(row: Int, notation: Notation) -> Bool {
+  row == 0 or (notation.lines_per_page is some(length) and row % length == 0)
 }
 
 // The last entry on the page that these lines end on.
@@ -43,7 +47,7 @@ pub spec fn last_entry(lines: [[u8]], notation: Notation) -> Entry? {
 
   line = lines.last() else return Entry {}
   earlier = lines[..lines.size - 1]
-  above = try if notation.starts_page(earlier.size) {
+  above = try if starts_page(earlier.size, notation) {
     some(Entry {})
   } else {
     last_entry(earlier, notation)

@@ -1,5 +1,9 @@
 // Traces each mark that couldn't be filled in back to the unclear marks that it depends on.
 import ./columns { column_after }
+import ./dependence {
+  Leftovers, dependents_in, dependents_listed, dependents_of, goes_back_to, has_root, is_report_of,
+  mention, roots_in, roots_listed, roots_of,
+}
 import ./filling { Unfilled }
 import ./matching { Reason }
 
@@ -50,37 +54,100 @@ pub type Report {
   // For each unfilled mark of the last entry, the indexes of the unclear marks that it goes back
   // to.
   roots_above: List<List<Size>>,
+  pub readonly entries: ProofOnly<List<Leftovers>> = proof_only([]),
+}
+  claim is_report_of(@unclear, @entries)
+  claim if @entries.last() is some(last) {
+    @roots_above.size == last.marks.size
+      and are_roots(@roots_above, @entries[..@entries.size - 1], last)
+  } else {
+    @roots_above.is_empty()
+  }
+
+// Whether these are the roots of each of the entry's first marks.
+spec fn are_roots(roots: [List<Size>], earlier: [Leftovers], entry: Leftovers) -> Bool {
+  every i in 0..roots.size { are_roots_of(roots[i], earlier, entry, i) }
 }
 
-pub fn Report.new() -> Report { Report { unclear: [], roots_above: [] } }
+spec fn are_roots_of(roots: [Size], earlier: [Leftovers], entry: Leftovers, index: Int) -> Bool {
+  not roots.is_empty()
+    and every root: Size { roots.has(root) == goes_back_to(earlier, entry, index, root) }
+}
+
+pub fn Report.new() -> Report {
+  claim result.entries.is_empty() and result.unclear.is_empty()
+
+  Report { unclear: [], roots_above: [] }
+}
 
 // Call this for every entry, in order.
 pub fn Report.add_entry(edit self, origin: Origin, marks: [Unfilled]) {
+  spec entry = Leftovers { line: origin.line, marks }
+
+  claim @entries == old @entries + [entry]
   claim if marks.is_empty() { @unclear == old @unclear }
 
   var roots = List<List<Size>>()
-  for unfilled in marks {
+  for at, unfilled in marks {
+    invariant roots.size == at and are_roots(roots, @entries, entry)
+    invariant if at == 0 { @unclear == old @unclear }
+    invariant every i in 0..at { has_root(@entries, entry, i) }
+    invariant roots_listed(@unclear) == roots_of(@entries) + roots_in(entry, at)
+    invariant every root in 0..@unclear.size {
+      dependents_listed(@unclear[root])
+        == dependents_of(@entries, root) + dependents_in(@entries, entry, at, root)
+    }
+
     mark = origin.locate(unfilled.text, unfilled.column)
-    roots.push(match unfilled.cause {
-      :unclear(reason) => @add_unclear(mark, reason)
-      :marks_above(needed) => @add_dependent(mark, needed.flat_map(i => @roots_above[i]))
-      :earlier_mark(i) => @add_dependent(mark, roots[i])
-    })
+    found = match unfilled.cause {
+      :unclear(reason) => add_unclear(edit @unclear, mark, reason)
+      :marks_above(needed) => add_dependent(edit @unclear, mark, roots_among(@roots_above, needed))
+      :earlier_mark(i) => add_dependent(edit @unclear, mark, roots[i])
+    }
+
+    prove are_roots_of(found, @entries, entry, at)
+    prove goes_back_to(@entries, entry, at, found[0])
+    roots.push(found)
   }
 
   @roots_above = roots
+  @entries = proof_only(@entries + [entry])
+}
+
+fn roots_among(roots: [List<Size>], needed: [Size]) -> List<Size> {
+  claim every i in needed { i < roots.size }
+  claim every root: Size {
+    result.has(root) == any i in needed { roots[i].has(root) }
+  }
+
+  needed.flat_map(i => roots[i])
 }
 
 // Returns the mark's roots, which are just itself.
-fn Report.add_unclear(edit self, mark: Occurrence, reason: Reason) -> List<Size> {
-  @unclear.push(UnclearMark { mark, reason })
-  [@unclear.size - 1]
+fn add_unclear(edit unclear: List<UnclearMark>, mark: Occurrence, reason: Reason) -> List<Size> {
+  unclear.push(UnclearMark { mark, reason })
+  [unclear.size - 1]
 }
 
 // Lists the mark once under each of its roots, and returns them without repeats.
-fn Report.add_dependent(edit self, mark: Occurrence, take roots: List<Size>) -> List<Size> {
+fn add_dependent(
+  edit unclear: [UnclearMark],
+  mark: Occurrence,
+  take roots: List<Size>,
+) -> List<Size> {
+  claim every root: Size { result.has(root) == (old roots).has(root) }
+  claim result.is_empty() == (old roots).is_empty()
+  claim every root, before in old unclear {
+    unclear[root]
+      == if result.has(root) {
+        UnclearMark { ..before, dependents: before.dependents + [mark] }
+      } else {
+        before
+      }
+  }
+
   roots.sort()
   roots.dedup()
-  for root in roots { @unclear[root].dependents.push(mark) }
+  for root in roots { unclear[root].dependents.push(mark) }
   roots
 }

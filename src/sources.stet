@@ -3,11 +3,14 @@ import ./lines { Word }
 import ./matching { Reason, match_words }
 import ./phrases { phrase_size }
 
+// Indexes among an entry's unfilled marks. A mark that needed none would be listed under none.
+pub type Needed = List<Size> where not it.is_empty()
+
 // Why a mark can't be filled in.
 pub type Cause =
   | unclear(Reason)
-  | marks_above(List<Size>)  // It depends on these unfilled marks of the entry above.
-  | earlier_mark(Size)       // It depends on this unfilled mark of its own entry.
+  | marks_above(Needed)  // It depends on these unfilled marks of the entry above.
+  | earlier_mark(Size)   // It depends on this unfilled mark of its own entry.
 
 pub type Source =
   | itself             // It's ordinary text.
