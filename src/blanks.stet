@@ -7,7 +7,7 @@ import ./notation { Blanks, Notation }
 
 pub fn mark_blanks(edit fields: List<Field>, above: [Field], notation: Notation) {
   claim if notation.blanks is :stay_blank { fields == old fields }
-  claim if has_mark(old fields) { has_mark(fields) }
+  claim fields == old fields or has_mark(fields)
   claim if notation.fields is not :aligned {
     marks_declared_blanks(old fields, fields, notation.blanks)
   }
@@ -33,8 +33,19 @@ pub spec fn is_declared_blank(fields: [Field], index: Int, blanks: Blanks) -> Bo
 // Whether marked differs from fields only in their declared blanks.
 pub spec fn marks_declared_blanks(fields: [Field], marked: [Field], blanks: Blanks) -> Bool {
   marked.size == fields.size and every i in 0..fields.size {
-    marked[i] == fields[i] or is_declared_blank(fields, i, blanks)
+    marked[i] == fields[i]
+      or (is_declared_blank(fields, i, blanks) and is_blank_mark(marked[i], fields[i]))
   }
+}
+
+pub spec fn is_blank_mark(marked: Field, blank: Field) -> Bool {
+  marked.trailing == blank.trailing
+    and marked.words is [word]
+    and word.space.is_empty()
+    and word.text.is_empty()
+    and word.ditto is some(ditto)
+    and ditto.meaning is :field
+    and ditto.suffix.is_empty()
 }
 
 // A field is leading if all before it are blank too.
@@ -64,19 +75,22 @@ fn mark_empty_fields(edit fields: [Field], above: [Field], blanks: Blanks) {
 
 // Among aligned columns, a blank field is a field above that has clear space beneath it.
 fn mark_missing_columns(edit fields: List<Field>, above: [Field], blanks: Blanks) {
-  claim if has_mark(old fields) { has_mark(fields) }
+  claim fields == old fields or has_mark(fields)
 
   spans = fields.map(field => field.span())
-  trailing = replace(edit fields[fields.size - 1].trailing, "")
-  line_end = fields[fields.size - 1].end
+  var missing = List<Field>()
   for i, source in above {
     Span { start, end } = source.span()
     with_gaps = Span { start: start - field_gap, end: end + field_gap }
     if overhead(with_gaps, spans) is :nothing and repeats(blanks, i, end <= spans[0].start) {
-      fields.push(Field { words: [blank_mark(source, start)] })
+      missing.push(Field { words: [blank_mark(source, start)] })
     }
   }
 
+  if missing.is_empty() { return }
+  trailing = replace(edit fields[fields.size - 1].trailing, "")
+  line_end = fields[fields.size - 1].end
+  fields.append(missing)
   fields.sort_by(field => field.span().start)
 
   // The whitespace at the end of the line goes with whichever field is now last.

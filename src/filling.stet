@@ -1,11 +1,16 @@
 // Fills in the marks of one line from the entry above.
+import ../proofs/fidelity_lemmas { one_more_word, words_fill_themselves }
 import ./blanks { mark_blanks }
 import ./columns { Span, column_after }
-import ./lines { Field, Phrase, Word, field_gap, first_mark, is_spaces, parse, print }
+import ./fidelity {
+  are_listed, fills_field, fills_fields, fills_line, fills_word, fills_words, is_copied_word,
+  is_copy, is_kept, is_repadded, marks_among, marks_in,
+}
+import ./lines { Field, Phrase, Word, field_gap, first_mark, is_spaces, line_bytes, parse, print }
 import ./marks { Ditto }
 import ./matching { Match, match_fields, rejoin_fields }
 import ./notation { Notation }
-import ./sources { Cause, find_sources, without_source }
+import ./sources { Cause, find_sources, may_be_sources, without_source }
 
 // A mark that was left as it is. Its column is counted from the start of the line.
 pub data Unfilled { text: Text, column: Int, cause: Cause }
@@ -30,13 +35,24 @@ pub fn fill(line: Str, above: Entry, notation: Notation) -> Entry {
     result.text == line and result.unfilled.is_empty()
   }
 
+  claim result.text == line_bytes(result.fields, notation.fields)
+  claim are_listed(marks_in(result.fields), result.unfilled)
+  claim fills_line(read_fields(line, above, notation), result.fields, above.fields, notation)
+
   var fields = read_fields(line, above, notation)
+  prove every field in fields { fills_words(field.words, field.words, []) } by {
+    words_fill_themselves(field.words)
+  }
+
   if first_mark(fields) is none { return Entry { text: line, fields } }
   if notation.fields is :aligned { fields = rejoin_fields(fields, above.fields, notation.marks) }
 
   matches = match_fields(fields, above.fields, notation.fields)
   var filler = Filler { is_aligned: notation.fields is :aligned }
   for i, field in fields {
+    invariant filler.words.is_empty() and filler.lists_marks()
+    invariant fills_fields(fields[..i], filler.entry.fields, above.fields, notation.fields)
+
     limit = if filler.is_aligned { fields.get(i + 1)?.span().start } else { none }
     filler.add_field(field, above, matches[i], limit else Int.max_value())
   }
@@ -55,8 +71,18 @@ type Filler {
   is_after_mark: Bool = false,
 }
 
+spec fn Filler.lists_marks(self) -> Bool {
+  are_listed(marks_in(@entry.fields) + marks_among(@words), @entry.unfilled)
+}
+
 // The next field begins at the column limit.
 fn Filler.add_field(edit self, field: Field, above: Entry, matched: Match, limit: Int) {
+  proved require @words.is_empty() and @lists_marks()
+  claim @words.is_empty() and @lists_marks()
+  claim @entry.fields.last() is some(written)
+    and @entry.fields == old @entry.fields + [written]
+    and fills_field(field, written, if matched is :found(i) { above.fields[i].words } else { [] })
+
   if not @is_aligned { (@column, @span_end) = (0, 0) }
   words_above: [Word] = if matched is :found(i) { above.fields[i].words } else { [] }
   sources = match matched {
@@ -65,7 +91,12 @@ fn Filler.add_field(edit self, field: Field, above: Entry, matched: Match, limit
     :unclear(reason) => without_source(field.words, :unclear(reason))
   }
 
+  prove may_be_sources(sources, field.words, words_above)
   for i, word in field.words {
+    invariant @entry.fields == old @entry.fields and @lists_marks()
+    invariant fills_words(field.words[..i], @words, words_above)
+
+    spec before = @words
     match sources[i] {
       :itself => @add_word(word, is_filled: false)
       :unfilled(cause) => @leave_mark(word, cause)
@@ -73,6 +104,11 @@ fn Filler.add_field(edit self, field: Field, above: Entry, matched: Match, limit
         @fill_mark(word, words_above[start..end], field.words.get(i + 1)?.span.start else limit)
       }
     }
+
+    prove @words == before + @words[before.size..]
+    prove fills_word(word, @words[before.size..], words_above)
+    proof one_more_word(field.words[..i], before, word, @words[before.size..], words_above)
+    prove field.words[..i] + [word] == field.words[..i + 1]
   }
 
   room = field.end - @column
@@ -81,6 +117,13 @@ fn Filler.add_field(edit self, field: Field, above: Entry, matched: Match, limit
 }
 
 fn Filler.leave_mark(edit self, mark: Word, take cause: Cause) {
+  proved require mark.is_mark() and @lists_marks()
+  claim @entry.fields == old @entry.fields and @lists_marks()
+  claim @words.last() is some(last)
+    and @words == old @words + [last]
+    and is_kept(mark, last)
+    and is_repadded(mark.space, last.space)
+
   word = Word { ..mark, unfilled: @entry.unfilled.size }
   if mark.is_blank() { @push(word) } else { @add_word(word, is_filled: false) }
   @entry.unfilled.push(Unfilled { text: mark.text, column: mark.line_column, cause })
@@ -88,6 +131,15 @@ fn Filler.leave_mark(edit self, mark: Word, take cause: Cause) {
 
 // The next word begins at the column limit.
 fn Filler.fill_mark(edit self, mark: Word, source: [Word], limit: Int) {
+  proved require every word in source { word.unfilled is none }
+  spec start = (old @words).size
+
+  claim @entry == old @entry and marks_among(@words) == marks_among(old @words)
+  claim @words.size > start
+    and @words[..start] == old @words
+    and is_repadded(mark.space, @words[start].space)
+  claim mark.ditto is some(ditto) and is_copy(@words[start..], source, ditto.suffix)
+
   ditto = mark.ditto else panic("only a mark has a source")
   whole = Span { start: source[0].span.start, end: source[source.size - 1].span.end }
 
@@ -102,6 +154,18 @@ fn Filler.fill_mark(edit self, mark: Word, source: [Word], limit: Int) {
   }
 
   for i, word in source {
+    invariant @entry == old @entry and marks_among(@words) == marks_among(old @words)
+    invariant @words.size == start + i and @words[..start] == old @words
+    invariant i == 0 or is_repadded(mark.space, @words[start].space)
+    invariant every at in 0..i {
+      is_copied_word(
+        @words[start + at],
+        source[at],
+        at == 0,
+        if at == source.size - 1 { ditto.suffix } else { [] },
+      )
+    }
+
     text = if i == source.size - 1 { ditto.punctuate(word.text) } else { word.text }
     span = if is_beneath { word.span.clipped_to(room) } else { mark.span }
     if i == 0 {
@@ -113,6 +177,12 @@ fn Filler.fill_mark(edit self, mark: Word, source: [Word], limit: Int) {
 }
 
 fn Filler.add_word(edit self, take word: Word, is_filled: Bool) {
+  claim @entry == old @entry
+  claim @words.last() is some(last)
+    and @words == old @words + [last]
+    and last == Word { ..old word, space: last.space }
+    and is_repadded((old word).space, last.space)
+
   room = word.span.start - @column
   is_indent = @words.is_empty() and (not @is_aligned or @entry.fields.is_empty())
   if is_indent and is_spaces(word.space) {
@@ -138,5 +208,7 @@ fn Filler.push(edit self, take word: Word) {
 
 // Two or more spaces are padding. Any other whitespace is kept as it is.
 fn resized(space: Str, width: Int) -> Text {
+  claim is_repadded(space, result)
+
   if space.size > 1 and is_spaces(space) { " ".repeat(width) } else { space }
 }

@@ -2,6 +2,7 @@
 import unicode
 
 import ./columns { Span, column_after }
+import ./fidelity { marks_among, texts_in, texts_of }
 import ./marks { Ditto, Mark, Meaning, Position, is_reading_of, recognize }
 import ./notation { Fields, Notation }
 
@@ -55,7 +56,11 @@ pub fn Field.gap(self) -> Str {
   if @words.is_empty() { "" } else { @words[0].space }
 }
 
-pub fn Field.mark_count(self) -> Int { @words.count(word => word.is_mark()) }
+pub fn Field.mark_count(self) -> Int {
+  claim result == marks_among(@words).size
+
+  @words.count(word => word.is_mark())
+}
 
 pub spec fn has_mark(fields: [Field]) -> Bool {
   any field in fields {
@@ -135,6 +140,8 @@ pub fn print(fields: [Field], layout: Fields) -> Text {
 
 // Reads neighboring aligned fields as one.
 pub fn joined(pieces: [Field], marks: [Mark]) -> Field {
+  claim texts_of(result.words) == texts_in(pieces) and has_marks_found(result.words, marks)
+
   var words = pieces.flat_map(piece => piece.words)
   find_marks(edit words, marks)
   Field { ..pieces[pieces.size - 1], words }

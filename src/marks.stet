@@ -1,4 +1,5 @@
 // The marks that a user declares, and how they're recognized among a list's words.
+import ./fidelity { is_punctuated }
 
 // One of these may follow any mark, as in `do.,`.
 const punctuation = ",;:."
@@ -28,6 +29,8 @@ pub data Ditto { meaning: Meaning, suffix: Text }
 // Gives the last word of a mark's source the mark's own punctuation, if it has any. A period that
 // doesn't end a phrase is kept, since it may belong to an abbreviation.
 pub fn Ditto.punctuate(self, word: Str) -> Text {
+  claim is_punctuated(result, word, @suffix)
+
   if @suffix.is_empty() or word.ends_with(@suffix) { return word }
   last = last_character(word)
   is_replaced = ",;:".contains(last) or @meaning.is_phrase_end(last)

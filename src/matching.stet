@@ -1,7 +1,8 @@
 // Pairs a line's fields and words with those of the entry above: by counting where that works, and
 // otherwise by column.
 import ./columns { Overhead, Span, line_up, overhead }
-import ./lines { Field, Word, field_gap, joined }
+import ./fidelity { is_regrouping, mark_count, texts_in }
+import ./lines { Field, Word, field_gap, has_marks_found, joined }
 import ./marks { Mark }
 import ./notation { Fields }
 
@@ -67,6 +68,12 @@ fn is_set_off(words: [Word], i: Size, above: [Word]) -> Bool {
 
 // Returns a match for each field of a line.
 pub fn match_fields(fields: [Field], above: [Field], layout: Fields) -> List<Match> {
+  claim if layout is not :aligned {
+    every i, matched in result {
+      if matched is :found(at) { at == i }
+    }
+  }
+
   if layout is :aligned { return match_aligned_fields(fields, above) }
   List.filled_by(fields.size, i => if i < above.size {
     Match.found(i)
@@ -94,15 +101,25 @@ fn match_aligned_fields(fields: [Field], above: [Field]) -> List<Match> {
 // Padding around a word mark looks like a gap between aligned fields. This puts the pieces back
 // together, where they stand under one field.
 pub fn rejoin_fields(fields: [Field], above: [Field], marks: [Mark]) -> List<Field> {
+  claim is_regrouping(fields, result, marks)
+
   if is_spaced_alike(fields, above) { return fields }
   spans_above = above.map(field => field.span())
   var rejoined = List<Field>()
-  for pieces in fields.chunks_by(field => overhead(field.span(), spans_above)) {
+  runs = fields.chunks_by(field => overhead(field.span(), spans_above))
+  for at, pieces in runs {
+    spec done = runs[..at].flat_map(run => run)
+
+    invariant texts_in(rejoined) == texts_in(done) and mark_count(rejoined) >= mark_count(done)
+    invariant every field in rejoined { fields.has(field) or has_marks_found(field.words, marks) }
+
     whole = joined(pieces, marks)
 
     // A field mark would turn into ordinary text, and so go unreported.
     keeps_marks = 0 < pieces.sum(piece => piece.mark_count()) <= whole.mark_count()
     if keeps_marks and overhead(whole.span(), spans_above) is :one(_) {
+      prove mark_count(pieces) <= mark_count([whole])
+      prove mark_count(done + pieces) == mark_count(done) + mark_count(pieces)
       rejoined.push(whole)
     } else {
       rejoined.extend(pieces)

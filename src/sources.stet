@@ -1,4 +1,5 @@
 // Decides which words of the field above each mark stands for.
+import ./fidelity { is_right_size }
 import ./lines { Word }
 import ./matching { Reason, match_words }
 import ./phrases { phrase_size }
@@ -17,13 +18,37 @@ pub type Source =
   | words(Size, Size)  // It repeats this range of the words above.
   | unfilled(Cause)
 
+// Only ordinary text stands for itself, and a mark is only filled in from words that are known.
+pub spec fn may_be_source(source: Source, word: Word, above: [Word]) -> Bool {
+  match source {
+    :itself => word.ditto is none
+    :unfilled(_) => word.ditto is not none
+    :words(start, end) => word.ditto is some(ditto)
+      and start <= end <= above.size
+      and is_right_size(ditto.meaning, end - start, above.size)
+      and every i in start..end { above[i].unfilled is none }
+  }
+}
+
+pub spec fn may_be_sources(sources: [Source], words: [Word], above: [Word]) -> Bool {
+  sources.size == words.size
+    and every i in 0..words.size { may_be_source(sources[i], words[i], above) }
+}
+
 // Returns a source for each word of a field. The earlier fields have unfilled_count unfilled marks.
 pub fn find_sources(words: [Word], above: [Word], unfilled_count: Size) -> List<Source> {
+  claim may_be_sources(result, words, above)
+
   if above.is_empty() { return without_source(words, :unclear(:nothing_above)) }
-  if words.any(word => word.is_field_mark()) { return [copy_of(above, 0, above.size)] }
+  if words.any(word => word.is_field_mark()) {
+    if words.size > 1 { panic("a field mark is alone in its field") }
+    return [copy_of(above, 0, above.size)]
+  }
 
   var sources = List<Source>(), used = 0, next_unfilled = unfilled_count
   for i, word in words {
+    invariant may_be_sources(sources, words[..i], above)
+
     if not word.is_phrase_mark() { break }
     source = phrase_source(word, words[i + 1..], above, used)
     sources.push(source)
@@ -42,6 +67,8 @@ pub fn find_sources(words: [Word], above: [Word], unfilled_count: Size) -> List<
 }
 
 fn phrase_source(mark: Word, following: [Word], above: [Word], start: Size) -> Source {
+  claim if mark.is_phrase_mark() { may_be_source(result, mark, above) }
+
   ditto = mark.ditto else panic("only a mark has a source")
   match phrase_size(ditto, following, above[start..]) {
     :found(size) => copy_of(above, start, start + size)
@@ -53,6 +80,9 @@ fn phrase_source(mark: Word, following: [Word], above: [Word], start: Size) -> S
 // Returns the sources of all but the first word, which is the unfilled phrase mark with this index.
 // Counting can't go on past it, so only a column can make a later mark clear.
 fn after_unknown_phrase(words: [Word], above: [Word], start: Size, index: Size) -> List<Source> {
+  proved require not words.is_empty() and words.all(word => not word.is_field_mark())
+  claim may_be_sources(result, words[1..], above)
+
   sources = word_sources(words, above, start)
   List.filled_by(words.size - 1, i => {
     is_lost = words[i + 1].is_phrase_mark() or sources[i + 1] is :unfilled(:unclear(_))
@@ -67,6 +97,9 @@ pub fn without_source(words: [Word], cause: Cause) -> List<Source> {
 
 // Matches words against those above from the index start.
 fn word_sources(words: [Word], above: [Word], start: Size) -> List<Source> {
+  proved require words.all(word => not word.is_field_mark())
+  claim may_be_sources(result, words, above)
+
   matches = match_words(words, above[start..])
   uncountable = unfilled_marks(above[start..].filter(word => word.hides_count()))
   List.filled_by(words.size, i => match matches[i] {
@@ -84,6 +117,15 @@ fn blame(obstacles: [Size], reason: Reason) -> Source {
 fn copy_of(above: [Word], start: Size, end: Size) -> Source {
   // A mark is filled in exactly when all of its source is known.
   claim (result is :words(_, _)) == every word in above[start..end] { word.unfilled is none }
+  claim start <= end <= above.size
+  claim result == :words(start, end) or result is :unfilled(:marks_above(_))
+
+  // Otherwise it depends on just those words of its source that aren't.
+  claim if result is :unfilled(:marks_above(needed)) {
+    every index: Size {
+      needed.has(index) == any word in above[start..end] { word.unfilled == index }
+    }
+  }
 
   needed = unfilled_marks(above[start..end])
   if needed.is_empty() { :words(start, end) } else { :unfilled(:marks_above(needed)) }

@@ -1,0 +1,136 @@
+// What it means for an expanded entry to be true to the line that was given. None of this is ever
+// run.
+import ./filling { Unfilled }
+import ./lines { Field, Word, has_marks_found }
+import ./marks { Mark, Meaning }
+import ./notation { Fields, Notation }
+
+// The fields that were read are filled in, though aligned ones may be put together first.
+pub spec fn fills_line(
+  fields: [Field],
+  written: [Field],
+  above: [Field],
+  notation: Notation,
+) -> Bool {
+  fills_fields(fields, written, above, notation.fields)
+    or (notation.fields is :aligned and any given: List<Field> {
+      is_regrouping(fields, given, notation.marks) and fills_fields(given, written, above, :aligned)
+    })
+}
+
+// The same words are in the same order, and no mark has turned into ordinary text.
+pub spec fn is_regrouping(fields: [Field], given: [Field], marks: [Mark]) -> Bool {
+  texts_in(given) == texts_in(fields)
+    and mark_count(given) >= mark_count(fields)
+    and every field in given { fields.has(field) or has_marks_found(field.words, marks) }
+}
+
+pub spec fn texts_in(fields: [Field]) -> [[u8]] { fields.flat_map(field => texts_of(field.words)) }
+
+pub spec fn texts_of(words: [Word]) -> [[u8]] {
+  words.map(word => word.space.bytes + word.text.bytes)
+}
+
+pub spec fn mark_count(fields: [Field]) -> Int {
+  fields.sum(field => marks_among(field.words).size)
+}
+
+// Each field is filled in from one field above. Unless the fields are aligned, that's the one with
+// the same number.
+pub spec fn fills_fields(given: [Field], written: [Field], above: [Field], layout: Fields) -> Bool {
+  written.size == given.size and every i in 0..given.size {
+    fills_field(given[i], written[i], []) or any source in 0..above.size {
+      (layout is :aligned or source == i) and fills_field(given[i], written[i], above[source].words)
+    }
+  }
+}
+
+pub spec fn fills_field(given: Field, written: Field, above: [Word]) -> Bool {
+  fills_words(given.words, written.words, above) and is_repadded(given.trailing, written.trailing)
+}
+
+// The given words are all there, in order, and there are no others but those that marks stand for.
+pub spec fn fills_words(given: [Word], written: [Word], above: [Word]) -> Bool {
+  opaque
+
+  decreases given.size
+
+  last = given.last() else return written.is_empty()
+  any cut in 0..written.size {
+    fills_words(given[..given.size - 1], written[..cut], above)
+      and fills_word(last, written[cut..], above)
+  }
+}
+
+// A word is kept, or if it's a mark, it may be replaced by a run of the words above.
+pub spec fn fills_word(given: Word, written: [Word], above: [Word]) -> Bool {
+  opaque
+  first = written.first() else return false
+  if not is_repadded(given.space, first.space) { return false }
+  if written.size == 1 and is_kept(given, first) { return true }
+  ditto = given.ditto else return false
+  is_right_size(ditto.meaning, written.size, above.size)
+    and any start in 0..above.size - written.size + 1 {
+      is_copy(written, above[start..start + written.size], ditto.suffix)
+    }
+}
+
+pub spec fn is_kept(given: Word, written: Word) -> Bool {
+  written.text == given.text
+    and written.ditto == given.ditto
+    and written.line_column == given.line_column
+}
+
+pub spec fn is_right_size(meaning: Meaning, size: Int, size_above: Int) -> Bool {
+  match meaning {
+    :word => size == 1
+    :field => size == size_above
+    :phrase(_) => true
+  }
+}
+
+// No word of the source is an unfilled mark. Only the last may differ, by the mark's punctuation.
+pub spec fn is_copy(written: [Word], source: [Word], suffix: [u8]) -> Bool {
+  written.size == source.size and every i, word in written {
+    is_copied_word(word, source[i], i == 0, if i == source.size - 1 { suffix } else { [] })
+  }
+}
+
+pub spec fn is_copied_word(word: Word, source: Word, is_first: Bool, suffix: [u8]) -> Bool {
+  source.unfilled is none
+    and word.ditto is none
+    and (is_first or word.space == source.space)
+    and is_punctuated(word.text, source.text, suffix)
+}
+
+// The suffix may be added to the word, or take the place of its last character.
+pub spec fn is_punctuated(result_word: [u8], word: [u8], suffix: [u8]) -> Bool {
+  result_word == word
+    or (suffix.size > 0
+      and any kept in max(word.size - 4, 0)..word.size + 1 { result_word == word[..kept] + suffix })
+}
+
+// Whitespace is kept, unless it's only spaces.
+pub spec fn is_repadded(given: [u8], written: [u8]) -> Bool {
+  written == given or (only_spaces(given) and only_spaces(written))
+}
+
+pub spec fn only_spaces(text: [u8]) -> Bool {
+  every byte in text { byte == ' ' }
+}
+
+pub spec fn marks_among(words: [Word]) -> [Word] { words.filter(word => word.ditto is not none) }
+
+pub spec fn marks_in(fields: [Field]) -> [Word] {
+  fields.flat_map(field => marks_among(field.words))
+}
+
+// The marks that are still in an entry are just those that it lists as unfilled.
+pub spec fn are_listed(marks: [Word], unfilled: [Unfilled]) -> Bool {
+  marks.size == unfilled.size and every i, mark in marks {
+    mark.unfilled is some(index)
+      and index == i
+      and unfilled[i].text == mark.text
+      and unfilled[i].column == mark.line_column
+  }
+}
