@@ -5,6 +5,7 @@ pub module
 
 import ./src/dependence { is_report_of, leftovers_of }
 import ./src/expanding
+import ./src/expansion { is_expansion_of }
 import ./src/full_lists { has_declared_blank, has_marked_entry, pages_open_in_full }
 import ./src/marking
 import ./src/marks
@@ -50,6 +51,9 @@ pub fn expand(list: Str, notation: Notation) -> Text fails Unclear {
 
 // Fills in the marks that have a clear source. The others stay as they are, and are reported.
 pub fn expand_partly(list: Str, notation: Notation) -> Expansion {
+  // Only marks and padding change, and each mark is either filled in from the entry above or left.
+  claim is_expansion_of(result.text, list, notation)
+
   // Each mark that's left is reported, as unclear or under every unclear mark that it depends on.
   claim is_report_of(result.unclear, leftovers_of(sections_of(list), notation))
 

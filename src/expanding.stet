@@ -1,6 +1,7 @@
 // Fills in the marks of a whole list.
 import ../proofs/lemmas { splits_at_byte }
 import ./dependence { is_report_of, leftovers_in, leftovers_of, line_after }
+import ./expansion { expanded_lines, expanded_section, has_true_entries, is_expansion_of }
 import ./filling { Entry, fill }
 import ./notation { Notation, form_feed }
 import ./reading { last_entry, lines_of, list_reads_as, reading, section_reads_as, sections_of }
@@ -15,6 +16,7 @@ pub fn expand(list: Str, notation: Notation) -> Expansion {
     if list_reads_as(list, full, notation) { result.text == full and result.unclear.is_empty() }
   }
 
+  claim is_expansion_of(result.text, list, notation)
   claim is_report_of(result.unclear, leftovers_of(sections_of(list), notation))
 
   proof splits_at_byte(list, form_feed)
@@ -26,6 +28,8 @@ pub fn expand(list: Str, notation: Notation) -> Expansion {
       }
     }
 
+    invariant sections == sections_of(list)[..at].map(done => expanded_section(done, notation))
+    invariant every i in 0..at { has_true_entries(lines_of(sections_of(list)[i]), notation) }
     invariant origin.line == line_after(sections_of(list)[..at])
     invariant report.entries == leftovers_of(sections_of(list)[..at], notation)
 
@@ -50,6 +54,8 @@ fn expand_section(
     }
   }
 
+  claim result == expanded_section(section, notation)
+    and has_true_entries(lines_of(section), notation)
   claim origin.line == old origin.line + lines_of(section).size - 1
   claim report.entries
     == old report.entries + leftovers_in(lines_of(section), old origin.line, notation)
@@ -58,7 +64,8 @@ fn expand_section(
   lines = section.split_text("\n")
   var expanded = List<Text>(), above = Entry {}
   for row, line in lines {
-    invariant expanded.size == row
+    invariant expanded == expanded_lines(lines[..row], notation)
+      and has_true_entries(lines[..row], notation)
     invariant last_entry(lines[..row], notation) == above
     invariant every i in 0..row {
       if reading(lines[..i], lines[i], notation) is some(text) { expanded[i] == text }

@@ -2,6 +2,7 @@
 import ../proofs/fidelity_lemmas { one_more_word, words_fill_themselves }
 import ./blanks { mark_blanks }
 import ./columns { Span, column_after }
+import ./expansion { is_true_to }
 import ./fidelity {
   are_listed, fills_field, fills_fields, fills_line, fills_word, fills_words, is_copied_word,
   is_copy, is_kept, is_repadded, marks_among, marks_in,
@@ -35,9 +36,7 @@ pub fn fill(line: Str, above: Entry, notation: Notation) -> Entry {
     result.text == line and result.unfilled.is_empty()
   }
 
-  claim result.text == line_bytes(result.fields, notation.fields)
-  claim are_listed(marks_in(result.fields), result.unfilled)
-  claim fills_line(read_fields(line, above, notation), result.fields, above.fields, notation)
+  claim is_true_to(result, line, above, notation)
 
   var fields = read_fields(line, above, notation)
   prove every field in fields { fills_words(field.words, field.words, []) } by {

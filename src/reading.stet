@@ -1,6 +1,6 @@
 // What it means for a marked list to read as a full one. Adding marks and expanding them each make
 // their claims in these terms, and proved.stet puts the two together. None of this is ever run.
-import ./filling { Entry, fill }
+import ./filling { Entry, fill, read_fields }
 import ./lines { Field, parse }
 import ./notation { Notation }
 
@@ -73,7 +73,16 @@ pub spec fn fields_of(line: [u8], notation: Notation) -> List<Field>? {
   if is_utf8(line) { parsed(line, notation) } else { none }
 }
 
+pub spec fn fields_read(line: [u8], above: Entry, notation: Notation) -> List<Field>? {
+  opaque
+  if is_utf8(line) { with_blanks(line, above, notation) } else { none }
+}
+
 // To a proof, each of these is none if its call doesn't return.
 fn parsed(line: Str, notation: Notation) -> List<Field>? { parse(line, notation) }
+
+fn with_blanks(line: Str, above: Entry, notation: Notation) -> List<Field>? {
+  read_fields(line, above, notation)
+}
 
 fn filled(line: Str, above: Entry, notation: Notation) -> Entry? { fill(line, above, notation) }
