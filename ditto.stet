@@ -3,6 +3,8 @@
 
 pub module
 
+import ./proofs/blank_lemmas { expansion_keeps_blanks }
+import ./src/blank_fields { keeps_blanks, plain_separator }
 import ./src/dependence { is_report_of, leftovers_of }
 import ./src/expanding
 import ./src/expansion { is_expansion_of }
@@ -53,6 +55,15 @@ pub fn expand(list: Str, notation: Notation) -> Text fails Unclear {
 pub fn expand_partly(list: Str, notation: Notation) -> Expansion {
   // Only marks and padding change, and each mark is either filled in from the entry above or left.
   claim is_expansion_of(result.text, list, notation)
+
+  // A blank field stays blank and in its place, unless it's declared to repeat.
+  claim if plain_separator(notation) is some(separator) {
+    keeps_blanks(result.text, list, separator, notation)
+  } by {
+    if plain_separator(notation) is some(byte) {
+      expansion_keeps_blanks(result.text, list, notation, byte)
+    }
+  }
 
   // Each mark that's left is reported, as unclear or under every unclear mark that it depends on.
   claim is_report_of(result.unclear, leftovers_of(sections_of(list), notation))

@@ -2,7 +2,7 @@
 import ./blanks { marks_declared_blanks }
 import ./fidelity { are_listed, fills_line, marks_in }
 import ./filling { Entry }
-import ./lines { has_marks_found, line_bytes }
+import ./lines { has_marks_found, is_split_at_separator, line_bytes }
 import ./notation { Notation }
 import ./reading {
   entry_above, entry_of, fields_of, fields_read, is_blank, last_entry, lines_of, sections_of,
@@ -59,6 +59,7 @@ pub spec fn is_true_to(entry: Entry, line: [u8], above: Entry, notation: Notatio
 
   line_bytes(parsed, notation.fields) == line
     and parsed.all(field => has_marks_found(field.words, notation.marks))
+    and is_split_at_separator(parsed, line, notation)
     and has_right_blanks
     and fills_line(given, entry.fields, above.fields, notation)
     and are_listed(marks_in(entry.fields), entry.unfilled)

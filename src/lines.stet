@@ -2,6 +2,8 @@
 import unicode
 
 import ./columns { Span, column_after }
+import ../proofs/lemmas { splits_at_byte }
+import ./blank_fields { is_white, plain_separator }
 import ./fidelity { marks_among, texts_in, texts_of }
 import ./marks { Ditto, Mark, Meaning, Position, is_reading_of, recognize }
 import ./notation { Fields, Notation }
@@ -108,18 +110,35 @@ pub spec fn line_bytes(fields: [Field], layout: Fields) -> [u8] {
   fields.map(field => field_bytes(field)).join(separator_of(layout))
 }
 
+// Whether these are the line's separated fields, with no words in those that are only whitespace.
+pub spec fn is_split_at_separator(fields: [Field], line: [u8], notation: Notation) -> Bool {
+  separator = plain_separator(notation) else return true
+  fields.map(field => field_bytes(field)) == line.parts(separator)
+    and every field in fields { field.words.is_empty() or not is_white(field_bytes(field)) }
+}
+
 pub fn parse(line: Str, notation: Notation) -> List<Field> {
   // Nothing in the line is lost, and no mark is missed.
   claim line_bytes(result, notation.fields) == line
   claim every field in result { has_marks_found(field.words, notation.marks) }
+  claim is_split_at_separator(result, line, notation)
 
+  proof if plain_separator(notation) is some(byte) { splits_at_byte(line, [byte]) }
   var fields = match notation.fields {
     :whole_line => split_at_separators(line, "")
     :separated_by(separator) => split_at_separators(line, separator)
     :aligned => split_at_gaps(read_words(line, 0))
   }
 
+  spec unmarked = fields
   for edit field in fields { find_marks(edit field.words, notation.marks) }
+  prove every i in 0..fields.size {
+    field_bytes(fields[i]) == field_bytes(unmarked[i])
+      and fields[i].words.size == unmarked[i].words.size
+  }
+
+  prove fields.map(field => field_bytes(field)) == unmarked.map(field => field_bytes(field))
+  prove if plain_separator(notation) is some(byte) { separator_of(notation.fields) == [byte] }
   fields
 }
 
@@ -149,6 +168,7 @@ pub fn joined(pieces: [Field], marks: [Mark]) -> Field {
 
 fn split_at_separators(line: Str, separator: Str) -> List<Field> {
   claim result.map(field => field_bytes(field)) == line.text_parts(separator)
+  claim every field in result { field.words.is_empty() or not is_white(field_bytes(field)) }
 
   var fields = List<Field>(), origin = 0
   for text in line.split_text(separator) {
@@ -178,10 +198,12 @@ fn split_at_gaps(take line: Field) -> List<Field> {
 
 fn read_words(field: Str, origin: Int) -> Field {
   claim field_bytes(result) == field
+  claim if is_white(field) { result.words.is_empty() }
 
   var words = List<Word>(), rest = field, column = 0, line_column = origin
   loop {
     invariant word_bytes(words) + rest.bytes == field
+    invariant if is_white(field) { words.is_empty() }
     decreases rest.size
 
     (space, after_space) = unicode.split_prefix_where(rest, parts_words)
@@ -203,7 +225,7 @@ fn read_words(field: Str, origin: Int) -> Field {
 fn parts_words(c: Char) -> Bool { c.is_space() or c == '\u{feff}' }
 
 fn find_marks(edit words: [Word], marks: [Mark]) {
-  claim has_marks_found(words, marks)
+  claim has_marks_found(words, marks) and word_bytes(words) == word_bytes(old words)
   claim every i, word in words { word == Word { ..(old words)[i], ditto: word.ditto } }
 
   var position: Position = if words.size == 1 { :alone } else { :leading }
