@@ -62,3 +62,23 @@ test "a mark with no source stays, and the others are filled in" {
 test "words aren't counted against a field that's still unknown" {
   expect filled(["do.", `"`]) == `"`
 }
+
+test "a mark after a gap is a field of its own if the line above is spaced alike" {
+  expect filled(["Jonathan Smith  Leeds", `Al  "`], :aligned) == "Al  Leeds"
+}
+
+test "a filled word doesn't take over the column of the next word on its line" {
+  expect filled(["Ely", `" Al`, `  "`]) == "  Al"
+}
+
+test "a mark that's wider than its source is moved to the source's column" {
+  expect filled([" A", "do."]) == " A"
+}
+
+test "a field keeps one space before its separator when there's no room" {
+  expect filled(["Kings Cross |x", "do.  |y"], :separated_by("|")) == "Kings Cross |y"
+}
+
+test "a mark's punctuation replaces a colon too" {
+  expect filled(["Leeds: x", `", y`]) == "Leeds, y"
+}

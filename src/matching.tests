@@ -77,3 +77,20 @@ test "a field that spans two columns doesn't shift the others" {
   below = "Tue  no service     late  y"
   expect field_matches(above, below)[2..] == [:unclear(:count_and_column_disagree), :found(3)]
 }
+
+test "a word that was counted for one mark isn't also found by column for another" {
+  above = `Jonathan Smith of Old Leeds`
+  below = `" " Annie "`
+  expect word_matches(above, below) == [:found(0), :found(1), :unclear(:not_lined_up)]
+}
+
+test "a tab shows that a mark was put in its column" {
+  expect word_matches("Al Bert Ed", "Jo\t\" York") == [:unclear(:count_and_column_disagree)]
+}
+
+test "a field is in the column above unless a whole gap is between them" {
+  expect field_matches("a  1", "b    2") == [:found(0), :found(1)]
+  expect field_matches("a  1", "b     2") == [:found(0), :unclear(:nothing_above)]
+  expect field_matches("a    1", "b  2") == [:found(0), :found(1)]
+  expect field_matches("a     1", "b  2") == [:found(0), :unclear(:nothing_above)]
+}

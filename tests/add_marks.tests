@@ -82,3 +82,19 @@ test "a word stays when its mark would leave a blank in the entry below" {
   expect add_marks("{above}       York", notation) == "{above}       York"
   expect add_marks("{above}York", notation) == "Leeds Ely\nEly \"    a a\n\nYork"
 }
+
+test "a word beneath its source keeps its mark when a counted one has to go" {
+  expect add_marks("Al Ely\nAl  Ely", quotes()) == "Al Ely\n\"   Ely"
+}
+
+test "a word that would split an aligned field doesn't cost the others their marks" {
+  expect add_marks("Al Ely\nAl Ely Leeds", Notation([Mark.word(`"`)], :aligned))
+    == "Al Ely\n\"  Ely Leeds"
+}
+
+test "a refusal says what was found, and where" {
+  notation = Notation([Mark.word(`"`)], :separated_by("|"), :repeat_all)
+  (list, found) = each(("a|b\nc|\"", `'"'`), ("a|b\nc|", "a blank field"))
+  message = add_marks(list, notation) catch refusal { "{refusal}" }
+  expect message == "2:3: {found} would be read as a repeat of the entry above"
+}

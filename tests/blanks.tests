@@ -49,3 +49,8 @@ test "a blank that repeats an unclear mark stays blank, and is reported with it"
 test "fields can be numbered only if they have separators" {
   expect schedule(:repeat_in([1])) fails :field_numbers_need_separator
 }
+
+test "an aligned column isn't blank if text comes within a gap of it" {
+  list = "Mon    Leeds\n" + each("Monday", "Tue          x")
+  expect expand(list, schedule(:repeat_all)) == list
+}

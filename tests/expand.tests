@@ -85,3 +85,9 @@ test "a form feed in the middle of a line doesn't move the tab stops" {
   unclear = expand_partly("abc\u{c}\" x\t\" y\u{c}\t\"", quotes()).unclear
   expect unclear.map(found => found.mark.place()) == ["1:4", "1:9", "1:17"]
 }
+
+test "a failure names every unclear mark" {
+  message = expand("\" a \"\nb c \"", quotes()) catch unclear { "{unclear}" }
+  expect message
+    == `1:1: '"' is in the first entry on its page; 1:5: '"' is in the first entry on its page (needed by 2:5)`
+}

@@ -87,3 +87,31 @@ test "a mark after a phrase of unknown length depends on that phrase, unless its
   expect expansion.text == "{above}\n{filled}"
   expect expansion.unclear.map(mark => mark.dependents.size) == [dependents]
 }
+
+test "a dash after an unclear one depends on it, and not on an unclear mark in another field" {
+  notation = Notation([Mark.phrase("—"), Mark.word(`"`)], :separated_by("|"))
+  expect expand_partly("|Apples\n\"|— — — red", notation).unclear.map(mark => "{mark}")
+    == [`2:1: '"' has nothing above it`, "2:5: '—' has nothing above it (needed by 2:7)"]
+}
+
+test "a dash depends on an unclear mark that may hide the end of its phrase" {
+  expect expand_partly("\" John baker\n— miller", index()).unclear.map(mark => "{mark}")
+    == [`1:1: '"' is in the first entry on its page (needed by 2:1)`]
+}
+
+test "a dash after a phrase of unknown length isn't taken for the word over it" {
+  list = "\", Ann Smith, 3\n—, —, 4"
+  expansion = expand_partly(list, index())
+  expect expansion.text == list
+  expect expansion.unclear.map(mark => mark.dependents.size) == [2]
+}
+
+test "a period after two letters is no clear end either" {
+  expect reasons("St. John. Letters.\n———. Tales.", bibliography()) == [:phrase_has_no_end]
+}
+
+test "a phrase mark under another kind ends at its own punctuation" {
+  both = Notation([Mark.phrase("—"), Mark.phrase("———", ends_at: ".")])
+  expect expand("Austen, Anna. Diary.\n—, Jane. Emma.\n———. Persuasion.", both).lines().last()
+    == "Austen, Jane. Persuasion."
+}
