@@ -29,8 +29,14 @@ pub fn column_after(start: Int, text: Str) -> Int {
 // above with a neighbor.
 pub type Overhead = nothing | one(Size) | tangled
 
+pub spec fn overlaps(a: Span, b: Span) -> Bool { a.start < b.end and b.start < a.end }
+
 // Says what stands over each of spans. Both lists have to run from left to right.
 pub fn line_up(spans: [Span], above: [Span]) -> List<Overhead> {
+  claim result.size == spans.size and every i, over in result {
+    if over is :one(at) { at < above.size and overlaps(spans[i], above[at]) }
+  }
+
   found = spans.map(span => overhead(span, above))
   List.filled_by(found.size, i => {
     is_shared =

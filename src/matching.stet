@@ -1,6 +1,6 @@
 // Pairs a line's fields and words with those of the entry above: by counting where that works, and
 // otherwise by column.
-import ./columns { Overhead, Span, line_up, overhead }
+import ./columns { Overhead, Span, line_up, overhead, overlaps }
 import ./fidelity { is_regrouping, mark_count, texts_in }
 import ./lines { Field, Word, field_gap, has_marks_found, joined }
 import ./marks { Mark }
@@ -26,6 +26,13 @@ table by_column(overhead: Overhead) -> Match {
 
 // Returns a match for each word of a field, though only those of its marks mean anything.
 pub fn match_words(words: [Word], above: [Word]) -> List<Match> {
+  // A word is only matched with the one that it counts as, or with one that it stands under.
+  claim result.size == words.size and every i, matched in result {
+    if matched is :found(at) {
+      at < above.size and (at == i or overlaps(words[i].span, above[at].span))
+    }
+  }
+
   counted = countable_words(words, above)
   overheads = line_up(words.map(word => word.span), above.map(word => word.span))
 
