@@ -47,16 +47,6 @@ proof fn word_bytes_have(words: [Word], byte: u8) {
 proof fn parsed_field_lacks(field: Field, marks: [Mark], byte: u8) {
   require has_marks_found(field.words, marks), not field_bytes(field).has(byte)
   claim field_lacks(field, byte)
-
-  word_bytes_have(field.words, byte)
-}
-
-proof fn filled_word_lacks(given: Word, written: [Word], above: [Word], byte: u8) {
-  require byte != ' ',
-    fills_word(given, written, above),
-    word_lacks(given, byte),
-    words_lack(above, byte)
-  claim words_lack(written, byte)
 }
 
 proof fn filled_words_lack(given: [Word], written: [Word], above: [Word], byte: u8) {
@@ -75,7 +65,6 @@ proof fn filled_words_lack(given: [Word], written: [Word], above: [Word], byte: 
       }
     } by {
       filled_words_lack(earlier, written[..cut], above, byte)
-      filled_word_lacks(last, written[cut..], above, byte)
     }
   }
 }
@@ -186,7 +175,6 @@ proof fn expanded_lines_keep_blanks(lines: [[u8]], notation: Notation, separator
     earlier = lines[..lines.size - 1]
     expanded_lines_keep_blanks(earlier, notation, separator)
     expanded_lines_lack(earlier, notation, separator, separator)
-    prove line_keeps_blanks(last, last, separator, notation)
     if not is_blank(last)
         and entry_above(earlier, notation) is some(above)
         and entry_of(last, above, notation) is some(entry) {
@@ -210,7 +198,6 @@ proof fn expanded_section_keeps_blanks(section: [u8], notation: Notation, separa
   expanded_lines_lack(lines_of(section), notation, separator, '\n')
   expanded_lines_lack(lines_of(section), notation, separator, '\u{c}')
   expanded_lines_keep_blanks(lines_of(section), notation, separator)
-  prove lines_of(expanded_section(section, notation)) == expanded_lines(lines_of(section), notation)
 }
 
 pub proof fn expansion_keeps_blanks(text: [u8], list: [u8], notation: Notation, separator: u8) {
@@ -228,6 +215,4 @@ pub proof fn expansion_keeps_blanks(text: [u8], list: [u8], notation: Notation, 
   } by {
     expanded_section_keeps_blanks(section, notation, separator)
   }
-
-  prove sections_of(text) == sections_of(list).map(section => expanded_section(section, notation))
 }

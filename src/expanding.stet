@@ -29,7 +29,6 @@ pub fn expand(list: Str, notation: Notation) -> Expansion {
     }
 
     invariant sections == sections_of(list)[..at].map(done => expanded_section(done, notation))
-    invariant every i in 0..at { has_true_entries(lines_of(sections_of(list)[i]), notation) }
     invariant origin.line == line_after(sections_of(list)[..at])
     invariant report.entries == leftovers_of(sections_of(list)[..at], notation)
 

@@ -1,14 +1,13 @@
 // Fills in the marks of one line from the entry above.
-import ../proofs/fidelity_lemmas { one_more_word, words_fill_themselves }
+import ../proofs/fidelity_lemmas { words_fill_themselves }
 import ./blanks { mark_blanks }
 import ./columns { Span, column_after }
 import ./expansion { is_true_to }
 import ./fidelity {
-  are_listed, fills_field, fills_fields, fills_line, fills_word, fills_words, is_copied_word,
-  is_copy, is_kept, is_repadded, marks_among, marks_in,
+  are_listed, fills_field, fills_fields, fills_words, is_copied_word, is_copy, is_kept, is_repadded,
+  marks_among, marks_in,
 }
-import ./lines { Field, Phrase, Word, field_gap, first_mark, is_spaces, line_bytes, parse, print }
-import ./marks { Ditto }
+import ./lines { Field, Phrase, Word, field_gap, first_mark, is_spaces, parse, print }
 import ./matching { Match, match_fields, rejoin_fields }
 import ./notation { Notation }
 import ./sources { Cause, find_sources, may_be_sources, without_source }
@@ -49,7 +48,6 @@ pub fn fill(line: Str, above: Entry, notation: Notation) -> Entry {
   matches = match_fields(fields, above.fields, notation.fields)
   var filler = Filler { is_aligned: notation.fields is :aligned }
   for i, field in fields {
-    invariant filler.words.is_empty() and filler.lists_marks()
     invariant fills_fields(fields[..i], filler.entry.fields, above.fields, notation.fields)
 
     limit = if filler.is_aligned { fields.get(i + 1)?.span().start } else { none }
@@ -92,7 +90,6 @@ fn Filler.add_field(edit self, field: Field, above: Entry, matched: Match, limit
 
   prove may_be_sources(sources, field.words, words_above)
   for i, word in field.words {
-    invariant @entry.fields == old @entry.fields and @lists_marks()
     invariant fills_words(field.words[..i], @words, words_above)
 
     spec before = @words
@@ -105,9 +102,6 @@ fn Filler.add_field(edit self, field: Field, above: Entry, matched: Match, limit
     }
 
     prove @words == before + @words[before.size..]
-    prove fills_word(word, @words[before.size..], words_above)
-    proof one_more_word(field.words[..i], before, word, @words[before.size..], words_above)
-    prove field.words[..i] + [word] == field.words[..i + 1]
   }
 
   room = field.end - @column
@@ -153,7 +147,6 @@ fn Filler.fill_mark(edit self, mark: Word, source: [Word], limit: Int) {
   }
 
   for i, word in source {
-    invariant @entry == old @entry and marks_among(@words) == marks_among(old @words)
     invariant @words.size == start + i and @words[..start] == old @words
     invariant i == 0 or is_repadded(mark.space, @words[start].space)
     invariant every at in 0..i {

@@ -132,13 +132,7 @@ pub fn parse(line: Str, notation: Notation) -> List<Field> {
 
   spec unmarked = fields
   for edit field in fields { find_marks(edit field.words, notation.marks) }
-  prove every i in 0..fields.size {
-    field_bytes(fields[i]) == field_bytes(unmarked[i])
-      and fields[i].words.size == unmarked[i].words.size
-  }
-
   prove fields.map(field => field_bytes(field)) == unmarked.map(field => field_bytes(field))
-  prove if plain_separator(notation) is some(byte) { separator_of(notation.fields) == [byte] }
   fields
 }
 
@@ -203,7 +197,6 @@ fn read_words(field: Str, origin: Int) -> Field {
   var words = List<Word>(), rest = field, column = 0, line_column = origin
   loop {
     invariant word_bytes(words) + rest.bytes == field
-    invariant if is_white(field) { words.is_empty() }
     decreases rest.size
 
     (space, after_space) = unicode.split_prefix_where(rest, parts_words)
@@ -231,9 +224,6 @@ fn find_marks(edit words: [Word], marks: [Mark]) {
   var position: Position = if words.size == 1 { :alone } else { :leading }
   for at, edit word in words {
     invariant at == words.size or position == position_in(words, at)
-    invariant every i in 0..at {
-      is_reading_of(words[i].text, words[i].ditto, position_in(words, i), marks)
-    }
 
     word.ditto = recognize(word.text, position, marks)
     if not word.is_phrase_mark() { position = :later }

@@ -102,7 +102,6 @@ fn mark_lines(lines: [Str], notation: Notation, origin: Origin) -> List<Text> fa
   var marked = List<Text>(), above = Entry {}
   for row, line in lines {
     invariant marked.size == row
-    invariant every i in 0..row { not is_marked_entry(lines[i], notation) }
 
     // A reader of what's been written has the same entry above, and has restored each line so far.
     invariant last_entry(marked, notation) == above

@@ -2,7 +2,7 @@
 import ./columns { column_after }
 import ./dependence {
   Leftovers, dependents_in, dependents_listed, dependents_of, goes_back_to, has_root, is_report_of,
-  mention, roots_in, roots_listed, roots_of,
+  roots_in, roots_listed, roots_of,
 }
 import ./filling { Unfilled }
 import ./matching { Reason }
@@ -90,7 +90,6 @@ pub fn Report.add_entry(edit self, origin: Origin, marks: [Unfilled]) {
   var roots = List<List<Size>>()
   for at, unfilled in marks {
     invariant roots.size == at and are_roots(roots, @entries, entry)
-    invariant if at == 0 { @unclear == old @unclear }
     invariant every i in 0..at { has_root(@entries, entry, i) }
     invariant roots_listed(@unclear) == roots_of(@entries) + roots_in(entry, at)
     invariant every root in 0..@unclear.size {
