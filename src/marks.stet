@@ -78,9 +78,12 @@ pub spec fn is_reading_of(word: [u8], reading: Ditto?, position: Position, marks
       or every ending in ["", ",", ";", ":", "."] { word != mark.text + ending }
   }
 
-  counts_at(ditto.meaning, position) and utf8_chars(ditto.suffix).size <= 1 and any mark in marks {
-    word == mark.text + ditto.suffix and ditto.meaning == mark.meaning
-  }
+  counts_at(ditto.meaning, position)
+    and utf8_chars(ditto.suffix).size <= 1
+    and (ditto.meaning is :phrase(_) or ditto.suffix.is_empty() or ",;:.".contains(ditto.suffix))
+    and any mark in marks {
+      word == mark.text + ditto.suffix and ditto.meaning == mark.meaning
+    }
 }
 
 spec fn counts_at(meaning: Meaning, position: Position) -> Bool {
