@@ -3,6 +3,7 @@
 ## Open questions
 - **What if a full list already has text that reads as a mark,** such as a lone `—` that means "none"? No reader could tell it from a ditto, and an escape character would spoil a printed list. So `add_marks` refuses the list and says where, and the user picks another mark.
 - **May a mark at the top of a page refer to the page before?** The spec says that such an entry is always in full, so `expand` reports the mark. To read such a list anyway, take out its page breaks.
+- **What if filling in a mark spells the separator?** That takes a separator that's a space or is several bytes long. With `", "`, `" x` under a field `Smith,` becomes `Smith, x`, which splits in two. There's no quoting, so today it's filled in and isn't reported.
 
 ## Rules that must always hold
 1. If I add marks to a list and then expand them, I get my list back, byte for byte.
@@ -16,7 +17,7 @@
 - A form feed restarts the count of a page's lines, and the rest of its own line is the first. Running heads aren't recognized, so one counts as its page's first entry.
 - A mark under a blank field is reported, since it may mean either the blank or the last value before it.
 - A blank that's declared to repeat stays blank under another blank, and in a page's first entry. Under an unfilled mark it stays blank, and is reported as a dependent with no text.
-- `add_marks` refuses a list with a true blank that `expand` would fill in.
+- `add_marks` refuses a list with a true blank that `expand` would fill in. It leaves an aligned entry's marks out if they'd make the next entry seem to have such a blank.
 - A mark that depends on several unclear marks is listed under each.
 - Reports count lines by line feeds, and columns as a terminal shows them, with a tab stop every 8. Both start at 1.
 - The punctuation that may follow a mark is one of `, ; : .`, or one of a phrase mark's own endings. It replaces the source's, apart from an abbreviation's period.
@@ -25,5 +26,5 @@
 - A period after one or two letters and before another word, as in "F. Scott", is no clear end for a phrase. Such a mark is reported, and `add_marks` writes the phrase in full.
 - Among aligned fields, columns win over an equal count, since blanks make counts unreliable. Lines whose gaps are all alike are counted.
 - A separated field's columns are counted from its separator.
-- Two or more spaces are padding, which grows or shrinks to keep what follows in its column. Tabs and line endings are kept.
+- Two or more spaces are padding, which grows or shrinks to keep what follows in its column. Tabs and line endings are kept, so text after a tab may move to another tab stop.
 - For a repeat, `add_marks` prefers a declared blank, then a field mark, then phrase marks, then word marks. It uses no mark that's wider than what it replaces, and never blanks a whole entry. A repeat stays in full if its mark would be misread, as when its padding would split an aligned field.
