@@ -63,7 +63,7 @@ The claims are on the three calls in ditto.stet, and in proved.stet. They cover 
 | Expanding keeps each line's words in order, and changes only its marks and its runs of spaces. Each mark is either left, or replaced by neighboring words of the entry above on the same page, none of which is an unfilled mark. A mark's own punctuation may end them. | Which words those are, and how wide the padding is, are only tested. So is the whitespace at the end of an aligned line. |
 | A word mark becomes one word, and a field mark a whole field. A separated field is only filled in from the field with the same number. | Which aligned field it's filled in from is only tested. |
 | Each mark that's left is reported, with its text and line: as unclear, or under every unclear mark that it goes back to through any chain of marks. Nothing else is reported, and `expand` fails just when a mark is left. | Whether a mark is clear, its reason, which marks it directly needs, and its column are only tested. |
-| No blank is filled in unless it's declared to repeat. If the separator is one byte and not a space, the text that's returned splits into as many lines and fields as the list did, and each such blank is still in its place. | That declared blanks do repeat is only tested. So is finding the blanks of an aligned line when some repeat, and the three rows above start from what was found. |
+| No blank is filled in unless it's declared to repeat. If the separator is one byte and not a space, the text that's returned splits into as many lines and fields as the list did, and an undeclared blank, of nothing or of spaces and tabs, is still blank. | That declared blanks do repeat is only tested. So is finding the blanks of an aligned line when some repeat, and the three rows above start from what was found. |
 
 These rest on reading a line into fields and words. That's proved to lose nothing, and to take just the declared marks for marks. Where a word, an aligned field or a longer separator ends is only tested, and so are the characters that may follow a phrase mark.
 
