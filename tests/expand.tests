@@ -91,3 +91,11 @@ test "a failure names every unclear mark" {
   expect message
     == `1:1: '"' is in the first entry on its page; 1:5: '"' is in the first entry on its page (needed by 2:5)`
 }
+
+test "a word mark under a later word isn't taken for the first" {
+  above = `Al                Kings Cross`
+  below = `Jonathan Smith          "`
+  expect expand("{above}\n{below}", Notation([Mark.word(`"`)], :aligned)).ends_with(" Cross")
+  expect expand("  Kings Cross\n\t\"", quotes()) == "  Kings Cross\n\tCross"
+  expect expand("\u{feff}Al Smith\n   \"", quotes()) == "\u{feff}Al Smith\n   Smith"
+}
