@@ -43,3 +43,15 @@ pub fn numbering(row: Size, fields: Fields) -> Text {
     :aligned => "{row % 10}  "
   }
 }
+
+// The same line on the page, with tabs in its gaps wherever they fit.
+pub fn with_tabs(line: Str) -> Text {
+  var tabbed = ""
+  for start in 0..line.size by 8 {
+    stop = line[start..].first_bytes(8)
+    is_gap = stop.size == 8 and stop.ends_with("  ")
+    tabbed.add(if is_gap { "{stop.trim_end()}\t" } else { copy stop })
+  }
+
+  tabbed
+}
