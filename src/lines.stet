@@ -15,6 +15,7 @@ pub data Word {
   space: Text,  // The whitespace before it.
   text: Text,
   span: Span,
+  space_start: Int = 0,    // The column at which the whitespace before it begins.
   line_column: Int = 0,    // Where it starts in the whole line, for reporting a mark.
   ditto: Ditto? = none,    // What it means, if it's a mark.
   unfilled: Size? = none,  // If it's a mark with no source, its index among those of its entry.
@@ -205,10 +206,10 @@ fn read_words(field: Str, origin: Int) -> Field {
       return Field { words, trailing: space, end: column_after(column, space), origin }
     }
 
-    start = column_after(column, space)
+    (space_start, start) = (column, column_after(column, space))
     column = column_after(start, text)
     line_column = column_after(line_column, space)
-    words.push(Word { space, text, span: Span { start, end: column }, line_column })
+    words.push(Word { space, text, span: Span { start, end: column }, space_start, line_column })
     line_column += column - start
     rest = after_word
   }

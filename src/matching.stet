@@ -68,9 +68,12 @@ fn is_set_off(words: [Word], i: Size, above: [Word]) -> Bool {
   word = words[i]
   if words.get(i + 1) is some(next) and next.is_padded() { return true }
   if i > 0 { return word.is_padded() }
-  above.first() is some(first)
-    and word.space.size > first.space.size
-    and word.span.start > first.span.start
+  first = above.first() else return false
+
+  // It's past the first word above, though the text before it left room to stand under that word.
+  had_room = word.space_start == 0 or word.space_start + field_gap <= first.span.start
+  if had_room and word.span.start >= first.span.end { return true }
+  word.space.size > first.space.size and word.span.start > first.span.start
 }
 
 // Returns a match for each field of a line.
