@@ -99,3 +99,10 @@ test "a word mark under a later word isn't taken for the first" {
   expect expand("  Kings Cross\n\t\"", quotes()) == "  Kings Cross\n\tCross"
   expect expand("\u{feff}Al Smith\n   \"", quotes()) == "\u{feff}Al Smith\n   Smith"
 }
+
+test "a ragged list is still counted below a line that was filled in" {
+  aligned = Notation([Mark.word(`"`), Mark.field("do.")], :aligned)
+  list = "Al  Jonathan  Montgomery Al  York\ndo.  Jonathan Bakewell  Smith a  Leeds"
+  expect expand("{list}\ndo.  \" Jonathan  a Ely  do.", aligned).ends_with("a Ely  Leeds")
+  expect expand("\u{feff}Jonathan Smith  Leeds\nAl  do.", aligned).ends_with("\nAl  Leeds")
+}
