@@ -161,9 +161,9 @@ fn Filler.fill_mark(edit self, mark: Word, source: [Word], limit: Int) {
     text = if i == source.size - 1 { ditto.punctuate(word.text) } else { word.text }
     span = if is_beneath { word.span.clipped_to(room) } else { mark.span }
     if i == 0 {
-      @add_word(Word { space: mark.space, text, span, phrase }, is_filled: true)
+      @add_word(Word { ..mark, text, span, ditto: none, unfilled: none, phrase }, is_filled: true)
     } else {
-      @push(Word { space: word.space, text, span })
+      @push(Word { space: word.space, text, span, given_space: word.space })
     }
   }
 }

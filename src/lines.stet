@@ -11,11 +11,14 @@ import ./notation { Fields, Notation }
 // In aligned columns, this much space ends a field.
 pub const field_gap = 2
 
+const byte_order_mark: Char = '\u{feff}'
+
 pub data Word {
   space: Text,  // The whitespace before it.
   text: Text,
   span: Span,
-  space_start: Int = 0,    // The column at which the whitespace before it begins.
+  given_space: Text = "",  // The whitespace before it on the given page, which filling may resize.
+  space_start: Int = 0,    // The column at which that whitespace begins.
   line_column: Int = 0,    // Where it starts in the whole line, for reporting a mark.
   ditto: Ditto? = none,    // What it means, if it's a mark.
   unfilled: Size? = none,  // If it's a mark with no source, its index among those of its entry.
@@ -57,6 +60,10 @@ pub fn Field.span(self) -> Span {
 // The whitespace before the field's first word.
 pub fn Field.gap(self) -> Str {
   if @words.is_empty() { "" } else { @words[0].space }
+}
+
+pub fn Field.given_gap(self) -> Str {
+  if @words.is_empty() { "" } else { @words[0].given_space }
 }
 
 pub fn Field.mark_count(self) -> Int {
@@ -209,14 +216,16 @@ fn read_words(field: Str, origin: Int) -> Field {
     (space_start, start) = (column, column_after(column, space))
     column = column_after(start, text)
     line_column = column_after(line_column, space)
-    words.push(Word { space, text, span: Span { start, end: column }, space_start, line_column })
+    span = Span { start, end: column }
+    given_space = space.trim_prefix("{byte_order_mark}")
+    words.push(Word { space, text, span, given_space, space_start, line_column })
     line_column += column - start
     rest = after_word
   }
 }
 
 // A file's byte order mark isn't part of its first word, or a mark would copy it down the list.
-fn parts_words(c: Char) -> Bool { c.is_space() or c == '\u{feff}' }
+fn parts_words(c: Char) -> Bool { c.is_space() or c == byte_order_mark }
 
 fn find_marks(edit words: [Word], marks: [Mark]) {
   claim has_marks_found(words, marks) and word_bytes(words) == word_bytes(old words)

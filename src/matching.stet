@@ -73,7 +73,7 @@ fn is_set_off(words: [Word], i: Size, above: [Word]) -> Bool {
   // It's past the first word above, though the text before it left room to stand under that word.
   had_room = word.space_start == 0 or word.space_start + field_gap <= first.span.start
   if had_room and word.span.start >= first.span.end { return true }
-  word.space.size > first.space.size and word.span.start > first.span.start
+  word.space.size > first.given_space.size and word.span.start > first.span.start
 }
 
 // Returns a match for each field of a line.
@@ -139,8 +139,10 @@ pub fn rejoin_fields(fields: [Field], above: [Field], marks: [Mark]) -> List<Fie
   rejoined
 }
 
+// Whether a line has the gaps of the one above, either as that was given or as it was filled in.
 fn is_spaced_alike(fields: [Field], above: [Field]) -> Bool {
-  fields.size == above.size and every i in 0..fields.size { fields[i].gap() == above[i].gap() }
+  gaps = fields.map(field => field.gap())
+  gaps == above.map(field => field.given_gap()) or gaps == above.map(field => field.gap())
 }
 
 // Fields in different columns have at least a gap between them.
