@@ -106,3 +106,13 @@ test "a ragged list is still counted below a line that was filled in" {
   expect expand("{list}\ndo.  \" Jonathan  a Ely  do.", aligned).ends_with("a Ely  Leeds")
   expect expand("\u{feff}Jonathan Smith  Leeds\nAl  do.", aligned).ends_with("\nAl  Leeds")
 }
+
+test "columns aren't ignored because two gaps happen to be equal" {
+  aligned = Notation([Mark.word(`"`), Mark.field("do.")], :aligned)
+  (above, below) = each(
+    (`Ann Lee               x`, `Ann Bakewell               do.`),
+    (`Robert Smith      12`, `"      "`),
+  )
+
+  expect expand("{above}\n{below}", aligned) fails Unclear { marks: [_] }
+}
