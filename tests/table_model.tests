@@ -1,6 +1,6 @@
 // Builds tables from known answers, with text of every width, since gaps and columns can agree by
 // chance.
-import ditto { Mark, Notation, expand }
+import ditto { Mark, Notation, add_marks, expand, expand_partly }
 
 import ./modeling { layouts, with_tabs }
 
@@ -28,4 +28,28 @@ test "marks under a field's last words mean those words, whatever comes before t
   filled = expand(list, Notation([Mark.word(`"`)], fields)).lines()[1]
   expect filled.trim_chars(ascii_set("x| \t")).words().list().join(" ")
     == words[skipped..].join(" ")
+}
+
+// A name, and an entry in one of three narrow columns.
+fn row(name: Str, column: Size, text: Str) -> Text { name.pad_end(14 + 4 * column) + text }
+
+test "a field mark stands for its own column, and no other" {
+  (first, second) = ("a".repeat(each(1..=12)), "b".repeat(each(1..=12)))
+  (above, below) = (each(0..3), each(0..3))
+  notation = Notation([Mark.field(`"`)], :aligned)
+  full = "{row(first, above, "x")}\n{row(second, below, "x")}"
+  marked = "{row(first, above, "x")}\n{row(second, below, `"`)}"
+  expect expand_partly(marked, notation).text == if above == below { full } else { marked }
+  expect add_marks(full, notation) == if above == below { marked } else { full }
+}
+
+test "a word mark under a surname is never the next column" {
+  (first_name, gap) = ("a".repeat(each(2..=8)), " ".repeat(each(2..=8)))
+  above = "{first_name} Smith{gap}12"
+  below = each(`"`, "b").pad_end(first_name.size + 1) + `"`
+  marks: List<Mark> = [Mark.word(`"`), Mark.field(each(`"`, "do."))]
+  filled = expand_partly("{above}\n{below}", Notation(marks, :aligned)).text.lines()[1]
+
+  // If its padding is as wide as the gap above, the list may be ragged, so the mark is left.
+  expect filled.words().last() == if gap.size == first_name.size { `"` } else { "Smith" }
 }
