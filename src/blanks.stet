@@ -1,8 +1,9 @@
 // Turns each blank field that was declared to repeat into a field mark with no text, so that it's
 // filled in or reported as any other mark is.
 import ./columns { Span, overhead }
-import ./lines { Field, Word, field_gap, has_mark }
+import ./lines { Field, Word, has_mark }
 import ./marks { Ditto }
+import ./matching { with_gaps }
 import ./notation { Blanks, Notation }
 
 pub fn mark_blanks(edit fields: List<Field>, above: [Field], notation: Notation) {
@@ -81,8 +82,8 @@ fn mark_missing_columns(edit fields: List<Field>, above: [Field], blanks: Blanks
   var missing = List<Field>()
   for i, source in above {
     Span { start, end } = source.span()
-    with_gaps = Span { start: start - field_gap, end: end + field_gap }
-    if overhead(with_gaps, spans) is :nothing and repeats(blanks, i, end <= spans[0].start) {
+    is_clear = overhead(with_gaps(source.span()), spans) is :nothing
+    if is_clear and repeats(blanks, i, end <= spans[0].start) {
       missing.push(Field { words: [blank_mark(source, start)] })
     }
   }

@@ -14,7 +14,7 @@ pub type WordMarks = counted_or_beneath | beneath_only | no_words
 pub fn draft(fields: [Field], above: [Field], notation: Notation, word_marks: WordMarks) -> Text {
   last_with_text = fields.find_last_where(field => not field.words.is_empty())
   var pen = Pen {}, is_leading = true
-  for i, matched in match_fields(fields, above, notation.fields) {
+  for i, matched in match_fields(fields, above, notation) {
     field = fields[i]
     source: [Word] = if matched is :found(at) { above[at].words } else { [] }
     if i > 0 and notation.fields is :separated_by(separator) { pen.start_field(separator) }

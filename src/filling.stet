@@ -45,7 +45,7 @@ pub fn fill(line: Str, above: Entry, notation: Notation) -> Entry {
   if first_mark(fields) is none { return Entry { text: line, fields } }
   if notation.fields is :aligned { fields = rejoin_fields(fields, above.fields, notation.marks) }
 
-  matches = match_fields(fields, above.fields, notation.fields)
+  matches = match_fields(fields, above.fields, notation)
   var filler = Filler { is_aligned: notation.fields is :aligned }
   for i, field in fields {
     invariant fills_fields(fields[..i], filler.entry.fields, above.fields, notation.fields)

@@ -4,7 +4,7 @@ import ./columns { Overhead, Span, line_up, overhead, overlaps }
 import ./fidelity { is_regrouping, mark_count, texts_in }
 import ./lines { Field, Word, field_gap, has_marks_found, joined }
 import ./marks { Mark }
-import ./notation { Fields }
+import ./notation { Notation }
 
 // Why a mark has no clear source.
 pub table Reason            | explanation: Str {
@@ -77,14 +77,14 @@ fn is_set_off(words: [Word], i: Size, above: [Word]) -> Bool {
 }
 
 // Returns a match for each field of a line.
-pub fn match_fields(fields: [Field], above: [Field], layout: Fields) -> List<Match> {
-  claim if layout is not :aligned {
+pub fn match_fields(fields: [Field], above: [Field], notation: Notation) -> List<Match> {
+  claim if notation.fields is not :aligned {
     every i, matched in result {
       if matched is :found(at) { at == i }
     }
   }
 
-  if layout is :aligned { return match_aligned_fields(fields, above) }
+  if notation.fields is :aligned { return match_aligned_fields(fields, above, notation.marks) }
   List.filled_by(fields.size, i => if i < above.size {
     Match.found(i)
   } else {
@@ -93,16 +93,16 @@ pub fn match_fields(fields: [Field], above: [Field], layout: Fields) -> List<Mat
 }
 
 // A blank field leaves no trace among aligned columns, so two lines with as many fields needn't
-// have the same ones. Counting wins only if the columns agree with it, or if the lines are ragged:
-// spaced alike, and not in columns at all.
-fn match_aligned_fields(fields: [Field], above: [Field]) -> List<Match> {
+// have the same ones. Counting wins only if the columns agree with it, or if the lines are ragged.
+fn match_aligned_fields(fields: [Field], above: [Field], marks: [Mark]) -> List<Match> {
   overheads = line_up(fields.map(field => field.span()), above.map(field => field.span()))
   if fields.size != above.size { return overheads.map(by_column) }
 
-  is_in_columns = not overheads.has(:tangled)
-  is_ragged = is_spaced_alike(fields, above)
+  // Lines that are spaced alike may be ragged though nothing shows it, so columns can't win there.
+  is_in_columns = not overheads.has(:tangled) and not is_spaced_alike(fields, above)
+  is_counted = is_ragged(fields, above, marks)
   List.filled_by(fields.size, i => {
-    if is_ragged or is_same_column(fields[i].span(), above[i].span()) { return Match.found(i) }
+    if is_counted or is_same_column(fields[i].span(), above[i].span()) { return Match.found(i) }
 
     if is_in_columns { by_column(overheads[i]) } else { :unclear(:count_and_column_disagree) }
   })
@@ -124,10 +124,7 @@ pub fn rejoin_fields(fields: [Field], above: [Field], marks: [Mark]) -> List<Fie
     invariant every field in rejoined { fields.has(field) or has_marks_found(field.words, marks) }
 
     whole = joined(pieces, marks)
-
-    // A field mark would turn into ordinary text, and so go unreported.
-    keeps_marks = 0 < pieces.sum(piece => piece.mark_count()) <= whole.mark_count()
-    if keeps_marks and overhead(whole.span(), spans_above) is :one(_) {
+    if keeps_marks(pieces, whole) and overhead(whole.span(), spans_above) is :one(_) {
       prove mark_count(pieces) <= mark_count([whole])
       prove mark_count(done + pieces) == mark_count(done) + mark_count(pieces)
       rejoined.push(whole)
@@ -139,6 +136,41 @@ pub fn rejoin_fields(fields: [Field], above: [Field], marks: [Mark]) -> List<Fie
   rejoined
 }
 
+// Whether two aligned lines are spaced alike, and not in columns at all. Gaps alone don't show
+// that, since a longer name and a blank after it can leave the same gap as the line above has.
+pub fn is_ragged(fields: [Field], above: [Field], marks: [Mark]) -> Bool {
+  is_spaced_alike(fields, above)
+    and (straddles(fields, above) or straddles(above, fields))
+    and every i in 1..fields.size {
+      not may_be_padding(fields[i - 1..i + 1], above[i - 1], marks)
+    }
+}
+
+// Whether the gap between two pieces may be a mark's padding, since each of their words starts just
+// where one of the field above does. That shows nothing after a tab, which lines words up by
+// chance.
+fn may_be_padding(pieces: [Field], above: Field, marks: [Mark]) -> Bool {
+  whole = joined(pieces, marks)
+  spans = above.words.map(word => word.span)
+  keeps_marks(pieces, whole) and whole.words.all(word => {
+    not word.space.has('\t')
+      and overhead(word.span, spans) is :one(at)
+      and spans[at].start == word.span.start
+  })
+}
+
+// Whether the pieces have marks, which still count in the whole. A field mark would turn into
+// ordinary text, and so go unreported.
+inline fn keeps_marks(pieces: [Field], whole: Field) -> Bool {
+  0 < pieces.sum(piece => piece.mark_count()) <= whole.mark_count()
+}
+
+// Whether one of the fields is in the same column as two of the others.
+fn straddles(fields: [Field], others: [Field]) -> Bool {
+  spans = others.map(field => field.span())
+  fields.any(field => overhead(with_gaps(field.span()), spans) is :tangled)
+}
+
 // Whether a line has the gaps of the one above, either as that was given or as it was filled in.
 fn is_spaced_alike(fields: [Field], above: [Field]) -> Bool {
   gaps = fields.map(field => field.gap())
@@ -148,4 +180,9 @@ fn is_spaced_alike(fields: [Field], above: [Field]) -> Bool {
 // Fields in different columns have at least a gap between them.
 fn is_same_column(a: Span, b: Span) -> Bool {
   a.start < b.end + field_gap and b.start < a.end + field_gap
+}
+
+// The columns that a field has to itself.
+pub fn with_gaps(span: Span) -> Span {
+  Span { start: span.start - field_gap, end: span.end + field_gap }
 }

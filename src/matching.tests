@@ -1,6 +1,6 @@
 import ./lines { parse }
 import ./marks { Mark }
-import ./notation { Notation }
+import ./notation { Fields }
 
 // The matches of just the marks in line.
 fn word_matches(above: Str, line: Str) -> List<Match> {
@@ -16,7 +16,7 @@ fn word_matches(above: Str, line: Str) -> List<Match> {
 
 fn field_matches(above: Str, line: Str, layout: Fields = :aligned) -> List<Match> {
   plain = Notation([], layout)
-  match_fields(parse(line, plain), parse(above, plain), layout)
+  match_fields(parse(line, plain), parse(above, plain), plain)
 }
 
 test "words are counted when there are as many as above" {
