@@ -54,3 +54,8 @@ test "an aligned column isn't blank if text comes within a gap of it" {
   list = "Mon    Leeds\n" + each("Monday", "Tue          x")
   expect expand(list, schedule(:repeat_all)) == list
 }
+
+test "a ragged line that has every field has no blank" {
+  list = "Jonathan Smith  Leeds\nAl  York"
+  expect expand(list, schedule(:repeat_all)) == list
+}
