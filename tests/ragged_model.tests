@@ -1,6 +1,6 @@
 // Compares field marks with a model of a list that's in no columns, and has the same gap between
 // all of its fields.
-import ditto { Mark, Notation, expand }
+import ditto { Blanks, Mark, Notation, add_marks, expand }
 
 table Cell | text: Str {
   mark     | "do."
@@ -27,6 +27,11 @@ test "each mark in a ragged list is the field above with the same number" (rows:
     list.add("\n{cells.map(cell => copy cell.text).join(gap)}")
   }
 
-  expanded = expand(list, Notation([Mark.field("do.")], :aligned))
-  expect cells_of(expanded.trim_prefix("\u{feff}")) == full
+  // No field is missing, so it can't matter whether blanks repeat.
+  notation =
+    Notation([Mark.field("do.")], :aligned, each(Blanks.stay_blank, :repeat_leading, :repeat_all))
+  expect cells_of(expand(list, notation).trim_prefix("\u{feff}")) == full
+
+  in_full = full.map(cells => cells.join(gap)).join("\n")
+  expect expand(add_marks(in_full, notation), notation) == in_full
 }
