@@ -3,7 +3,7 @@
 import ./columns { Span, overhead }
 import ./lines { Field, Word, has_mark }
 import ./marks { Ditto }
-import ./matching { with_gaps }
+import ./matching { is_ragged, with_gaps }
 import ./notation { Blanks, Notation }
 
 pub fn mark_blanks(edit fields: List<Field>, above: [Field], notation: Notation) {
@@ -15,7 +15,7 @@ pub fn mark_blanks(edit fields: List<Field>, above: [Field], notation: Notation)
 
   if notation.blanks is :stay_blank or above.is_empty() { return }
   if notation.fields is :aligned {
-    mark_missing_columns(edit fields, above, notation.blanks)
+    mark_missing_columns(edit fields, above, notation)
   } else {
     mark_empty_fields(edit fields, above, notation.blanks)
   }
@@ -75,15 +75,17 @@ fn mark_empty_fields(edit fields: [Field], above: [Field], blanks: Blanks) {
 }
 
 // Among aligned columns, a blank field is a field above that has clear space beneath it.
-fn mark_missing_columns(edit fields: List<Field>, above: [Field], blanks: Blanks) {
+fn mark_missing_columns(edit fields: List<Field>, above: [Field], notation: Notation) {
   claim fields == old fields or has_mark(fields)
 
+  // It has every field, wherever they stand.
+  if is_ragged(fields, above, notation.marks) { return }
   spans = fields.map(field => field.span())
   var missing = List<Field>()
   for i, source in above {
     Span { start, end } = source.span()
     is_clear = overhead(with_gaps(source.span()), spans) is :nothing
-    if is_clear and repeats(blanks, i, end <= spans[0].start) {
+    if is_clear and repeats(notation.blanks, i, end <= spans[0].start) {
       missing.push(Field { words: [blank_mark(source, start)] })
     }
   }

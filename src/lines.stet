@@ -66,6 +66,8 @@ pub fn Field.given_gap(self) -> Str {
   if @words.is_empty() { "" } else { @words[0].given_space }
 }
 
+pub fn Field.is_blank_mark(self) -> Bool { @words is [word] and word.is_blank() }
+
 pub fn Field.mark_count(self) -> Int {
   claim result == marks_among(@words).size
 

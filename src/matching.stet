@@ -96,6 +96,15 @@ pub fn match_fields(fields: [Field], above: [Field], notation: Notation) -> List
 // have the same ones. Counting wins only if the columns agree with it, or if the lines are ragged.
 fn match_aligned_fields(fields: [Field], above: [Field], marks: [Mark]) -> List<Match> {
   overheads = line_up(fields.map(field => field.span()), above.map(field => field.span()))
+
+  // If the line is spaced alike without its blanks, it may be ragged and not have them at all.
+  if fields.find_where(field => field.is_blank_mark()) is some(first_blank)
+      and is_spaced_alike(fields.filter(field => not field.is_blank_mark()), above) {
+    return List.filled_by(fields.size, i => {
+      if i < first_blank { by_column(overheads[i]) } else { :unclear(:count_and_column_disagree) }
+    })
+  }
+
   if fields.size != above.size { return overheads.map(by_column) }
 
   // Lines that are spaced alike may be ragged though nothing shows it, so columns can't win there.

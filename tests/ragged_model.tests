@@ -30,7 +30,14 @@ test "each mark in a ragged list is the field above with the same number" (rows:
   // No field is missing, so it can't matter whether blanks repeat.
   notation =
     Notation([Mark.field("do.")], :aligned, each(Blanks.stay_blank, :repeat_leading, :repeat_all))
-  expect cells_of(expand(list, notation).trim_prefix("\u{feff}")) == full
+  expanded = expand(list, notation) catch unclear {
+    // Narrow fields with such wide gaps can look just like columns with a blank among them.
+    expect gap == "    " and notation.blanks is :repeat_all
+    expect unclear.marks.all(found => found.reason is :count_and_column_disagree)
+    return
+  }
+
+  expect cells_of(expanded.trim_prefix("\u{feff}")) == full
 
   in_full = full.map(cells => cells.join(gap)).join("\n")
   expect expand(add_marks(in_full, notation), notation) == in_full
