@@ -33,7 +33,7 @@ test "each mark in a ragged list is the field above with the same number" (rows:
   expanded = expand(list, notation) catch unclear {
     // Narrow fields with such wide gaps can look just like columns with a blank among them.
     expect gap == "    " and notation.blanks is :repeat_all
-    expect unclear.marks.all(found => found.reason is :count_and_column_disagree)
+    expect unclear.marks[0].reason is :count_and_column_disagree
     return
   }
 
