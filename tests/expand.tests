@@ -116,3 +116,10 @@ test "columns aren't ignored because two gaps happen to be equal" {
 
   expect expand("{above}\n{below}", aligned) fails Unclear { marks: [_] }
 }
+
+test "filling in a table that's aligned by tabs moves nothing into another column" {
+  notation = Notation([Mark.word(`"`), Mark.field("do.")], :aligned, :repeat_leading)
+  above = "Wednesday Eve\t09:00\t10:00\n"
+  start = each("\t\t", "do.\t\t", "\"\t  Eve\t")
+  expect expand("{above}{start}11:00", notation) == "{above}Wednesday Eve\t11:00"
+}
