@@ -2,7 +2,7 @@
 // of cells.
 import ditto { Blanks, Fields, Mark, NotInFull, Notation, Occurrence, add_marks, expand_partly }
 
-import ./modeling { Ledger, Value, occurrence }
+import ./modeling { Ledger, Value, occurrence, with_tabs }
 
 table Cell | text: Str {
   blank    | ""
@@ -177,4 +177,49 @@ test "every repeated field of a register gets a mark, except at the top of a pag
 fn refusal(list: Str, notation: Notation) -> NotInFull? {
   _ = add_marks(list, notation) catch refused { return refused }
   none
+}
+
+// The same page, with tabs or with wide spaces in its gaps.
+fn repadded(list: Str, has_tabs: Bool) -> Text {
+  if has_tabs {
+    list.split_text("\n").map(with_tabs).join("\n")
+  } else {
+    list.replace("  ", "\u{3000}")
+  }
+}
+
+fn on_the_page(list: Str) -> Text {
+  var page = "", line_start = 0
+  for c in list.replace("\u{3000}", "  ").chars {
+    if c == '\t' {
+      page.add(" ".repeat(8 - (page.size - line_start) % 8))
+    } else {
+      page.push_char(c)
+    }
+
+    if c == '\n' { line_start = page.size }
+  }
+
+  page
+}
+
+test "an aligned register looks the same whatever its gaps are made of" (rows: List<Row>) {
+  (width, has_tabs) = (each(cell_width, 16), each(true, false))
+  lines = rows.map(row => row.texts().map(text => text.pad_end(width)).join("").trim_end() + "\n")
+  notation =
+    Notation([Mark.field("do.")], :aligned, each(Blanks.stay_blank, :repeat_leading, :repeat_all))
+
+  list = lines.join("")
+  (plain, padded) =
+    (expand_partly(list, notation), expand_partly(repadded(list, has_tabs), notation))
+  expect on_the_page(padded.text) == plain.text
+  expect padded.unclear == plain.unclear
+
+  full = plain.text.replace("do.", "Ely")
+  if refusal(full, notation) is not none { return }
+  marked = on_the_page(add_marks(repadded(full, has_tabs), notation))
+  expect expand_partly(marked, notation).text == full
+
+  // A blank is filled in after spaces, so a field that follows a tab can't always be blanked.
+  if notation.blanks is :stay_blank { expect marked == add_marks(full, notation) }
 }
