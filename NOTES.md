@@ -26,5 +26,5 @@
 - A period after one or two letters and before another word, as in "F. Scott", is no clear end for a phrase. Such a mark is reported, and `add_marks` writes the phrase in full.
 - Among aligned fields, columns win over an equal count, since blanks make counts unreliable. Lines whose gaps are all alike are counted.
 - A separated field's columns are counted from its separator.
-- Two or more spaces are padding, which grows or shrinks to keep what follows in its column. Tabs and line endings are kept, so text after a tab may move to another tab stop.
+- Two or more spaces are padding, which grows or shrinks to keep what follows in its column. Among aligned fields, so is a gap of tabs or wide spaces, unless there's no room for it. Elsewhere tabs are kept, since they may be separators, so text after one may move to another tab stop. Line endings are always kept.
 - For a repeat, `add_marks` prefers a declared blank, then a field mark, then phrase marks, then word marks. It uses no mark that's wider than what it replaces, and never blanks a whole entry. A repeat stays in full if its mark would be misread, as when its padding would split an aligned field.

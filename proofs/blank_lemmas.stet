@@ -51,7 +51,7 @@ proof fn parsed_field_lacks(field: Field, marks: [Mark], byte: u8) {
 
 proof fn filled_words_lack(given: [Word], written: [Word], above: [Word], byte: u8) {
   require byte != ' ',
-    fills_words(given, written, above),
+    fills_words(given, written, above, false),
     words_lack(given, byte),
     words_lack(above, byte)
   decreases given.size
@@ -60,7 +60,8 @@ proof fn filled_words_lack(given: [Word], written: [Word], above: [Word], byte: 
   if given.last() is some(last) {
     earlier = given[..given.size - 1]
     prove every cut in 0..written.size {
-      if fills_words(earlier, written[..cut], above) and fills_word(last, written[cut..], above) {
+      if fills_words(earlier, written[..cut], above, false)
+          and fills_word(last, written[cut..], above, false) {
         words_lack(written, byte)
       }
     } by {
@@ -71,7 +72,7 @@ proof fn filled_words_lack(given: [Word], written: [Word], above: [Word], byte: 
 
 proof fn filled_field_lacks(given: Field, written: Field, above: [Word], byte: u8) {
   claim if byte != ' '
-      and fills_field(given, written, above)
+      and fills_field(given, written, above, false)
       and field_lacks(given, byte)
       and words_lack(above, byte) {
     field_lacks(written, byte)

@@ -1,7 +1,7 @@
 // Where text stands on a page in a fixed-width font, and what stands over it.
 import unicode
 
-const tab_width = 8
+pub const tab_width = 8
 
 // The columns from start up to but not including end, counted from 0.
 pub data Span { start: Int, end: Int }
@@ -49,4 +49,27 @@ pub fn overhead(span: Span, above: [Span]) -> Overhead {
   first = above.partition_point(other => other.end <= span.start)
   count = above.partition_point(other => other.start < span.end) - first
   if count <= 0 { :nothing } else if count == 1 { :one(first) } else { :tangled }
+}
+
+// Returns whitespace that fills room, to replace space, which began at the column start. It keeps
+// those of space's characters that are within room, and makes up the rest with spaces.
+pub fn refitted(space: Str, start: Int, room: Span) -> Text {
+  claim every byte in result.bytes { byte == ' ' or space.bytes.has(byte) }
+
+  if column_after(room.start, space) == room.end { return space }
+  var kept = "", column = room.start, given = start
+  for character in unicode.graphemes(space) {
+    end = column_after(given, character)
+
+    // Text may cover the start of a tab, which then still ends at the same stop.
+    is_covered = if character == "\t" { end <= room.start } else { given < room.start }
+    if not is_covered and end <= room.end {
+      kept.add(" ".repeat(given - column) + character)
+      column = end
+    }
+
+    given = end
+  }
+
+  kept + " ".repeat(room.end - column)
 }

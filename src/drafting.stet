@@ -1,10 +1,10 @@
 // Proposes a line with marks in place of its repeats. A draft may be one that a reader would
 // misread, so marking.stet reads each one back before it's used.
 import ./blanks { repeats }
-import ./columns { Span, column_after, overhead }
-import ./lines { Field, Word, is_spaces }
+import ./columns { Span, column_after, overhead, tab_width }
+import ./lines { Field, Word, is_gap, is_spaces }
 import ./marks { Ditto, Mark, Position, last_character, recognize }
-import ./matching { match_fields }
+import ./matching { is_ragged, match_fields }
 import ./notation { Notation }
 import ./phrases { phrase_size }
 
@@ -13,7 +13,8 @@ pub type WordMarks = counted_or_beneath | beneath_only | no_words
 
 pub fn draft(fields: [Field], above: [Field], notation: Notation, word_marks: WordMarks) -> Text {
   last_with_text = fields.find_last_where(field => not field.words.is_empty())
-  var pen = Pen {}, is_leading = true
+  is_in_columns = notation.fields is :aligned and not is_ragged(fields, above, notation.marks)
+  var pen = Pen { is_in_columns }, is_leading = true
   for i, matched in match_fields(fields, above, notation) {
     field = fields[i]
     source: [Word] = if matched is :found(at) { above[at].words } else { [] }
@@ -43,6 +44,7 @@ pub fn draft(fields: [Field], above: [Field], notation: Notation, word_marks: Wo
 // No mark is wider than what it replaces, so the pen is never past a word's column in the full
 // line.
 type Pen {
+  is_in_columns: Bool,
   text: Text = "",
   column: Int = 0,
   holds_column: Bool = false,  // Whether the next word has to stay in its column.
@@ -60,9 +62,19 @@ fn Pen.start_field(edit self, separator: Str) {
 
 // Writes text in place of a word, or of several that begin with it.
 fn Pen.write(edit self, word: Word, text: Str, holds_column: Bool = false) {
-  @add(@space_to(word.span.start, word.space))
+  @add(@space_before(word))
   @add(text)
   @holds_column = holds_column
+}
+
+// A gap of tabs or wide spaces grows at its start, which expanding then writes over.
+fn Pen.space_before(self, word: Word) -> Text {
+  if not @is_in_columns or not is_gap(word.space) or is_spaces(word.space) {
+    return @space_to(word.span.start, word.space)
+  }
+
+  if not word.space.starts_with("\t") { return " ".repeat(word.space_start - @column) + word.space }
+  "\t".repeat(word.space_start / tab_width - @column / tab_width) + word.space
 }
 
 // Returns what to write for whitespace that ends at this column in the full line. Padding grows to
@@ -124,7 +136,7 @@ fn Pen.write_words(
 ) {
   spans_above = above.map(word => word.span)
   for i, word in words {
-    start = column_after(@column, @space_to(word.span.start, word.space))
+    start = column_after(@column, @space_before(word))
     span = Span { start, end: column_after(start, word.text) }
     source = if words.size == above.size {
       above.get(i)

@@ -39,34 +39,36 @@ pub spec fn mark_count(fields: [Field]) -> Int {
 // the same number.
 pub spec fn fills_fields(given: [Field], written: [Field], above: [Field], layout: Fields) -> Bool {
   written.size == given.size and every i in 0..given.size {
-    fills_field(given[i], written[i], []) or any source in 0..above.size {
-      (layout is :aligned or source == i) and fills_field(given[i], written[i], above[source].words)
+    fills_field(given[i], written[i], [], layout is :aligned) or any source in 0..above.size {
+      (layout is :aligned or source == i)
+        and fills_field(given[i], written[i], above[source].words, layout is :aligned)
     }
   }
 }
 
-pub spec fn fills_field(given: Field, written: Field, above: [Word]) -> Bool {
-  fills_words(given.words, written.words, above) and is_repadded(given.trailing, written.trailing)
+pub spec fn fills_field(given: Field, written: Field, above: [Word], is_aligned: Bool) -> Bool {
+  fills_words(given.words, written.words, above, is_aligned)
+    and is_repadded(given.trailing, written.trailing)
 }
 
 // The given words are all there, in order, and there are no others but those that marks stand for.
-pub spec fn fills_words(given: [Word], written: [Word], above: [Word]) -> Bool {
+pub spec fn fills_words(given: [Word], written: [Word], above: [Word], is_aligned: Bool) -> Bool {
   opaque
 
   decreases given.size
 
   last = given.last() else return written.is_empty()
   any cut in 0..written.size {
-    fills_words(given[..given.size - 1], written[..cut], above)
-      and fills_word(last, written[cut..], above)
+    fills_words(given[..given.size - 1], written[..cut], above, is_aligned)
+      and fills_word(last, written[cut..], above, is_aligned)
   }
 }
 
 // A word is kept, or if it's a mark, it may be replaced by a run of the words above.
-pub spec fn fills_word(given: Word, written: [Word], above: [Word]) -> Bool {
+pub spec fn fills_word(given: Word, written: [Word], above: [Word], is_aligned: Bool) -> Bool {
   opaque
   first = written.first() else return false
-  if not is_repadded(given.space, first.space) { return false }
+  if not is_respaced(given.space, first.space, is_aligned) { return false }
   if written.size == 1 and is_kept(given, first) { return true }
   ditto = given.ditto else return false
   is_right_size(ditto.meaning, written.size, above.size)
@@ -108,6 +110,12 @@ pub spec fn is_punctuated(result_word: [u8], word: [u8], suffix: [u8]) -> Bool {
   result_word == word
     or (suffix.size > 0
       and any kept in max(word.size - 4, 0)..word.size + 1 { result_word == word[..kept] + suffix })
+}
+
+// Among aligned fields, the whitespace before a word may also lose characters and gain spaces.
+pub spec fn is_respaced(given: [u8], written: [u8], is_aligned: Bool) -> Bool {
+  is_repadded(given, written)
+    or (is_aligned and every byte in written { byte == ' ' or given.has(byte) })
 }
 
 // Whitespace is kept, unless it's only spaces.

@@ -1,13 +1,13 @@
 // Fills in the marks of one line from the entry above.
 import ../proofs/fidelity_lemmas { words_fill_themselves }
 import ./blanks { mark_blanks }
-import ./columns { Span, column_after }
+import ./columns { Span, column_after, refitted }
 import ./expansion { is_true_to }
 import ./fidelity {
   are_listed, fills_field, fills_fields, fills_words, is_copied_word, is_copy, is_kept, is_repadded,
-  marks_among, marks_in,
+  is_respaced, marks_among, marks_in,
 }
-import ./lines { Field, Phrase, Word, field_gap, first_mark, is_spaces, parse, print }
+import ./lines { Field, Phrase, Word, field_gap, first_mark, is_gap, is_spaces, parse, print }
 import ./matching { Match, match_fields, rejoin_fields }
 import ./notation { Notation }
 import ./sources { Cause, find_sources, may_be_sources, without_source }
@@ -38,8 +38,10 @@ pub fn fill(line: Str, above: Entry, notation: Notation) -> Entry {
   claim is_true_to(result, line, above, notation)
 
   var fields = read_fields(line, above, notation)
-  prove every field in fields { fills_words(field.words, field.words, []) } by {
-    words_fill_themselves(field.words)
+  prove every field in fields {
+    fills_words(field.words, field.words, [], notation.fields is :aligned)
+  } by {
+    words_fill_themselves(field.words, notation.fields is :aligned)
   }
 
   if first_mark(fields) is none { return Entry { text: line, fields } }
@@ -78,7 +80,12 @@ fn Filler.add_field(edit self, field: Field, above: Entry, matched: Match, limit
   claim @words.is_empty() and @lists_marks()
   claim @entry.fields.last() is some(written)
     and @entry.fields == old @entry.fields + [written]
-    and fills_field(field, written, if matched is :found(i) { above.fields[i].words } else { [] })
+    and fills_field(
+      field,
+      written,
+      if matched is :found(i) { above.fields[i].words } else { [] },
+      @is_aligned,
+    )
 
   if not @is_aligned { (@column, @span_end) = (0, 0) }
   words_above: [Word] = if matched is :found(i) { above.fields[i].words } else { [] }
@@ -90,7 +97,7 @@ fn Filler.add_field(edit self, field: Field, above: Entry, matched: Match, limit
 
   prove may_be_sources(sources, field.words, words_above)
   for i, word in field.words {
-    invariant fills_words(field.words[..i], @words, words_above)
+    invariant fills_words(field.words[..i], @words, words_above, @is_aligned)
 
     spec before = @words
     match sources[i] {
@@ -115,7 +122,7 @@ fn Filler.leave_mark(edit self, mark: Word, take cause: Cause) {
   claim @words.last() is some(last)
     and @words == old @words + [last]
     and is_kept(mark, last)
-    and is_repadded(mark.space, last.space)
+    and is_respaced(mark.space, last.space, @is_aligned)
 
   word = Word { ..mark, unfilled: @entry.unfilled.size }
   if mark.is_blank() { @push(word) } else { @add_word(word, is_filled: false) }
@@ -130,7 +137,7 @@ fn Filler.fill_mark(edit self, mark: Word, source: [Word], limit: Int) {
   claim @entry == old @entry and marks_among(@words) == marks_among(old @words)
   claim @words.size > start
     and @words[..start] == old @words
-    and is_repadded(mark.space, @words[start].space)
+    and is_respaced(mark.space, @words[start].space, @is_aligned)
   claim mark.ditto is some(ditto) and is_copy(@words[start..], source, ditto.suffix)
 
   ditto = mark.ditto else panic("only a mark has a source")
@@ -148,7 +155,7 @@ fn Filler.fill_mark(edit self, mark: Word, source: [Word], limit: Int) {
 
   for i, word in source {
     invariant @words.size == start + i and @words[..start] == old @words
-    invariant i == 0 or is_repadded(mark.space, @words[start].space)
+    invariant i == 0 or is_respaced(mark.space, @words[start].space, @is_aligned)
     invariant every at in 0..i {
       is_copied_word(
         @words[start + at],
@@ -173,7 +180,7 @@ fn Filler.add_word(edit self, take word: Word, is_filled: Bool) {
   claim @words.last() is some(last)
     and @words == old @words + [last]
     and last == Word { ..old word, space: last.space }
-    and is_repadded((old word).space, last.space)
+    and is_respaced((old word).space, last.space, @is_aligned)
 
   room = word.span.start - @column
   is_indent = @words.is_empty() and (not @is_aligned or @entry.fields.is_empty())
@@ -183,7 +190,11 @@ fn Filler.add_word(edit self, take word: Word, is_filled: Bool) {
     word.space = " ".repeat(max(room, field_gap))  // It fills a blank among aligned columns.
   } else if (is_filled or @is_after_mark) and not @words.is_empty() {
     // This is a mark's own padding. Any that stayed inside an aligned field would split it in two.
-    word.space = resized(word.space, if @is_aligned { 1 } else { max(room, 1) })
+    splits_field = @is_aligned and is_gap(word.space)
+    word.space = if splits_field { " " } else { resized(word.space, max(room, 1)) }
+  } else if @is_aligned and is_gap(word.space) and not is_spaces(word.space) {
+    gap = refitted(word.space, word.space_start, Span { start: @column, end: word.span.start })
+    if is_indent or is_gap(gap) { word.space = gap }
   } else {
     word.space = resized(word.space, max(room, field_gap))
   }
@@ -198,7 +209,7 @@ fn Filler.push(edit self, take word: Word) {
   @words.push(word)
 }
 
-// Two or more spaces are padding. Any other whitespace is kept as it is.
+// Two or more spaces are padding. This keeps any other whitespace as it is.
 fn resized(space: Str, width: Int) -> Text {
   claim is_repadded(space, result)
 

@@ -92,6 +92,9 @@ pub fn first_mark(fields: [Field]) -> Word? {
 
 pub fn is_spaces(text: Str) -> Bool { text.bytes.all(byte => byte == ' ') }
 
+// Whether this whitespace ends an aligned field.
+pub fn is_gap(space: Str) -> Bool { space.has('\t') or column_after(0, space) >= field_gap }
+
 // Where the word with this index stands in its field.
 spec fn position_in(words: [Word], index: Int) -> Position {
   if words.size == 1 { return :alone }
@@ -191,8 +194,10 @@ fn split_at_gaps(take line: Field) -> List<Field> {
   for at, word in take line.words {
     invariant line_bytes(fields, :aligned) + word_bytes(words) == word_bytes((old line).words[..at])
 
-    is_gap = word.space.has('\t') or column_after(0, word.space) >= field_gap
-    if is_gap and not words.is_empty() { fields.push(Field { words: replace(edit words, []) }) }
+    if is_gap(word.space) and not words.is_empty() {
+      fields.push(Field { words: replace(edit words, []) })
+    }
+
     words.push(word)
   }
 

@@ -65,9 +65,14 @@ fn roles_of(tokens: [Token], is_aligned: Bool) -> List<Role> {
 
 fn is_gap(space: Str) -> Bool { space.has('\t') or space.replace("\r", "").char_count() >= 2 }
 
-// Only a run of spaces may change its length, and one space between words isn't padding.
-fn is_repadded(given: Token, written: Token, is_first: Bool) -> Bool {
+// A run of spaces may change its length, though one space between words isn't padding. A gap before
+// an aligned word may also lose its other characters.
+fn is_repadded(given: Token, written: Token, is_first: Bool, is_aligned: Bool) -> Bool {
   if given.space == written.space { return true }
+  if is_aligned and is_gap(given.space) and given.text != "" {
+    return written.space.chars.all(c => c == ' ' or given.space.contains("{c}"))
+  }
+
   (given.space + written.space).bytes.all(byte => byte == ' ')
     and (is_first or given.space.size >= 2)
 }
@@ -84,7 +89,10 @@ data Comparison {
 // Whether the given tokens from i on account for the written ones from at on.
 fn Comparison.matches(self, i: Size, at: Size, reported: Set<Occurrence>) -> Bool {
   token = @given.get(i) else return at == @written.size
-  if at >= @written.size or not is_repadded(token, @written[at], i == 0) { return false }
+  if at >= @written.size or not is_repadded(token, @written[at], i == 0, @is_aligned) {
+    return false
+  }
+
   if @roles[i] is :text or reported.has(place(token)) {
     return @written[at].text == token.text and @matches(i + 1, at + 1, reported)
   }
