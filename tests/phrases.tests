@@ -115,3 +115,9 @@ test "a phrase mark under another kind ends at its own punctuation" {
   expect expand("Austen, Anna. Diary.\n—, Jane. Emma.\n———. Persuasion.", both).lines().last()
     == "Austen, Jane. Persuasion."
 }
+
+test "a dash that's spaced out under a later phrase is reported" {
+  above = "Smith, John, baker"
+  below = "       —, miller"
+  expect reasons("{above}\n{below}", index()) == [:count_and_column_disagree]
+}
