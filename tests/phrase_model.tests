@@ -89,3 +89,25 @@ test "just the leading phrases that repeat get dashes" (entries: List<Phrases>) 
   marked = add_marks(list, Notation([Mark.phrase("—")], fields, lines_per_page: page_length))
   expect marked == expected
 }
+
+test "a spaced dash is filled in under its own phrase, and left under any later one" (
+  phrases: [Phrase; 3],
+) {
+  (fields, dashes) = (each(layouts), each("", "—, "))
+  above = phrases.map(phrase => "{phrase.text}, ").join("") + "12"
+  start = if dashes == "" { 0 } else { phrases[0].text.size + 2 }
+  end = start + phrases[if dashes == "" { 0 } else { 1 }].text.size + 2
+  column = each(start..above.size)
+  below = numbering(1, fields) + dashes.pad_end(column) + "—, pie"
+  expansion =
+    expand_partly("{numbering(0, fields)}{above}\n{below}", Notation([Mark.phrase("—")], fields))
+
+  filled = expansion.text.lines()[1].trim_prefix("1").trim_prefix("|").words().list().join(" ")
+
+  // Text that's padded to start just under a word also tells the first dash where its phrase ends.
+  if dashes != "" and column > start and above[column - 1] == ' ' {
+    expect filled == "—, —, pie"
+  } else {
+    expect filled == if column < end { "{above[..end]}pie" } else { "{above[..start]}—, pie" }
+  }
+}
