@@ -64,7 +64,7 @@ fn countable_words(words: [Word], above: [Word]) -> Size {
 }
 
 // Whether extra space shows that a word was put in its column on purpose.
-fn is_set_off(words: [Word], i: Size, above: [Word]) -> Bool {
+pub fn is_set_off(words: [Word], i: Size, above: [Word]) -> Bool {
   word = words[i]
   if words.get(i + 1) is some(next) and next.is_padded() { return true }
   if i > 0 { return word.is_padded() }

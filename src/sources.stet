@@ -1,7 +1,7 @@
 // Decides which words of the field above each mark stands for.
 import ./fidelity { is_right_size }
 import ./lines { Word }
-import ./matching { Reason, match_words }
+import ./matching { Reason, is_set_off, match_words }
 import ./phrases { phrase_size }
 
 // Indexes among an entry's unfilled marks. A mark that needed none would be listed under none.
@@ -50,7 +50,7 @@ pub fn find_sources(words: [Word], above: [Word], unfilled_count: Size) -> List<
     invariant may_be_sources(sources, words[..i], above)
 
     if not word.is_phrase_mark() { break }
-    source = phrase_source(word, words[i + 1..], above, used)
+    source = phrase_source(words, i, above, used)
     sources.push(source)
     if source is :words(_, end) {
       used = end
@@ -66,15 +66,23 @@ pub fn find_sources(words: [Word], above: [Word], unfilled_count: Size) -> List<
   sources + word_sources(words[sources.size..], above, used)
 }
 
-fn phrase_source(mark: Word, following: [Word], above: [Word], start: Size) -> Source {
-  claim if mark.is_phrase_mark() { may_be_source(result, mark, above) }
+// The source of words[i], whose phrase begins at above[start].
+fn phrase_source(words: [Word], i: Size, above: [Word], start: Size) -> Source {
+  claim if words[i].is_phrase_mark() { may_be_source(result, words[i], above) }
 
-  ditto = mark.ditto else panic("only a mark has a source")
-  match phrase_size(ditto, following, above[start..]) {
+  ditto = words[i].ditto else panic("only a mark has a source")
+  match phrase_size(ditto, words[i + 1..], above[start..]) {
+    :found(size) if is_set_off(words, i, above) and is_under(words[i], above[start + size..]) =>
+      :unfilled(:unclear(:count_and_column_disagree))
     :found(size) => copy_of(above, start, start + size)
     // An unfilled mark above may hide the punctuation that ends the phrase.
     :unclear(reason) => blame(unfilled_marks(above[start..]), reason)
   }
+}
+
+// Whether a mark starts somewhere beneath these words.
+fn is_under(mark: Word, words: [Word]) -> Bool {
+  not words.is_empty() and words[0].span.start <= mark.span.start < words[words.size - 1].span.end
 }
 
 // Returns the sources of all but the first word, which is the unfilled phrase mark with this index.
