@@ -121,3 +121,13 @@ test "a dash that's spaced out under a later phrase is reported" {
   below = "       —, miller"
   expect reasons("{above}\n{below}", index()) == [:count_and_column_disagree]
 }
+
+test "a name isn't cut short at or before an initial" {
+  list = each(
+    "Wolf, F. Scott. Gatsby.\n———.  Tales.",
+    "Smith, J. & Jones, K. 1990.\n———. 1992.",
+    "Zola, E\u{301}. Charles. Nana.\n———. Germinal.",
+  )
+
+  expect expand_partly(list, bibliography()).text == list
+}
