@@ -1,4 +1,6 @@
 // The marks that a user declares, and how they're recognized among a list's words.
+import unicode
+
 import ./fidelity { is_punctuated }
 
 // One of these may follow any mark, as in `do.,`.
@@ -41,6 +43,17 @@ pub fn last_character(word: Str) -> Str {
   var rest = word
   _ = rest.next_back()
   word[rest.size..]
+}
+
+// How many letters come just before a word's final period. An accent is part of its letter.
+pub fn letters_before_period(word: Str) -> Int {
+  stem = word.strip_suffix(".") else return 0
+  var count = 0
+  for character in unicode.graphemes(stem) {
+    count = if character.chars.any(unicode.is_letter) { count + 1 } else { 0 }
+  }
+
+  count
 }
 
 // Where a word stands in its field. It's leading if only phrase marks come before it.
