@@ -131,3 +131,8 @@ test "a name isn't cut short at or before an initial" {
 
   expect expand_partly(list, bibliography()).text == list
 }
+
+test "an initial keeps its period" {
+  expect expand("Ode, F. 1990.\n———, ed. 1992.\n———. 1993.", bibliography())
+    == "Ode, F. 1990.\nOde, F., ed. 1992.\nOde, F. 1993."
+}
