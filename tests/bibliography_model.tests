@@ -31,3 +31,20 @@ test "a dash stands for a whole name, or is left" {
   // With one period, and a year after it, there's no doubt.
   if not name.contains(". ") and above.ends_with(". 1990.") { expect expansion.unclear.is_empty() }
 }
+
+test "a name is spelled the same all the way down, whatever follows each dash" (
+  are_edited: List<Bool>,
+) {
+  (name, ends_in_initial) = each(
+    ("Ode, Jane", false),
+    ("Li, Na", false),
+    ("Ode, F", true),
+    ("Ode, E\u{301}", true),
+    ("Ode, J.R", true),
+  )
+  entry = "{name}. 1990."
+  edited = if ends_in_initial { "{name}., ed. 1990." } else { "{name}, ed. 1990." }
+  marked = are_edited.map(is_edited => if is_edited { "\n———, ed. 1990." } else { "\n———. 1990." })
+  full = are_edited.map(is_edited => "\n{if is_edited { edited } else { entry }}")
+  expect expand_partly(entry + marked.join(""), dashes()).text == entry + full.join("")
+}
