@@ -20,7 +20,7 @@
 - `add_marks` refuses a list with a true blank that `expand` would fill in. It leaves an aligned entry's marks out if they'd make the next entry seem to have such a blank.
 - A mark that depends on several unclear marks is listed under each.
 - Reports count lines by line feeds, and columns as a terminal shows them, with a tab stop every 8. Both start at 1.
-- The punctuation that may follow a mark is one of `, ; : .`, or one of a phrase mark's own endings. It replaces the source's, apart from an abbreviation's period.
+- The punctuation that may follow a mark is one of `, ; : .`, or one of a phrase mark's own endings. It replaces the source's, but a period stays unless it ends a phrase and isn't an initial's.
 - A phrase mark under the same mark stands for the same phrase, so counting goes on past it even if that phrase is unknown. After any other unfilled phrase mark, a mark that no column makes clear depends on that one.
 - Where no punctuation ends a phrase, columns may. Failing that, the phrase is the rest of the field if that's one word, or the mark has punctuation, or nothing follows the mark. Otherwise it's reported.
 - A period after one or two letters and before another word, as in "F. Scott", is no clear end for a phrase. Such a mark is reported, and `add_marks` writes the phrase in full.

@@ -28,14 +28,20 @@ pub fn Mark.phrase(text: Str, ends_at: Str = ",") -> Mark {
 // One use of a mark in a list, with the punctuation that's attached to it, if any.
 pub data Ditto { meaning: Meaning, suffix: Text }
 
-// Gives the last word of a mark's source the mark's own punctuation, if it has any. A period that
-// doesn't end a phrase is kept, since it may belong to an abbreviation.
+// Gives the last word of a mark's source the mark's own punctuation, if it has any. An initial's
+// period is kept, and so is one that doesn't end a phrase, since it may belong to an abbreviation.
 pub fn Ditto.punctuate(self, word: Str) -> Text {
   claim is_punctuated(result, word, @suffix)
 
   if @suffix.is_empty() or word.ends_with(@suffix) { return word }
   last = last_character(word)
-  is_replaced = ",;:".contains(last) or @meaning.is_phrase_end(last)
+  if ",;:".contains(last) {
+    // An abbreviation's period serves for the mark's too.
+    stem = word.trim_suffix(last)
+    return (if @suffix == "." { stem.trim_suffix(".") } else { stem }) + @suffix
+  }
+
+  is_replaced = @meaning.is_phrase_end(last) and letters_before_period(word) != 1
   (if is_replaced { word.trim_suffix(last) } else { word }) + @suffix
 }
 
