@@ -8,3 +8,7 @@ test "a separator has to be findable in a line, and not inside a mark" {
   expect Notation([Mark.word(",,")], :separated_by(",")) fails :mark_contains_separator(",,")
   expect Notation([Mark.word(",,")], :separated_by("\t")).marks.size == 1
 }
+
+test "a mark can't make the separator with the space after it" {
+  expect Notation([Mark.word(",,")], :separated_by(", ")) fails :mark_contains_separator(",,")
+}
