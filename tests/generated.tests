@@ -111,3 +111,16 @@ test "when blanks repeat, a list that has nothing to fill in is accepted and res
 
   expect expand(add_marks(list, notation), notation) == list
 }
+
+test "in any notation that's accepted, a mark among other words is filled in" {
+  text = each(",,", "-", "—", "do.", "|", `"`)
+  separator = each(",", ", ", " -", " - ", " — ", ". ", " | ", "\t", "  ")
+  (mark, below) = each((Mark.word(text), "Ann {text} Lee"), (Mark.phrase(text), "{text} Lee"))
+  notation = Notation([mark], :separated_by(separator)) catch _ {
+    expect " {text} ".contains(separator)
+    return
+  }
+
+  above = if mark.meaning is :word { "Jo Mary Smith" } else { "Mary" }
+  expect expand("{above}\n{below}", notation).ends_with(below.replace(text, "Mary"))
+}
