@@ -40,7 +40,7 @@ pub NotationError is Shown {
   fn text(self) -> Text {
     match self {
       :mark_is_not_one_word(mark) => "the mark '{mark}' is blank or has a space in it"
-      :mark_contains_separator(mark) => "the mark '{mark}' contains the field separator"
+      :mark_contains_separator(mark) => "the mark '{mark}' would be split by the field separator"
       :bad_separator => "the field separator is empty or has a line or page break in it"
       :field_numbers_need_separator => "fields can be numbered only if they have a separator"
     }
@@ -64,7 +64,7 @@ pub fn Notation.new(
       fail :bad_separator
     }
 
-    if marks.first_where(mark => mark.text.contains(separator)) is some(mark) {
+    if marks.first_where(mark => is_split_by(mark, separator)) is some(mark) {
       fail :mark_contains_separator(mark.text)
     }
   }
@@ -75,6 +75,17 @@ pub fn Notation.new(
   }
 
   Notation { marks, fields, blanks, lines_per_page }
+}
+
+// Among other words, a mark has spaces beside it, and so `,, Smith` has the separator ", ".
+fn is_split_by(mark: Mark, separator: Str) -> Bool {
+  spaced = match mark.meaning {
+    :word => " {mark.text} "
+    :phrase(_) => "{mark.text} "
+    :field => copy mark.text
+  }
+
+  not separator.is_blank() and spaced.contains(separator) or mark.text.contains(separator)
 }
 
 // Whether a page begins this many lines after a form feed, or after the start of the list.
