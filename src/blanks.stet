@@ -1,6 +1,6 @@
 // Turns each blank field that was declared to repeat into a field mark with no text, so that it's
 // filled in or reported as any other mark is.
-import ./columns { Span, overhead }
+import ./columns { overhead }
 import ./lines { Field, Word, has_mark }
 import ./marks { Ditto }
 import ./matching { is_ragged, with_gaps }
@@ -78,15 +78,15 @@ fn mark_empty_fields(edit fields: [Field], above: [Field], blanks: Blanks) {
 fn mark_missing_columns(edit fields: List<Field>, above: [Field], notation: Notation) {
   claim fields == old fields or has_mark(fields)
 
-  // It has every field, wherever they stand.
+  // A ragged line has every field, wherever they stand.
   if is_ragged(fields, above, notation.marks) { return }
   spans = fields.map(field => field.span())
   var missing = List<Field>()
   for i, source in above {
-    Span { start, end } = source.span()
-    is_clear = overhead(with_gaps(source.span()), spans) is :nothing
-    if is_clear and repeats(notation.blanks, i, end <= spans[0].start) {
-      missing.push(Field { words: [blank_mark(source, start)] })
+    span = source.span()
+    is_clear = overhead(with_gaps(span), spans) is :nothing
+    if is_clear and repeats(notation.blanks, i, span.end <= spans[0].start) {
+      missing.push(Field { words: [blank_mark(source, span.start)] })
     }
   }
 

@@ -79,13 +79,14 @@ pub fn Notation.new(
 
 // Among other words, a mark has spaces beside it, and so `,, Smith` has the separator ", ".
 fn is_split_by(mark: Mark, separator: Str) -> Bool {
+  if separator.is_blank() { return mark.text.contains(separator) }
   spaced = match mark.meaning {
     :word => " {mark.text} "
     :phrase(_) => "{mark.text} "
     :field => copy mark.text
   }
 
-  not separator.is_blank() and spaced.contains(separator) or mark.text.contains(separator)
+  spaced.contains(separator)
 }
 
 // Whether a page begins this many lines after a form feed, or after the start of the list.
