@@ -3,7 +3,10 @@
 ## Open questions
 - **What if a full list already has text that reads as a mark,** such as a lone `—` that means "none"? No reader could tell it from a ditto, and an escape character would spoil a printed list. So `add_marks` refuses the list and says where, and the user picks another mark.
 - **May a mark at the top of a page refer to the page before?** The spec says that such an entry is always in full, so `expand` reports the mark. To read such a list anyway, take out its page breaks.
-- **What if filling in a mark spells the separator?** That takes a separator that's a space or is several bytes long. With `", "`, `" x` under a field `Smith,` becomes `Smith, x`, which splits in two. There's no quoting, so today it's filled in and isn't reported.
+- **What if filling in a mark spells the separator?** That takes a separator that's a space or is several bytes long. With `", "`, `" x` under a field `Smith,` becomes `Smith, x`, which splits in two. There's no quoting, so today it's filled in and isn't reported. The alternative is to report the mark, with a new reason.
+- **Should `:aligned` mean strict columns?** Today it also reads ragged lists, which have the same gaps on every line, and two lines can fit both readings. Most such marks are reported, but a few are guessed. A ragged `Al  "` under `Ely York  Leeds` is read by column if all blanks repeat, and a word mark that's off-center in a table is counted if its gap happens to match. Declaring one or the other would end that.
+- **Should quotes and brackets affect where a phrase ends?** Today only a word's last character does. So with no report, `—, rates` under `Bank (Leeds, York), 3` is `Bank (Leeds, rates`, and under `"Hamlet," acted, 3` the dash takes `acted` too.
+- **Can an entry run over two lines, or span several columns?** Today each line is an entry, so a dash below a wrapped line repeats the wrapped part. Under a heading that spans columns, a word mark takes the word over it, and joins the fields beside it. Neither is reported.
 
 ## Rules that must always hold
 1. If I add marks to a list and then expand them, I get my list back, byte for byte.
@@ -23,8 +26,9 @@
 - The punctuation that may follow a mark is one of `, ; : .`, or one of a phrase mark's own endings. It replaces the source's, but a period stays unless it ends a phrase and isn't an initial's.
 - A phrase mark under the same mark stands for the same phrase, so counting goes on past it even if that phrase is unknown. After any other unfilled phrase mark, a mark that no column makes clear depends on that one.
 - Where no punctuation ends a phrase, columns may. Failing that, the phrase is the rest of the field if that's one word, or the mark has punctuation, or nothing follows the mark. Otherwise it's reported.
-- A period after one or two letters and before another word, as in "F. Scott", is no clear end for a phrase. Such a mark is reported, and `add_marks` writes the phrase in full.
-- Among aligned fields, columns win over an equal count, since blanks make counts unreliable. Lines whose gaps are all alike are counted.
+- A period after one or two letters and before another word or `&`, as in "F. Scott", is no clear end for a phrase. Such a mark is reported, unless its padding picks out one of the periods, and `add_marks` writes the phrase in full.
+- Among aligned fields, columns win over an equal count, since blanks make counts unreliable. Lines whose gaps are all alike are counted, and have no blanks, unless they also fit columns. Then a mark or a repeating blank that the two readings differ on is reported.
+- A notation is refused if a word or phrase mark would make the separator with a space beside it, as `,,` does with `", "`.
 - A separated field's columns are counted from its separator.
 - Two or more spaces are padding, which grows or shrinks to keep what follows in its column. Among aligned fields, so is a gap of tabs or wide spaces, unless there's no room for it. Elsewhere tabs are kept, since they may be separators, so text after one may move to another tab stop. Line endings are always kept.
-- For a repeat, `add_marks` prefers a declared blank, then a field mark, then phrase marks, then word marks. It uses no mark that's wider than what it replaces, and never blanks a whole entry. A repeat stays in full if its mark would be misread, as when its padding would split an aligned field.
+- For a repeat, `add_marks` prefers a declared blank, then a field mark, then phrase marks, then word marks. It uses no mark that's wider than what it replaces, and never blanks a whole entry. A repeat stays in full if its mark would be misread, as when its padding would split an aligned field, or if a blank wouldn't bring back the tab before it.

@@ -60,11 +60,11 @@ The claims are on the three calls in ditto.stet, and in proved.stet. They cover 
 | If `add_marks` accepts a list, `expand` with the same notation succeeds and restores it byte for byte. | This is checked on every call: `add_marks` reads each line back with the code of `expand`, and uses fewer marks if it wouldn't be restored. Which repeats get marks, and that a person would read them the same way, is only tested. |
 | `add_marks` leaves the first entry on each page as it was. | |
 | `add_marks` refuses a list that has a mark. It accepts any other, unless the list has a blank that's declared to repeat. | Which of those blanks it refuses, and the place that it names, are only tested. So is accepting any aligned list whose blanks repeat. |
-| Expanding keeps each line's words in order, and changes only its marks and its runs of spaces. Each mark is either left, or replaced by neighboring words of the entry above on the same page, none of which is an unfilled mark. A mark's own punctuation may end them. | Which words those are, and how wide the padding is, are only tested. So is the whitespace at the end of an aligned line. |
+| Expanding keeps each line's words in order, and changes only its marks, its runs of spaces and the whitespace before aligned words. Each mark is either left, or replaced by neighboring words of the entry above on the same page, none of which is an unfilled mark. A mark's own punctuation may end them. | Which words those are, and what the punctuation replaces, are only tested. So is the width of the padding, and therefore that words stay apart and in their columns. So is the whitespace at the end of an aligned line. |
 | A word mark becomes one word, and a field mark a whole field. A separated field is only filled in from the field with the same number. | Which aligned field it's filled in from is only tested. |
 | Each mark that's left is reported, with its text and line: as unclear, or under every unclear mark that it goes back to through any chain of marks. Nothing else is reported, and `expand` fails just when a mark is left. | Whether a mark is clear, its reason, which marks it directly needs, and its column are only tested. |
-| No blank is filled in unless it's declared to repeat. If the separator is one byte and not a space, the text that's returned splits into as many lines and fields as the list did, and an undeclared blank, of nothing or of spaces and tabs, is still blank. | That declared blanks do repeat is only tested. So is finding the blanks of an aligned line when some repeat, and the three rows above start from what was found. |
+| No blank is filled in unless it's declared to repeat. If the separator is one byte and not a space, the text that's returned splits into as many lines and fields as the list did, and an undeclared blank, of nothing or of spaces and tabs, is still blank. | That declared blanks do repeat is only tested, and so is that an aligned blank stays in its column. So is finding the blanks of an aligned line when some repeat, and the three rows above start from what was found. |
 
 These rest on reading a line into fields and words. That's proved to lose nothing, and to take just the declared marks for marks. Where a word, an aligned field or a longer separator ends is only tested, and so are the characters that may follow a phrase mark.
 
-The tests have examples, and generated lists that are compared with plain models of a register, an index, counted words and a grid of words. The models judge both expanding and `add_marks`, and call none of the package's code. Untidy lists are checked by a separate reader for what expanding changed. test/large.stet tries lists of 100,000 lines, and lines of 100,000 words.
+The tests have examples, and generated lists that are compared with plain models of a register, an index, counted words and a grid of words. The models judge both expanding and `add_marks`, and call none of the package's code. Tables with uneven columns, ragged lists and bibliographies are built from known answers. Untidy lists are checked by a separate reader for what expanding changed. test/large.stet tries lists of 100,000 lines, and lines of 100,000 words.
