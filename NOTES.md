@@ -4,7 +4,7 @@
 - **What if a full list already has text that reads as a mark,** such as a lone `—` that means "none"? No reader could tell it from a ditto, and an escape character would spoil a printed list. So `add_marks` refuses the list and says where, and the user picks another mark.
 - **May a mark at the top of a page refer to the page before?** The spec says that such an entry is always in full, so `expand` reports the mark. To read such a list anyway, take out its page breaks.
 - **What if filling in a mark spells the separator?** That takes a separator that's a space or is several bytes long. With `", "`, `" x` under a field `Smith,` becomes `Smith, x`, which splits in two. There's no quoting, so today it's filled in and isn't reported. The alternative is to report the mark, with a new reason.
-- **Should `:aligned` mean strict columns?** Today it also reads ragged lists, which have the same gaps on every line, and two lines can fit both readings. Most such marks are reported, but a few are guessed. A ragged `Al  "` under `Ely York  Leeds` is read by column if all blanks repeat, and a word mark that's off-center in a table is counted if its gap happens to match. Declaring one or the other would end that.
+- **Should `:aligned` mean strict columns?** Today it also reads ragged lists, which have the same gaps on every line, and two lines can fit both readings. Most such marks are reported, but a few are guessed. A ragged `Al  "` under `Ely York  Leeds` is read by column if all blanks repeat, and in a table, a word mark under the middle of its word is counted if its gap happens to match. Columns are also known only from the line above, so text at the far left of one, under text at its far right, leaves a blank that may repeat. Declaring the columns would end all three.
 - **Should quotes and brackets affect where a phrase ends?** Today only a word's last character does. So with no report, `—, rates` under `Bank (Leeds, York), 3` is `Bank (Leeds, rates`, and under `"Hamlet," acted, 3` the dash takes `acted` too.
 - **Can an entry run over two lines, or span several columns?** Today each line is an entry, so a dash below a wrapped line repeats the wrapped part. Under a heading that spans columns, a word mark takes the word over it, and joins the fields beside it. Neither is reported.
 
