@@ -1,0 +1,85 @@
+// Builds headings from the inside out, so it knows where each ends without reading it.
+import ditto { Mark, Notation, add_marks, expand, expand_partly }
+
+import ./modeling { layouts, numbering }
+
+table Pair | opening: Str | closing: Str | is_quotes: Bool {
+  round    | "("          | ")"          | false
+  square   | "["          | "]"          | false
+  double   | "“"          | "”"          | true
+  single   | "‘"          | "’"          | true
+  straight | `"`          | `"`          | true
+}
+
+// None of these opens or closes anything.
+table Name     | text: Str {
+  plain        | "Ely"
+  two_words    | "van Dyke"
+  apostrophe   | "O’Neil"
+  elision      | "'Tis"
+  glottal_stop | "Hawai‘i"
+  abbreviation | `ל"ו`
+  plural       | "nail(s)"
+  wide         | "東京"
+}
+
+// A pair, with a name and a comma before what it encloses, or after, or both.
+data Layer { pair: Pair, before: Name?, after: Name? }
+
+type Layers = List<Layer> where it.size <= 3
+
+data Heading { lead: Name?, core: Name, layers: Layers, has_comma_inside: Bool }
+
+// The heading and its comma, which may go inside a closing quotation mark.
+fn Heading.text(self) -> Text {
+  var text = copy @core.text, is_ended = false
+  for i, layer in @layers {
+    if layer.before is some(name) { text = "{name.text}, {text}" }
+    if layer.after is some(name) { text.add(", {name.text}") }
+
+    // Only the outermost pair's comma ends the heading, and only if that pair is quotes.
+    is_outermost = i + 1 == @layers.size
+    if @has_comma_inside and (is_outermost or layer.after is not none) {
+      text.add(",")
+      is_ended = is_outermost and layer.pair.is_quotes
+    }
+
+    text = "{layer.pair.opening}{text}{layer.pair.closing}"
+  }
+
+  if @lead is some(name) { text = "{name.text} {text}" }
+  if is_ended { text } else { "{text}," }
+}
+
+test "each dash stands for one heading, whatever is enclosed in it" (headings: [Heading; 2]) {
+  (fields, dash) = (each(layouts), each("—", "—,"))
+  (first, second) = (headings[0].text(), headings[1].text())
+  (one, two, three) = (numbering(0, fields), numbering(1, fields), numbering(2, fields))
+  notation = Notation([Mark.phrase("—")], fields)
+  top = "{one}{first} {second} 3"
+  full = "{top}\n{two}{first} {second} 4\n{three}{first} 5"
+  expect expand("{top}\n{two}{dash} {dash} 4\n{three}{dash} 5", notation) == full
+  expect add_marks(full, notation) == "{top}\n{two}—, —, 4\n{three}—, 5"
+}
+
+test "a heading that's left open is never repeated, and the one before it is" (
+  headings: [Heading; 2],
+) {
+  (pair, dash) = (each(Pair.all), each("—", "—,"))
+  first = headings[0].text()
+  top = "{first} {pair.opening}Leeds, {headings[1].text()} 3"
+  notation = Notation([Mark.phrase("—")])
+  expansion = expand_partly("{top}\n{dash} {dash} 4", notation)
+  expect expansion.text == "{top}\n{first} {dash} 4"
+  expect expansion.unclear.map(mark => mark.reason) == [:phrase_has_no_end]
+  expect add_marks("{top}\n{top}", notation) == "{top}\n—,{top.trim_prefix(first)}"
+}
+
+test "padding never ends a phrase inside a pair" {
+  (pair, ends_at) = (each(Pair.all), each(",", ".", ";"))
+  above = "Ode, F. Scott {pair.opening}ed. Leeds, York{pair.closing} 3"
+  (before, _) = above.cut_text(each("Leeds", "York"))
+  list = "{above}\n{each("—", "—,").pad_end(before.char_count())}4"
+  expansion = expand_partly(list, Notation([Mark.phrase("—", ends_at)]))
+  expect expansion.text == list and expansion.unclear.size == 1
+}
