@@ -5,7 +5,7 @@
 - **May a mark at the top of a page refer to the page before?** The spec says that such an entry is always in full, so `expand` reports the mark. To read such a list anyway, take out its page breaks.
 - **What if filling in a mark spells the separator?** That takes a separator that's a space or is several bytes long. With `", "`, `" x` under a field `Smith,` becomes `Smith, x`, which splits in two. There's no quoting, so today it's filled in and isn't reported. The alternative is to report the mark, with a new reason.
 - **Should `:aligned` mean strict columns?** Today it also reads ragged lists, which have the same gaps on every line, and two lines can fit both readings. Most such marks are reported, but a few are guessed. A ragged `Al  "` under `Ely York  Leeds` is read by column if all blanks repeat, and in a table, a word mark under the middle of its word is counted if its gap happens to match. Columns are also known only from the line above, so text at the far left of one, under text at its far right, leaves a blank that may repeat. Declaring the columns would end all three.
-- **Should quotes and brackets affect where a phrase ends?** Today only a word's last character does. So with no report, `—, rates` under `Bank (Leeds, York), 3` is `Bank (Leeds, rates`, and under `"Hamlet," acted, 3` the dash takes `acted` too.
+- **Should an ending before two closing quotation marks end a phrase?** Only one just before the outermost does. So with no report, a dash under `“On ‘Hamlet,’” reviewed, 6` takes `reviewed` too.
 - **Can an entry run over two lines, or span several columns?** Today each line is an entry, so a dash below a wrapped line repeats the wrapped part. Under a heading that spans columns, a word mark takes the word over it, and joins the fields beside it. Neither is reported.
 
 ## Rules that must always hold
@@ -26,6 +26,8 @@
 - The punctuation that may follow a mark is one of `, ; : .`, or one of a phrase mark's own endings. It replaces the source's, but a period stays unless it ends a phrase and isn't an initial's.
 - A phrase mark under the same mark stands for the same phrase, so counting goes on past it even if that phrase is unknown. After any other unfilled phrase mark, a mark that no column makes clear depends on that one.
 - Where no punctuation ends a phrase, columns may. Failing that, the phrase is the rest of the field if that's one word, or the mark has punctuation, or nothing follows the mark. Otherwise it's reported.
+- A word's text, which a quotation mark has to come before or after, runs from its first letter or digit to its last. With neither, it's whatever isn't a bracket, a quotation mark or closing punctuation. So a quotation mark with a space on both sides is ordinary text.
+- A bracket counts anywhere in a word. Only the innermost open bracket or quote can be closed, so pairs that cross never close. Padding that would end a phrase inside a pair is reported.
 - A period after one or two letters and before another word or `&`, as in "F. Scott", is no clear end for a phrase. Such a mark is reported, unless its padding picks out one of the periods, and `add_marks` writes the phrase in full.
 - Among aligned fields, columns win over an equal count, since blanks make counts unreliable. Lines whose gaps are all alike are counted, and have no blanks, unless they also fit columns. Then a mark or a repeating blank that the two readings differ on is reported.
 - A notation is refused if a word or phrase mark would make the separator with a space beside it, as `,,` does with `", "`.

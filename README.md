@@ -43,6 +43,8 @@ Each unclear mark comes with its line and column, a `reason`, and its `dependent
 
 A mark has to be a word of its own, though one punctuation character may follow it. Anything else is ordinary text and isn't reported, such as `6"`, `—Paul`, or `——` when only `—` is declared. One text may be declared in several ways, and the widest meaning that fits wins. So to read `do. West`, declare `do.` as a word mark too.
 
+A phrase doesn't end inside `( )`, `[ ]`, `“ ”`, `‘ ’` or `" "`, which may nest. If one opens within the phrase and never closes in its field, the mark is reported. A quotation mark opens only before a word's text, and closes only after it. One that closes nothing, as in `6"`, is ordinary text, and so are `'` and a declared mark. An ending just before the outermost closing quotation mark, as in `"Hamlet,"`, does end the phrase, which is then copied without the mark's own punctuation.
+
 | Option | Values, with the default first |
 |-|-|
 | `fields` | `:whole_line`; `:separated_by("\t")`, which knows no quoting; or `:aligned`, where a tab or two spaces end a field |

@@ -1,12 +1,13 @@
 // Proposes a line with marks in place of its repeats. A draft may be one that a reader would
 // misread, so marking.stet reads each one back before it's used.
 import ./blanks { repeats }
+import ./boundaries { boundary_after }
 import ./columns { Span, column_after, overhead, tab_width }
 import ./lines { Field, Word, is_gap, is_spaces }
 import ./marks { Ditto, Mark, Position, last_character, recognize }
 import ./matching { is_ragged, match_fields }
 import ./notation { Notation }
-import ./phrases { phrase_size }
+import ./phrases { applied_to, phrase_size }
 
 // Which repeated words get a word mark, from the boldest choice to the safest.
 pub type WordMarks = counted_or_beneath | beneath_only | no_words
@@ -111,13 +112,14 @@ fn phrase_mark(words: [Word], above: [Word], marks: [Mark]) -> (Text, Size)? {
     if mark.meaning is not :phrase(_) { continue }
     :found(size) = phrase_size(Ditto { meaning: mark.meaning, suffix: "" }, [], above) else continue
     last = words.get(size - 1) else continue
-    ending = last_character(last.text)
-    ditto = Ditto {
-      meaning: mark.meaning,
-      suffix: if mark.meaning.is_phrase_end(ending) { ending } else { "" },
+    suffix = match boundary_after(words[..size], mark.meaning) {
+      :ending => last_character(last.text)
+      :quoted_ending(ending) => ending
+      :plain | :enclosed => ""
     }
 
-    text = mark.text + ditto.suffix
+    text = mark.text + suffix
+    ditto = applied_to(Ditto { meaning: mark.meaning, suffix }, above[..size])
     is_repeat = ditto.punctuate(spelled(above[..size])) == spelled(words[..size])
     if is_repeat and fits(text, words[..size]) { return (text, size) }
   }

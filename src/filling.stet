@@ -10,6 +10,7 @@ import ./fidelity {
 import ./lines { Field, Phrase, Word, field_gap, first_mark, is_gap, is_spaces, parse, print }
 import ./matching { Match, match_fields, rejoin_fields }
 import ./notation { Notation }
+import ./phrases { applied_to }
 import ./sources { Cause, find_sources, may_be_sources, without_source }
 
 // A mark that was left as it is. Its column is counted from the start of the line.
@@ -165,7 +166,12 @@ fn Filler.fill_mark(edit self, mark: Word, source: [Word], limit: Int) {
       )
     }
 
-    text = if i == source.size - 1 { ditto.punctuate(word.text) } else { word.text }
+    text = if i == source.size - 1 {
+      applied_to(ditto, source).punctuate(word.text)
+    } else {
+      word.text
+    }
+
     span = if is_beneath { word.span.clipped_to(room) } else { mark.span }
     if i == 0 {
       @add_word(Word { ..mark, text, span, ditto: none, unfilled: none, phrase }, is_filled: true)

@@ -4,7 +4,7 @@ import unicode
 import ./fidelity { is_punctuated }
 
 // One of these may follow any mark, as in `do.,`.
-const punctuation = ",;:."
+pub const punctuation = ",;:."
 
 pub type Meaning =
   | word

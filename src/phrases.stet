@@ -1,8 +1,9 @@
 // Finds where the phrase that a mark stands for ends, in the field above.
 import unicode
 
+import ./boundaries { Nesting, boundary_after }
 import ./lines { Word }
-import ./marks { Ditto, Meaning, last_character, letters_before_period }
+import ./marks { Ditto, Meaning, letters_before_period }
 import ./matching { Match }
 
 // Returns how many of the words above a phrase mark stands for. The words above begin where the
@@ -16,8 +17,10 @@ pub fn phrase_size(ditto: Ditto, following: [Word], above: [Word]) -> Match {
 
   match (size_by_punctuation(ditto.meaning, above), size_by_column(following, above)) {
     (:certain(size), some(other)) if other != size => :unclear(:count_and_column_disagree)
-    (:doubtful, some(size)) if not ends_phrase(ditto.meaning, above[size - 1]) =>
+    (:doubtful, some(size)) if not boundary_after(above[..size], ditto.meaning).is_ending() =>
       :unclear(:count_and_column_disagree)
+    (_, some(size)) if boundary_after(above[..size], ditto.meaning) is :enclosed =>
+      :unclear(:phrase_has_no_end)
     (:certain(size), _) | (_, some(size)) => :found(size)
     // In "— Mary" under "Smith John", the mark could be either one word or both.
     (:absent, _) if above.size == 1 or following.is_empty() or not ditto.suffix.is_empty() =>
@@ -26,19 +29,26 @@ pub fn phrase_size(ditto: Ditto, following: [Word], above: [Word]) -> Match {
   }
 }
 
-type Ending = certain(Size) | doubtful | absent
-
-fn size_by_punctuation(meaning: Meaning, above: [Word]) -> Ending {
-  last = above.find_where(word => ends_phrase(meaning, word)) else return :absent
-  if above.get(last + 1) is some(next) and may_run_on(above[last].text, next.text) {
-    return :doubtful
-  }
-
-  :certain(last + 1)
+// The mark as it applies to its source. A phrase that ends inside its closing quotation mark is
+// copied as it is, so there the mark's own punctuation is dropped.
+pub fn applied_to(ditto: Ditto, source: [Word]) -> Ditto {
+  is_quoted = ditto.meaning is :phrase(_)
+    and not ditto.suffix.is_empty()
+    and boundary_after(source, ditto.meaning) is :quoted_ending(_)
+  if is_quoted { Ditto { ..ditto, suffix: "" } } else { ditto }
 }
 
-fn ends_phrase(meaning: Meaning, word: Word) -> Bool {
-  meaning.is_phrase_end(last_character(word.text))
+type Ending = certain(Size) | doubtful | absent | unclosed
+
+fn size_by_punctuation(meaning: Meaning, above: [Word]) -> Ending {
+  var nesting = Nesting()
+  for i, word in above {
+    if not nesting.read(word, meaning).is_ending() { continue }
+    if above.get(i + 1) is some(next) and may_run_on(word.text, next.text) { return :doubtful }
+    return :certain(i + 1)
+  }
+
+  if nesting.is_open() { :unclosed } else { :absent }
 }
 
 // A period after one or two letters ends the name in "Lewis, C. S. Perelandra", and doesn't in

@@ -58,3 +58,55 @@ test "a phrase has no clear end if a bracket in it never closes" {
   expect reports(list) == ["2:1: '—' stands for a phrase that has no clear end (needed by 3:1)"]
   expect expand("Bank, old (Leeds, 3\n— rates, 4", index()).ends_with("\nBank, rates, 4")
 }
+
+// What "—, x" becomes under this entry.
+fn filled_under(above: Str) -> Text { expand_partly("{above}\n—, x", index()).text.lines()[1] }
+
+test "a quotation mark counts only before or after a word's text" {
+  heading = each(
+    `Nails 6",`,
+    `'Tis,`,
+    `Boys’,`,
+    `“,`,
+    `",`,
+    `a " b,`,
+    `a) b],`,
+    `‘O’Neil, Jo’,`,
+    `("Ely, York"),`,
+    `"Ely, York"?,`,
+    `"... Ely, York ...",`,
+    `"Ely (6" long), York",`,
+  )
+
+  expect filled_under("{heading} y', z, 3") == "{heading} x"
+}
+
+test "only an ending just before the outermost quotation mark ends a phrase" {
+  expect filled_under(`Bank (Leeds,) old, 3`) == `Bank (Leeds,) old, x`
+  expect filled_under(`("Hamlet,") old, 3`) == `("Hamlet,") old, x`
+  expect filled_under(`"On "Hamlet," again," old, 3`) == `"On "Hamlet," again," x`
+  expect filled_under(`"Hamlet,"* old, 3`) == `"Hamlet,"* x`
+}
+
+test "a mark's punctuation is dropped only after a quoted ending" {
+  expect filled_under(`"Hamlet"`) == `"Hamlet", x`
+  expect filled_under(`Nails 6,"`) == `Nails 6,", x`
+  expect expand("\"Hamlet,\" a\n\"; b", Notation([Mark.word(`"`)])).ends_with(`"Hamlet,"; b`)
+}
+
+test "pairs that cross never close" { expect filled_under(`a (b [c), d], 3`) == "—, x" }
+
+test "a bracket isn't closed by another field" {
+  notation = Notation([Mark.phrase("—")], :separated_by("|"))
+  expect expand_partly("Bank (Leeds, 3|York), 4\n—, x|y", notation).unclear.size == 1
+}
+
+test "padding may end a phrase before a bracket that never closes" {
+  expect expand("Old Bank (Leeds 3\n—        rates", index()).ends_with("\nOld Bank rates")
+}
+
+test "a declared mark opens nothing, so a dash below it doesn't depend on the rest of the field" {
+  notation = Notation([Mark.phrase("—"), Mark.word(`"-`)])
+  unclear = expand_partly("\"-, Ely \"-\n—, x", notation).unclear
+  expect unclear.map(mark => mark.dependents.size) == [1, 0]
+}
