@@ -1,4 +1,4 @@
-import ditto { Mark, Notation, Occurrence, Unclear, UnclearMark, expand, expand_partly }
+import ditto { Blanks, Mark, Notation, Occurrence, Unclear, UnclearMark, expand, expand_partly }
 
 fn quotes() -> Notation { Notation([Mark.word(`"`)]) }
 
@@ -122,4 +122,15 @@ test "filling in a table that's aligned by tabs moves nothing into another colum
   above = "Wednesday Eve\t09:00\t10:00\n"
   start = each("\t\t", "do.\t\t", "\"\t  Eve\t")
   expect expand("{above}{start}11:00", notation) == "{above}Wednesday Eve\t11:00"
+}
+
+test "a word mark under a later word of another field is reported, though the gaps are alike" {
+  (list, place) =
+    each(("Mary Smith    baker\nAnn    \"", "2:8"), ("Ely York  Leeds\nAl  \"", "2:5"))
+
+  notation = Notation([Mark.word(`"`)], :aligned, each(Blanks.stay_blank, :repeat_all))
+  expect expand_partly(list, notation).text == list
+  expect reports(list, notation)
+    == ["{place}: '\"' means one thing by counting and another by its column"]
+  expect expand("Jonathan Smith  Leeds\nAl  \"", notation).ends_with("\nAl  Leeds")
 }
