@@ -1,6 +1,6 @@
 // Builds tables from known answers, with text of every width, since gaps and columns can agree by
 // chance.
-import ditto { Mark, Notation, add_marks, expand, expand_partly }
+import ditto { Blanks, Mark, Notation, add_marks, expand, expand_partly }
 
 import ./modeling { layouts, with_tabs }
 
@@ -52,4 +52,42 @@ test "a word mark under a surname is never the next column" {
 
   // If its padding is as wide as the gap above, the list may be ragged, so the mark is left.
   expect filled.words().last() == if gap.size == first_name.size { `"` } else { "Smith" }
+}
+
+type NameWidth = Int where 1 <= it <= 5
+
+fn every_blanks() -> Blanks { each(Blanks.stay_blank, :repeat_leading, :repeat_all) }
+
+test "with the gaps of the line above, a word mark is left if it's under any later word" (
+  widths: [NameWidth; 3],
+) {
+  name = List.filled_by(3, i => letters[i].repeat(widths[i])).join(" ")
+  (gap, gap_width) = each(("  ", 2), ("    ", 4), ("\u{3000}", 2))
+  mark = each(`"`, "do.")
+  start = each(1 + gap_width..max(name.size, 2 + gap_width))
+  list = "{name}{gap}Leeds\n{"x".repeat(start - gap_width)}{gap}{mark}"
+  marks: List<Mark> = [Mark.word(mark), Mark.field(each(mark, "id."))]
+  expansion = expand_partly(list, Notation(marks, :aligned, every_blanks()))
+
+  over_mark = name.pad_end(start + mark.size)[start..start + mark.size]
+  if over_mark.has('b') or over_mark.has('c') {
+    expect expansion.text == list
+    expect expansion.unclear.map(unclear => "{unclear}")
+      == ["2:{start + 1}: '{mark}' means one thing by counting and another by its column"]
+  } else if start < name.size {
+    expect expansion.text == list.replace(mark, "Leeds")
+  }
+}
+
+test "a word mark under a surname is left whichever columns beside it are blank" {
+  (day, indent) = each(("", ""), ("Mon  ", "     "))
+  (remark, gap) = (each("", "  late"), " ".repeat(each(2..=4)))
+  below = "{indent}{"x".repeat(each(5..10) - gap.size)}{gap}\""
+  list = "{day}Anna Brown{gap}clerk{remark}\n{indent}Mary Smith{gap}baker\n{below}"
+  blanks = every_blanks()
+  expansion = expand_partly(list, Notation([Mark.word(`"`)], :aligned, blanks))
+  before = if blanks is :stay_blank { indent } else { day }
+  after = if blanks is :repeat_all { remark.trim() } else { "" }
+  expect expansion.text.lines()[2].strip_prefix(before + below.trim())?.trim() == after
+  expect expansion.unclear.map(unclear => unclear.mark.place()) == ["3:{below.size}"]
 }
