@@ -4,7 +4,7 @@
 - **What if a full list already has text that reads as a mark,** such as a lone `—` that means "none"? No reader could tell it from a ditto, and an escape character would spoil a printed list. So `add_marks` refuses the list and says where, and the user picks another mark.
 - **May a mark at the top of a page refer to the page before?** The spec says that such an entry is always in full, so `expand` reports the mark. To read such a list anyway, take out its page breaks.
 - **What if filling in a mark spells the separator?** That takes a separator that's a space or is several bytes long. With `", "`, `" x` under a field `Smith,` becomes `Smith, x`, which splits in two. There's no quoting, so today it's filled in and isn't reported. The alternative is to report the mark, with a new reason.
-- **Should `:aligned` mean strict columns?** Today it also reads ragged lists, which have the same gaps on every line, and two lines can fit both readings. Most such marks are reported, but a few are guessed. A ragged `Al  "` under `Ely York  Leeds` is read by column if all blanks repeat, and in a table, a word mark under the middle of its word is counted if its gap happens to match. Columns are also known only from the line above, so text at the far left of one, under text at its far right, leaves a blank that may repeat. Declaring the columns would end all three.
+- **Should a word mark under another field's later word be reported if it shares its field?** I read "counts as one field" as a mark that's a field by itself. So `Ann    " Jr` under `Mary Smith    baker` is still counted, and becomes `Ann    baker Jr` with no report. Reporting it would also refuse a ragged `Al  " Lane` under `Ely York  Leeds Road`.
 - **Should an ending before two closing quotation marks end a phrase?** Only one just before the outermost does. So with no report, a dash under `“On ‘Hamlet,’” reviewed, 6` takes `reviewed` too.
 - **Can an entry run over two lines, or span several columns?** Today each line is an entry, so a dash below a wrapped line repeats the wrapped part. Under a heading that spans columns, a word mark takes the word over it, and joins the fields beside it. Neither is reported.
 
@@ -30,6 +30,7 @@
 - A bracket counts anywhere in a word. Only the innermost open bracket or quote can be closed, so pairs that cross never close. Padding that would end a phrase inside a pair is reported.
 - A period after one or two letters and before another word or `&`, as in "F. Scott", is no clear end for a phrase. Such a mark is reported, unless its padding picks out one of the periods, and `add_marks` writes the phrase in full.
 - Among aligned fields, columns win over an equal count, since blanks make counts unreliable. Lines whose gaps are all alike are counted, and have no blanks, unless they also fit columns. Then a mark or a repeating blank that the two readings differ on is reported.
+- A word mark is reported for standing under another field's later word even if it's also declared as a field mark, but not if it follows a tab. Its line then has no repeating blanks but those that the line above had.
 - A notation is refused if a word or phrase mark would make the separator with a space beside it, as `,,` does with `", "`.
 - A separated field's columns are counted from its separator.
 - Two or more spaces are padding, which grows or shrinks to keep what follows in its column. Among aligned fields, so is a gap of tabs or wide spaces, unless there's no room for it. Elsewhere tabs are kept, since they may be separators, so text after one may move to another tab stop. Line endings are always kept.

@@ -3,7 +3,7 @@
 import ./columns { overhead }
 import ./lines { Field, Word, has_mark }
 import ./marks { Ditto }
-import ./matching { is_ragged, with_gaps }
+import ./matching { is_ragged, marks_in_doubt, with_gaps }
 import ./notation { Blanks, Notation }
 
 pub fn mark_blanks(edit fields: List<Field>, above: [Field], notation: Notation) {
@@ -80,9 +80,13 @@ fn mark_missing_columns(edit fields: List<Field>, above: [Field], notation: Nota
 
   // A ragged line has every field, wherever they stand.
   if is_ragged(fields, above, notation.marks) { return }
+
+  // One that may be ragged only lacks the fields that the line above did.
+  may_be_ragged = not marks_in_doubt(fields, above, notation.marks).is_empty()
   spans = fields.map(field => field.span())
   var missing = List<Field>()
   for i, source in above {
+    if may_be_ragged and not source.was_blank() { continue }
     span = source.span()
     is_clear = overhead(with_gaps(span), spans) is :nothing
     if is_clear and repeats(notation.blanks, i, span.end <= spans[0].start) {
@@ -103,5 +107,5 @@ fn mark_missing_columns(edit fields: List<Field>, above: [Field], notation: Nota
 
 fn blank_mark(source: Field, line_column: Int) -> Word {
   ditto = Ditto { meaning: :field, suffix: "" }
-  Word { space: "", text: "", span: source.span(), line_column, ditto }
+  Word { space: "", text: "", span: source.span(), line_column, ditto, was_blank: true }
 }

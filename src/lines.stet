@@ -17,12 +17,13 @@ pub data Word {
   space: Text,  // The whitespace before it.
   text: Text,
   span: Span,
-  given_space: Text = "",  // The whitespace before it on the given page, which filling may resize.
-  space_start: Int = 0,    // The column at which that whitespace begins.
-  line_column: Int = 0,    // Where it starts in the whole line, for reporting a mark.
-  ditto: Ditto? = none,    // What it means, if it's a mark.
-  unfilled: Size? = none,  // If it's a mark with no source, its index among those of its entry.
-  phrase: Phrase? = none,  // The phrase that it begins, if a mark stood for that.
+  given_space: Text = "",   // The whitespace before it on the given page, which filling may resize.
+  space_start: Int = 0,     // The column at which that whitespace begins.
+  line_column: Int = 0,     // Where it starts in the whole line, for reporting a mark.
+  ditto: Ditto? = none,     // What it means, if it's a mark.
+  unfilled: Size? = none,   // If it's a mark with no source, its index among those of its entry.
+  phrase: Phrase? = none,   // The phrase that it begins, if a mark stood for that.
+  was_blank: Bool = false,  // Whether it begins a field that was blank on the given page.
 }
 
 // The meaning of a phrase mark, and how many words it stood for.
@@ -67,6 +68,8 @@ pub fn Field.given_gap(self) -> Str {
 }
 
 pub fn Field.is_blank_mark(self) -> Bool { @words is [word] and word.is_blank() }
+
+pub fn Field.was_blank(self) -> Bool { @words.first()?.was_blank else false }
 
 pub fn Field.mark_count(self) -> Int {
   claim result == marks_among(@words).size

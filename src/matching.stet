@@ -3,7 +3,7 @@
 import ./columns { Overhead, Span, line_up, overhead, overlaps }
 import ./fidelity { is_regrouping, mark_count, texts_in }
 import ./lines { Field, Word, field_gap, has_marks_found, joined }
-import ./marks { Mark }
+import ./marks { Mark, recognize }
 import ./notation { Notation }
 
 // Why a mark has no clear source.
@@ -84,7 +84,15 @@ pub fn match_fields(fields: [Field], above: [Field], notation: Notation) -> List
     }
   }
 
-  if notation.fields is :aligned { return match_aligned_fields(fields, above, notation.marks) }
+  if notation.fields is :aligned {
+    var matches = match_aligned_fields(fields, above, notation.marks)
+    for i in marks_in_doubt(fields, above, notation.marks) {
+      matches[i] = :unclear(:count_and_column_disagree)
+    }
+
+    return matches
+  }
+
   List.filled_by(fields.size, i => if i < above.size {
     Match.found(i)
   } else {
@@ -122,7 +130,10 @@ fn match_aligned_fields(fields: [Field], above: [Field], marks: [Mark]) -> List<
 pub fn rejoin_fields(fields: [Field], above: [Field], marks: [Mark]) -> List<Field> {
   claim is_regrouping(fields, result, marks)
 
-  if is_spaced_alike(fields, above) { return fields }
+  if is_spaced_alike(fields, above) or not marks_in_doubt(fields, above, marks).is_empty() {
+    return fields
+  }
+
   spans_above = above.map(field => field.span())
   var rejoined = List<Field>()
   runs = fields.chunks_by(field => overhead(field.span(), spans_above))
@@ -153,6 +164,62 @@ pub fn is_ragged(fields: [Field], above: [Field], marks: [Mark]) -> Bool {
     and every i in 1..fields.size {
       not may_be_padding(fields[i - 1..i + 1], above[i - 1], marks)
     }
+}
+
+// Returns the indexes of the fields that are a word mark which counts as one field above, and
+// stands under a later word of another. A table and a ragged list can both look just like that.
+pub fn marks_in_doubt(fields: [Field], above: [Field], marks: [Mark]) -> List<Size> {
+  if not fields.any(field => is_spaced_word_mark(field, marks)) { return [] }
+  pairs = paired_by_gaps(fields, above)
+  if pairs.is_empty() { return [] }
+
+  later = later_words(above)
+  pairs.filter_map(((i, counted)) => {
+    if not is_spaced_word_mark(fields[i], marks) { return none }
+    span = fields[i].span()
+    first = later.partition_point(word => word.span.end <= span.start)
+    end = later.partition_point(word => word.span.start < span.end)
+    if any at in first..end { later[at].field != counted } { i } else { none }
+  })
+}
+
+// Whether a field is just a mark that would be a word mark if the spaces before it were padding.
+fn is_spaced_word_mark(field: Field, marks: [Mark]) -> Bool {
+  field.words is [word]
+    and word.is_mark()
+    and not word.space.is_empty()
+    and not word.space.ends_with("\t")
+    and recognize(word.text, :later, marks)?.meaning == :word
+}
+
+// If a line has the gaps of the one above, this gives each field's index with that of the field
+// that it counts as. Blanks that repeat make no difference to the gaps on the page.
+fn paired_by_gaps(fields: [Field], above: [Field]) -> List<(Size, Size)> {
+  if is_spaced_alike(fields, above) { return List.filled_by(fields.size, i => (i, i)) }
+  (given, given_above) = (given_indexes(fields), given_indexes(above))
+  if given.map(i => fields[i].gap()) != given_above.map(i => above[i].given_gap()) { return [] }
+  List.filled_by(given.size, i => (given[i], given_above[i]))
+}
+
+fn given_indexes(fields: [Field]) -> List<Size> {
+  List.filled_by(fields.size, i => Size(i)).filter(i => not fields[i].was_blank())
+}
+
+// A word that isn't the first in the field with this index.
+data LaterWord { span: Span, field: Size }
+
+// A word that was filled in may have no columns of its own on the page, and is then left out.
+fn later_words(fields: [Field]) -> List<LaterWord> {
+  var later = List<LaterWord>()
+  for i, field in fields {
+    for word in field.words {
+      if field.words[0].span.end <= word.span.start < word.span.end {
+        later.push(LaterWord { span: word.span, field: i })
+      }
+    }
+  }
+
+  later
 }
 
 // Whether the gap between two pieces may be a mark's padding, since each of their words starts just

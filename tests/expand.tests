@@ -134,3 +134,14 @@ test "a word mark under a later word of another field is reported, though the ga
     == ["{place}: '\"' means one thing by counting and another by its column"]
   expect expand("Jonathan Smith  Leeds\nAl  \"", notation).ends_with("\nAl  Leeds")
 }
+
+test "a word mark is counted after a tab, and under a mark that stood for several words" {
+  above = each("Johnny Smith\tLeeds\nAl\t", "Jonathan Smith  York\nditto.  Leeds\nAl  ")
+  notation = Notation([Mark.word(`"`), Mark.field("ditto.")], :aligned)
+  expect expand("{above}\"", notation).words().last() == "Leeds"
+}
+
+test "a ragged word mark is still counted under a later word of its own field" {
+  expect expand("Al  Kings Cross\nJonathan  \"", Notation([Mark.word(`"`)], :aligned))
+    == "Al  Kings Cross\nJonathan  Kings"
+}
