@@ -145,3 +145,11 @@ test "a ragged word mark is still counted under a later word of its own field" {
   expect expand("Al  Kings Cross\nJonathan  \"", Notation([Mark.word(`"`)], :aligned))
     == "Al  Kings Cross\nJonathan  Kings"
 }
+
+test "a mark that would spell the separator is reported, with the marks that depend on it" {
+  notation = Notation([Mark.word(`"`)], :separated_by(", "))
+  list = "Smith,, a\n\" x, b\n\" y, \""
+  expect expand_partly(list, notation).text == "Smith,, a\n\" x, b\n\" y, b"
+  expect reports(list, notation)
+    == [`2:1: '"' would change how its line splits into fields (needed by 3:1)`]
+}
