@@ -64,4 +64,12 @@ pub spec fn is_true_to(entry: Entry, line: [u8], above: Entry, notation: Notatio
     and fills_line(given, entry.fields, above.fields, notation)
     and are_listed(marks_in(entry.fields), entry.unfilled)
     and line_bytes(entry.fields, notation.fields) == entry.text
+    and has_as_many_fields(entry.text, line, notation)
+}
+
+// This holds for any separator, even one that words and padding could spell.
+pub spec fn has_as_many_fields(text: [u8], line: [u8], notation: Notation) -> Bool {
+  opaque
+  :separated_by(separator) = notation.fields else return true
+  text.text_parts(separator).size == line.text_parts(separator).size
 }
