@@ -3,7 +3,6 @@
 ## Open questions
 - **What if a full list already has text that reads as a mark,** such as a lone `—` that means "none"? No reader could tell it from a ditto, and an escape character would spoil a printed list. So `add_marks` refuses the list and says where, and the user picks another mark.
 - **May a mark at the top of a page refer to the page before?** The spec says that such an entry is always in full, so `expand` reports the mark. To read such a list anyway, take out its page breaks.
-- **What if filling in a mark spells the separator?** That takes a separator that's a space or is several bytes long. With `", "`, `" x` under a field `Smith,` becomes `Smith, x`, which splits in two. There's no quoting, so today it's filled in and isn't reported. The alternative is to report the mark, with a new reason.
 - **Should a word mark under another field's later word be reported if it shares its field?** I read "counts as one field" as a mark that's a field by itself. So `Ann    " Jr` under `Mary Smith    baker` is still counted, and becomes `Ann    baker Jr` with no report. Reporting it would also refuse a ragged `Al  " Lane` under `Ely York  Leeds Road`.
 - **Should an ending before two closing quotation marks end a phrase?** Only one just before the outermost does. So with no report, a dash under `“On ‘Hamlet,’” reviewed, 6` takes `reviewed` too.
 - **Can an entry run over two lines, or span several columns?** Today each line is an entry, so a dash below a wrapped line repeats the wrapped part. Under a heading that spans columns, a word mark takes the word over it, and joins the fields beside it. Neither is reported.
@@ -14,6 +13,7 @@
 3. A mark with no clear source is never guessed at. It stays as it is, and I'm told of it and of each later mark that depends on it.
 4. A blank field stays blank, unless I declared that it repeats.
 5. Expanding changes only the marks and the padding that keeps columns in line.
+6. Expanding never changes how many separated fields a line has.
 
 ## Other rules
 - A line of only whitespace isn't an entry. Marks look past it, and it counts toward `lines_per_page`.
@@ -32,6 +32,7 @@
 - Among aligned fields, columns win over an equal count, since blanks make counts unreliable. Lines whose gaps are all alike are counted, and have no blanks, unless they also fit columns. Then a mark or a repeating blank that the two readings differ on is reported.
 - A word mark is reported for standing under another field's later word even if it's also declared as a field mark, but not if it follows a tab. Its line then has no repeating blanks but those that the line above had.
 - A notation is refused if a word or phrase mark would make the separator with a space beside it, as `,,` does with `", "`.
+- A mark or a repeating blank is left if its words or its padding would spell the separator, or move one. If it takes several marks to do that, the last is left.
 - A separated field's columns are counted from its separator.
 - Two or more spaces are padding, which grows or shrinks to keep what follows in its column. Among aligned fields, so is a gap of tabs or wide spaces, unless there's no room for it. Elsewhere tabs are kept, since they may be separators, so text after one may move to another tab stop. Line endings are always kept.
 - For a repeat, `add_marks` prefers a declared blank, then a field mark, then phrase marks, then word marks. It uses no mark that's wider than what it replaces, and never blanks a whole entry. A repeat stays in full if its mark would be misread, as when its padding would split an aligned field, or if a blank wouldn't bring back the tab before it.

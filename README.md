@@ -54,6 +54,8 @@ A phrase doesn't end inside `( )`, `[ ]`, `“ ”`, `‘ ’` or `" "`, which m
 ## How a mark finds its source
 Fields are matched with those of the entry above, and then words within their field. If there are as many as above, they're paired by counting, and so is a run of marks that opens a field. Otherwise a mark means what it stands under, in a fixed-width font. A word or phrase mark that was spaced out to stand under one thing, and counts as another, is reported.
 
+There's no quoting, so a mark is also reported, with the reason `:would_change_fields`, if filling it in would change how its line splits at the separator. With `", "`, that's so for `" x` under a field `Smith,`.
+
 ## Limits
 - `:aligned` also reads ragged lists, which have the same gaps on every line, and the page can't always tell one from a table. So on a line with the same gaps as the entry above, a word mark that follows spaces and counts as a field of its own is reported if it stands under any part of a later word (not the first) of another field. That covers both `Ann    "` under `Mary Smith    baker` and `Al  "` under `Ely York  Leeds`, whichever blanks repeat.
 

@@ -7,7 +7,10 @@ import ./fidelity {
   are_listed, fills_field, fills_fields, fills_words, is_copied_word, is_copy, is_kept, is_repadded,
   is_respaced, marks_among, marks_in,
 }
-import ./lines { Field, Phrase, Word, field_gap, first_mark, is_gap, is_spaces, parse, print }
+import ./lines {
+  Field, Phrase, Word, field_gap, first_mark, is_gap, is_spaces, line_bytes, parse, print,
+  splits_into,
+}
 import ./matching { Match, match_fields, rejoin_fields }
 import ./notation { Notation }
 import ./phrases { applied_to }
@@ -48,17 +51,67 @@ pub fn fill(line: Str, above: Entry, notation: Notation) -> Entry {
   if first_mark(fields) is none { return Entry { text: line, fields } }
   if notation.fields is :aligned { fields = rejoin_fields(fields, above.fields, notation.marks) }
 
+  entry = fill_fields(fields, above, notation, held: [])
+  :separated_by(separator) = notation.fields else return entry
+  if splits_into(entry.text, separator, entry.fields) { return entry }
+
+  held = marks_to_hold(fields, above, notation, separator)
+  partial = fill_fields(fields, above, notation, held)
+  if not splits_into(partial.text, separator, partial.fields) { panic("a field was split") }
+  partial
+}
+
+// If held isn't empty, it says for each word of each field whether it has to be left.
+fn fill_fields(fields: [Field], above: Entry, notation: Notation, held: [List<Bool>]) -> Entry {
+  claim fills_fields(fields, result.fields, above.fields, notation.fields)
+  claim are_listed(marks_in(result.fields), result.unfilled)
+  claim result.text == line_bytes(result.fields, notation.fields)
+
   matches = match_fields(fields, above.fields, notation)
   var filler = Filler { is_aligned: notation.fields is :aligned }
   for i, field in fields {
     invariant fills_fields(fields[..i], filler.entry.fields, above.fields, notation.fields)
 
     limit = if filler.is_aligned { fields.get(i + 1)?.span().start } else { none }
-    filler.add_field(field, above, matches[i], limit else Int.max_value())
+    held_words: [Bool] = if held.is_empty() { [] } else { held[i] }
+    filler.add_field(field, above, matches[i], limit else Int.max_value(), held_words)
   }
 
   filler.entry.text = print(filler.entry.fields, notation.fields)
   filler.entry
+}
+
+// Splitting starts afresh after each separator, so each field can be tried by itself.
+fn marks_to_hold(
+  fields: [Field],
+  above: Entry,
+  notation: Notation,
+  separator: Str,
+) -> List<List<Bool>> {
+  matches = match_fields(fields, above.fields, notation)
+  List.filled_by(fields.size, i => fewest_held(fields[i].words.size, held => {
+    var trial = Filler { is_aligned: false }
+    trial.add_field(fields[i], above, matches[i], Int.max_value(), held)
+
+    // The field's end may also run into the separator after it.
+    if i + 1 < fields.size { trial.entry.fields.push(Field {}) }
+    splits_into(print(trial.entry.fields, notation.fields), separator, trial.entry.fields)
+  }))
+}
+
+// Starts with every word held, which leaves a field as it was given, and lets go of each that it
+// safely can, from left to right. It tries whole runs, since a trial takes as long as the field is.
+fn fewest_held(size: Size, is_safe: fn([Bool]) -> Bool) -> List<Bool> {
+  var held = List.filled(size, true), runs: List<(Size, Size)> = [(0, size)]
+  while runs.pop() is some((start, end)) {
+    held[start..end].fill(false)
+    if is_safe(held) { continue }
+    held[start..end].fill(true)
+    middle = Size((start + end) / 2)
+    if middle > start { runs.extend([(middle, end), (start, middle)]) }
+  }
+
+  held
 }
 
 // Builds an Entry from left to right. Padding shrinks or grows to keep each word in its column.
@@ -76,7 +129,14 @@ spec fn Filler.lists_marks(self) -> Bool {
 }
 
 // The next field begins at the column limit.
-fn Filler.add_field(edit self, field: Field, above: Entry, matched: Match, limit: Int) {
+fn Filler.add_field(
+  edit self,
+  field: Field,
+  above: Entry,
+  matched: Match,
+  limit: Int,
+  held: [Bool],
+) {
   proved require @words.is_empty() and @lists_marks()
   claim @words.is_empty() and @lists_marks()
   claim @entry.fields.last() is some(written)
@@ -91,7 +151,7 @@ fn Filler.add_field(edit self, field: Field, above: Entry, matched: Match, limit
   if not @is_aligned { (@column, @span_end) = (0, 0) }
   words_above: [Word] = if matched is :found(i) { above.fields[i].words } else { [] }
   sources = match matched {
-    :found(_) => find_sources(field.words, words_above, @entry.unfilled.size)
+    :found(_) => find_sources(field.words, words_above, @entry.unfilled.size, held)
     _ if above.is_top_of_page() => without_source(field.words, :unclear(:first_on_page))
     :unclear(reason) => without_source(field.words, :unclear(reason))
   }

@@ -138,6 +138,9 @@ pub fn parse(line: Str, notation: Notation) -> List<Field> {
   claim line_bytes(result, notation.fields) == line
   claim every field in result { has_marks_found(field.words, notation.marks) }
   claim is_split_at_separator(result, line, notation)
+  claim if notation.fields is :separated_by(separator) {
+    result.size == line.text_parts(separator).size
+  }
 
   proof if plain_separator(notation) is some(byte) { splits_at_byte(line, [byte]) }
   var fields = match notation.fields {
@@ -165,6 +168,16 @@ pub fn print(fields: [Field], layout: Fields) -> Text {
   }
 
   line
+}
+
+// Whether the line that these fields were printed as splits into just those fields again.
+pub fn splits_into(line: Str, separator: Str, fields: [Field]) -> Bool {
+  claim if result { line.text_parts(separator).size == fields.size }
+
+  parts = line.split_text(separator)
+  parts.size == fields.size and every i, field in fields {
+    parts[i].size == field.words.sum(word => word.space.size + word.text.size) + field.trailing.size
+  }
 }
 
 // Reads neighboring aligned fields as one.

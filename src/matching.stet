@@ -13,6 +13,7 @@ pub table Reason            | explanation: Str {
   not_lined_up              | "doesn't line up with any one word or field above"
   count_and_column_disagree | "means one thing by counting and another by its column"
   phrase_has_no_end         | "stands for a phrase that has no clear end"
+  would_change_fields       | "would change how its line splits into fields"
 }
 
 // The index of the matching field or word above, or of the word that follows a phrase.

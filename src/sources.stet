@@ -36,7 +36,36 @@ pub spec fn may_be_sources(sources: [Source], words: [Word], above: [Word]) -> B
 }
 
 // Returns a source for each word of a field. The earlier fields have unfilled_count unfilled marks.
-pub fn find_sources(words: [Word], above: [Word], unfilled_count: Size) -> List<Source> {
+// Where held is true, a word is left, since filling it in would change how its line splits.
+pub fn find_sources(
+  words: [Word],
+  above: [Word],
+  unfilled_count: Size,
+  held: [Bool],
+) -> List<Source> {
+  claim may_be_sources(result, words, above)
+
+  var sources = matched_sources(words, above, unfilled_count, held)
+  for i, is_held in held {
+    invariant may_be_sources(sources, words, above)
+
+    if is_held { hold_back(edit sources[i]) }
+  }
+
+  sources
+}
+
+fn hold_back(edit source: Source) {
+  if source is :words(_, _) { source = :unfilled(:unclear(:would_change_fields)) }
+}
+
+// Only phrase marks are held here, since the marks after one depend on it if it's left.
+fn matched_sources(
+  words: [Word],
+  above: [Word],
+  unfilled_count: Size,
+  held: [Bool],
+) -> List<Source> {
   claim may_be_sources(result, words, above)
 
   if above.is_empty() { return without_source(words, :unclear(:nothing_above)) }
@@ -50,7 +79,8 @@ pub fn find_sources(words: [Word], above: [Word], unfilled_count: Size) -> List<
     invariant may_be_sources(sources, words[..i], above)
 
     if not word.is_phrase_mark() { break }
-    source = phrase_source(words, i, above, used)
+    var source = phrase_source(words, i, above, used)
+    if held.get(i) == true { hold_back(edit source) }
     sources.push(source)
     if source is :words(_, end) {
       used = end

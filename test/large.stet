@@ -18,6 +18,26 @@ fn main() {
 
   unclear = ditto.expand_partly("do.\n".repeat(size), Notation(marks)).unclear
   if unclear.map(mark => mark.dependents.size) != [size - 1] { panic("the chain was lost") }
+
+  commas = Notation(marks, :separated_by(", "))
+  (quotes, surnames) = ("\" ".repeat(size), "Smith ".repeat(size))
+  check_left("one mark in many", "{surnames}Smith,\n{quotes}\" x", commas, 1)
+  check_left("many fields", "{"Smith,, ".repeat(size)}\n{"\" x, ".repeat(size)}", commas, size)
+
+  open = "{"(Leeds, ".repeat(size)}\n— rates"
+  check_left("many brackets", open, Notation(marks), 1)
+
+  ragged = "Ely York{"  x".repeat(size)}\nAnn  \"{"  do.".repeat(size - 1)}"
+  check_left("many ragged fields", ragged, Notation(marks, :aligned, :repeat_all), 1)
+}
+
+fn check_left(name: Str, list: Str, notation: Notation, count: Int) {
+  start = Clock.monotonic()
+  if ditto.expand_partly(list, notation).unclear.size != count {
+    panic("the wrong marks were left")
+  }
+
+  Console.print("{name}: {Clock.monotonic() - start}")
 }
 
 fn long_lines(piece: Str) -> Text {

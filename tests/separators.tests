@@ -64,3 +64,32 @@ test "just the marks that would spell the separator are left" (have_commas: List
   expect expansion.text == "{above}\n1, {filled.join("")}b, Leeds"
   expect expansion.unclear.size == have_commas.count(has_comma => has_comma)
 }
+
+fn expanded(list: Str, separator: Str) -> Text {
+  expansion = expand_partly(list, Notation(marks, :separated_by(separator), :repeat_all))
+  "{expansion.text.lines()[1]} [{expansion.unclear.map(mark => mark.mark.place()).join(" ")}]"
+}
+
+test "a mark or a blank is left if it would move a separator, though the count stays" {
+  expect expanded("x||a|\n\"||\"||y", "||") == "x||\"||y [2:4]"
+  expect expanded("x||a|\n||||y", "||") == "x||||y [2:3]"
+}
+
+test "a mark is filled in if its comma doesn't come before a space of its own field" {
+  expect expanded("Smith,, a\n\", b", ", ") == "Smith,, b []"
+  expect expanded("Smith,, a\n\"; x, b", ", ") == "Smith; x, b []"
+}
+
+test "a mark is left if its padding would grow into the separator" {
+  expect expanded("a\n———  y", "   ") == "———  y [2:1]"
+}
+
+test "of two marks that spell the separator together, the second is left" {
+  expect expanded("b,\ta\n\" \"", ", a") == "b, \" [2:3]"
+}
+
+test "the marks after a dash that's left depend on it, as after any other" {
+  expansion = expand_partly("Ely,\tYork,\t3\n——— ——— 4", Notation(marks, :separated_by(", ")))
+  expect expansion.unclear.map(mark => "{mark}")
+    == ["2:1: '———' would change how its line splits into fields (needed by 2:5)"]
+}
