@@ -2,7 +2,7 @@
 // run.
 import ./filling { Unfilled }
 import ./lines { Field, Word, has_marks_found }
-import ./marks { Mark, Meaning }
+import ./marks { Ditto, Mark, Meaning }
 import ./notation { Fields, Notation }
 
 // The fields that were read are filled in, though aligned ones may be put together first.
@@ -73,7 +73,7 @@ pub spec fn fills_word(given: Word, written: [Word], above: [Word], is_aligned: 
   ditto = given.ditto else return false
   is_right_size(ditto.meaning, written.size, above.size)
     and any start in 0..above.size - written.size + 1 {
-      is_copy(written, above[start..start + written.size], ditto.suffix)
+      is_copy(written, above[start..start + written.size], ditto)
     }
 }
 
@@ -92,24 +92,40 @@ pub spec fn is_right_size(meaning: Meaning, size: Int, size_above: Int) -> Bool 
 }
 
 // No word of the source is an unfilled mark. Only the last may differ, by the mark's punctuation.
-pub spec fn is_copy(written: [Word], source: [Word], suffix: [u8]) -> Bool {
+pub spec fn is_copy(written: [Word], source: [Word], ditto: Ditto) -> Bool {
   written.size == source.size and every i, word in written {
-    is_copied_word(word, source[i], i == 0, if i == source.size - 1 { suffix } else { [] })
+    is_copied_word(word, source[i], i == 0, i == source.size - 1, ditto)
   }
 }
 
-pub spec fn is_copied_word(word: Word, source: Word, is_first: Bool, suffix: [u8]) -> Bool {
+pub spec fn is_copied_word(
+  word: Word,
+  source: Word,
+  is_first: Bool,
+  is_last: Bool,
+  ditto: Ditto,
+) -> Bool {
   source.unfilled is none
     and word.ditto is none
     and (is_first or word.space == source.space)
-    and is_punctuated(word.text, source.text, suffix)
+    and (word.text == source.text or (is_last and is_punctuated(word.text, source.text, ditto)))
 }
 
-// The suffix may be added to the word, or take the place of its last character.
-pub spec fn is_punctuated(result_word: [u8], word: [u8], suffix: [u8]) -> Bool {
-  result_word == word
-    or (suffix.size > 0
-      and any kept in max(word.size - 4, 0)..word.size + 1 { result_word == word[..kept] + suffix })
+// The mark's punctuation is added to the word, or takes the place of its closing punctuation.
+pub spec fn is_punctuated(result_word: [u8], word: [u8], ditto: Ditto) -> Bool {
+  ditto.suffix.size > 0 and any kept in max(word.size - 4, 0)..word.size + 1 {
+    may_be_replaced(word[kept..], ditto.meaning)
+      and (result_word == word[..kept] + ditto.suffix
+        or (result_word == word[..kept] and result_word.ends_with(ditto.suffix)))
+  }
+}
+
+spec fn may_be_replaced(ending: [u8], meaning: Meaning) -> Bool {
+  ending == ""
+    or ending == ","
+    or ending == ";"
+    or ending == ":"
+    or (meaning is :phrase(ends) and ends.bytes.contains(ending))
 }
 
 // Among aligned fields, the whitespace before a word may also lose characters and gain spaces.

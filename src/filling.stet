@@ -199,7 +199,7 @@ fn Filler.fill_mark(edit self, mark: Word, source: [Word], limit: Int) {
   claim @words.size > start
     and @words[..start] == old @words
     and is_respaced(mark.space, @words[start].space, @is_aligned)
-  claim mark.ditto is some(ditto) and is_copy(@words[start..], source, ditto.suffix)
+  claim mark.ditto is some(ditto) and is_copy(@words[start..], source, ditto)
 
   ditto = mark.ditto else panic("only a mark has a source")
   whole = Span { start: source[0].span.start, end: source[source.size - 1].span.end }
@@ -218,12 +218,7 @@ fn Filler.fill_mark(edit self, mark: Word, source: [Word], limit: Int) {
     invariant @words.size == start + i and @words[..start] == old @words
     invariant i == 0 or is_respaced(mark.space, @words[start].space, @is_aligned)
     invariant every at in 0..i {
-      is_copied_word(
-        @words[start + at],
-        source[at],
-        at == 0,
-        if at == source.size - 1 { ditto.suffix } else { [] },
-      )
+      is_copied_word(@words[start + at], source[at], at == 0, at == source.size - 1, ditto)
     }
 
     text = if i == source.size - 1 {

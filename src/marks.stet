@@ -31,7 +31,7 @@ pub data Ditto { meaning: Meaning, suffix: Text }
 // Gives the last word of a mark's source the mark's own punctuation, if it has any. An initial's
 // period is kept, and so is one that doesn't end a phrase, since it may belong to an abbreviation.
 pub fn Ditto.punctuate(self, word: Str) -> Text {
-  claim is_punctuated(result, word, @suffix)
+  claim result == word or is_punctuated(result, word, self)
 
   if @suffix.is_empty() or word.ends_with(@suffix) { return word }
   last = last_character(word)

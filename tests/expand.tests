@@ -153,3 +153,17 @@ test "a mark that would spell the separator is reported, with the marks that dep
   expect reports(list, notation)
     == [`2:1: '"' would change how its line splits into fields (needed by 3:1)`]
 }
+
+test "a mark's punctuation takes nothing from a name" {
+  expect expand("Westward Ho! (Devon) 3\ndo. do., do., 4", Notation([Mark.word("do.")]))
+    == "Westward Ho! (Devon) 3\nWestward Ho!, (Devon), 4"
+}
+
+test "a mark's punctuation replaces only a comma, a semicolon, a colon or its phrase's ending" {
+  last = each("!\"#$%&'()*+,-./:;<=>?@[\\]^_`\{|}~e3é…”、".char_list())
+  mark = each(Mark.word("do."), Mark.field("do."), Mark.phrase("do.", ends_at: "?、"))
+  is_replaced = last is ',' | ';' | ':' or (mark.meaning is :phrase(_) and last is '?' | '、')
+  is_left_open = mark.meaning is :phrase(_) and last is '(' | '['
+  expect expand_partly("Devon{last}\ndo.;", Notation([mark])).text.lines()[1]
+    == if is_left_open { "do.;" } else if is_replaced { "Devon;" } else { "Devon{last};" }
+}
