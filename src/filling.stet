@@ -5,7 +5,7 @@ import ./columns { Span, column_after, refitted }
 import ./expansion { is_true_to }
 import ./fidelity {
   are_listed, fills_field, fills_fields, fills_words, is_copied_word, is_copy, is_kept, is_repadded,
-  is_respaced, marks_among, marks_in,
+  is_respaced, marks_among, marks_in, only_spaces,
 }
 import ./lines {
   Field, Phrase, Word, field_gap, first_mark, is_gap, is_spaces, line_bytes, parse, print,
@@ -242,6 +242,11 @@ fn Filler.add_word(edit self, take word: Word, is_filled: Bool) {
     and @words == old @words + [last]
     and last == Word { ..old word, space: last.space }
     and is_respaced((old word).space, last.space, @is_aligned)
+
+  // A blank that's filled in after another aligned field is at least two spaces from it.
+  claim if @is_aligned and (old word).space.is_empty() and not @entry.fields.is_empty() {
+    @words.last() is some(written) and only_spaces(written.space) and written.space.size >= 2
+  }
 
   room = word.span.start - @column
   is_indent = @words.is_empty() and (not @is_aligned or @entry.fields.is_empty())

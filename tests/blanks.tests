@@ -65,3 +65,12 @@ test "a blank is reported if its line may be either ragged or in columns" {
   expect expand_partly(list, schedule(:repeat_all)).unclear.map(mark => "{mark}")
     == ["3:15: '' means one thing by counting and another by its column"]
 }
+
+test "a filled blank stays a field of its own, however far the field before it has grown" {
+  notation = Notation([Mark.phrase("—")], :aligned, :repeat_all)
+  expect expand("Smith, Al  Leeds\n— Thomas", notation) == "Smith, Al  Leeds\nSmith, Thomas  Leeds"
+
+  name = "T".repeat(each(1..=7))
+  expect expand("Smith, Al  Leeds  4\n— {name}", notation).lines()[1]
+    == "Smith, {name.pad_end(2)}  Leeds  4"
+}
