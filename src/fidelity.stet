@@ -1,5 +1,7 @@
 // What it means for an expanded entry to be true to the line that was given. None of this is ever
 // run.
+import unicode
+
 import ./filling { Unfilled }
 import ./lines { Field, Word, has_marks_found }
 import ./marks { Ditto, Mark, Meaning }
@@ -128,10 +130,17 @@ spec fn may_be_replaced(ending: [u8], meaning: Meaning) -> Bool {
     or (meaning is :phrase(ends) and ends.bytes.contains(ending))
 }
 
-// Among aligned fields, the whitespace before a word may also lose characters and gain spaces.
-pub spec fn is_respaced(given: [u8], written: [u8], is_aligned: Bool) -> Bool {
+// Among aligned fields, a gap before a word may also lose characters and gain spaces.
+pub spec fn is_respaced(given: Str, written: [u8], is_aligned: Bool) -> Bool {
   is_repadded(given, written)
-    or (is_aligned and every byte in written { byte == ' ' or given.has(byte) })
+    or (is_aligned
+      and is_field_gap(given)
+      and every byte in written { byte == ' ' or given.bytes.has(byte) })
+}
+
+// A gap has a tab in it, or is at least two columns wide.
+pub spec fn is_field_gap(space: Str) -> Bool {
+  space.has('\t') or unicode.display_width(space) >= 2
 }
 
 // Whitespace is kept, unless it's only spaces.

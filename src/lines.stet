@@ -4,7 +4,7 @@ import unicode
 import ./columns { Span, column_after }
 import ../proofs/lemmas { splits_at_byte }
 import ./blank_fields { is_white, plain_separator }
-import ./fidelity { marks_among, texts_in, texts_of }
+import ./fidelity { is_field_gap, marks_among, texts_in, texts_of }
 import ./marks { Ditto, Mark, Meaning, Position, is_reading_of, recognize }
 import ./notation { Fields, Notation }
 
@@ -96,7 +96,11 @@ pub fn first_mark(fields: [Field]) -> Word? {
 pub fn is_spaces(text: Str) -> Bool { text.bytes.all(byte => byte == ' ') }
 
 // Whether this whitespace ends an aligned field.
-pub fn is_gap(space: Str) -> Bool { space.has('\t') or column_after(0, space) >= field_gap }
+pub fn is_gap(space: Str) -> Bool {
+  claim result == is_field_gap(space)
+
+  space.has('\t') or unicode.display_width(space) >= field_gap
+}
 
 // Where the word with this index stands in its field.
 spec fn position_in(words: [Word], index: Int) -> Position {

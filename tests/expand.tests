@@ -167,3 +167,8 @@ test "a mark's punctuation replaces only a comma, a semicolon, a colon or its ph
   expect expand_partly("Devon{last}\ndo.;", Notation([mark])).text.lines()[1]
     == if is_left_open { "do.;" } else if is_replaced { "Devon;" } else { "Devon{last};" }
 }
+
+test "a no-break space before an aligned mark is kept" {
+  expect expand("12\u{a0}kg  oats\n14\u{a0}\"   rye", Notation([Mark.word(`"`)], :aligned))
+    == "12\u{a0}kg  oats\n14\u{a0}kg  rye"
+}
