@@ -58,6 +58,9 @@ There's no quoting, so a mark is also reported, with the reason `:would_change_f
 
 ## Limits
 - `:aligned` also reads ragged lists, which have the same gaps on every line, and the page can't always tell one from a table. So on a line with the same gaps as the entry above, a word mark that follows spaces and counts as a field of its own is reported if it stands under any part of a later word (not the first) of another field. That covers both `Ann    "` under `Mary Smith    baker` and `Al  "` under `Ely York  Leeds`, whichever blanks repeat.
+- Columns are known only from the entry above. So text at the far left of a column, under text at its far right, leaves a blank that may repeat.
+- Each line is an entry, even a wrapped line or a heading that spans columns. So a dash below a wrapped line repeats the wrapped part, and a word mark under such a heading takes the word over it. Neither is reported.
+- Each mark that would spell the separator costs a few passes over its field, so thousands of them in one field take seconds.
 
 ## What's proved and what's tested
 The claims are on the three calls in ditto.stet, and in proved.stet. They cover every call that returns. Some indexes and sums are only checked at run time.
@@ -67,11 +70,12 @@ The claims are on the three calls in ditto.stet, and in proved.stet. They cover 
 | If `add_marks` accepts a list, `expand` with the same notation succeeds and restores it byte for byte. | This is checked on every call: `add_marks` reads each line back with the code of `expand`, and uses fewer marks if it wouldn't be restored. Which repeats get marks, and that a person would read them the same way, is only tested. |
 | `add_marks` leaves the first entry on each page as it was. | |
 | `add_marks` refuses a list that has a mark. It accepts any other, unless the list has a blank that's declared to repeat. | Which of those blanks it refuses, and the place that it names, are only tested. So is accepting any aligned list whose blanks repeat. |
-| Expanding keeps each line's words in order, and changes only its marks, its runs of spaces and the whitespace before aligned words. Each mark is either left, or replaced by neighboring words of the entry above on the same page, none of which is an unfilled mark. A mark's own punctuation may end them. | Which words those are, and what the punctuation replaces, are only tested. So is the width of the padding, and therefore that words stay apart and in their columns. So is the whitespace at the end of an aligned line. |
+| Expanding keeps each line's words in order, and changes only its marks, its runs of spaces and the gaps before aligned words. Whitespace that's neither a gap nor a run of spaces is kept. Each mark is either left, or replaced by neighboring words of the entry above on the same page, none of which is an unfilled mark. A mark's own punctuation may end them, and replaces nothing but `, ; :` or one of its phrase's endings. | Which words those are, where a phrase ends, and whether a mark's punctuation is used at all, are only tested. So is the whitespace at the end of an aligned line. So is the width of the padding, and therefore that words stay apart and in their columns. Only the step that writes a filled aligned blank has a claim on that: at least two spaces part it from the field before. |
 | A word mark becomes one word, and a field mark a whole field. A separated field is only filled in from the field with the same number. | Which aligned field it's filled in from is only tested. |
+| Each line has as many separated fields after expanding as before, whatever the separator. | This is checked on every call: a filled line is split again, and expanding would panic if leaving marks didn't mend it. Which marks are left for this, and that no separator moves, are only tested. |
 | Each mark that's left is reported, with its text and line: as unclear, or under every unclear mark that it goes back to through any chain of marks. Nothing else is reported, and `expand` fails just when a mark is left. | Whether a mark is clear, its reason, which marks it directly needs, and its column are only tested. |
-| No blank is filled in unless it's declared to repeat. If the separator is one byte and not a space, the text that's returned splits into as many lines and fields as the list did, and an undeclared blank, of nothing or of spaces and tabs, is still blank. | That declared blanks do repeat is only tested, and so is that an aligned blank stays in its column. So is finding the blanks of an aligned line when some repeat, and the three rows above start from what was found. |
+| No blank is filled in unless it's declared to repeat. If the separator is one byte and not a space, the text that's returned splits into as many lines and fields as the list did, and an undeclared blank, of nothing or of spaces and tabs, is still blank. | That declared blanks do repeat is only tested, and so is that an aligned blank stays in its column. So is finding the blanks of an aligned line when some repeat, and the rows above on expanding start from what was found. |
 
 These rest on reading a line into fields and words. That's proved to lose nothing, and to take just the declared marks for marks. Where a word, an aligned field or a longer separator ends is only tested, and so are the characters that may follow a phrase mark.
 
-The tests have examples, and generated lists that are compared with plain models of a register, an index, counted words and a grid of words. The models judge both expanding and `add_marks`, and call none of the package's code. Tables with uneven columns, ragged lists and bibliographies are built from known answers. Untidy lists are checked by a separate reader for what expanding changed. test/large.stet tries lists of 100,000 lines, and lines of 100,000 words.
+The tests have examples, and generated lists that are compared with plain models of a register, an index, counted words and a grid of words. The models judge both expanding and `add_marks`, and call none of the package's code. Tables with uneven columns, ragged lists, bibliographies and headings with nested brackets and quotes are built from known answers. Untidy lists are checked by a separate reader for what expanding changed, and others have separators that their words and padding can spell. test/large.stet tries lists of 100,000 lines, and lines of 100,000 words.

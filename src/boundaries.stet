@@ -6,8 +6,8 @@ import ./marks { Meaning, last_character, punctuation }
 
 // How a phrase stands just after one of its words.
 pub type Boundary =
-  | enclosed  // A bracket or a quote is still open.
-  | plain
+  | enclosed            // A bracket or a quote is still open.
+  | plain               // Nothing is open, and no punctuation ends the phrase.
   | ending              // The word's last character ends the phrase.
   | quoted_ending(Str)  // This ending is just before the outermost closing quotation mark.
 
