@@ -103,7 +103,6 @@ proof fn true_entry_lacks(
       parsed_field_lacks(parsed[i], notation.marks, byte)
     }
 
-    prove every i in 0..given.size { field_lacks(given[i], byte) }
     prove every i in 0..given.size { field_lacks(entry.fields[i], byte) } by {
       filled_field_lacks(given[i], entry.fields[i], [], byte)
       if i < above.fields.size {

@@ -160,7 +160,6 @@ fn Filler.add_field(
   for i, word in field.words {
     invariant fills_words(field.words[..i], @words, words_above, @is_aligned)
 
-    spec before = @words
     match sources[i] {
       :itself => @add_word(word, is_filled: false)
       :unfilled(cause) => @leave_mark(word, cause)
@@ -168,8 +167,6 @@ fn Filler.add_field(
         @fill_mark(word, words_above[start..end], field.words.get(i + 1)?.span.start else limit)
       }
     }
-
-    prove @words == before + @words[before.size..]
   }
 
   room = field.end - @column

@@ -119,6 +119,8 @@ fn mark_lines(lines: [Str], notation: Notation, origin: Origin) -> List<Text> fa
     }
 
     prove is_blank(text) == line.is_blank()
+
+    // Adding this line doesn't change how the earlier ones read.
     proof one_more_line(marked, lines[..row], text, line, notation)
     spec earlier = marked
     marked.push(text)

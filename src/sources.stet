@@ -47,8 +47,6 @@ pub fn find_sources(
 
   var sources = matched_sources(words, above, unfilled_count, held)
   for i, is_held in held {
-    invariant may_be_sources(sources, words, above)
-
     if is_held { hold_back(edit sources[i]) }
   }
 
