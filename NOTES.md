@@ -1,8 +1,8 @@
 # Notes
 
 ## Open questions
-- **Should a word mark under another field's later word be reported if it shares its field?** I read "counts as one field" as a mark that's a field by itself. So `Ann    " Jr` under `Mary Smith    baker` is still counted, and becomes `Ann    baker Jr` with no report. Reporting it would also refuse a ragged `Al  " Lane` under `Ely York  Leeds Road`.
-- **Should an ending before two closing quotation marks end a phrase?** Only one just before the outermost does. So with no report, a dash under `“On ‘Hamlet,’” reviewed, 6` takes `reviewed` too.
+- **Do words that a mark brought up from a turnover count as part of its first line?** I took it that they do, since that's how the line reads once it's filled in. So where `do.` became `Agricultural labourer`, `Farm "` on the next line is `Farm labourer`. Those words have no columns, so only counting finds them.
+- **Is a mark with its punctuation "a mark alone on a line"?** I took it that it is, so the heading `do.` is refused with the mark `do` too. Otherwise that mark would be passed over with no report.
 
 ## Rules that must always hold
 1. If I add marks to a list and then expand them, I get my list back, byte for byte.
@@ -11,10 +11,20 @@
 4. A blank field stays blank, unless I declared that it repeats.
 5. Expanding changes only the marks and the padding that keeps columns in line.
 6. Expanding never changes how many separated fields a line has.
+7. No mark is ever filled in from a head, a foot, a ruled line or a heading. Those lines, and turnovers, are never changed in either direction.
+8. Every other line with text, and every turnover, goes into exactly one whole entry, and none of its words is lost or doubled.
 
 ## Other rules
 - A line of only whitespace isn't an entry. Marks look past it, and it counts toward `lines_per_page`.
-- A form feed restarts the count of a page's lines, and the rest of its own line is the first. Running heads aren't recognized, so one counts as its page's first entry.
+- A form feed restarts the count of a page's lines, and the rest of its own line is the first. A running head that isn't declared counts as its page's first entry.
+- A ruled line or a heading at the top or bottom of a page counts as one of its head or foot lines. The last page has a foot too, however short it is.
+- Whitespace at the ends of a declared heading is ignored, as it is on the line.
+- An indent is counted in columns, from the start of the line or from a form feed. A line begins with a mark only if that word counts as one there, so an indented `do. coat` is a turnover if `do.` is just a field mark.
+- A turnover's marks are found as on any other line, by its own fields. Their reason is `:in_turnover`.
+- A word mark is never filled in from the entry above's turnover. After a phrase that ran on into one, it has nothing above it.
+- Padding ends a phrase only at a word that has a column on the first line above.
+- Among aligned fields, `add_marks` uses no marks that would move a field of an entry that has a turnover, or that's the last before a form feed or the end of the list. The turnover might be joined to another field.
+- A whole entry keeps the whitespace between the words of a field, as expanding leaves it.
 - A mark in a page's first entry is reported, and never refers to the page before.
 - A mark under a blank field is reported, since it may mean either the blank or the last value before it.
 - A blank that's declared to repeat stays blank under another blank, and in a page's first entry. Under an unfilled mark it stays blank, and is reported as a dependent with no text.
@@ -25,7 +35,7 @@
 - A phrase mark under the same mark stands for the same phrase, so counting goes on past it even if that phrase is unknown. After any other unfilled phrase mark, a mark that no column makes clear depends on that one.
 - Where no punctuation ends a phrase, columns may. Failing that, the phrase is the rest of the field if that's one word, or the mark has punctuation, or nothing follows the mark. Otherwise it's reported.
 - A word's text, which a quotation mark has to come before or after, runs from its first letter or digit to its last. With neither, it's whatever isn't a bracket, a quotation mark or closing punctuation. So a quotation mark with a space on both sides is ordinary text.
-- A bracket counts anywhere in a word. Only the innermost open bracket or quote can be closed, so pairs that cross never close. Padding that would end a phrase inside a pair is reported.
+- A bracket counts anywhere in a word. Only the innermost open bracket or quote can be closed, so pairs that cross never close. A run of closing quotation marks is broken by anything that doesn't close a quote. Padding that would end a phrase inside a pair is reported.
 - A period after one or two letters and before another word or `&`, as in "F. Scott", is no clear end for a phrase. Such a mark is reported, unless its padding picks out one of the periods, and `add_marks` writes the phrase in full.
 - Among aligned fields, columns win over an equal count, since blanks make counts unreliable. Lines whose gaps are all alike are counted, and have no blanks, unless they also fit columns. Then a mark or a repeating blank that the two readings differ on is reported.
 - A word mark is reported for standing under another field's later word even if it's also declared as a field or phrase mark, but not if it follows a tab. Its line then has no repeating blanks but those that the line above had.
@@ -34,4 +44,4 @@
 - A blank that's filled in among aligned fields is at least two spaces from the field before it, even if that moves it out of its column.
 - A separated field's columns are counted from its separator.
 - Two or more spaces are padding, which grows or shrinks to keep what follows in its column. Among aligned fields, so is a gap of tabs or wide spaces, unless there's no room for it. Elsewhere tabs are kept, since they may be separators, so text after one may move to another tab stop. Line endings are always kept.
-- For a repeat, `add_marks` prefers a declared blank, then a field mark, then phrase marks, then word marks. It uses no mark that's wider than what it replaces, and never blanks a whole entry. A repeat stays in full if its mark would be misread, as when its padding would split an aligned field, or if a blank wouldn't bring back the tab before it.
+- For a repeat, `add_marks` prefers a declared blank, then a field mark, then phrase marks, then word marks. It uses no mark that's wider than what it replaces, and never blanks a whole entry. A repeat stays in full if its mark would be misread, as when its padding would split an aligned field or its line would be ruled or a heading, or if a blank wouldn't bring back the tab before it.
