@@ -43,7 +43,7 @@ Each unclear mark comes with its line and column, a `reason`, and its `dependent
 
 A mark has to be a word of its own, though one punctuation character may follow it. Anything else is ordinary text and isn't reported, such as `6"`, `—Paul`, or `——` when only `—` is declared. One text may be declared in several ways, and the widest meaning that fits wins. So to read `do. West`, declare `do.` as a word mark too.
 
-A phrase doesn't end inside `( )`, `[ ]`, `“ ”`, `‘ ’` or `" "`, which may nest. If one opens within the phrase and never closes in its field, the mark is reported. A quotation mark opens only before a word's text, and closes only after it. One that closes nothing, as in `6"`, is ordinary text, and so are `'` and a declared mark. An ending just before the outermost closing quotation mark, as in `"Hamlet,"`, does end the phrase, which is then copied without the mark's own punctuation.
+A phrase doesn't end inside `( )`, `[ ]`, `“ ”`, `‘ ’` or `" "`, which may nest. If one opens within the phrase and never closes in its field, the mark is reported. A quotation mark opens only before a word's text, and closes only after it. One that closes nothing, as in `6"`, is ordinary text, and so are `'` and a declared mark. An ending just before a run of closing quotation marks that closes the outermost, as in `"Hamlet,"` or `“On ‘Hamlet,’”`, does end the phrase, which is then copied without the mark's own punctuation.
 
 | Option | Values, with the default first |
 |-|-|
@@ -58,6 +58,7 @@ There's no quoting, so a mark is also reported, with the reason `:would_change_f
 
 ## Limits
 - `:aligned` also reads ragged lists, which have the same gaps on every line, and the page can't always tell one from a table. So on a line with the same gaps as the entry above, a word mark that follows spaces and counts as a field of its own is reported if it stands under any part of a later word (not the first) of another field. That covers both `Ann    "` under `Mary Smith    baker` and `Al  "` under `Ely York  Leeds`, whichever blanks repeat.
+- A word mark that shares its field is counted, whatever it stands under. So `Ann    " Jr` under `Mary Smith    baker` becomes `Ann    baker Jr`, with no report.
 - Columns are known only from the entry above. So text at the far left of a column, under text at its far right, leaves a blank that may repeat.
 - Each line is an entry, even a wrapped line or a heading that spans columns. So a dash below a wrapped line repeats the wrapped part, and a word mark under such a heading takes the word over it. Neither is reported.
 - Each mark that would spell the separator costs a few passes over its field, so thousands of them in one field take seconds.

@@ -9,7 +9,7 @@ pub type Boundary =
   | enclosed            // A bracket or a quote is still open.
   | plain               // Nothing is open, and no punctuation ends the phrase.
   | ending              // The word's last character ends the phrase.
-  | quoted_ending(Str)  // This ending is just before the outermost closing quotation mark.
+  | quoted_ending(Str)  // Only closing quotation marks come between this and the outermost.
 
 pub fn Boundary.is_ending(self) -> Bool { self is :ending | :quoted_ending(_) }
 
@@ -43,14 +43,18 @@ fn Nesting.open_and_close(edit self, word: Str, meaning: Meaning) -> Str? {
   from word
 
   (start, end) = text_range(word, meaning)
-  var quoted: Str? = none
+  var quoted: Str? = none, before_run: Str? = none
   for (at, c) in unicode.char_indices(word) {
+    // An ending is only carried along an unbroken run of closing quotation marks.
+    carried = before_run.take()
     if closer_of(c) is some(closer) and (is_bracket(c) or at < start) {
       @closers.push(closer)
     } else if @closers.last() == c and (is_bracket(c) or at >= end) {
       _ = @closers.pop()
+      if is_bracket(c) { continue }
       before = last_character(word[..at])
-      if is_quote(c) and not @is_open() and meaning.is_phrase_end(before) { quoted = before }
+      before_run = if meaning.is_phrase_end(before) { before } else { carried }
+      if not @is_open() { quoted = before_run else quoted }
     }
   }
 

@@ -24,25 +24,23 @@ table Name     | text: Str {
 }
 
 // A pair, with a name and a comma before what it encloses, or after, or both.
-data Layer { pair: Pair, before: Name?, after: Name? }
+data Layer { pair: Pair, before: Name?, after: Name?, has_comma_inside: Bool }
 
 type Layers = List<Layer> where it.size <= 3
 
-data Heading { lead: Name?, core: Name, layers: Layers, has_comma_inside: Bool }
+data Heading { lead: Name?, core: Name, layers: Layers }
 
 // The heading and its comma, which may go inside a closing quotation mark.
 fn Heading.text(self) -> Text {
   var text = copy @core.text, is_ended = false
-  for i, layer in @layers {
+  for layer in @layers {
     if layer.before is some(name) { text = "{name.text}, {text}" }
     if layer.after is some(name) { text.add(", {name.text}") }
 
-    // Only the outermost pair's comma ends the heading, and only if that pair is quotes.
-    is_outermost = i + 1 == @layers.size
-    if @has_comma_inside and (is_outermost or layer.after is not none) {
-      text.add(",")
-      is_ended = is_outermost and layer.pair.is_quotes
-    }
+    // A comma ends the heading only if nothing but closing quotation marks come after it.
+    if layer.has_comma_inside { text.add(",") }
+    is_ended =
+      layer.pair.is_quotes and (layer.has_comma_inside or (is_ended and layer.after is none))
 
     text = "{layer.pair.opening}{text}{layer.pair.closing}"
   }

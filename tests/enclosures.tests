@@ -81,7 +81,27 @@ test "a quotation mark counts only before or after a word's text" {
   expect filled_under("{heading} y', z, 3") == "{heading} x"
 }
 
-test "only an ending just before the outermost quotation mark ends a phrase" {
+test "an ending just before a run of closing quotation marks ends a phrase" {
+  above = "“On ‘Hamlet,’” reviewed, 6"
+  expect filled_under(above) == "“On ‘Hamlet,’” x"
+  expect expand("{above}\n—, sold, 7", index()) == "{above}\n“On ‘Hamlet,’” sold, 7"
+  expect add_marks("{above}\n“On ‘Hamlet,’” sold, 7", index()) == "{above}\n—, sold, 7"
+}
+
+test "a run has to be unbroken, and to close the outermost pair" {
+  heading = each(
+    `“On ‘"Hamlet,"’ again” old,`,
+    `(“On ‘Hamlet,’”) old,`,
+    `“On (‘Hamlet,’)” old,`,
+    `“On ‘Hamlet,’?” old,`,
+    `“On Hamlet,’” old,`,
+    `“On 'Hamlet,'” old,`,
+  )
+
+  expect filled_under("{heading} 3") == "{heading} x"
+}
+
+test "an ending inside a pair ends a phrase only if the outermost quote closes there" {
   expect filled_under(`Bank (Leeds,) old, 3`) == `Bank (Leeds,) old, x`
   expect filled_under(`("Hamlet,") old, 3`) == `("Hamlet,") old, x`
   expect filled_under(`"On "Hamlet," again," old, 3`) == `"On "Hamlet," again," x`
