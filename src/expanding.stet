@@ -4,6 +4,7 @@ import ./dependence { is_report_of, leftovers_in, leftovers_of, line_after }
 import ./expansion { expanded_lines, expanded_section, has_true_entries, is_expansion_of }
 import ./filling { Entry, fill }
 import ./notation { Notation, form_feed }
+import ./pages { Role, find_roles }
 import ./reading { last_entry, lines_of, list_reads_as, reading, section_reads_as, sections_of }
 import ./report { Origin, Report, UnclearMark }
 
@@ -20,6 +21,7 @@ pub fn expand(list: Str, notation: Notation) -> Expansion {
   claim is_report_of(result.unclear, leftovers_of(sections_of(list), notation))
 
   proof splits_at_byte(list, form_feed)
+  roles = find_roles(list, notation)
   var sections = List<Text>(), report = Report(), origin = Origin {}
   for at, section in list.split_text(form_feed) {
     invariant every full: Text {
@@ -32,7 +34,7 @@ pub fn expand(list: Str, notation: Notation) -> Expansion {
     invariant origin.line == line_after(sections_of(list)[..at])
     invariant report.entries == leftovers_of(sections_of(list)[..at], notation)
 
-    sections.push(expand_section(section, notation, edit origin, edit report))
+    sections.push(expand_section(section, roles[at], notation, edit origin, edit report))
   }
 
   prove every full: Text { sections_of(full).join(form_feed) == full }
@@ -43,6 +45,7 @@ pub fn expand(list: Str, notation: Notation) -> Expansion {
 // A section is the text between two form feeds. This moves origin from its start to its end.
 fn expand_section(
   section: Str,
+  roles: [Role],
   notation: Notation,
   edit origin: Origin,
   edit report: Report,
@@ -78,7 +81,7 @@ fn expand_section(
       == old report.entries + leftovers_in(lines[..row], origin.line, notation)
 
     if notation.starts_page(row) { above = Entry {} }
-    if line.is_blank() {
+    if roles[row] is :passed_over {
       expanded.push(line)
     } else {
       above = fill(line, above, notation)

@@ -252,7 +252,7 @@ fn read_words(field: Str, origin: Int) -> Field {
 }
 
 // A file's byte order mark isn't part of its first word, or a mark would copy it down the list.
-fn parts_words(c: Char) -> Bool { c.is_space() or c == byte_order_mark }
+pub fn parts_words(c: Char) -> Bool { c.is_space() or c == byte_order_mark }
 
 fn find_marks(edit words: [Word], marks: [Mark]) {
   claim has_marks_found(words, marks) and word_bytes(words) == word_bytes(old words)

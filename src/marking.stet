@@ -8,6 +8,7 @@ import ./full_lists {
 }
 import ./lines { Field, first_mark, has_mark }
 import ./notation { Notation, form_feed }
+import ./pages { Role, find_roles, shape_of }
 import ./reading {
   entry_of, fields_of, is_blank, last_entry, lines_read_as, list_reads_as, section_reads_as,
   sections_of,
@@ -39,6 +40,7 @@ pub fn add_marks(list: Str, notation: Notation) -> Text fails NotInFull {
   }
 
   proof splits_at_byte(list, form_feed)
+  roles = find_roles(list, notation)
   var sections = List<Text>(), origin = Origin {}
   for at, section in list.split_text(form_feed) {
     invariant sections.size == at
@@ -50,14 +52,15 @@ pub fn add_marks(list: Str, notation: Notation) -> Text fails NotInFull {
 
     invariant every marked in sections { not marked.has('\u{c}') }
 
-    sections.push(mark_section(section, notation, edit origin))
+    sections.push(mark_section(section, roles[at], notation, edit origin))
   }
 
   sections.join(form_feed)
 }
 
 // A section is the text between two form feeds. This moves origin from its start to its end.
-fn mark_section(section: Str, notation: Notation, edit origin: Origin) -> Text fails NotInFull {
+fn mark_section(section: Str, roles: [Role], notation: Notation, edit origin: Origin) -> Text
+    fails NotInFull {
   proved require not section.has('\u{c}')
   claim if succeeds {
     section_reads_as(result, section, notation) and not result.has('\u{c}')
@@ -71,12 +74,13 @@ fn mark_section(section: Str, notation: Notation, edit origin: Origin) -> Text f
 
   proof splits_at_byte(section, "\n")
   lines = section.split_text("\n")
-  marked = mark_lines(lines, notation, origin)
+  marked = mark_lines(lines, roles, notation, origin)
   origin = origin.after(lines)
   marked.join("\n")
 }
 
-fn mark_lines(lines: [Str], notation: Notation, origin: Origin) -> List<Text> fails NotInFull {
+fn mark_lines(lines: [Str], roles: [Role], notation: Notation, origin: Origin) -> List<Text>
+    fails NotInFull {
   proved require every line in lines { is_unbroken(line) }
   claim if succeeds {
     lines_read_as(result, lines, notation) and every line in result { is_unbroken(line) }
@@ -112,10 +116,11 @@ fn mark_lines(lines: [Str], notation: Notation, origin: Origin) -> List<Text> fa
 
     if notation.starts_page(row) { above = Entry {} }
     prove is_blank(line) == line.is_blank()
-    text: Text = if line.is_blank() {
+    text: Text = if roles[row] is :passed_over {
       line
     } else {
-      mark_line(line, edit above, lines[row + 1..], notation, origin.of_row(row, line))
+      below = entry_below(lines[row + 1..], roles[row + 1..])
+      mark_line(line, edit above, below, notation, origin.of_row(row, line))
     }
 
     prove is_blank(text) == line.is_blank()
@@ -130,8 +135,10 @@ fn mark_lines(lines: [Str], notation: Notation, origin: Origin) -> List<Text> fa
   marked
 }
 
+fn entry_below(lines: [Str], roles: [Role]) -> Str? { lines[try roles.find(:first_line)] }
+
 // Returns the line to write, and replaces above with the entry that a reader makes of it.
-fn mark_line(line: Str, edit above: Entry, below: [Str], notation: Notation, origin: Origin) -> Text
+fn mark_line(line: Str, edit above: Entry, below: Str?, notation: Notation, origin: Origin) -> Text
     fails NotInFull {
   // A line is refused only if it already has a mark.
   claim fails == (first_mark(read_fields(line, old above, notation)) is not none)
@@ -143,7 +150,9 @@ fn mark_line(line: Str, edit above: Entry, below: [Str], notation: Notation, ori
       and above.unfilled.is_empty()
   }
 
-  claim if succeeds and result != line { is_one_entry(result) and not (old above).is_top_of_page() }
+  claim if succeeds and result != line {
+    is_one_entry(result, notation) and not (old above).is_top_of_page()
+  }
 
   fields = read_fields(line, above, notation)
   if first_mark(fields) is some(mark) {
@@ -154,7 +163,7 @@ fn mark_line(line: Str, edit above: Entry, below: [Str], notation: Notation, ori
     for word_marks in WordMarks.all {
       text = draft(fields, above.fields, notation, word_marks)
       entry = fill(text, above, notation)
-      reads_back = entry.text == line and entry.unfilled.is_empty() and is_one_entry(text)
+      reads_back = entry.text == line and entry.unfilled.is_empty() and is_one_entry(text, notation)
       if reads_back and not leaves_blank_below(entry, fields, below, notation) {
         above = entry
         return text
@@ -168,13 +177,15 @@ fn mark_line(line: Str, edit above: Entry, below: [Str], notation: Notation, ori
 
 // Marks can make an aligned field narrower than it is in full. The next entry may then seem to have
 // a blank beneath it, and would be refused.
-fn leaves_blank_below(marked: Entry, full: [Field], below: [Str], notation: Notation) -> Bool {
+fn leaves_blank_below(marked: Entry, full: [Field], below: Str?, notation: Notation) -> Bool {
   if notation.fields is not :aligned or notation.blanks is :stay_blank { return false }
   if marked.fields.map(field => field.span()) == full.map(field => field.span()) { return false }
-  next = below.first_where(line => not line.is_blank()) else return false
+  next = below else return false
   first_mark(read_fields(next, marked, notation)) is not none
 }
 
-fn is_one_entry(text: Str) -> Bool { not text.is_blank() and is_unbroken(text) }
+fn is_one_entry(text: Str, notation: Notation) -> Bool {
+  shape_of(text, notation) is :plain and is_unbroken(text)
+}
 
 fn is_unbroken(text: Str) -> Bool { not text.has('\n') and not text.has('\u{c}') }

@@ -1,5 +1,8 @@
 // What a user declares about a list.
-import ./marks { Mark }
+import unicode
+
+import ./lines { parts_words }
+import ./marks { Mark, recognize }
 
 pub const form_feed = "\u{c}"
 
@@ -27,6 +30,10 @@ pub type Notation {
   pub readonly fields: Fields,
   pub readonly blanks: Blanks,
   pub readonly lines_per_page: PageLength?,
+  pub readonly head_lines: Size,
+  pub readonly foot_lines: Size,
+  pub readonly ruling: Text,
+  pub readonly headings: Set<Text>,
 }
 
 // With any of these declarations, marks would be missed or misread in silence.
@@ -35,6 +42,8 @@ pub type NotationError =
   | mark_contains_separator(Text)
   | bad_separator
   | field_numbers_need_separator
+  | mark_is_ruling(Text)
+  | mark_is_heading(Text)
 
 pub NotationError is Shown {
   fn text(self) -> Text {
@@ -43,6 +52,8 @@ pub NotationError is Shown {
       :mark_contains_separator(mark) => "the mark '{mark}' would be split by the field separator"
       :bad_separator => "the field separator is empty or has a line or page break in it"
       :field_numbers_need_separator => "fields can be numbered only if they have a separator"
+      :mark_is_ruling(mark) => "the mark '{mark}' would be a ruled line if it stood alone"
+      :mark_is_heading(mark) => "the mark '{mark}' would be a heading if it stood alone"
     }
   }
 }
@@ -52,6 +63,10 @@ pub fn Notation.new(
   take fields: Fields = :whole_line,
   take blanks: Blanks = :stay_blank,
   lines_per_page: PageLength? = none,
+  head_lines: Size = 0,
+  foot_lines: Size = 0,
+  ruling: Str = "",
+  headings: [Text] = [],
 ) -> Notation fails NotationError {
   for mark in marks {
     if mark.text.is_blank() or mark.text.chars.any(c => c.is_space()) {
@@ -74,7 +89,39 @@ pub fn Notation.new(
     fail :field_numbers_need_separator
   }
 
-  Notation { marks, fields, blanks, lines_per_page }
+  if marks.first_where(mark => is_ruled(mark.text, ruling)) is some(mark) {
+    fail :mark_is_ruling(mark.text)
+  }
+
+  trimmed = headings.map(heading => copy without_margins(heading))
+  if trimmed.first_where(heading => recognize(heading, :alone, marks) is not none) is some(mark) {
+    fail :mark_is_heading(mark)
+  }
+
+  Notation {
+    marks,
+    fields,
+    blanks,
+    lines_per_page,
+    head_lines,
+    foot_lines,
+    ruling,
+    headings: Set.of(trimmed),
+  }
+}
+
+// Whether a line that isn't blank is ruled or is a heading.
+pub fn Notation.passes_over(self, line: Str) -> Bool {
+  is_ruled(line, @ruling) or (not @headings.is_empty() and @headings.has(without_margins(line)))
+}
+
+fn is_ruled(line: Str, ruling: Str) -> Bool {
+  line.chars.all(c => parts_words(c) or ruling.chars.has(c))
+}
+
+fn without_margins(line: Str) -> Str {
+  (_, rest) = unicode.split_prefix_where(line, parts_words)
+  unicode.split_suffix_where(rest, parts_words).0
 }
 
 // Among other words, a mark has spaces beside it, and so `,, Smith` has the separator ", ".

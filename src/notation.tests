@@ -12,3 +12,12 @@ test "a separator has to be findable in a line, and not inside a mark" {
 test "a mark can't make the separator with the space after it" {
   expect Notation([Mark.word(",,")], :separated_by(", ")) fails :mark_contains_separator(",,")
 }
+
+test "a mark that stands alone can't be a ruled line or a heading" {
+  mark = each(Mark.word("--"), Mark.field("--"), Mark.phrase("--"))
+  expect Notation([mark], ruling: "-=") fails :mark_is_ruling("--")
+  expect Notation([mark], headings: ["B.", " -- "]) fails :mark_is_heading("--")
+  expect Notation([mark], headings: ["--."]) fails :mark_is_heading("--.")
+  expect Notation([mark], ruling: "=", headings: ["-- B --"]).marks.size == 1
+  expect Notation([Mark.field("do.")], headings: ["do."]) fails :mark_is_heading("do.")
+}
