@@ -23,6 +23,7 @@ pub type Fields = notations.Fields
 pub type Blanks = notations.Blanks
 pub type FieldNumber = notations.FieldNumber
 pub type PageLength = notations.PageLength
+pub type Indent = notations.Indent
 pub type NotationError = notations.NotationError
 pub type Expansion = expanding.Expansion
 pub type UnclearMark = report.UnclearMark

@@ -3,10 +3,12 @@ import ../proofs/lemmas { splits_at_byte }
 import ./dependence { is_report_of, leftovers_in, leftovers_of, line_after }
 import ./expansion { expanded_lines, expanded_section, has_true_entries, is_expansion_of }
 import ./filling { Entry, fill }
+import ./lines { parse }
 import ./notation { Notation, form_feed }
 import ./pages { Role, find_roles }
 import ./reading { last_entry, lines_of, list_reads_as, reading, section_reads_as, sections_of }
 import ./report { Origin, Report, UnclearMark }
+import ./turnovers { marks_left }
 
 // A list with as many marks filled in as can be. The others are still in text, and unclear names
 // them all.
@@ -81,12 +83,18 @@ fn expand_section(
       == old report.entries + leftovers_in(lines[..row], origin.line, notation)
 
     if notation.starts_page(row) { above = Entry {} }
-    if roles[row] is :passed_over {
-      expanded.push(line)
-    } else {
-      above = fill(line, above, notation)
-      expanded.push(above.text)
-      report.add_entry(origin.of_row(row, line), above.unfilled)
+    match roles[row] {
+      :passed_over => expanded.push(line)
+      :first_line => {
+        above = fill(line, above, notation)
+        expanded.push(above.text)
+        report.add_line(origin.of_row(row, line), above.unfilled, is_turnover: false)
+      }
+      :turnover => {
+        turnover = parse(line, notation)
+        expanded.push(line)
+        report.add_line(origin.of_row(row, line), marks_left(turnover), is_turnover: true)
+      }
     }
   }
 

@@ -6,7 +6,7 @@ import ./full_lists {
   has_declared_blank, has_marked_entry, is_marked_entry, line_has_declared_blank, opens_page,
   pages_open_in_full, section_opens_in_full,
 }
-import ./lines { Field, first_mark, has_mark }
+import ./lines { Field, first_mark, has_mark, parse }
 import ./notation { Notation, form_feed }
 import ./pages { Role, find_roles, shape_of }
 import ./reading {
@@ -116,11 +116,16 @@ fn mark_lines(lines: [Str], roles: [Role], notation: Notation, origin: Origin) -
 
     if notation.starts_page(row) { above = Entry {} }
     prove is_blank(line) == line.is_blank()
-    text: Text = if roles[row] is :passed_over {
-      line
-    } else {
-      below = entry_below(lines[row + 1..], roles[row + 1..])
-      mark_line(line, edit above, below, notation, origin.of_row(row, line))
+    text: Text = match roles[row] {
+      :passed_over => line
+      :first_line => {
+        below = entry_below(lines[row + 1..], roles[row + 1..])
+        mark_line(line, edit above, below, notation, origin.of_row(row, line))
+      }
+      :turnover => {
+        refuse_marks(parse(line, notation), origin.of_row(row, line))
+        line
+      }
     }
 
     prove is_blank(text) == line.is_blank()
@@ -155,10 +160,7 @@ fn mark_line(line: Str, edit above: Entry, below: Str?, notation: Notation, orig
   }
 
   fields = read_fields(line, above, notation)
-  if first_mark(fields) is some(mark) {
-    fail NotInFull { mark: origin.locate(mark.text, mark.line_column) }
-  }
-
+  refuse_marks(fields, origin)
   if not above.is_top_of_page() {
     for word_marks in WordMarks.all {
       text = draft(fields, above.fields, notation, word_marks)
@@ -173,6 +175,12 @@ fn mark_line(line: Str, edit above: Entry, below: Str?, notation: Notation, orig
 
   above = fill(line, above, notation)
   line
+}
+
+fn refuse_marks(fields: [Field], origin: Origin) fails NotInFull {
+  if first_mark(fields) is some(mark) {
+    fail NotInFull { mark: origin.locate(mark.text, mark.line_column) }
+  }
 }
 
 // Marks can make an aligned field narrower than it is in full. The next entry may then seem to have

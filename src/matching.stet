@@ -14,6 +14,7 @@ pub table Reason            | explanation: Str {
   count_and_column_disagree | "means one thing by counting and another by its column"
   phrase_has_no_end         | "stands for a phrase that has no clear end"
   would_change_fields       | "would change how its line splits into fields"
+  in_turnover               | "is in a turnover"
 }
 
 // The index of the matching field or word above, or of the word that follows a phrase.

@@ -8,6 +8,9 @@ pub const form_feed = "\u{c}"
 
 pub type PageLength = Int where it >= 1
 
+// A number of columns.
+pub type Indent = Int where it >= 1
+
 // How a line is divided into fields.
 pub type Fields =
   | whole_line          // The line is one field.
@@ -34,6 +37,7 @@ pub type Notation {
   pub readonly foot_lines: Size,
   pub readonly ruling: Text,
   pub readonly headings: Set<Text>,
+  pub readonly turnover_indent: Indent?,
 }
 
 // With any of these declarations, marks would be missed or misread in silence.
@@ -44,6 +48,8 @@ pub type NotationError =
   | field_numbers_need_separator
   | mark_is_ruling(Text)
   | mark_is_heading(Text)
+  | turnovers_with_separator
+  | turnovers_with_repeating_blanks
 
 pub NotationError is Shown {
   fn text(self) -> Text {
@@ -54,6 +60,8 @@ pub NotationError is Shown {
       :field_numbers_need_separator => "fields can be numbered only if they have a separator"
       :mark_is_ruling(mark) => "the mark '{mark}' would be a ruled line if it stood alone"
       :mark_is_heading(mark) => "the mark '{mark}' would be a heading if it stood alone"
+      :turnovers_with_separator => "a list with turnovers can't have separated fields"
+      :turnovers_with_repeating_blanks => "a list with turnovers can't have blanks that repeat"
     }
   }
 }
@@ -67,6 +75,7 @@ pub fn Notation.new(
   foot_lines: Size = 0,
   ruling: Str = "",
   headings: [Text] = [],
+  turnover_indent: Indent? = none,
 ) -> Notation fails NotationError {
   for mark in marks {
     if mark.text.is_blank() or mark.text.chars.any(c => c.is_space()) {
@@ -89,6 +98,11 @@ pub fn Notation.new(
     fail :field_numbers_need_separator
   }
 
+  if turnover_indent is not none {
+    if fields is :separated_by(_) { fail :turnovers_with_separator }
+    if blanks is not :stay_blank { fail :turnovers_with_repeating_blanks }
+  }
+
   if marks.first_where(mark => is_ruled(mark.text, ruling)) is some(mark) {
     fail :mark_is_ruling(mark.text)
   }
@@ -107,6 +121,7 @@ pub fn Notation.new(
     foot_lines,
     ruling,
     headings: Set.of(trimmed),
+    turnover_indent,
   }
 }
 

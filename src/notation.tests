@@ -21,3 +21,10 @@ test "a mark that stands alone can't be a ruled line or a heading" {
   expect Notation([mark], ruling: "=", headings: ["-- B --"]).marks.size == 1
   expect Notation([Mark.field("do.")], headings: ["do."]) fails :mark_is_heading("do.")
 }
+
+test "turnovers can't go with separated fields, or with blanks that repeat" {
+  expect Notation([], :separated_by("|"), turnover_indent: 2) fails :turnovers_with_separator
+  (fields, blanks) = (each(Fields.whole_line, :aligned), each(Blanks.repeat_leading, :repeat_all))
+  expect Notation([], fields, blanks, turnover_indent: 2) fails :turnovers_with_repeating_blanks
+  expect Notation([], fields, turnover_indent: 1).turnover_indent == 1
+}

@@ -1,36 +1,56 @@
-// Says which lines of a printed page are entries, and which are passed over.
+// Says which lines of a printed page start or continue entries, and which are passed over.
+import ./lines { parse }
 import ./notation { Notation, form_feed }
 
 pub type Role =
   | passed_over  // It's blank or ruled, or is a head, a foot or a heading.
   | first_line   // An entry starts on it.
+  | turnover     // It continues the entry before.
 
 // What a line looks like, wherever it stands on its page.
-pub type Shape = blank | ruled_or_heading | plain
+pub type Shape = blank | ruled_or_heading | indented | plain
 
 pub fn shape_of(line: Str, notation: Notation) -> Shape {
   if line.is_blank() { return :blank }
-  if notation.passes_over(line) { :ruled_or_heading } else { :plain }
+  if notation.passes_over(line) { return :ruled_or_heading }
+  indent = notation.turnover_indent else return :plain
+
+  // A mark may be set in under the middle of its source, and still starts an entry.
+  first = parse(line, notation)[0].words[0]
+  if first.span.start >= indent and not first.is_mark() { :indented } else { :plain }
 }
 
 // Returns a role for each line of each section, which is the text between two form feeds.
 pub fn find_roles(list: Str, notation: Notation) -> List<List<Role>> {
-  list.split_text(form_feed).map(section => {
-    assign_roles(section.split_text("\n").map(line => shape_of(line, notation)), notation)
-  })
+  var roles = List<List<Role>>(), has_entry = false
+  for section in list.split_text(form_feed) {
+    shapes = section.split_text("\n").map(line => shape_of(line, notation))
+    roles.push(assign_roles(shapes, notation, edit has_entry))
+  }
+
+  roles
 }
 
-fn assign_roles(shapes: [Shape], notation: Notation) -> List<Role> {
+// has_entry says whether an entry has started so far in the list.
+fn assign_roles(shapes: [Shape], notation: Notation, edit has_entry: Bool) -> List<Role> {
   below = count_below(shapes, notation)
   var roles = List<Role>(), above = 0
   for row, shape in shapes {
     if notation.starts_page(row) { above = 0 }
     is_in_body = above >= notation.head_lines and below[row] >= notation.foot_lines
-    roles.push(if is_in_body and shape is :plain { :first_line } else { :passed_over })
+    role = role_of(shape, is_in_body, has_entry)
+    roles.push(role)
+    if role is :first_line { has_entry = true }
     if shape is not :blank { above += 1 }
   }
 
   roles
+}
+
+table role_of(shape: Shape, is_in_body: Bool, has_entry: Bool) -> Role {
+  :indented           | true | true => :turnover
+  :indented or :plain | true | _    => :first_line
+  _                   | _    | _    => :passed_over
 }
 
 // For each line, how many of those below it on its page aren't blank.

@@ -80,8 +80,8 @@ pub fn Report.new() -> Report {
   Report { unclear: [], roots_above: [] }
 }
 
-// Call this for every entry, in order.
-pub fn Report.add_entry(edit self, origin: Origin, marks: [Unfilled]) {
+// Call this for every first line and turnover, in order.
+pub fn Report.add_line(edit self, origin: Origin, marks: [Unfilled], is_turnover: Bool) {
   spec entry = Leftovers { line: origin.line, marks }
 
   claim @entries == old @entries + [entry]
@@ -109,7 +109,7 @@ pub fn Report.add_entry(edit self, origin: Origin, marks: [Unfilled]) {
     roots.push(found)
   }
 
-  @roots_above = roots
+  if is_turnover { @roots_above.append(roots) } else { @roots_above = roots }
   @entries = proof_only(@entries + [entry])
 }
 
