@@ -3,7 +3,7 @@
 import ./blanks { repeats }
 import ./boundaries { boundary_after }
 import ./columns { Span, column_after, overhead, tab_width }
-import ./lines { Field, Word, is_gap, is_spaces }
+import ./lines { Field, Word, is_gap, is_spaces, on_first_line }
 import ./marks { Ditto, Mark, Position, last_character, recognize }
 import ./matching { is_ragged, match_fields }
 import ./notation { Notation }
@@ -30,7 +30,7 @@ pub fn draft(fields: [Field], above: [Field], notation: Notation, word_marks: Wo
         pen.write(field.words[0], mark, holds_column: true)
       } else {
         done = pen.write_phrases(field.words, source, notation.marks)
-        pen.write_words(field.words[done..], source[done..], notation, word_marks)
+        pen.write_words(field.words[done..], on_first_line(source[done..]), notation, word_marks)
       }
 
       is_leading = is_leading and field.words.is_empty()

@@ -8,7 +8,7 @@ import ./notation { Notation, form_feed }
 import ./pages { Role, find_roles }
 import ./reading { last_entry, lines_of, list_reads_as, reading, section_reads_as, sections_of }
 import ./report { Origin, Report, UnclearMark }
-import ./turnovers { marks_left }
+import ./turnovers { joined_on, marks_left }
 
 // A list with as many marks filled in as can be. The others are still in text, and unclear names
 // them all.
@@ -92,6 +92,7 @@ fn expand_section(
       }
       :turnover => {
         turnover = parse(line, notation)
+        above = joined_on(above, turnover)
         expanded.push(line)
         report.add_line(origin.of_row(row, line), marks_left(turnover), is_turnover: true)
       }

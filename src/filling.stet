@@ -203,7 +203,7 @@ fn Filler.fill_mark(edit self, mark: Word, source: [Word], limit: Int) {
 
   // A mark beneath its source passes the source's columns on, so the marks below it needn't be
   // exactly in line with each other.
-  is_beneath = whole.contains(mark.span) or mark.span.contains(whole)
+  is_beneath = source[0].has_columns() and (whole.contains(mark.span) or mark.span.contains(whole))
   room = Span { start: @span_end, end: limit }
   phrase: Phrase? = if mark.is_phrase_mark() {
     Phrase { meaning: ditto.meaning, size: source.size }
@@ -227,8 +227,11 @@ fn Filler.fill_mark(edit self, mark: Word, source: [Word], limit: Int) {
     span = if is_beneath { word.span.clipped_to(room) } else { mark.span }
     if i == 0 {
       @add_word(Word { ..mark, text, span, ditto: none, unfilled: none, phrase }, is_filled: true)
-    } else {
+    } else if word.has_columns() {
       @push(Word { space: word.space, text, span, given_space: word.space })
+    } else {
+      no_columns = Span { start: @span_end, end: @span_end }
+      @push(Word { space: word.space, text, span: no_columns, wrap: :from_turnover })
     }
   }
 }

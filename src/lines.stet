@@ -24,6 +24,21 @@ pub data Word {
   unfilled: Size? = none,   // If it's a mark with no source, its index among those of its entry.
   phrase: Phrase? = none,   // The phrase that it begins, if a mark stood for that.
   was_blank: Bool = false,  // Whether it begins a field that was blank on the given page.
+  wrap: Wrap = :unwrapped,
+}
+
+// Only a word from an entry's first line has columns. Any other has an empty span, at the end of
+// the word before it.
+pub type Wrap =
+  | unwrapped
+  | in_turnover    // It was joined on from one of its entry's turnovers.
+  | from_turnover  // A mark on the first line stood for it, and it had no columns above.
+
+pub fn Word.has_columns(self) -> Bool { @wrap is :unwrapped }
+
+// Those of a field's words that are on its entry's first line, once that's filled in.
+pub fn on_first_line(words: [Word]) -> [Word] {
+  words[..words.partition_point(word => word.wrap is not :in_turnover)]
 }
 
 // The meaning of a phrase mark, and how many words it stood for.
@@ -57,6 +72,9 @@ pub data Field {
 pub fn Field.span(self) -> Span {
   Span { start: @words.first()?.span.start else 0, end: @words.last()?.span.end else 0 }
 }
+
+// Where an aligned field starts on the given page, even if a mark was then filled in elsewhere.
+pub fn Field.given_start(self) -> Int { @words[0].line_column }
 
 // The whitespace before the field's first word.
 pub fn Field.gap(self) -> Str {

@@ -14,6 +14,7 @@ import ./reading {
   sections_of,
 }
 import ./report { Occurrence, Origin }
+import ./turnovers { joined_on }
 
 // The list already has text that would be read as a mark, or a blank that would be filled in, so
 // expanding couldn't restore it.
@@ -119,11 +120,13 @@ fn mark_lines(lines: [Str], roles: [Role], notation: Notation, origin: Origin) -
     text: Text = match roles[row] {
       :passed_over => line
       :first_line => {
-        below = entry_below(lines[row + 1..], roles[row + 1..])
+        below = Below { lines: lines[row + 1..], roles: roles[row + 1..] }
         mark_line(line, edit above, below, notation, origin.of_row(row, line))
       }
       :turnover => {
-        refuse_marks(parse(line, notation), origin.of_row(row, line))
+        turnover = parse(line, notation)
+        refuse_marks(turnover, origin.of_row(row, line))
+        above = joined_on(above, turnover)
         line
       }
     }
@@ -140,10 +143,11 @@ fn mark_lines(lines: [Str], roles: [Role], notation: Notation, origin: Origin) -
   marked
 }
 
-fn entry_below(lines: [Str], roles: [Role]) -> Str? { lines[try roles.find(:first_line)] }
+// The rest of a section.
+type Below { lines: [Str], roles: [Role] }
 
 // Returns the line to write, and replaces above with the entry that a reader makes of it.
-fn mark_line(line: Str, edit above: Entry, below: Str?, notation: Notation, origin: Origin) -> Text
+fn mark_line(line: Str, edit above: Entry, below: Below, notation: Notation, origin: Origin) -> Text
     fails NotInFull {
   // A line is refused only if it already has a mark.
   claim fails == (first_mark(read_fields(line, old above, notation)) is not none)
@@ -166,7 +170,9 @@ fn mark_line(line: Str, edit above: Entry, below: Str?, notation: Notation, orig
       text = draft(fields, above.fields, notation, word_marks)
       entry = fill(text, above, notation)
       reads_back = entry.text == line and entry.unfilled.is_empty() and is_one_entry(text, notation)
-      if reads_back and not leaves_blank_below(entry, fields, below, notation) {
+      if reads_back
+          and not leaves_blank_below(entry, fields, below, notation)
+          and not misleads_turnover(entry, fields, below, notation) {
         above = entry
         return text
       }
@@ -185,11 +191,20 @@ fn refuse_marks(fields: [Field], origin: Origin) fails NotInFull {
 
 // Marks can make an aligned field narrower than it is in full. The next entry may then seem to have
 // a blank beneath it, and would be refused.
-fn leaves_blank_below(marked: Entry, full: [Field], below: Str?, notation: Notation) -> Bool {
+fn leaves_blank_below(marked: Entry, full: [Field], below: Below, notation: Notation) -> Bool {
   if notation.fields is not :aligned or notation.blanks is :stay_blank { return false }
   if marked.fields.map(field => field.span()) == full.map(field => field.span()) { return false }
-  next = below else return false
-  first_mark(read_fields(next, marked, notation)) is not none
+  next = below.roles.find(:first_line) else return false
+  first_mark(read_fields(below.lines[next], marked, notation)) is not none
+}
+
+// Marks can move an aligned field to an earlier tab stop, and a turnover might then be joined to
+// another. An entry that ends its section may have one in the next.
+fn misleads_turnover(marked: Entry, full: [Field], below: Below, notation: Notation) -> Bool {
+  notation.turnover_indent is not none
+    and notation.fields is :aligned
+    and below.roles.first_where(role => role is not :passed_over) != :first_line
+    and marked.fields.map(field => field.given_start()) != full.map(field => field.given_start())
 }
 
 fn is_one_entry(text: Str, notation: Notation) -> Bool {

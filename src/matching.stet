@@ -36,7 +36,7 @@ pub fn match_words(words: [Word], above: [Word]) -> List<Match> {
   }
 
   counted = countable_words(words, above)
-  overheads = line_up(words.map(word => word.span), above.map(word => word.span))
+  overheads = words_overhead(words, above)
 
   // Marks that are typed close together may fall under words by chance, so they're believed only
   // if every one does.
@@ -51,6 +51,16 @@ pub fn match_words(words: [Word], above: [Word]) -> List<Match> {
       :one(other) if other < counted or not (is_placed or all_line_up) => :unclear(:not_lined_up)
       other => by_column(other)
     }
+  })
+}
+
+// Says what stands over each word, among those above that have columns.
+fn words_overhead(words: [Word], above: [Word]) -> List<Overhead> {
+  spans = words.map(word => word.span)
+  if above.all(word => word.has_columns()) { return line_up(spans, above.map(word => word.span)) }
+  placed = List.filled_by(above.size, i => Size(i)).filter(i => above[i].has_columns())
+  line_up(spans, placed.map(i => above[i].span)).map(over => {
+    if over is :one(at) { Overhead.one(placed[at]) } else { over }
   })
 }
 
@@ -229,7 +239,7 @@ fn later_words(fields: [Field]) -> List<LaterWord> {
 // chance.
 fn may_be_padding(pieces: [Field], above: Field, marks: [Mark]) -> Bool {
   whole = joined(pieces, marks)
-  spans = above.words.map(word => word.span)
+  spans = above.words.filter_map(word => if word.has_columns() { word.span } else { none })
   keeps_marks(pieces, whole) and whole.words.all(word => {
     not word.space.has('\t')
       and overhead(word.span, spans) is :one(at)

@@ -63,5 +63,6 @@ fn size_by_column(following: [Word], above: [Word]) -> Size? {
   next = try following.first()
   if not next.is_padded() { return none }
   size = above.partition_point(word => word.span.start < next.span.start)
-  if size > 0 and above.get(size)?.span.start == next.span.start { size } else { none }
+  over = try above.get(size)
+  if size > 0 and over.has_columns() and over.span.start == next.span.start { size } else { none }
 }

@@ -1,6 +1,6 @@
 // Decides which words of the field above each mark stands for.
 import ./fidelity { is_right_size }
-import ./lines { Word }
+import ./lines { Word, on_first_line }
 import ./matching { Reason, is_set_off, match_words }
 import ./phrases { phrase_size }
 
@@ -131,13 +131,14 @@ pub fn without_source(words: [Word], cause: Cause) -> List<Source> {
   words.map(word => if word.is_mark() { Source.unfilled(cause) } else { :itself })
 }
 
-// Matches words against those above from the index start.
+// Matches words against those of the first line above, from the index start.
 fn word_sources(words: [Word], above: [Word], start: Size) -> List<Source> {
   proved require words.all(word => not word.is_field_mark())
   claim may_be_sources(result, words, above)
 
-  matches = match_words(words, above[start..])
-  uncountable = unfilled_marks(above[start..].filter(word => word.hides_count()))
+  candidates = on_first_line(above[start..])
+  matches = match_words(words, candidates)
+  uncountable = unfilled_marks(candidates.filter(word => word.hides_count()))
   List.filled_by(words.size, i => match matches[i] {
     _ if not words[i].is_mark() => Source.itself
     :found(at) => copy_of(above, start + at, start + at + 1)
