@@ -9,6 +9,7 @@ import ./src/dependence { is_report_of, leftovers_of }
 import ./src/expanding
 import ./src/expansion { is_expansion_of }
 import ./src/full_lists { has_declared_blank, has_marked_entry, pages_open_in_full }
+import ./src/gathering { Gatherer }
 import ./src/marking
 import ./src/marks
 import ./src/matching
@@ -26,10 +27,14 @@ pub type PageLength = notations.PageLength
 pub type Indent = notations.Indent
 pub type NotationError = notations.NotationError
 pub type Expansion = expanding.Expansion
+pub type WholeEntry = gathering.WholeEntry
 pub type UnclearMark = report.UnclearMark
 pub type Occurrence = report.Occurrence
 pub type Reason = matching.Reason
 pub type NotInFull = marking.NotInFull
+
+// A list's entries in order. Any marks that are left in them are named in unclear.
+pub data WholeEntries { entries: List<WholeEntry>, unclear: List<UnclearMark> }
 
 // Some marks have no clear source.
 pub data Unclear { marks: List<UnclearMark> }
@@ -38,8 +43,7 @@ pub Unclear is Shown {
   fn text(self) -> Text { @marks.map(mark => "{mark}").join("; ") }
 }
 
-// Fills in every mark of a list, which has one entry on each line. It fails if any mark has no
-// clear source.
+// Fills in every mark of a list. It fails if any mark has no clear source.
 pub fn expand(list: Str, notation: Notation) -> Text fails Unclear {
   // It succeeds just when no mark is left, and otherwise gives the whole report.
   claim succeeds
@@ -69,7 +73,19 @@ pub fn expand_partly(list: Str, notation: Notation) -> Expansion {
   // Each mark that's left is reported, as unclear or under every unclear mark that it depends on.
   claim is_report_of(result.unclear, leftovers_of(sections_of(list), notation))
 
-  expanding.expand(list, notation)
+  var no_gatherer: Gatherer? = none
+  expanding.expand(list, notation, edit no_gatherer)
+}
+
+// Returns a list's entries, with their marks filled in and their turnovers joined on. The marks
+// that have no clear source stay as they are, and are reported as expand_partly reports them.
+pub fn whole_entries(list: Str, notation: Notation) -> WholeEntries {
+  claim is_report_of(result.unclear, leftovers_of(sections_of(list), notation))
+
+  var gatherer: Gatherer? = Gatherer()
+  expansion = expanding.expand(list, notation, edit gatherer)
+  gathered = gatherer else panic("expanding keeps its gatherer")
+  WholeEntries { entries: gathered.entries, unclear: expansion.unclear }
 }
 
 // Replaces what each entry repeats with marks, such that expand restores the list exactly. It fails

@@ -3,7 +3,7 @@
 import ./blanks { repeats }
 import ./boundaries { boundary_after }
 import ./columns { Span, column_after, overhead, tab_width }
-import ./lines { Field, Word, is_gap, is_spaces, on_first_line }
+import ./lines { Field, Word, is_gap, is_spaces, on_first_line, spelled }
 import ./marks { Ditto, Mark, Position, last_character, recognize }
 import ./matching { is_ragged, match_fields }
 import ./notation { Notation }
@@ -181,15 +181,4 @@ fn word_mark(words: [Word], i: Size, marks: [Mark]) -> Text? {
 
 fn fits(mark: Str, words: [Word]) -> Bool {
   column_after(words[0].span.start, mark) <= words[words.size - 1].span.end
-}
-
-// The words, with the whitespace between them.
-fn spelled(words: [Word]) -> Text {
-  var text = ""
-  for i, word in words {
-    if i > 0 { text.add(word.space) }
-    text.add(word.text)
-  }
-
-  text
 }

@@ -3,6 +3,7 @@ import ../proofs/lemmas { splits_at_byte }
 import ./dependence { is_report_of, leftovers_in, leftovers_of, line_after }
 import ./expansion { expanded_lines, expanded_section, has_true_entries, is_expansion_of }
 import ./filling { Entry, fill }
+import ./gathering { Gatherer }
 import ./lines { parse }
 import ./notation { Notation, form_feed }
 import ./pages { Role, find_roles }
@@ -14,7 +15,8 @@ import ./turnovers { joined_on, marks_left }
 // them all.
 pub data Expansion { text: Text, unclear: List<UnclearMark> }
 
-pub fn expand(list: Str, notation: Notation) -> Expansion {
+// Each entry is also given to the gatherer, if there is one.
+pub fn expand(list: Str, notation: Notation, edit gatherer: Gatherer?) -> Expansion {
   claim every full: Text {
     if list_reads_as(list, full, notation) { result.text == full and result.unclear.is_empty() }
   }
@@ -36,7 +38,9 @@ pub fn expand(list: Str, notation: Notation) -> Expansion {
     invariant origin.line == line_after(sections_of(list)[..at])
     invariant report.entries == leftovers_of(sections_of(list)[..at], notation)
 
-    sections.push(expand_section(section, roles[at], notation, edit origin, edit report))
+    sections.push(
+      expand_section(section, roles[at], notation, edit origin, edit report, edit gatherer)
+    )
   }
 
   prove every full: Text { sections_of(full).join(form_feed) == full }
@@ -51,6 +55,7 @@ fn expand_section(
   notation: Notation,
   edit origin: Origin,
   edit report: Report,
+  edit gatherer: Gatherer?,
 ) -> Text {
   claim every full: List<u8> {
     if section_reads_as(section, full, notation) {
@@ -89,12 +94,16 @@ fn expand_section(
         above = fill(line, above, notation)
         expanded.push(above.text)
         report.add_line(origin.of_row(row, line), above.unfilled, is_turnover: false)
+        if edit gatherer is some(whole) {
+          whole.add_entry(origin.line + row, above.fields, notation.fields)
+        }
       }
       :turnover => {
         turnover = parse(line, notation)
         above = joined_on(above, turnover)
         expanded.push(line)
         report.add_line(origin.of_row(row, line), marks_left(turnover), is_turnover: true)
+        if edit gatherer is some(whole) { whole.add_turnover(turnover) }
       }
     }
   }

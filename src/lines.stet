@@ -111,6 +111,17 @@ pub fn first_mark(fields: [Field]) -> Word? {
   none
 }
 
+// The words, with the whitespace between them.
+pub fn spelled(words: [Word]) -> Text {
+  var text = ""
+  for i, word in words {
+    if i > 0 { text.add(word.space) }
+    text.add(word.text)
+  }
+
+  text
+}
+
 pub fn is_spaces(text: Str) -> Bool { text.bytes.all(byte => byte == ' ') }
 
 // Whether this whitespace ends an aligned field.

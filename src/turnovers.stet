@@ -39,7 +39,7 @@ fn append_piece(edit field: Field, piece: Field, edit next_unfilled: Size) {
 
 // The index of the first line's field that starts nearest to a turnover's, or the left one in a
 // tie.
-fn nearest_field(fields: [Field], piece: Field) -> Size {
+pub fn nearest_field(fields: [Field], piece: Field) -> Size {
   start = piece.given_start()
   right = fields.partition_point(field => field.given_start() < start)
   if right == 0 { return right }

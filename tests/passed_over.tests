@@ -1,5 +1,5 @@
 // Heads, feet, ruled lines and headings.
-import ditto { Mark, Notation, add_marks, expand, expand_partly }
+import ditto { Mark, Notation, add_marks, expand, expand_partly, whole_entries }
 
 const marks: List<Mark> = [Mark.field(`"`)]
 
@@ -33,6 +33,10 @@ test "a running head is no entry, and counts toward its page's length" {
 
   notation = Notation(marks, :separated_by("|"), lines_per_page: 3, head_lines: 1)
   expect_both_ways(full, marked, notation)
+
+  entries = whole_entries(each(full, marked), notation).entries
+  expect entries.map(entry => entry.line) == [2, 3, 5, 6]
+  expect entries[3].fields == ["Bo", "", "Leeds"]
 }
 
 test "heads and feet are counted among the lines that aren't blank" {

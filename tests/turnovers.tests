@@ -1,5 +1,7 @@
 // Entries that are wrapped over several lines.
-import ditto { Fields, Mark, NotInFull, Notation, Occurrence, add_marks, expand, expand_partly }
+import ditto {
+  Fields, Mark, NotInFull, Notation, Occurrence, add_marks, expand, expand_partly, whole_entries,
+}
 
 fn accounts() -> Notation {
   Notation([Mark.word("do."), Mark.field("do.")], turnover_indent: 4)
@@ -7,6 +9,10 @@ fn accounts() -> Notation {
 
 fn reports(list: Str, notation: Notation) -> List<Text> {
   expand_partly(list, notation).unclear.map(mark => "{mark}")
+}
+
+fn entries_of(list: Str, notation: Notation) -> List<(Int, List<Text>)> {
+  whole_entries(list, notation).entries.map(entry => (entry.line, entry.fields))
 }
 
 const cloth = "To 3 yards of black\n    cloth for do. coat"
@@ -141,10 +147,24 @@ test "a printed index is expanded, marked and restored" {
   expect expand(marked, index()) == full
 }
 
+test "a printed index's whole entries run on over page breaks" {
+  expect whole_entries(printed_index, index()).unclear.is_empty()
+  expect entries_of(printed_index, index()) == [
+    (2, ["Apples, baked, 3, 5, 8, 12, 14"]),
+    (4, ["Apples, stewed, 7"]),
+    (6, ["Board of Trade and Plantations, founded, 10"]),
+    (8, ["Board of Trade and Plantations, abolished, 11, 15, 19, 20"]),
+    (12, ["Bread, brown, 21"]),
+    (13, ["Bread, white, 22"]),
+  ]
+}
+
 test "a dash below a head and a turnover is in its page's first entry" {
   list = index_with([(12, "— restored, 21")])
   expect expand_partly(list, index()).text.lines()[11..13] == ["— restored, 21", "— white, 22"]
   expect reports(list, index()) == ["12:1: '—' is in the first entry on its page (needed by 13:1)"]
+  expect whole_entries(list, index()).unclear == expand_partly(list, index()).unclear
+  expect entries_of(list, index())[4..] == [(12, ["— restored, 21"]), (13, ["— white, 22"])]
 }
 
 fn register() -> Notation {
@@ -165,6 +185,14 @@ test "a ruled register's marks take whole wrapped cells" {
   expect expand(printed_register, register()).lines()
     == printed_register.lines()[..5]
       + ["Jones  Agricultural labourer  Leeds, St Peter", "Jones  Servant       Leeds, St Peter"]
+}
+
+test "a ruled register's whole entries have their cells joined" {
+  expect entries_of(printed_register, register()) == [
+    (3, ["Smith", "Agricultural labourer", "Leeds, St Peter"]),
+    (6, ["Jones", "Agricultural labourer", "Leeds, St Peter"]),
+    (7, ["Jones", "Servant", "Leeds, St Peter"]),
+  ]
 }
 
 // The last line, once it's filled in as far as it can be.
