@@ -228,10 +228,22 @@ fn Filler.fill_mark(edit self, mark: Word, source: [Word], limit: Int) {
     if i == 0 {
       @add_word(Word { ..mark, text, span, ditto: none, unfilled: none, phrase }, is_filled: true)
     } else if word.has_columns() {
-      @push(Word { space: word.space, text, span, given_space: word.space })
+      @push(Word {
+        space: word.space,
+        text,
+        span,
+        given_space: word.space,
+        line_column: mark.line_column,
+      })
     } else {
       no_columns = Span { start: @span_end, end: @span_end }
-      @push(Word { space: word.space, text, span: no_columns, wrap: :from_turnover })
+      @push(Word {
+        space: word.space,
+        text,
+        span: no_columns,
+        line_column: mark.line_column,
+        wrap: :from_turnover,
+      })
     }
   }
 }

@@ -19,7 +19,7 @@ pub data Word {
   span: Span,
   given_space: Text = "",   // The whitespace before it on the given page, which filling may resize.
   space_start: Int = 0,     // The column at which that whitespace begins.
-  line_column: Int = 0,     // Where it starts in the whole line, for reporting a mark.
+  line_column: Int = 0,     // Where it, or the mark that stood for it, starts in the whole line.
   ditto: Ditto? = none,     // What it means, if it's a mark.
   unfilled: Size? = none,   // If it's a mark with no source, its index among those of its entry.
   phrase: Phrase? = none,   // The phrase that it begins, if a mark stood for that.

@@ -1,5 +1,5 @@
 // Tries the package's rules on lists made from a few pieces, so that entries often repeat.
-import ditto { Blanks, Fields, Mark, Notation, add_marks, expand, expand_partly }
+import ditto { Blanks, Fields, Mark, Notation, add_marks, expand, expand_partly, whole_entries }
 import random { Rng }
 import unicode
 
@@ -123,4 +123,18 @@ test "in any notation that's accepted, a mark among other words is filled in" {
 
   above = if mark.meaning is :word { "Jo Mary Smith" } else { "Mary" }
   expect expand("{above}\n{below}", notation).ends_with(below.replace(text, "Mary"))
+}
+
+test "a full list has the same whole entries once it's marked" (seed: Int) {
+  var rng = random.new(seed)
+  list = untidy_list(edit rng, words)
+  fields = each(Fields.whole_line, :aligned, :separated_by("|"))
+  notation = Notation(some_marks(edit rng), fields, each(Blanks.stay_blank, :repeat_leading))
+  marked = add_marks(list, notation) catch refusal {
+    expect refusal.mark.text == "" and notation.blanks is :repeat_leading
+    return
+  }
+
+  // The full list is read as it stands, since its wider fields may seem to have blanks below them.
+  expect whole_entries(marked, notation) == whole_entries(list, Notation([], fields))
 }

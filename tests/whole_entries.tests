@@ -34,6 +34,18 @@ test "a word mark's padding doesn't split an aligned field" {
     == ["Robert Brown", "14"]
 }
 
+test "aligned fields that a word mark was read across are parted as they are once it's filled in" {
+  notation = Notation(marks, :aligned, turnover_indent: 2)
+  top = "Mary Ann Jane Smith\nJo  Al        \""
+  expect fields_of(top, notation)[1] == ["Jo", "Al Smith"]
+  expect fields_of("{top}\n  x  y\ndo.", notation)[1] == ["Jo x", "Al Smith y"]
+  expect fields_of("{top}\ndo.\n  x", notation)[2] == ["Jo", "Al Smith x"]
+}
+
+test "an unclear word mark stays in its aligned field, with its padding" {
+  expect fields_of("Mary Ann \"\nJo       \"", Notation(marks, :aligned))[1] == [`Jo       "`]
+}
+
 test "lines are numbered by line feeds, even where a form feed comes partway along one" {
   expect whole_entries("\na\u{c}b\n\u{c}\nc", Notation(marks)).entries.map(entry => entry.line)
     == [2, 2, 4]
