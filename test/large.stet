@@ -29,6 +29,53 @@ fn main() {
 
   ragged = "Ely York{"  x".repeat(size)}\nAnn  \"{"  do.".repeat(size - 1)}"
   check_left("many ragged fields", ragged, Notation(marks, :aligned, :repeat_all), 1)
+
+  check_pages()
+}
+
+fn check_pages() {
+  var book = ""
+  for i in 0..size / 10 {
+    book.add(
+      "HEAD\n  more\n{"Leeds, City Station  bay {i}\n  North\n--\n".repeat(2)}B.\n{i}\n\u{c}"
+    )
+  }
+
+  paged = Notation(
+    marks,
+    :aligned,
+    head_lines: 1,
+    foot_lines: 1,
+    ruling: "-",
+    headings: ["B."],
+    turnover_indent: 2,
+  )
+  check_round_trip("many pages", book, paged)
+  check_entries("many whole entries", book, paged, size / 5 + 1)
+
+  wrapped = Notation(marks, :aligned, ruling: "-", turnover_indent: 2)
+  check_entries("many turnovers", "a\n{"  word\n".repeat(size)}do.", wrapped, 2)
+  check_entries(
+    "many wrapped fields",
+    "{"field  ".repeat(size)}\n{"  word\n".repeat(size)}",
+    wrapped,
+    1,
+  )
+  check_entries(
+    "one long turnover",
+    "{"field  ".repeat(size)}\n{"  words".repeat(size)}",
+    wrapped,
+    1,
+  )
+  check_left("many marks in turnovers", "a\n{"  word \"\n".repeat(size)}do.", wrapped, size)
+  check_round_trip("many ruled lines", "Leeds\n{"--\n".repeat(size)}Leeds", wrapped)
+}
+
+fn check_entries(name: Str, list: Str, notation: Notation, count: Int) {
+  start = Clock.monotonic()
+  whole = ditto.whole_entries(list, notation)
+  if whole.entries.size != count or not whole.unclear.is_empty() { panic("the entries are wrong") }
+  Console.print("{name}: {Clock.monotonic() - start}")
 }
 
 fn check_left(name: Str, list: Str, notation: Notation, count: Int) {
