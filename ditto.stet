@@ -14,7 +14,7 @@ import ./src/marking
 import ./src/marks
 import ./src/matching
 import ./src/notation as notations
-import ./src/reading { sections_of }
+import ./src/page_rules { sections_in }
 import ./src/report
 
 pub type Mark = marks.Mark
@@ -47,7 +47,7 @@ pub Unclear is Shown {
 pub fn expand(list: Str, notation: Notation) -> Text fails Unclear {
   // It succeeds just when no mark is left, and otherwise gives the whole report.
   claim succeeds
-    == every entry in leftovers_of(sections_of(list), notation) { entry.marks.is_empty() }
+    == every entry in leftovers_of(sections_in(list, notation), notation) { entry.marks.is_empty() }
   claim if fails Unclear { marks } { marks == expand_partly(list, notation).unclear }
   claim if succeeds { result == expand_partly(list, notation).text }
 
@@ -71,7 +71,7 @@ pub fn expand_partly(list: Str, notation: Notation) -> Expansion {
   }
 
   // Each mark that's left is reported, as unclear or under every unclear mark that it depends on.
-  claim is_report_of(result.unclear, leftovers_of(sections_of(list), notation))
+  claim is_report_of(result.unclear, leftovers_of(sections_in(list, notation), notation))
 
   var no_gatherer: Gatherer? = none
   expanding.expand(list, notation, edit no_gatherer)
@@ -80,7 +80,7 @@ pub fn expand_partly(list: Str, notation: Notation) -> Expansion {
 // Returns a list's entries, with their marks filled in and their turnovers joined on. The marks
 // that have no clear source stay as they are, and are reported as expand_partly reports them.
 pub fn whole_entries(list: Str, notation: Notation) -> WholeEntries {
-  claim is_report_of(result.unclear, leftovers_of(sections_of(list), notation))
+  claim is_report_of(result.unclear, leftovers_of(sections_in(list, notation), notation))
 
   var gatherer: Gatherer? = Gatherer()
   expansion = expanding.expand(list, notation, edit gatherer)
@@ -91,12 +91,15 @@ pub fn whole_entries(list: Str, notation: Notation) -> WholeEntries {
 // Replaces what each entry repeats with marks, such that expand restores the list exactly. It fails
 // if the list already has something that expand would take for a mark.
 pub fn add_marks(list: Str, notation: Notation) -> Text fails NotInFull {
-  // The first entry on each page is written in full.
+  // The first entry on each page is written in full. So are turnovers, and lines that are passed
+  // over.
   claim if succeeds { pages_open_in_full(result, list, notation) }
 
   // A list that has a mark is refused. So may one with a blank that repeats, but no other is.
-  spec has_mark = any section in sections_of(list) { has_marked_entry(section, notation) }
-  spec has_blank = any section in sections_of(list) { has_declared_blank(section, notation) }
+  spec has_mark = any section in sections_in(list, notation) { has_marked_entry(section, notation) }
+  spec has_blank = any section in sections_in(list, notation) {
+    has_declared_blank(section, notation)
+  }
 
   claim if has_mark { fails NotInFull } else { succeeds or has_blank }
 

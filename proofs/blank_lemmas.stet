@@ -12,8 +12,10 @@ import ../src/filling { Entry }
 import ../src/lines { Field, Word, field_bytes, has_marks_found, separator_of, word_bytes }
 import ../src/marks { Mark }
 import ../src/notation { Notation }
+import ../src/page_rules { Section, sections_in }
+import ../src/pages { Role }
 import ../src/reading {
-  entry_above, entry_of, fields_of, fields_read, is_blank, last_entry, lines_of, sections_of,
+  entry_above, entry_of, fields_of, fields_read, last_entry, lines_of, role_at,
 }
 
 proof fn joined_parts_split(parts: [[u8]], separator: u8) {
@@ -148,67 +150,82 @@ proof fn true_entry_keeps_blanks(
   }
 }
 
-proof fn expanded_lines_lack(lines: [[u8]], notation: Notation, separator: u8, byte: u8) {
-  require plain_separator(notation) == separator, has_true_entries(lines, notation)
+proof fn expanded_lines_lack(
+  lines: [[u8]],
+  roles: [Role],
+  notation: Notation,
+  separator: u8,
+  byte: u8,
+) {
+  require plain_separator(notation) == separator, has_true_entries(lines, roles, notation)
+  require not roles.has(:turnover)
   require byte != ' ', byte == separator or every line in lines { not line.has(byte) }
   decreases lines.size
-  claim last_entry(lines, notation) is some(entry) and entry_lacks(entry, byte)
-  claim byte == separator or every line in expanded_lines(lines, notation) { not line.has(byte) }
+  claim last_entry(lines, roles, notation) is some(entry) and entry_lacks(entry, byte)
+  claim byte == separator
+    or every line in expanded_lines(lines, roles, notation) { not line.has(byte) }
 
   if lines.last() is some(last) {
     earlier = lines[..lines.size - 1]
-    expanded_lines_lack(earlier, notation, separator, byte)
-    if not is_blank(last)
-        and entry_above(earlier, notation) is some(above)
+    expanded_lines_lack(earlier, roles, notation, separator, byte)
+    if role_at(roles, earlier.size) is :first_line
+        and entry_above(earlier, roles, notation) is some(above)
         and entry_of(last, above, notation) is some(entry) {
       true_entry_lacks(entry, last, above, notation, separator, byte)
     }
   }
 }
 
-proof fn expanded_lines_keep_blanks(lines: [[u8]], notation: Notation, separator: u8) {
-  require plain_separator(notation) == separator, has_true_entries(lines, notation)
+proof fn expanded_lines_keep_blanks(
+  lines: [[u8]],
+  roles: [Role],
+  notation: Notation,
+  separator: u8,
+) {
+  require plain_separator(notation) == separator, has_true_entries(lines, roles, notation)
+  require not roles.has(:turnover)
   decreases lines.size
-  claim lines_keep_blanks(expanded_lines(lines, notation), lines, separator, notation)
+  claim lines_keep_blanks(expanded_lines(lines, roles, notation), lines, separator, notation)
 
   if lines.last() is some(last) {
     earlier = lines[..lines.size - 1]
-    expanded_lines_keep_blanks(earlier, notation, separator)
-    expanded_lines_lack(earlier, notation, separator, separator)
-    if not is_blank(last)
-        and entry_above(earlier, notation) is some(above)
+    expanded_lines_keep_blanks(earlier, roles, notation, separator)
+    expanded_lines_lack(earlier, roles, notation, separator, separator)
+    if role_at(roles, earlier.size) is :first_line
+        and entry_above(earlier, roles, notation) is some(above)
         and entry_of(last, above, notation) is some(entry) {
       true_entry_keeps_blanks(entry, last, above, notation, separator)
     }
   }
 }
 
-proof fn expanded_section_keeps_blanks(section: [u8], notation: Notation, separator: u8) {
+proof fn expanded_section_keeps_blanks(section: Section, notation: Notation, separator: u8) {
   require plain_separator(notation) == separator,
-    has_true_entries(lines_of(section), notation),
-    not section.has('\u{c}')
+    has_true_entries(lines_of(section.text), section.roles, notation),
+    not section.roles.has(:turnover),
+    not section.text.has('\u{c}')
   claim not expanded_section(section, notation).has('\u{c}')
   claim lines_keep_blanks(
     lines_of(expanded_section(section, notation)),
-    lines_of(section),
+    lines_of(section.text),
     separator,
     notation,
   )
 
-  expanded_lines_lack(lines_of(section), notation, separator, '\n')
-  expanded_lines_lack(lines_of(section), notation, separator, '\u{c}')
-  expanded_lines_keep_blanks(lines_of(section), notation, separator)
+  expanded_lines_lack(lines_of(section.text), section.roles, notation, separator, '\n')
+  expanded_lines_lack(lines_of(section.text), section.roles, notation, separator, '\u{c}')
+  expanded_lines_keep_blanks(lines_of(section.text), section.roles, notation, separator)
 }
 
 pub proof fn expansion_keeps_blanks(text: [u8], list: [u8], notation: Notation, separator: u8) {
   require plain_separator(notation) == separator, is_expansion_of(text, list, notation)
   claim keeps_blanks(text, list, separator, notation)
 
-  prove every section in sections_of(list) {
+  prove every section in sections_in(list, notation) {
     not expanded_section(section, notation).has('\u{c}')
       and lines_keep_blanks(
         lines_of(expanded_section(section, notation)),
-        lines_of(section),
+        lines_of(section.text),
         separator,
         notation,
       )

@@ -1,5 +1,6 @@
 // Lemmas for the proof that expanding undoes adding marks.
 import ../src/notation { Notation }
+import ../src/pages { Role }
 import ../src/reading { lines_read_as, reading }
 
 // Splitting at a text of one ASCII character is splitting at that byte.
@@ -18,8 +19,10 @@ pub proof fn one_more_line(
   full: [[u8]],
   line: [u8],
   restored: [u8],
+  roles: [Role],
   notation: Notation,
 ) {
-  require lines_read_as(marked, full, notation), reading(marked, line, notation) == restored
-  claim lines_read_as(marked + [line], full + [restored], notation)
+  require lines_read_as(marked, full, roles, notation),
+    reading(marked, line, roles, notation) == restored
+  claim lines_read_as(marked + [line], full + [restored], roles, notation)
 }

@@ -1,36 +1,64 @@
 // What it means for a report to account for the marks that were left unfilled. None of this is ever
 // run.
+import ./fidelity { marks_in }
 import ./filling { Unfilled }
+import ./lines { Field }
 import ./matching { Reason }
 import ./notation { Notation }
-import ./reading { is_blank, last_entry, lines_of }
+import ./page_rules { Section }
+import ./pages { Role }
+import ./reading { fields_of, last_entry, lines_of, role_at }
 import ./report { Occurrence, UnclearMark }
 
-// The marks that were left in the entry on this line.
-pub spec data Leftovers { line: Int, marks: List<Unfilled> }
+// The marks that were left on this line, which is an entry's first or one of its turnovers.
+pub spec data Leftovers { line: Int, marks: List<Unfilled>, is_turnover: Bool }
 
-// What's left in each entry of these sections.
-pub spec fn leftovers_of(sections: [[u8]], notation: Notation) -> [Leftovers] {
+// What's left on each line of these sections that isn't passed over.
+pub spec fn leftovers_of(sections: [Section], notation: Notation) -> [Leftovers] {
   decreases sections.size
 
   last = sections.last() else return []
   earlier = sections[..sections.size - 1]
-  leftovers_of(earlier, notation) + leftovers_in(lines_of(last), line_after(earlier), notation)
+  leftovers_of(earlier, notation)
+    + leftovers_in(lines_of(last.text), last.roles, line_after(earlier), notation)
 }
 
 // The number of the line that these sections end on.
-pub spec fn line_after(sections: [[u8]]) -> Int {
-  1 + sections.sum(section => lines_of(section).size - 1)
+pub spec fn line_after(sections: [Section]) -> Int {
+  1 + sections.sum(section => lines_of(section.text).size - 1)
 }
 
-pub spec fn leftovers_in(lines: [[u8]], first_line: Int, notation: Notation) -> [Leftovers] {
+pub spec fn leftovers_in(
+  lines: [[u8]],
+  roles: [Role],
+  first_line: Int,
+  notation: Notation,
+) -> [Leftovers] {
   decreases lines.size
 
   last = lines.last() else return []
-  before = leftovers_in(lines[..lines.size - 1], first_line, notation)
-  if is_blank(last) { return before }
-  entry = last_entry(lines, notation) else return before
-  before + [Leftovers { line: first_line + lines.size - 1, marks: entry.unfilled }]
+  before = leftovers_in(lines[..lines.size - 1], roles, first_line, notation)
+  line = first_line + lines.size - 1
+  match role_at(roles, lines.size - 1) {
+    :passed_over => before
+    :first_line => {
+      entry = last_entry(lines, roles, notation) else return before
+      before + [Leftovers { line, marks: entry.unfilled, is_turnover: false }]
+    }
+    :turnover => {
+      fields = fields_of(last, notation) else return before
+      before + [Leftovers { line, marks: left_in(fields), is_turnover: true }]
+    }
+  }
+}
+
+// Every mark in a turnover is left, and has no clear source.
+pub spec fn left_in(turnover: [Field]) -> [Unfilled] {
+  marks_in(turnover).map(mark => Unfilled {
+    text: mark.text,
+    column: mark.line_column,
+    cause: :unclear(:in_turnover),
+  })
 }
 
 // A mark as a report has to name it. Its column isn't covered.
@@ -115,7 +143,7 @@ pub spec fn dependents_in(
 
 // Whether the entry's mark with this index is the root, or needs it through any chain of marks.
 pub spec fn goes_back_to(earlier: [Leftovers], entry: Leftovers, index: Int, root: Int) -> Bool {
-  decreases (earlier.size, index)
+  decreases (earlier.size, 1, index)
   claim if result {
     0 <= root < roots_of(earlier).size + roots_in(entry, index + 1).size
   }
@@ -124,10 +152,32 @@ pub spec fn goes_back_to(earlier: [Leftovers], entry: Leftovers, index: Int, roo
   match mark.cause {
     :unclear(_) => root == roots_of(earlier).size + roots_in(entry, index).size
     :earlier_mark(other) => other < index and goes_back_to(earlier, entry, other, root)
-    :marks_above(needed) => earlier.last() is some(above) and any other in needed {
-      goes_back_to(earlier[..earlier.size - 1], above, other, root)
-    }
+    :marks_above(needed) => any other in needed { last_goes_back_to(earlier, other, root) }
   }
+}
+
+// The same, for a mark of the entry that these lines end with. Its turnovers' marks are numbered on
+// from those of its first line.
+pub spec fn last_goes_back_to(lines: [Leftovers], index: Int, root: Int) -> Bool {
+  decreases (lines.size, 0, 0)
+  claim if result { 0 <= root < roots_of(lines).size }
+
+  last = lines.last() else return false
+  earlier = lines[..lines.size - 1]
+  first = marks_in_last(lines) - last.marks.size
+  if index < first {
+    last_goes_back_to(earlier, index, root)
+  } else {
+    goes_back_to(earlier, last, index - first, root)
+  }
+}
+
+// How many marks were left in the entry that these lines end with.
+pub spec fn marks_in_last(lines: [Leftovers]) -> Int {
+  decreases lines.size
+
+  last = lines.last() else return 0
+  last.marks.size + if last.is_turnover { marks_in_last(lines[..lines.size - 1]) } else { 0 }
 }
 
 pub spec fn all_have_roots(entries: [Leftovers]) -> Bool {

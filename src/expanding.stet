@@ -6,6 +6,7 @@ import ./filling { Entry, fill }
 import ./gathering { Gatherer }
 import ./lines { parse }
 import ./notation { Notation, form_feed }
+import ./page_rules { Section, sections_in }
 import ./pages { Role, find_roles }
 import ./reading { last_entry, lines_of, list_reads_as, reading, section_reads_as, sections_of }
 import ./report { Origin, Report, UnclearMark }
@@ -22,10 +23,11 @@ pub fn expand(list: Str, notation: Notation, edit gatherer: Gatherer?) -> Expans
   }
 
   claim is_expansion_of(result.text, list, notation)
-  claim is_report_of(result.unclear, leftovers_of(sections_of(list), notation))
+  claim is_report_of(result.unclear, leftovers_of(sections_in(list, notation), notation))
 
   proof splits_at_byte(list, form_feed)
   roles = find_roles(list, notation)
+  spec given = sections_in(list, notation)
   var sections = List<Text>(), report = Report(), origin = Origin {}
   for at, section in list.split_text(form_feed) {
     invariant every full: Text {
@@ -34,10 +36,11 @@ pub fn expand(list: Str, notation: Notation, edit gatherer: Gatherer?) -> Expans
       }
     }
 
-    invariant sections == sections_of(list)[..at].map(done => expanded_section(done, notation))
-    invariant origin.line == line_after(sections_of(list)[..at])
-    invariant report.entries == leftovers_of(sections_of(list)[..at], notation)
+    invariant sections == given[..at].map(done => expanded_section(done, notation))
+    invariant origin.line == line_after(given[..at])
+    invariant report.entries == leftovers_of(given[..at], notation)
 
+    prove given[at] == Section { text: section, roles: proof_only(roles[at]) }
     sections.push(
       expand_section(section, roles[at], notation, edit origin, edit report, edit gatherer)
     )
@@ -58,34 +61,34 @@ fn expand_section(
   edit gatherer: Gatherer?,
 ) -> Text {
   claim every full: List<u8> {
-    if section_reads_as(section, full, notation) {
+    if section_reads_as(section, full, roles, notation) {
       result == full and report.unclear == old report.unclear
     }
   }
 
-  claim result == expanded_section(section, notation)
-    and has_true_entries(lines_of(section), notation)
+  claim result == expanded_section(Section { text: section, roles: proof_only(roles) }, notation)
+    and has_true_entries(lines_of(section), roles, notation)
   claim origin.line == old origin.line + lines_of(section).size - 1
   claim report.entries
-    == old report.entries + leftovers_in(lines_of(section), old origin.line, notation)
+    == old report.entries + leftovers_in(lines_of(section), roles, old origin.line, notation)
 
   proof splits_at_byte(section, "\n")
   lines = section.split_text("\n")
   var expanded = List<Text>(), above = Entry {}
   for row, line in lines {
-    invariant expanded == expanded_lines(lines[..row], notation)
-      and has_true_entries(lines[..row], notation)
-    invariant last_entry(lines[..row], notation) == above
+    invariant expanded == expanded_lines(lines[..row], roles, notation)
+      and has_true_entries(lines[..row], roles, notation)
+    invariant last_entry(lines[..row], roles, notation) == above
     invariant every i in 0..row {
-      if reading(lines[..i], lines[i], notation) is some(text) { expanded[i] == text }
+      if reading(lines[..i], lines[i], roles, notation) is some(text) { expanded[i] == text }
     }
 
-    invariant if every i in 0..row { reading(lines[..i], lines[i], notation) is not none } {
+    invariant if every i in 0..row { reading(lines[..i], lines[i], roles, notation) is not none } {
       report.unclear == old report.unclear
     }
 
     invariant report.entries
-      == old report.entries + leftovers_in(lines[..row], origin.line, notation)
+      == old report.entries + leftovers_in(lines[..row], roles, origin.line, notation)
 
     if notation.starts_page(row) { above = Entry {} }
     match roles[row] {
@@ -110,7 +113,7 @@ fn expand_section(
 
   origin = origin.after(lines)
   prove every full: List<u8> {
-    if section_reads_as(section, full, notation) { expanded.join("\n") == full }
+    if section_reads_as(section, full, roles, notation) { expanded.join("\n") == full }
   } by {
     prove expanded == lines_of(full)
     parts_rejoin(full, expanded, "\n")

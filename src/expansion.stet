@@ -2,49 +2,72 @@
 import ./blanks { marks_declared_blanks }
 import ./fidelity { are_listed, fills_line, marks_in }
 import ./filling { Entry }
+import ./joining { is_joined }
 import ./lines { has_marks_found, is_split_at_separator, line_bytes }
 import ./notation { Notation }
+import ./page_rules { Section, sections_in }
+import ./pages { Role }
 import ./reading {
-  entry_above, entry_of, fields_of, fields_read, is_blank, last_entry, lines_of, sections_of,
+  entry_above, entry_of, entry_with, fields_of, fields_read, last_entry, lines_of, role_at,
 }
 
-// The text is the list with each entry replaced by one that's true to it.
+// The text is the list with each entry's first line replaced by one that's true to it.
 pub spec fn is_expansion_of(text: [u8], list: [u8], notation: Notation) -> Bool {
-  text == sections_of(list).map(section => expanded_section(section, notation)).join("\u{c}")
-    and every section in sections_of(list) { has_true_entries(lines_of(section), notation) }
+  sections = sections_in(list, notation)
+  text == sections.map(section => expanded_section(section, notation)).join("\u{c}")
+    and every section in sections {
+      has_true_entries(lines_of(section.text), section.roles, notation)
+    }
 }
 
-pub spec fn expanded_section(section: [u8], notation: Notation) -> [u8] {
+pub spec fn expanded_section(section: Section, notation: Notation) -> [u8] {
   opaque
-  expanded_lines(lines_of(section), notation).join("\n")
+  expanded_lines(lines_of(section.text), section.roles, notation).join("\n")
 }
 
-pub spec fn expanded_lines(lines: [[u8]], notation: Notation) -> [[u8]] {
+pub spec fn expanded_lines(lines: [[u8]], roles: [Role], notation: Notation) -> [[u8]] {
   decreases lines.size
   claim result.size == lines.size
 
+  // Turnovers, and lines that are passed over, are never changed.
+  claim every row, line in lines { role_at(roles, row) is :first_line or result[row] == line }
+
   last = lines.last() else return []
-  text = if not is_blank(last) and last_entry(lines, notation) is some(entry) {
+  is_first_line = role_at(roles, lines.size - 1) is :first_line
+  text = if is_first_line and last_entry(lines, roles, notation) is some(entry) {
     entry.text.bytes
   } else {
     last
   }
 
-  expanded_lines(lines[..lines.size - 1], notation) + [text]
+  expanded_lines(lines[..lines.size - 1], roles, notation) + [text]
 }
 
-pub spec fn has_true_entries(lines: [[u8]], notation: Notation) -> Bool {
+pub spec fn has_true_entries(lines: [[u8]], roles: [Role], notation: Notation) -> Bool {
   opaque
 
   decreases lines.size
 
   last = lines.last() else return true
   earlier = lines[..lines.size - 1]
-  has_true_entries(earlier, notation)
-    and (is_blank(last)
-      or (entry_above(earlier, notation) is some(above)
-        and entry_of(last, above, notation) is some(entry)
-        and is_true_to(entry, last, above, notation)))
+  has_true_entries(earlier, roles, notation) and match role_at(roles, earlier.size) {
+    :passed_over => true
+    :first_line => entry_above(earlier, roles, notation) is some(above)
+      and entry_of(last, above, notation) is some(entry)
+      and is_true_to(entry, last, above, notation)
+    :turnover => entry_above(earlier, roles, notation) is some(above)
+      and entry_with(last, above, notation) is some(entry)
+      and is_continued_by(entry, last, above, notation)
+  }
+}
+
+// The entry is the one above with just the turnover's words added, if that started on this page.
+pub spec fn is_continued_by(entry: Entry, line: [u8], above: Entry, notation: Notation) -> Bool {
+  opaque
+  turnover = fields_of(line, notation) else return false
+  line_bytes(turnover, notation.fields) == line
+    and turnover.all(field => has_marks_found(field.words, notation.marks))
+    and is_joined(entry.fields, above.fields, turnover)
 }
 
 // The entry is the line with marks filled in from the entry above, and it lists those that aren't.

@@ -4,13 +4,14 @@ import ./drafting { WordMarks, draft }
 import ./filling { Entry, fill, read_fields }
 import ./full_lists {
   has_declared_blank, has_marked_entry, is_marked_entry, line_has_declared_blank, opens_page,
-  pages_open_in_full, section_opens_in_full,
+  pages_open_in_full, section_opens_in_full, stays_in_full,
 }
 import ./lines { Field, first_mark, has_mark, parse }
 import ./notation { Notation, form_feed }
+import ./page_rules { Section, line_shape, sections_in, shapes_in, shapes_of }
 import ./pages { Role, find_roles, shape_of }
 import ./reading {
-  entry_of, fields_of, is_blank, last_entry, lines_read_as, list_reads_as, section_reads_as,
+  entry_of, fields_of, last_entry, role_at, lines_read_as, list_reads_as, section_reads_as,
   sections_of,
 }
 import ./report { Occurrence, Origin }
@@ -31,46 +32,57 @@ pub fn add_marks(list: Str, notation: Notation) -> Text fails NotInFull {
   claim if succeeds { list_reads_as(result, list, notation) }
   claim if succeeds { pages_open_in_full(result, list, notation) }
   claim if succeeds {
-    every section in sections_of(list) { not has_marked_entry(section, notation) }
+    every section in sections_in(list, notation) { not has_marked_entry(section, notation) }
   }
 
   claim if fails {
-    any section in sections_of(list) {
+    any section in sections_in(list, notation) {
       has_marked_entry(section, notation) or has_declared_blank(section, notation)
     }
   }
 
   proof splits_at_byte(list, form_feed)
   roles = find_roles(list, notation)
+  spec given = sections_in(list, notation)
   var sections = List<Text>(), origin = Origin {}
   for at, section in list.split_text(form_feed) {
     invariant sections.size == at
     invariant every i in 0..at {
-      section_reads_as(sections[i], sections_of(list)[i], notation)
-        and section_opens_in_full(sections[i], sections_of(list)[i], notation)
-        and not has_marked_entry(sections_of(list)[i], notation)
+      section_reads_as(sections[i], given[i].text, roles[i], notation)
+        and shapes_in(sections[i], notation) == shapes_in(given[i].text, notation)
+        and section_opens_in_full(sections[i], given[i], notation)
+        and not has_marked_entry(given[i], notation)
     }
 
-    invariant every marked in sections { not marked.has('\u{c}') }
+    invariant every done in sections { not done.has('\u{c}') }
 
+    prove given[at] == Section { text: section, roles: proof_only(roles[at]) }
     sections.push(mark_section(section, roles[at], notation, edit origin))
   }
 
-  sections.join(form_feed)
+  marked = sections.join(form_feed)
+
+  // Each line keeps its shape, and so a reader gives it the same role.
+  prove sections_of(marked) == sections
+  prove shapes_of(marked, notation) == shapes_of(list, notation)
+  marked
 }
 
 // A section is the text between two form feeds. This moves origin from its start to its end.
 fn mark_section(section: Str, roles: [Role], notation: Notation, edit origin: Origin) -> Text
     fails NotInFull {
   proved require not section.has('\u{c}')
+  spec given = Section { text: section, roles: proof_only(roles) }
+
+  claim if succeeds { shapes_in(result, notation) == shapes_in(section, notation) }
   claim if succeeds {
-    section_reads_as(result, section, notation) and not result.has('\u{c}')
+    section_reads_as(result, section, roles, notation) and not result.has('\u{c}')
   }
 
-  claim if succeeds { section_opens_in_full(result, section, notation) }
-  claim if succeeds { not has_marked_entry(section, notation) }
+  claim if succeeds { section_opens_in_full(result, given, notation) }
+  claim if succeeds { not has_marked_entry(given, notation) }
   claim if fails {
-    has_marked_entry(section, notation) or has_declared_blank(section, notation)
+    has_marked_entry(given, notation) or has_declared_blank(given, notation)
   }
 
   proof splits_at_byte(section, "\n")
@@ -84,23 +96,26 @@ fn mark_lines(lines: [Str], roles: [Role], notation: Notation, origin: Origin) -
     fails NotInFull {
   proved require every line in lines { is_unbroken(line) }
   claim if succeeds {
-    lines_read_as(result, lines, notation) and every line in result { is_unbroken(line) }
+    lines_read_as(result, lines, roles, notation) and every i, line in result {
+      is_unbroken(line) and line_shape(line, notation) == line_shape(lines[i], notation)
+    }
   }
 
-  // The first entry on each page is written in full.
+  // The first entry on each page is written in full, and so is any line that starts no entry.
   claim if succeeds {
     every i in 0..lines.size {
-      if opens_page(lines, i, notation) { result[i] == lines[i] }
+      if stays_in_full(roles, i, notation) { result[i] == lines[i] }
     }
   }
 
   claim if succeeds {
-    every line in lines { not is_marked_entry(line, notation) }
+    every i, line in lines { not is_marked_entry(line, role_at(roles, i), notation) }
   }
 
   claim if fails {
-    any line in lines {
-      is_marked_entry(line, notation) or line_has_declared_blank(line, notation)
+    any i, line in lines {
+      is_marked_entry(line, role_at(roles, i), notation)
+        or (role_at(roles, i) is :first_line and line_has_declared_blank(line, notation))
     }
   }
 
@@ -109,14 +124,13 @@ fn mark_lines(lines: [Str], roles: [Role], notation: Notation, origin: Origin) -
     invariant marked.size == row
 
     // A reader of what's been written has the same entry above, and has restored each line so far.
-    invariant last_entry(marked, notation) == above
-      and lines_read_as(marked, lines[..row], notation)
-    invariant if opens_page(lines, row, notation) {
+    invariant last_entry(marked, roles, notation) == above
+      and lines_read_as(marked, lines[..row], roles, notation)
+    invariant if opens_page(roles, row, notation) {
       notation.starts_page(row) or above.is_top_of_page()
     }
 
     if notation.starts_page(row) { above = Entry {} }
-    prove is_blank(line) == line.is_blank()
     text: Text = match roles[row] {
       :passed_over => line
       :first_line => {
@@ -131,10 +145,8 @@ fn mark_lines(lines: [Str], roles: [Role], notation: Notation, origin: Origin) -
       }
     }
 
-    prove is_blank(text) == line.is_blank()
-
     // Adding this line doesn't change how the earlier ones read.
-    proof one_more_line(marked, lines[..row], text, line, notation)
+    proof one_more_line(marked, lines[..row], text, line, roles, notation)
     spec earlier = marked
     marked.push(text)
     prove marked[..row] == earlier
@@ -160,7 +172,9 @@ fn mark_line(line: Str, edit above: Entry, below: Below, notation: Notation, ori
   }
 
   claim if succeeds and result != line {
-    is_one_entry(result, notation) and not (old above).is_top_of_page()
+    is_unbroken(result)
+      and line_shape(result, notation) == line_shape(line, notation)
+      and not (old above).is_top_of_page()
   }
 
   fields = read_fields(line, above, notation)
@@ -169,7 +183,8 @@ fn mark_line(line: Str, edit above: Entry, below: Below, notation: Notation, ori
     for word_marks in WordMarks.all {
       text = draft(fields, above.fields, notation, word_marks)
       entry = fill(text, above, notation)
-      reads_back = entry.text == line and entry.unfilled.is_empty() and is_one_entry(text, notation)
+      reads_back =
+        entry.text == line and entry.unfilled.is_empty() and keeps_role(text, line, notation)
       if reads_back
           and not leaves_blank_below(entry, fields, below, notation)
           and not misleads_turnover(entry, fields, below, notation) {
@@ -207,8 +222,9 @@ fn misleads_turnover(marked: Entry, full: [Field], below: Below, notation: Notat
     and marked.fields.map(field => field.given_start()) != full.map(field => field.given_start())
 }
 
-fn is_one_entry(text: Str, notation: Notation) -> Bool {
-  shape_of(text, notation) is :plain and is_unbroken(text)
+// With its marks, a line might be blank, ruled or a heading.
+fn keeps_role(text: Str, line: Str, notation: Notation) -> Bool {
+  shape_of(text, notation) == shape_of(line, notation) and is_unbroken(text)
 }
 
 fn is_unbroken(text: Str) -> Bool { not text.has('\n') and not text.has('\u{c}') }

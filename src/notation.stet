@@ -39,6 +39,7 @@ pub type Notation {
   pub readonly headings: Set<Text>,
   pub readonly turnover_indent: Indent?,
 }
+  claim @turnover_indent is none or @fields is not :separated_by(_)
 
 // With any of these declarations, marks would be missed or misread in silence.
 pub type NotationError =
@@ -127,7 +128,8 @@ pub fn Notation.new(
 
 // Whether a line that isn't blank is ruled or is a heading.
 pub fn Notation.passes_over(self, line: Str) -> Bool {
-  is_ruled(line, @ruling) or (not @headings.is_empty() and @headings.has(without_margins(line)))
+  (not @ruling.is_empty() and is_ruled(line, @ruling))
+    or (not @headings.is_empty() and @headings.has(without_margins(line)))
 }
 
 fn is_ruled(line: Str, ruling: Str) -> Bool {

@@ -1,48 +1,61 @@
 // What it means for a marked list to read as a full one. Adding marks and expanding them each make
 // their claims in these terms, and proved.stet puts the two together. None of this is ever run.
 import ./filling { Entry, fill, read_fields }
-import ./lines { Field, parse }
+import ./lines { Field, has_mark, parse }
 import ./notation { Notation }
+import ./page_rules { sections_in }
+import ./pages { Role }
+import ./turnovers { joined_on }
 
 pub spec fn sections_of(list: [u8]) -> [[u8]] { list.parts('\u{c}') }
 
 pub spec fn lines_of(section: [u8]) -> [[u8]] { section.parts('\n') }
 
 pub spec fn list_reads_as(marked: [u8], full: [u8], notation: Notation) -> Bool {
-  sections_of(marked).size == sections_of(full).size and every i in 0..sections_of(full).size {
-    section_reads_as(sections_of(marked)[i], sections_of(full)[i], notation)
+  sections = sections_in(marked, notation)
+  sections.size == sections_of(full).size and every i in 0..sections.size {
+    section_reads_as(sections[i].text, sections_of(full)[i], sections[i].roles, notation)
   }
 }
 
-pub spec fn section_reads_as(marked: [u8], full: [u8], notation: Notation) -> Bool {
+// Here and below, roles has one for each line of the section.
+pub spec fn section_reads_as(marked: [u8], full: [u8], roles: [Role], notation: Notation) -> Bool {
   opaque
-  lines_read_as(lines_of(marked), lines_of(full), notation)
+  lines_read_as(lines_of(marked), lines_of(full), roles, notation)
 }
 
-pub spec fn lines_read_as(marked: [[u8]], full: [[u8]], notation: Notation) -> Bool {
+pub spec fn lines_read_as(marked: [[u8]], full: [[u8]], roles: [Role], notation: Notation) -> Bool {
   marked.size == full.size
-    and every i in 0..full.size { reading(marked[..i], marked[i], notation) == full[i] }
+    and every i in 0..full.size { reading(marked[..i], marked[i], roles, notation) == full[i] }
 }
 
 // What a line expands to after the earlier lines of its section, or none if any mark in it is left.
-pub spec fn reading(earlier: [[u8]], line: [u8], notation: Notation) -> [u8]? {
-  if is_blank(line) { return line }
-  above = try entry_above(earlier, notation)
-  entry = try entry_of(line, above, notation)
-  if entry.unfilled.is_empty() { entry.text.bytes } else { none }
+pub spec fn reading(earlier: [[u8]], line: [u8], roles: [Role], notation: Notation) -> [u8]? {
+  match role_at(roles, earlier.size) {
+    :passed_over => line
+    :turnover => if has_mark(try fields_of(line, notation)) { none } else { line }
+    :first_line => {
+      above = try entry_above(earlier, roles, notation)
+      entry = try entry_of(line, above, notation)
+      if entry.unfilled.is_empty() { entry.text.bytes } else { none }
+    }
+  }
 }
 
+pub spec fn role_at(roles: [Role], row: Int) -> Role { roles.get(row) else :passed_over }
+
 // The entry that a line is read against, after the earlier lines of its section.
-pub spec fn entry_above(earlier: [[u8]], notation: Notation) -> Entry? {
-  if starts_page(earlier.size, notation) { Entry {} } else { last_entry(earlier, notation) }
+pub spec fn entry_above(earlier: [[u8]], roles: [Role], notation: Notation) -> Entry? {
+  if starts_page(earlier.size, notation) { Entry {} } else { last_entry(earlier, roles, notation) }
 }
 
 pub spec fn starts_page(row: Int, notation: Notation) -> Bool {
   row == 0 or (notation.lines_per_page is some(length) and row % length == 0)
 }
 
-// The last entry on the page that these lines end on.
-pub spec fn last_entry(lines: [[u8]], notation: Notation) -> Entry? {
+// The last entry on the page that these lines end on. Nothing in it comes from a line that's passed
+// over.
+pub spec fn last_entry(lines: [[u8]], roles: [Role], notation: Notation) -> Entry? {
   decreases lines.size
 
   line = lines.last() else return Entry {}
@@ -50,17 +63,20 @@ pub spec fn last_entry(lines: [[u8]], notation: Notation) -> Entry? {
   above = try if starts_page(earlier.size, notation) {
     some(Entry {})
   } else {
-    last_entry(earlier, notation)
+    last_entry(earlier, roles, notation)
   }
 
-  if is_blank(line) { above } else { entry_of(line, above, notation) }
+  match role_at(roles, earlier.size) {
+    :passed_over => above
+    :first_line => entry_of(line, above, notation)
+    :turnover => entry_with(line, above, notation)
+  }
 }
 
-pub spec fn is_blank(line: [u8]) -> Bool {
+// The entry, once the turnover is joined on.
+pub spec fn entry_with(turnover: [u8], entry: Entry, notation: Notation) -> Entry? {
   opaque
-  if not is_utf8(line) { return false }
-  text: Str = line
-  text.is_blank()
+  continued(entry, try fields_of(turnover, notation))
 }
 
 pub spec fn entry_of(line: [u8], above: Entry, notation: Notation) -> Entry? {
@@ -86,3 +102,5 @@ fn with_blanks(line: Str, above: Entry, notation: Notation) -> List<Field>? {
 }
 
 fn filled(line: Str, above: Entry, notation: Notation) -> Entry? { fill(line, above, notation) }
+
+fn continued(entry: Entry, turnover: List<Field>) -> Entry? { joined_on(entry, turnover) }

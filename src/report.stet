@@ -2,7 +2,7 @@
 import ./columns { column_after }
 import ./dependence {
   Leftovers, dependents_in, dependents_listed, dependents_of, goes_back_to, has_root, is_report_of,
-  roots_in, roots_listed, roots_of,
+  last_goes_back_to, marks_in_last, roots_in, roots_listed, roots_of,
 }
 import ./filling { Unfilled }
 import ./matching { Reason }
@@ -57,12 +57,14 @@ pub type Report {
   pub readonly entries: ProofOnly<List<Leftovers>> = proof_only([]),
 }
   claim is_report_of(@unclear, @entries)
-  claim if @entries.last() is some(last) {
-    @roots_above.size == last.marks.size
-      and are_roots(@roots_above, @entries[..@entries.size - 1], last)
-  } else {
-    @roots_above.is_empty()
+  claim are_roots_in_last(@roots_above, @entries)
+
+spec fn are_roots_in_last(roots: [List<Size>], lines: [Leftovers]) -> Bool {
+  roots.size == marks_in_last(lines) and every i in 0..roots.size {
+    not roots[i].is_empty()
+      and every root: Size { roots[i].has(root) == last_goes_back_to(lines, i, root) }
   }
+}
 
 // Whether these are the roots of each of the entry's first marks.
 spec fn are_roots(roots: [List<Size>], earlier: [Leftovers], entry: Leftovers) -> Bool {
@@ -82,7 +84,7 @@ pub fn Report.new() -> Report {
 
 // Call this for every first line and turnover, in order.
 pub fn Report.add_line(edit self, origin: Origin, marks: [Unfilled], is_turnover: Bool) {
-  spec entry = Leftovers { line: origin.line, marks }
+  spec entry = Leftovers { line: origin.line, marks, is_turnover }
 
   claim @entries == old @entries + [entry]
   claim if marks.is_empty() { @unclear == old @unclear }

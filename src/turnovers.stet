@@ -1,10 +1,14 @@
 // Reads the lines that continue an entry. They're never changed.
 import ./columns { Span }
+import ./dependence { left_in }
 import ./filling { Entry, Unfilled }
-import ./lines { Field, Word }
+import ./joining { added_to, gists_in_turnover, gists_of, is_joined, is_joined_at }
+import ./lines { Field, Word, has_mark }
 
 // The marks in a turnover's fields, none of which is filled in.
 pub fn marks_left(turnover: [Field]) -> List<Unfilled> {
+  claim result == left_in(turnover) and result.is_empty() == not has_mark(turnover)
+
   marks = turnover.flat_map(field => field.words.filter(word => word.is_mark()))
   marks.map(mark => Unfilled {
     text: mark.text,
@@ -16,20 +20,36 @@ pub fn marks_left(turnover: [Field]) -> List<Unfilled> {
 // Adds a turnover's words to the entry's fields, for the next entry's marks to repeat. If the entry
 // started on an earlier page, no mark can.
 pub fn joined_on(take entry: Entry, turnover: [Field]) -> Entry {
+  claim is_joined(result.fields, (old entry).fields, turnover)
+  claim result.is_top_of_page() == (old entry).is_top_of_page()
+
   if entry.is_top_of_page() { return entry }
   var next_unfilled: Size = entry.unfilled.size
-  for piece in turnover {
-    at = nearest_field(entry.fields, piece)
-    append_piece(edit entry.fields[at], piece, edit next_unfilled)
+  targets = turnover.map(piece => nearest_field(entry.fields, piece))
+  for at, piece in turnover {
+    invariant entry.fields.size == (old entry).fields.size
+    invariant every i in 0..at { targets[i] < entry.fields.size }
+    invariant every i, field in entry.fields {
+      gists_of(field.words)
+        == gists_of((old entry).fields[i].words) + added_to(i, turnover[..at], targets)
+    }
+
+    append_piece(edit entry.fields[targets[at]], piece, edit next_unfilled)
   }
 
+  prove is_joined_at(entry.fields, (old entry).fields, turnover, targets)
   entry.unfilled.append(marks_left(turnover))
   entry
 }
 
 fn append_piece(edit field: Field, piece: Field, edit next_unfilled: Size) {
+  claim gists_of(field.words) == gists_of((old field).words) + gists_in_turnover(piece.words)
+
   span = Span { start: field.span().end, end: field.span().end }
   for i, word in piece.words {
+    invariant gists_of(field.words)
+      == gists_of((old field).words) + gists_in_turnover(piece.words[..i])
+
     space: Str = if i == 0 { " " } else { word.space }
     unfilled: Size? = if word.is_mark() { next_unfilled } else { none }
     field.words.push(Word { ..word, space, span, unfilled, wrap: :in_turnover })
