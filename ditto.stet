@@ -5,7 +5,7 @@ pub module
 
 import ./proofs/blank_lemmas { expansion_keeps_blanks }
 import ./src/blank_fields { keeps_blanks, plain_separator }
-import ./src/dependence { is_report_of, leftovers_of }
+import ./src/dependence { first_lines, is_report_of, leftovers_of }
 import ./src/expanding
 import ./src/expansion { is_expansion_of }
 import ./src/full_lists { has_declared_blank, has_marked_entry, pages_open_in_full }
@@ -80,7 +80,11 @@ pub fn expand_partly(list: Str, notation: Notation) -> Expansion {
 // Returns a list's entries, with their marks filled in and their turnovers joined on. The marks
 // that have no clear source stay as they are, and are reported as expand_partly reports them.
 pub fn whole_entries(list: Str, notation: Notation) -> WholeEntries {
-  claim is_report_of(result.unclear, leftovers_of(sections_in(list, notation), notation))
+  spec lines = leftovers_of(sections_in(list, notation), notation)
+
+  // Each line that has text, and isn't passed over or a turnover, starts exactly one entry.
+  claim result.entries.map(entry => entry.line) == first_lines(lines)
+  claim is_report_of(result.unclear, lines)
 
   var gatherer: Gatherer? = Gatherer()
   expansion = expanding.expand(list, notation, edit gatherer)

@@ -52,6 +52,11 @@ pub spec fn leftovers_in(
   }
 }
 
+// The numbers of the lines that start an entry.
+pub spec fn first_lines(lines: [Leftovers]) -> [Int] {
+  lines.filter(left => not left.is_turnover).map(left => left.line)
+}
+
 // Every mark in a turnover is left, and has no clear source.
 pub spec fn left_in(turnover: [Field]) -> [Unfilled] {
   marks_in(turnover).map(mark => Unfilled {

@@ -1,6 +1,6 @@
 // Fills in the marks of a whole list.
 import ../proofs/lemmas { splits_at_byte }
-import ./dependence { is_report_of, leftovers_in, leftovers_of, line_after }
+import ./dependence { first_lines, is_report_of, leftovers_in, leftovers_of, line_after }
 import ./expansion { expanded_lines, expanded_section, has_true_entries, is_expansion_of }
 import ./filling { Entry, fill }
 import ./gathering { Gatherer }
@@ -16,8 +16,18 @@ import ./turnovers { joined_on, marks_left }
 // them all.
 pub data Expansion { text: Text, unclear: List<UnclearMark> }
 
+// Whether the gatherer, if there is one, has an entry for each first line that's been read.
+spec fn is_in_step(gatherer: Gatherer?, report: Report) -> Bool {
+  if gatherer is some(whole) { whole.lines() == first_lines(report.entries) } else { true }
+}
+
 // Each entry is also given to the gatherer, if there is one.
 pub fn expand(list: Str, notation: Notation, edit gatherer: Gatherer?) -> Expansion {
+  proved require if gatherer is some(whole) { whole.entries.is_empty() }
+  claim if gatherer is some(whole) {
+    whole.lines() == first_lines(leftovers_of(sections_in(list, notation), notation))
+  }
+
   claim every full: Text {
     if list_reads_as(list, full, notation) { result.text == full and result.unclear.is_empty() }
   }
@@ -39,6 +49,7 @@ pub fn expand(list: Str, notation: Notation, edit gatherer: Gatherer?) -> Expans
     invariant sections == given[..at].map(done => expanded_section(done, notation))
     invariant origin.line == line_after(given[..at])
     invariant report.entries == leftovers_of(given[..at], notation)
+    invariant is_in_step(gatherer, report)
 
     prove given[at] == Section { text: section, roles: proof_only(roles[at]) }
     sections.push(
@@ -60,6 +71,8 @@ fn expand_section(
   edit report: Report,
   edit gatherer: Gatherer?,
 ) -> Text {
+  proved require is_in_step(gatherer, report)
+  claim is_in_step(gatherer, report)
   claim every full: List<u8> {
     if section_reads_as(section, full, roles, notation) {
       result == full and report.unclear == old report.unclear
@@ -89,6 +102,7 @@ fn expand_section(
 
     invariant report.entries
       == old report.entries + leftovers_in(lines[..row], roles, origin.line, notation)
+    invariant is_in_step(gatherer, report)
 
     if notation.starts_page(row) { above = Entry {} }
     match roles[row] {
