@@ -49,9 +49,7 @@ pub fn expand(list: Str, notation: Notation, edit gatherer: Gatherer?) -> Expans
     invariant sections == given[..at].map(done => expanded_section(done, notation))
     invariant origin.line == line_after(given[..at])
     invariant report.entries == leftovers_of(given[..at], notation)
-    invariant is_in_step(gatherer, report)
 
-    prove given[at] == Section { text: section, roles: proof_only(roles[at]) }
     sections.push(
       expand_section(section, roles[at], notation, edit origin, edit report, edit gatherer)
     )

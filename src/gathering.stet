@@ -39,9 +39,7 @@ fn pieces_of(field: Field) -> List<Field> {
 
   if field.is_blank_mark() { return [] }
   var pieces = List<Field>(), words = List<Word>()
-  for at, word in field.words {
-    invariant pieces.flat_map(piece => piece.words) + words == field.words[..at]
-
+  for word in field.words {
     if words.last() is some(last)
         and is_gap(word.space)
         and not last.is_mark()

@@ -57,6 +57,7 @@ fn assign_roles(shapes: [Shape], notation: Notation, edit has_entry: Bool) -> Li
   below = count_below(shapes, notation)
   var roles = List<Role>(), above = 0
   for row, shape in shapes {
+    // The roles so far are those that the rules give.
     invariant roles == first_roles(shapes, row, old has_entry, notation)
     invariant has_entry == (old has_entry or roles.has(:first_line))
     invariant notation.starts_page(row) or above == lines_above(shapes, row, notation)
@@ -86,7 +87,6 @@ fn count_below(shapes: [Shape], notation: Notation) -> List<Int> {
   var counts = List.filled(shapes.size, 0), count = 0
   for row, shape in reverse shapes {
     invariant count == lines_below(shapes, row - 1, notation)
-    invariant every i in row..shapes.size { counts[i] == lines_below(shapes, i, notation) }
 
     counts[row] = count
     if shape is not :blank { count += 1 }

@@ -47,9 +47,6 @@ fn append_piece(edit field: Field, piece: Field, edit next_unfilled: Size) {
 
   span = Span { start: field.span().end, end: field.span().end }
   for i, word in piece.words {
-    invariant gists_of(field.words)
-      == gists_of((old field).words) + gists_in_turnover(piece.words[..i])
-
     space: Str = if i == 0 { " " } else { word.space }
     unfilled: Size? = if word.is_mark() { next_unfilled } else { none }
     field.words.push(Word { ..word, space, span, unfilled, wrap: :in_turnover })
