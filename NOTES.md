@@ -24,7 +24,7 @@
 - A word mark is never filled in from the entry above's turnover. After a phrase that ran on into one, it has nothing above it.
 - Padding ends a phrase only at a word that has a column on the first line above.
 - Among aligned fields, `add_marks` uses no marks that would move a field of an entry that has a turnover, or that's the last before a form feed or the end of the list. The turnover might be joined to another field.
-- A whole entry keeps the whitespace between the words of a field, as expanding leaves it.
+- A whole entry keeps the whitespace between the words of a field, as expanding leaves it. Its aligned fields are parted where the expanded line has gaps, but not by an unclear word mark's padding.
 - A mark in a page's first entry is reported, and never refers to the page before.
 - A mark under a blank field is reported, since it may mean either the blank or the last value before it.
 - A blank that's declared to repeat stays blank under another blank, and in a page's first entry. Under an unfilled mark it stays blank, and is reported as a dependent with no text.

@@ -24,12 +24,13 @@ fn main() {
 demo/main.stet has a schedule, an index and a register with an unclear mark.
 
 ## Calls
-A list is a text with one entry on each line.
+A list is a text with one entry on each line, unless its notation describes a [printed page](#printed-pages).
 
 | Call | What it does |
 |-|-|
 | `expand(list, notation)` | Fills in every mark. It fails with `Unclear` if any has no clear source. |
 | `expand_partly(list, notation)` | Fills in what it can, and leaves the other marks as they are. It returns the `text` and the `unclear` marks. |
+| `whole_entries(list, notation)` | Returns the `entries` in order, ready to sort, and the same `unclear` marks. Each has the `line` that it starts on, and the texts of its `fields`: filled in, joined, and trimmed at both ends. A blank separated field is an empty text, a blank aligned one is left out, and an unclear mark stays as it is. |
 | `add_marks(list, notation)` | Replaces repeats with marks. It fails with `NotInFull` if the list already has something that would be read as a mark, since that couldn't be restored. |
 
 Each unclear mark comes with its line and column, a `reason`, and its `dependents`: the later marks that can't be filled in until it is. It prints as `2:8: 'do.' has nothing above it (needed by 3:8)`.
@@ -51,6 +52,39 @@ A phrase doesn't end inside `( )`, `[ ]`, `“ ”`, `‘ ’` or `" "`, which m
 | `blanks` | `:stay_blank`; `:repeat_leading`, for those before a line's first text; `:repeat_in([1, 3])`, for separated fields numbered from 1; or `:repeat_all` |
 | `lines_per_page` | `none`, or a number. A form feed always starts a page too |
 
+## Printed pages
+These options describe the page, for expanding and for adding marks. Any may be left out.
+
+```stet
+notation = Notation([Mark.phrase("—")], head_lines: 1, headings: ["B."], turnover_indent: 4)
+page = """
+  INDEX
+          B.
+  Board of Trade and
+      Plantations, founded, 10
+  —, abolished, 11
+  """
+
+for entry in ditto.whole_entries(page, notation).entries { Console.print(entry.fields[0]) }
+// Board of Trade and Plantations, founded, 10
+// Board of Trade and Plantations, abolished, 11
+```
+
+| Option | What it declares |
+|-|-|
+| `head_lines`, `foot_lines` | How many of the first and last lines that aren't blank are the head and the foot, on every page. A short page may have nothing else |
+| `ruling` | Characters, such as `"-=+"`. A line of only those and whitespace is ruled |
+| `headings` | Texts, such as `["B."]`. A line has to match one exactly, apart from whitespace at its ends |
+| `turnover_indent` | A number of columns, at least 1. A line that's indented that far or further is a turnover, unless it begins with a mark or no entry precedes it |
+
+Heads, feet, ruled lines and headings are passed over. Nothing in them is a mark or a blank field, and marks look past them, but they count toward page lengths and line numbers. A notation is refused if a mark alone on a line would be ruled or a heading.
+
+A turnover continues the entry before, even past blank lines, passed-over lines and page breaks. A page's first entry is the first that starts on it.
+- On whole lines, a turnover is joined on with one space. Among aligned fields, each of its fields is joined that way to the first line's field that starts nearest to it on the given page, the left one in a tie.
+- Fields, word marks and columns are matched between entries' first lines. But a field mark takes the whole joined field above, and a phrase may run on into turnovers.
+- Nothing is rewrapped, and no mark is added to a turnover. A mark that's found in one is left, and reported with the reason `:in_turnover`.
+- A notation with turnovers is refused if it has separated fields or blanks that repeat.
+
 ## How a mark finds its source
 Fields are matched with those of the entry above, and then words within their field. If there are as many as above, they're paired by counting, and so is a run of marks that opens a field. Otherwise a mark means what it stands under, in a fixed-width font. A word or phrase mark that was spaced out to stand under one thing, and counts as another, is reported.
 
@@ -60,23 +94,30 @@ There's no quoting, so a mark is also reported, with the reason `:would_change_f
 - `:aligned` also reads ragged lists, which have the same gaps on every line, and the page can't always tell one from a table. So on a line with the same gaps as the entry above, a word mark that follows spaces and counts as a field of its own is reported if it stands under any part of a later word (not the first) of another field. That covers both `Ann    "` under `Mary Smith    baker` and `Al  "` under `Ely York  Leeds`, whichever blanks repeat.
 - A word mark that shares its field is counted, whatever it stands under. So `Ann    " Jr` under `Mary Smith    baker` becomes `Ann    baker Jr`, with no report.
 - Columns are known only from the entry above. So text at the far left of a column, under text at its far right, leaves a blank that may repeat.
-- Each line is an entry, even a wrapped line or a heading that spans columns. So a dash below a wrapped line repeats the wrapped part, and a word mark under such a heading takes the word over it. Neither is reported.
+- A wrapped line or a heading that the notation doesn't describe is an entry. So a dash below the first repeats the wrapped part, and a word mark under the second takes the word over it. Neither is reported.
+- With turnovers, an undeclared indented heading, or a row with a blank first field, reads as a turnover.
+- A word that's hyphenated at the end of a line isn't rejoined.
+- A long filling may push fields out of line with their turnovers. And an entry whose first mark was indented past its source is still indented once it's filled in, so it may then read as a turnover. So give `whole_entries` the list as it was printed, and not the expanded one.
 - Each mark that would spell the separator costs a few passes over its field, so thousands of them in one field take seconds.
 
 ## What's proved and what's tested
-The claims are on the three calls in ditto.stet, and in proved.stet. They cover every call that returns. Some indexes and sums are only checked at run time.
+The claims are on the four calls in ditto.stet, and in proved.stet. They cover every call that returns. Some indexes and sums are only checked at run time.
 
 | Proved | Where the proof stops |
 |-|-|
 | If `add_marks` accepts a list, `expand` with the same notation succeeds and restores it byte for byte. | This is checked on every call: `add_marks` reads each line back with the code of `expand`, and uses fewer marks if it wouldn't be restored. Which repeats get marks, and that a person would read them the same way, is only tested. |
+| Heads and feet are the first and last so many lines that aren't blank on each page, and an indented line that doesn't begin with a mark is a turnover just when it isn't passed over and an entry precedes it. With none of the page declared, each line that isn't blank is an entry. | Which lines are ruled or headings, and which are indented far enough and don't begin with a mark, is only tested. The other rows start from what was found. |
+| Turnovers, and lines that are passed over, are never changed in either direction. No mark is filled in from a line that's passed over. | |
 | `add_marks` leaves the first entry on each page as it was. | |
-| `add_marks` refuses a list that has a mark. It accepts any other, unless the list has a blank that's declared to repeat. | Which of those blanks it refuses, and the place that it names, are only tested. So is accepting any aligned list whose blanks repeat. |
+| `add_marks` refuses a list that has a mark in an entry or a turnover. It accepts any other, unless an entry has a blank that's declared to repeat. | Which of those blanks it refuses, and the place that it names, are only tested. So is accepting any aligned list whose blanks repeat. |
 | Expanding keeps each line's words in order, and changes only its marks, its runs of spaces and the gaps before aligned words. Whitespace that's neither a gap nor a run of spaces is kept. Each mark is either left, or replaced by neighboring words of the entry above on the same page, none of which is an unfilled mark. A mark's own punctuation may end them, and replaces nothing but `, ; :` or one of its phrase's endings. | Which words those are, where a phrase ends, and whether a mark's punctuation is used at all, are only tested. So is the whitespace at the end of an aligned line. So is the width of the padding, and therefore that words stay apart and in their columns. Only the step that writes a filled aligned blank has a claim on that: at least two spaces part it from the field before. |
-| A word mark becomes one word, and a field mark a whole field. A separated field is only filled in from the field with the same number. | Which aligned field it's filled in from is only tested. |
+| A word mark becomes one word, and a field mark a whole field. A separated field is only filled in from the field with the same number. | Which aligned field it's filled in from is only tested. So is that a word mark takes no word from a turnover. |
+| The entry that a mark is filled in from has each field of its turnovers once, at the end of one of its own. | Which field that is, and the space that joins them, are only tested. |
+| `whole_entries` gives exactly one entry for each line that starts one, in order and with that line's number. | Its fields' texts, and so that no word is lost or doubled, are only tested. |
 | Each line has as many separated fields after expanding as before, whatever the separator. | This is checked on every call: a filled line is split again, and expanding would panic if leaving marks didn't mend it. Which marks are left for this, and that no separator moves, are only tested. |
-| Each mark that's left is reported, with its text and line: as unclear, or under every unclear mark that it goes back to through any chain of marks. Nothing else is reported, and `expand` fails just when a mark is left. | Whether a mark is clear, its reason, which marks it directly needs, and its column are only tested. |
+| Each mark that's left is reported, with its text and line: as unclear, or under every unclear mark that it goes back to through any chain of marks. That includes each mark in a turnover, and holds for `whole_entries` too. Nothing else is reported, and `expand` fails just when a mark is left. | Whether a mark is clear, its reason, which marks it directly needs, and its column are only tested. |
 | No blank is filled in unless it's declared to repeat. If the separator is one byte and not a space, the text that's returned splits into as many lines and fields as the list did, and an undeclared blank, of nothing or of spaces and tabs, is still blank. | That declared blanks do repeat is only tested, and so is that an aligned blank stays in its column. So is finding the blanks of an aligned line when some repeat, and the rows above on expanding start from what was found. |
 
 These rest on reading a line into fields and words. That's proved to lose nothing, and to take just the declared marks for marks. Where a word, an aligned field or a longer separator ends is only tested, and so are the characters that may follow a phrase mark.
 
-The tests have examples, and generated lists that are compared with plain models of a register, an index, counted words and a grid of words. The models judge both expanding and `add_marks`, and call none of the package's code. Tables with uneven columns, ragged lists, bibliographies and headings with nested brackets and quotes are built from known answers. Untidy lists are checked by a separate reader for what expanding changed, and others have separators that their words and padding can spell. test/large.stet tries lists of 100,000 lines, and lines of 100,000 words.
+The tests have examples, and generated lists that are compared with plain models of a register, an index, counted words, a grid of words and printed pages. The models judge both expanding and `add_marks`, and call none of the package's code. Tables with uneven columns, ragged lists, bibliographies and headings with nested brackets and quotes are built from known answers. Untidy lists are checked by a separate reader for what expanding changed, untidy pages for the words of their whole entries, and others have separators that their words and padding can spell. test/large.stet tries lists of 100,000 lines, lines of 100,000 words, and entries with 100,000 turnovers.
