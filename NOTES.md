@@ -1,34 +1,35 @@
 # Notes
 
 ## Open questions
-- **Do words that a mark brought up from a turnover count as part of its first line?** I took it that they do, since that's how the line reads once it's filled in. So where `do.` became `Agricultural labourer`, `Farm "` on the next line is `Farm labourer`. Those words have no columns, so only counting finds them.
-- **Is a mark with its punctuation "a mark alone on a line"?** I took it that it is, so the heading `do.` is refused with the mark `do` too. Otherwise that mark would be passed over with no report.
+- **Should `add_marks` also mark a page's first entry when the list runs on?** I took it that it shouldn't, since the spec says that entry is always written in full, and the ticket doesn't lift that. So `Tom|Leeds` at the top of a page stays as it is after `Ann|Leeds`, though `expand` would read `Tom|do.` there.
 
 ## Rules that must always hold
 1. If I add marks to a list and then expand them, I get my list back, byte for byte.
-2. The first entry on each page is written in full.
+2. When marks are added, the first entry on each page is written in full, even if the list runs on.
 3. A mark with no clear source is never guessed at. It stays as it is, and I'm told of it and of each later mark that depends on it.
 4. A blank field stays blank, unless I declared that it repeats.
 5. Expanding changes only the marks and the padding that keeps columns in line.
 6. Expanding never changes how many separated fields a line has.
 7. No mark is ever filled in from a head, a foot, a ruled line or a heading. Those lines, and turnovers, are never changed in either direction.
 8. Every other line with text, and every turnover, goes into exactly one whole entry, and none of its words is lost or doubled.
+9. If the list runs on, expanding gives each mark and each repeating blank just what it would have if its entry and the one above were on the same page.
 
 ## Other rules
 - A line of only whitespace isn't an entry. Marks look past it, and it counts toward `lines_per_page`.
 - A form feed restarts the count of a page's lines, and the rest of its own line is the first. A running head that isn't declared counts as its page's first entry.
 - A ruled line or a heading at the top or bottom of a page counts as one of its head or foot lines. The last page has a foot too, however short it is.
-- Whitespace at the ends of a declared heading is ignored, as it is on the line.
+- Whitespace at the ends of a declared heading is ignored, as it is on the line. A heading is refused if it's a mark with its punctuation, such as `do.` with the mark `do`.
 - An indent is counted in columns, from the start of the line or from a form feed. A line begins with a mark only if that word counts as one there, so an indented `do. coat` is a turnover if `do.` is just a field mark.
 - A turnover's marks are found as on any other line, by its own fields. Their reason is `:in_turnover`.
 - A word mark is never filled in from the entry above's turnover. After a phrase that ran on into one, it has nothing above it.
+- Words that a mark brought up from a turnover count as part of its first line, but have no columns. So where `do.` became `Agricultural labourer`, `Farm "` on the next line is `Farm labourer`.
 - Padding ends a phrase only at a word that has a column on the first line above.
 - Among aligned fields, `add_marks` uses no marks that would move a field of an entry that has a turnover, or that's the last before a form feed or the end of the list. The turnover might be joined to another field.
 - A whole entry keeps the whitespace between the words of a field, as expanding leaves it. Its aligned fields are parted where the expanded line has gaps, but not by an unclear word mark's padding.
-- A mark in a page's first entry is reported, and never refers to the page before.
+- A mark in a page's first entry is reported, and never refers to the page before, unless the list runs on. Then that's so only in the list's first entry, whichever page it's on.
 - A mark under a blank field is reported, since it may mean either the blank or the last value before it.
-- A blank that's declared to repeat stays blank under another blank, and in a page's first entry. Under an unfilled mark it stays blank, and is reported as a dependent with no text.
-- `add_marks` refuses a list with a true blank that `expand` would fill in. It leaves an aligned entry's marks out if they'd make the next entry seem to have such a blank.
+- A blank that's declared to repeat stays blank under another blank, and in a page's first entry, or just in the list's first if the list runs on. Under an unfilled mark it stays blank, and is reported as a dependent with no text.
+- `add_marks` refuses a list with a true blank that `expand` would fill in. It leaves an aligned entry's marks out if they'd make the next entry seem to have such a blank. If the list runs on, both hold over page breaks too.
 - A mark that depends on several unclear marks is listed under each.
 - Reports count lines by line feeds, and columns as a terminal shows them, with a tab stop every 8. Both start at 1.
 - The punctuation that may follow a mark is one of `, ; : .`, or one of a phrase mark's own endings. It replaces the source's `, ; :` or a phrase's ending, and is added after anything else. So a period stays unless it ends a phrase and isn't an initial's.
