@@ -38,7 +38,7 @@ pub fn expand(list: Str, notation: Notation, edit gatherer: Gatherer?) -> Expans
   proof splits_at_byte(list, form_feed)
   roles = find_roles(list, notation)
   spec given = sections_in(list, notation)
-  var sections = List<Text>(), report = Report(), origin = Origin {}
+  var sections = List<Text>(), report = Report(), origin = Origin {}, above = Entry {}
   for at, section in list.split_text(form_feed) {
     invariant every full: Text {
       if list_reads_as(list, full, notation) {
@@ -51,7 +51,15 @@ pub fn expand(list: Str, notation: Notation, edit gatherer: Gatherer?) -> Expans
     invariant report.entries == leftovers_of(given[..at], notation)
 
     sections.push(
-      expand_section(section, roles[at], notation, edit origin, edit report, edit gatherer)
+      expand_section(
+        section,
+        roles[at],
+        notation,
+        edit origin,
+        edit above,
+        edit report,
+        edit gatherer,
+      )
     )
   }
 
@@ -60,12 +68,14 @@ pub fn expand(list: Str, notation: Notation, edit gatherer: Gatherer?) -> Expans
   Expansion { text: sections.join(form_feed), unclear: report.unclear }
 }
 
-// A section is the text between two form feeds. This moves origin from its start to its end.
+// A section is the text between two form feeds. This moves origin from its start to its end, and
+// leaves in above the entry that the next section may run on from.
 fn expand_section(
   section: Str,
   roles: [Role],
   notation: Notation,
   edit origin: Origin,
+  edit above: Entry,
   edit report: Report,
   edit gatherer: Gatherer?,
 ) -> Text {
@@ -85,7 +95,7 @@ fn expand_section(
 
   proof splits_at_byte(section, "\n")
   lines = section.split_text("\n")
-  var expanded = List<Text>(), above = Entry {}
+  var expanded = List<Text>()
   for row, line in lines {
     invariant expanded == expanded_lines(lines[..row], roles, notation)
       and has_true_entries(lines[..row], roles, notation)
@@ -102,7 +112,7 @@ fn expand_section(
       == old report.entries + leftovers_in(lines[..row], roles, origin.line, notation)
     invariant is_in_step(gatherer, report)
 
-    if notation.starts_page(row) { above = Entry {} }
+    if notation.starts_afresh(row) { above = Entry {} }
     match roles[row] {
       :passed_over => expanded.push(line)
       :first_line => {

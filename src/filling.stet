@@ -21,10 +21,10 @@ pub data Unfilled { text: Text, column: Int, cause: Cause }
 
 // A line whose marks have been filled in as far as they can be. Its words' spans are those of the
 // page as it was given, since that's what the next line's marks were lined up with. An Entry with
-// no fields stands for the top of a page.
+// no fields stands for the top of a page, or just for the top of a list that runs on.
 pub data Entry { text: Text = "", fields: List<Field> = [], unfilled: List<Unfilled> = [] }
 
-pub fn Entry.is_top_of_page(self) -> Bool { @fields.is_empty() }
+pub fn Entry.is_empty(self) -> Bool { @fields.is_empty() }
 
 // Returns a line's fields with all their marks found, including any blanks that repeat.
 pub fn read_fields(line: Str, above: Entry, notation: Notation) -> List<Field> {
@@ -152,7 +152,7 @@ fn Filler.add_field(
   words_above: [Word] = if matched is :found(i) { above.fields[i].words } else { [] }
   sources = match matched {
     :found(_) => find_sources(field.words, words_above, @entry.unfilled.size, held)
-    _ if above.is_top_of_page() => without_source(field.words, :unclear(:first_on_page))
+    _ if above.is_empty() => without_source(field.words, :unclear(:first_on_page))
     :unclear(reason) => without_source(field.words, :unclear(reason))
   }
 

@@ -126,9 +126,7 @@ fn mark_lines(lines: [Str], roles: [Role], notation: Notation, origin: Origin) -
     // A reader of what's been written has the same entry above, and has restored each line so far.
     invariant last_entry(marked, roles, notation) == above
       and lines_read_as(marked, lines[..row], roles, notation)
-    invariant if opens_page(roles, row, notation) {
-      notation.starts_page(row) or above.is_top_of_page()
-    }
+    invariant if opens_page(roles, row, notation) { notation.starts_page(row) or above.is_empty() }
 
     if notation.starts_page(row) { above = Entry {} }
     text: Text = match roles[row] {
@@ -174,12 +172,12 @@ fn mark_line(line: Str, edit above: Entry, below: Below, notation: Notation, ori
   claim if succeeds and result != line {
     is_unbroken(result)
       and line_shape(result, notation) == line_shape(line, notation)
-      and not (old above).is_top_of_page()
+      and not (old above).is_empty()
   }
 
   fields = read_fields(line, above, notation)
   refuse_marks(fields, origin)
-  if not above.is_top_of_page() {
+  if not above.is_empty() {
     for word_marks in WordMarks.all {
       text = draft(fields, above.fields, notation, word_marks)
       entry = fill(text, above, notation)

@@ -38,6 +38,7 @@ pub type Notation {
   pub readonly ruling: Text,
   pub readonly headings: Set<Text>,
   pub readonly turnover_indent: Indent?,
+  pub readonly runs_on: Bool,  // Whether marks look past page breaks.
 }
   claim @turnover_indent is none or @fields is not :separated_by(_)
 
@@ -77,6 +78,7 @@ pub fn Notation.new(
   ruling: Str = "",
   headings: [Text] = [],
   turnover_indent: Indent? = none,
+  runs_on: Bool = false,
 ) -> Notation fails NotationError {
   for mark in marks {
     if mark.text.is_blank() or mark.text.chars.any(c => c.is_space()) {
@@ -123,6 +125,7 @@ pub fn Notation.new(
     ruling,
     headings: Set.of(trimmed),
     turnover_indent,
+    runs_on,
   }
 }
 
@@ -157,3 +160,6 @@ fn is_split_by(mark: Mark, separator: Str) -> Bool {
 pub fn Notation.starts_page(self, row: Int) -> Bool {
   row == 0 or (@lines_per_page is some(length) and row % length == 0)
 }
+
+// Whether the entries before this row are out of reach of its marks, and of those below it.
+pub fn Notation.starts_afresh(self, row: Int) -> Bool { not @runs_on and @starts_page(row) }

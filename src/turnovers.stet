@@ -18,12 +18,12 @@ pub fn marks_left(turnover: [Field]) -> List<Unfilled> {
 }
 
 // Adds a turnover's words to the entry's fields, for the next entry's marks to repeat. If the entry
-// started on an earlier page, no mark can.
+// started on an earlier page, no mark can, unless the list runs on.
 pub fn joined_on(take entry: Entry, turnover: [Field]) -> Entry {
   claim is_joined(result.fields, (old entry).fields, turnover)
-  claim result.is_top_of_page() == (old entry).is_top_of_page()
+  claim result.is_empty() == (old entry).is_empty()
 
-  if entry.is_top_of_page() { return entry }
+  if entry.is_empty() { return entry }
   var next_unfilled: Size = entry.unfilled.size
   targets = turnover.map(piece => nearest_field(entry.fields, piece))
   for at, piece in turnover {
