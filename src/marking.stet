@@ -44,8 +44,9 @@ pub fn add_marks(list: Str, notation: Notation) -> Text fails NotInFull {
   proof splits_at_byte(list, form_feed)
   roles = find_roles(list, notation)
   spec given = sections_in(list, notation)
-  var sections = List<Text>(), origin = Origin {}
-  for at, section in list.split_text(form_feed) {
+  full = list.split_text(form_feed)
+  var sections = List<Text>(), origin = Origin {}, above = Entry {}
+  for at, section in full {
     invariant sections.size == at
     invariant every i in 0..at {
       section_reads_as(sections[i], given[i].text, roles[i], notation)
@@ -57,7 +58,8 @@ pub fn add_marks(list: Str, notation: Notation) -> Text fails NotInFull {
     invariant every done in sections { not done.has('\u{c}') }
 
     prove given[at] == Section { text: section, roles: proof_only(roles[at]) }
-    sections.push(mark_section(section, roles[at], notation, edit origin))
+    later = Later { sections: full[at + 1..], roles: roles[at + 1..] }
+    sections.push(mark_section(section, roles[at], later, notation, edit origin, edit above))
   }
 
   marked = sections.join(form_feed)
@@ -68,9 +70,16 @@ pub fn add_marks(list: Str, notation: Notation) -> Text fails NotInFull {
   marked
 }
 
-// A section is the text between two form feeds. This moves origin from its start to its end.
-fn mark_section(section: Str, roles: [Role], notation: Notation, edit origin: Origin) -> Text
-    fails NotInFull {
+// A section is the text between two form feeds. This moves origin from its start to its end, and
+// leaves in above the entry that the next section may run on from.
+fn mark_section(
+  section: Str,
+  roles: [Role],
+  later: Later,
+  notation: Notation,
+  edit origin: Origin,
+  edit above: Entry,
+) -> Text fails NotInFull {
   proved require not section.has('\u{c}')
   spec given = Section { text: section, roles: proof_only(roles) }
 
@@ -87,13 +96,19 @@ fn mark_section(section: Str, roles: [Role], notation: Notation, edit origin: Or
 
   proof splits_at_byte(section, "\n")
   lines = section.split_text("\n")
-  marked = mark_lines(lines, roles, notation, origin)
+  marked = mark_lines(lines, roles, later, notation, origin, edit above)
   origin = origin.after(lines)
   marked.join("\n")
 }
 
-fn mark_lines(lines: [Str], roles: [Role], notation: Notation, origin: Origin) -> List<Text>
-    fails NotInFull {
+fn mark_lines(
+  lines: [Str],
+  roles: [Role],
+  later: Later,
+  notation: Notation,
+  origin: Origin,
+  edit above: Entry,
+) -> List<Text> fails NotInFull {
   proved require every line in lines { is_unbroken(line) }
   claim if succeeds {
     lines_read_as(result, lines, roles, notation) and every i, line in result {
@@ -119,21 +134,26 @@ fn mark_lines(lines: [Str], roles: [Role], notation: Notation, origin: Origin) -
     }
   }
 
-  var marked = List<Text>(), above = Entry {}
+  var marked = List<Text>(), page_has_entry = false
   for row, line in lines {
     invariant marked.size == row
 
     // A reader of what's been written has the same entry above, and has restored each line so far.
     invariant last_entry(marked, roles, notation) == above
       and lines_read_as(marked, lines[..row], roles, notation)
-    invariant if opens_page(roles, row, notation) { notation.starts_page(row) or above.is_empty() }
+    invariant if opens_page(roles, row, notation) {
+      notation.starts_page(row) or not page_has_entry
+    }
 
-    if notation.starts_page(row) { above = Entry {} }
+    if notation.starts_page(row) { page_has_entry = false }
+    if notation.starts_afresh(row) { above = Entry {} }
     text: Text = match roles[row] {
       :passed_over => line
       :first_line => {
-        below = Below { lines: lines[row + 1..], roles: roles[row + 1..] }
-        mark_line(line, edit above, below, notation, origin.of_row(row, line))
+        below = Below { lines: lines[row + 1..], roles: roles[row + 1..], later }
+        is_first_on_page = not page_has_entry
+        page_has_entry = true
+        mark_line(line, is_first_on_page, edit above, below, notation, origin.of_row(row, line))
       }
       :turnover => {
         turnover = parse(line, notation)
@@ -153,12 +173,32 @@ fn mark_lines(lines: [Str], roles: [Role], notation: Notation, origin: Origin) -
   marked
 }
 
-// The rest of a section.
-type Below { lines: [Str], roles: [Role] }
+// The sections after this one.
+type Later { sections: [Str], roles: [List<Role>] }
+
+// The rest of a section, and of the list.
+type Below { lines: [Str], roles: [Role], later: Later }
+
+// The first line of the next entry. It's only sought past a form feed if the list runs on.
+fn Below.next_entry(self, notation: Notation) -> Str? {
+  if @roles.find(:first_line) is some(row) { return @lines[row] }
+  if not notation.runs_on { return none }
+  for at, roles in @later.roles {
+    if roles.find(:first_line) is some(row) { return @later.sections[at].split_text("\n")[row] }
+  }
+
+  none
+}
 
 // Returns the line to write, and replaces above with the entry that a reader makes of it.
-fn mark_line(line: Str, edit above: Entry, below: Below, notation: Notation, origin: Origin) -> Text
-    fails NotInFull {
+fn mark_line(
+  line: Str,
+  is_first_on_page: Bool,
+  edit above: Entry,
+  below: Below,
+  notation: Notation,
+  origin: Origin,
+) -> Text fails NotInFull {
   // A line is refused only if it already has a mark.
   claim fails == (first_mark(read_fields(line, old above, notation)) is not none)
   claim fields_of(line, notation) is some(fields)
@@ -172,12 +212,12 @@ fn mark_line(line: Str, edit above: Entry, below: Below, notation: Notation, ori
   claim if succeeds and result != line {
     is_unbroken(result)
       and line_shape(result, notation) == line_shape(line, notation)
-      and not (old above).is_empty()
+      and not is_first_on_page
   }
 
   fields = read_fields(line, above, notation)
   refuse_marks(fields, origin)
-  if not above.is_empty() {
+  if not is_first_on_page {
     for word_marks in WordMarks.all {
       text = draft(fields, above.fields, notation, word_marks)
       entry = fill(text, above, notation)
@@ -207,8 +247,8 @@ fn refuse_marks(fields: [Field], origin: Origin) fails NotInFull {
 fn leaves_blank_below(marked: Entry, full: [Field], below: Below, notation: Notation) -> Bool {
   if notation.fields is not :aligned or notation.blanks is :stay_blank { return false }
   if marked.fields.map(field => field.span()) == full.map(field => field.span()) { return false }
-  next = below.roles.find(:first_line) else return false
-  first_mark(read_fields(below.lines[next], marked, notation)) is not none
+  next = below.next_entry(notation) else return false
+  first_mark(read_fields(next, marked, notation)) is not none
 }
 
 // Marks can move an aligned field to an earlier tab stop, and a turnover might then be joined to

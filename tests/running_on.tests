@@ -1,6 +1,7 @@
 // Lists that run on over their page breaks.
 import ditto {
-  Blanks, Mark, Notation, PageLength, WholeEntry, expand, expand_partly, whole_entries,
+  Blanks, Mark, NotInFull, Notation, Occurrence, PageLength, WholeEntry, add_marks, expand,
+  expand_partly, whole_entries,
 }
 
 fn reports(list: Str, notation: Notation) -> List<Text> {
@@ -98,4 +99,46 @@ test "a mark depends on those in the turnovers above, on every page" {
   notation = Notation([Mark.field("do."), Mark.word(`"`)], turnover_indent: 2, runs_on: true)
   expect reports("a\n  b \"\n\u{c}  c \"\n\u{c}do.", notation)
     == [`2:5: '"' is in a turnover (needed by 4:1)`, `3:5: '"' is in a turnover (needed by 4:1)`]
+}
+
+fn expect_both_ways(full: Str, marked: Str, notation: Notation) {
+  expect add_marks(full, notation) == marked
+  expect expand(marked, notation) == full
+}
+
+test "marks are added on every page" {
+  expect_both_ways(
+    "Ann|Leeds\nTom|Leeds\n\u{c}Al|York\nBo|York",
+    "Ann|Leeds\nTom|do.\n\u{c}Al|York\nBo|do.",
+    register(),
+  )
+}
+
+test "a page's first entry is still written in full" {
+  notation = register(each(Blanks.stay_blank, :repeat_leading), 2)
+  top = "Ann|Leeds\n{each("\u{c}", "\n", "\u{c}\n\u{c}\n")}Ann|Leeds\n"
+  expect add_marks(top, notation) == top
+}
+
+test "a true blank at the top of a page is refused, since it would be filled in" {
+  list = "Ann|Leeds\n{each("\u{c}\n", "\n")}Tom|"
+  expect add_marks(list, register(:repeat_all, 2)) fails NotInFull {
+    mark: Occurrence { text: "", line: 3, column: 5 },
+  }
+}
+
+test "a word stays when its mark would leave a blank in the next page's first entry" {
+  notation = Notation([Mark.word(`"`)], :aligned, :repeat_leading, 3, runs_on: true)
+  above = "Leeds Ely\nEly Ely  a a\n{each("\u{c}", "\n", "\u{c}\n\u{c}\n")}"
+  marked = above.replace("Ely Ely  a", `Ely "    a`)
+  expect_both_ways("{above}       York", "{above}       York", notation)
+  expect_both_ways("{above}York", "{marked}York", notation)
+}
+
+test "that word gets its mark if the list doesn't run on" {
+  expect_both_ways(
+    "Leeds Ely\nEly Ely  a a\n\u{c}       York",
+    "Leeds Ely\nEly \"    a a\n\u{c}       York",
+    Notation([Mark.word(`"`)], :aligned, :repeat_leading),
+  )
 }
