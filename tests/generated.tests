@@ -17,7 +17,8 @@ fn some_marks(edit rng: Rng) -> List<Mark> { marks.filter(_ => rng.below(4) > 0)
 test "any full list gets marks that restore it exactly" (seed: Int) {
   var rng = random.new(seed)
   list = untidy_list(edit rng, words)
-  notation = Notation(some_marks(edit rng), each(Fields.whole_line, :aligned, :separated_by("|")))
+  fields = each(Fields.whole_line, :aligned, :separated_by("|"))
+  notation = Notation(some_marks(edit rng), fields, runs_on: each(false, true))
   expect expand(list, notation) == list
   expect expand(add_marks(list, notation), notation) == list
 }
@@ -29,6 +30,7 @@ test "when blanks repeat, a full list is restored exactly or refused for a blank
     some_marks(edit rng),
     each(Fields.aligned, :separated_by("|")),
     each(Blanks.repeat_leading, :repeat_all),
+    runs_on: each(false, true),
   )
   marked = add_marks(list, notation) catch refusal {
     expect refusal.mark.text == ""
@@ -99,6 +101,7 @@ test "when blanks repeat, a list that has nothing to fill in is accepted and res
     some_marks(edit rng),
     each(Fields.aligned, :separated_by("|")),
     each(Blanks.repeat_leading, :repeat_all),
+    runs_on: each(false, true),
   )
 
   // Most untidy lists have a blank that would be filled in, so those lines are left out.
@@ -137,4 +140,21 @@ test "a full list has the same whole entries once it's marked" (seed: Int) {
 
   // The full list is read as it stands, since its wider fields may seem to have blanks below them.
   expect whole_entries(marked, notation) == whole_entries(list, Notation([], fields))
+}
+
+test "a list that runs on is expanded and reported as if it were all on one page" (seed: Int) {
+  var rng = random.new(seed)
+  fields = each(Fields.whole_line, :aligned, :separated_by("|"))
+  blanks = each(Blanks.stay_blank, :repeat_leading, :repeat_all)
+  (declared, length) = (some_marks(edit rng), 1 + rng.below(14))
+  (paged, unpaged) =
+    (Notation(declared, fields, blanks, length, runs_on: true), Notation(declared, fields, blanks))
+
+  // Each form feed begins a line, so taking it out changes no line number or column.
+  list = untidy_list(edit rng, words + mark_texts).replace("\u{c}", "\n\u{c}")
+  one_page = list.replace("\u{c}", "")
+  (expansion, expected) = (expand_partly(list, paged), expand_partly(one_page, unpaged))
+  expect expansion.text.replace("\u{c}", "") == expected.text
+  expect expansion.unclear == expected.unclear
+  expect whole_entries(list, paged) == whole_entries(one_page, unpaged)
 }

@@ -15,7 +15,7 @@ type Few = Int where 0 <= it <= 2
 // A turnover needn't have every cell, and each may be set a little in from its column.
 type Line = entry(Cells) | turnover([Cell?; 3], Few) | blank | ruled | heading | new_page
 
-data Style { head_lines: Few, foot_lines: Few, is_counted: Bool }
+data Style { head_lines: Few, foot_lines: Few, is_counted: Bool, runs_on: Bool }
 
 type Lines = List<Line> where it.size <= 60
 
@@ -30,6 +30,8 @@ data Printer {
   expanded: Text = "",
   line_count: Int = 0,
   body_size: Int = 0,
+  page_has_entry: Bool = false,
+  marks_at_tops: Int = 0,  // How many marks are in pages' first entries.
   above: List<Value>? = none,
   entries: List<WholeEntry> = [],
   ledger: Ledger = Ledger {},
@@ -58,7 +60,8 @@ fn Printer.turn_page(edit self) {
     @expanded.add("\u{c}")
   }
 
-  (@above, @body_size) = (none, 0)
+  (@page_has_entry, @body_size) = (false, 0)
+  if not @style.runs_on { @above = none }
   @write_margin(@style.head_lines)
 }
 
@@ -82,6 +85,8 @@ fn Printer.write_entry(edit self, cells: Cells) {
   @write(line, expanded)
   @entries.push(WholeEntry { line: @line_count, fields: texts })
   @above = values
+  if not @page_has_entry { @marks_at_tops += line.count(`"`) }
+  @page_has_entry = true
 }
 
 // A line that begins with a mark would be an entry, so this one's first cell is never one.
@@ -141,6 +146,7 @@ fn notation_of(style: Style) -> Notation {
     ruling: "-=",
     headings: [`"  B.`],
     turnover_indent: 2,
+    runs_on: style.runs_on,
   )
 }
 
@@ -163,6 +169,6 @@ test "printed pages are read as the cells that they were printed from" (
   expect model.ledger.unclear.is_empty() and expand(marked, notation) == model.expanded
   expect whole_entries(marked, notation).entries == model.entries
 
-  // Every repeat that the printer marked is marked again.
-  expect marked.count(`"`) >= model.list.count(`"`)
+  // Every repeat that the printer marked is marked again, unless it's in a page's first entry.
+  expect marked.count(`"`) >= model.list.count(`"`) - model.marks_at_tops
 }

@@ -35,15 +35,17 @@ data Register {
   fields: Fields,
   blanks: Blanks,
   page_length: Int?,
+  runs_on: Bool,
   line_number: Int = 1,
   lines_on_page: Int = 0,
-  above: List<Value> = [],  // It's empty at the top of a page.
+  page_has_entry: Bool = false,
+  above: List<Value> = [],  // It's empty at the top of a page, unless the list runs on.
   ledger: Ledger = Ledger {},
 }
 
 fn each_register() -> Register {
   (fields, blanks) = each(styles)
-  Register { fields, blanks, page_length: each(none, some(4)) }
+  Register { fields, blanks, page_length: each(none, some(4)), runs_on: each(false, true) }
 }
 
 fn Register.notation(self) -> Notation {
@@ -52,6 +54,7 @@ fn Register.notation(self) -> Notation {
     @fields,
     @blanks,
     if @page_length is some(length) { length } else { none },
+    runs_on: @runs_on,
   )
 }
 
@@ -63,7 +66,10 @@ fn Register.pass(edit self, text: Str) {
       @lines_on_page += 1
     }
 
-    if c == '\u{c}' or @page_length == @lines_on_page { (@lines_on_page, @above) = (0, []) }
+    if c == '\u{c}' or @page_length == @lines_on_page {
+      (@lines_on_page, @page_has_entry) = (0, false)
+      if not @runs_on { @above = [] }
+    }
   }
 }
 
@@ -114,7 +120,7 @@ fn Register.read(edit self, cells: [Text]) -> List<Text> {
     }
   }
 
-  if @printed(cells) != "" { @above = values }
+  if @printed(cells) != "" { (@above, @page_has_entry) = (values, true) }
   @pass("\n")
   List.filled_by(cells.size, i => values[i].or_given(cells[i]))
 }
@@ -137,6 +143,7 @@ test "a register expands as a plain model says" (rows: List<Row>) {
 
 // Returns a full row as it should be written.
 fn Register.marked(self, cells: [Text]) -> List<Text> {
+  if not @page_has_entry { return cells }
   var written = copy cells
   for i, text in cells {
     if text == "" or @above.get(i) != :known(text) { continue }

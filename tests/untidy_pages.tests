@@ -34,6 +34,7 @@ fn some_notation(edit rng: Rng, marks: [Mark], fields: Fields) -> Notation {
     ruling: "-=",
     headings: [`PART "`],
     turnover_indent: 1 + rng.below(6),
+    runs_on: each(false, true),
   )
 }
 
@@ -91,10 +92,15 @@ fn texts_of(list: Str) -> List<Text> {
 
 fn words_of(text: Str) -> List<Text> { unicode.words(text).map(word => copy word) }
 
-fn expect_only_later_entries_change(before: Str, after: Str, notation: Notation) {
+// Whether the line starts an entry whose marks may be filled in.
+fn Line.may_be_filled(self, notation: Notation) -> Bool {
+  @kind is :later_entry or (@kind is :first_on_page and notation.runs_on)
+}
+
+fn expect_changes_only(may_change: fn(Line) -> Bool, before: Str, after: Str, notation: Notation) {
   (lines, texts) = (lines_of(before, notation), texts_of(after))
   expect texts.size == lines.size
-  expect every i, line in lines { line.kind is :later_entry or texts[i] == line.text }
+  expect every i, line in lines { may_change(line) or texts[i] == line.text }
 }
 
 test "full pages get marks that restore them, and that leave the same whole entries" (seed: Int) {
@@ -108,7 +114,7 @@ test "full pages get marks that restore them, and that leave the same whole entr
   marked = add_marks(full, notation)
   expect expand(marked, notation) == full
   expect whole_entries(marked, notation) == whole_entries(full, notation)
-  expect_only_later_entries_change(full, marked, notation)
+  expect_changes_only(line => line.kind is :later_entry, full, marked, notation)
 }
 
 test "each whole entry has just the words of its expanded lines" (seed: Int) {
@@ -116,7 +122,7 @@ test "each whole entry has just the words of its expanded lines" (seed: Int) {
   notation = some_notation(edit rng, all_marks, each(Fields.whole_line, :aligned))
   list = untidy_pages(edit rng, words + mark_texts)
   (expansion, whole) = (expand_partly(list, notation), whole_entries(list, notation))
-  expect_only_later_entries_change(list, expansion.text, notation)
+  expect_changes_only(line => line.may_be_filled(notation), list, expansion.text, notation)
   expect whole.unclear == expansion.unclear
 
   texts = texts_of(expansion.text)
@@ -139,11 +145,12 @@ test "each whole entry has just the words of its expanded lines" (seed: Int) {
   expect reported.size == found.sum(((_, all)) => all.count(is_mark))
 }
 
-// The list with blank lines for those of these kinds, and a form feed at the top of each page.
+// The list with blank lines for those of these kinds, and a form feed at the top of each page. If
+// the list runs on, it's all on one page.
 fn without(kinds: [Kind], list: Str, notation: Notation) -> Text {
   var bare = ""
   for line in lines_of(list, notation) {
-    if line.kind is :first_on_page { bare.add("\u{c}") }
+    if line.kind is :first_on_page and not notation.runs_on { bare.add("\u{c}") }
     bare.add(if kinds.has(line.kind) { "\n" } else { "{line.text}\n" })
   }
 
@@ -158,7 +165,7 @@ fn expect_same_entries(list: Str, notation: Notation, bare: Str, bare_notation: 
     .split_text("\n")
     .map(text => copy text)
   expect every i, line in lines_of(list, notation) {
-    line.kind is not :later_entry or texts[i] == bare_texts[i]
+    not line.may_be_filled(notation) or texts[i] == bare_texts[i]
   }
 }
 
