@@ -31,6 +31,7 @@ fn main() {
   check_left("many ragged fields", ragged, Notation(marks, :aligned, :repeat_all), 1)
 
   check_pages()
+  check_running_on()
 }
 
 fn check_pages() {
@@ -69,6 +70,27 @@ fn check_pages() {
   )
   check_left("many marks in turnovers", "a\n{"  word \"\n".repeat(size)}do.", wrapped, size)
   check_round_trip("many ruled lines", "Leeds\n{"--\n".repeat(size)}Leeds", wrapped)
+}
+
+fn check_running_on() {
+  notation = Notation(marks, :aligned, :repeat_all, runs_on: true)
+  unclear = ditto.expand_partly("do.\u{c}\n".repeat(size), notation).unclear
+  if unclear.map(mark => mark.dependents.size) != [size - 1] { panic("the chain was lost") }
+
+  // The last entry on each page is narrower with its mark, so the next entry has to be looked at.
+  page = "Leeds Ely\nEly Ely  a a\n\u{c}"
+  leading = Notation([Mark.word(`"`)], :aligned, :repeat_leading, runs_on: true)
+  check_round_trip("many pages that run on", page.repeat(size / 2), leading)
+  check_round_trip("many empty pages", "{page}{"\u{c}".repeat(size)}York", leading)
+  check_entries(
+    "a long entry over many empty pages",
+    "{"field  ".repeat(size)}{"\u{c}".repeat(size)}do.",
+    notation,
+    2,
+  )
+
+  wrapped = Notation(marks, turnover_indent: 2, runs_on: true)
+  check_entries("many pages of turnovers", "a\n{"\u{c}  word\n".repeat(size)}do.", wrapped, 2)
 }
 
 fn check_entries(name: Str, list: Str, notation: Notation, count: Int) {
