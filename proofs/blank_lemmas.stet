@@ -5,7 +5,8 @@ import ../src/blank_fields {
 }
 import ../src/blanks { is_declared_blank }
 import ../src/expansion {
-  expanded_lines, expanded_section, has_true_entries, is_expansion_of, is_true_to,
+  expanded_lines, expanded_section, expanded_sections, has_true_entries, is_expansion_of,
+  is_true_to,
 }
 import ../src/fidelity { fills_field, fills_word, fills_words, is_repadded }
 import ../src/filling { Entry }
@@ -15,7 +16,7 @@ import ../src/notation { Notation }
 import ../src/page_rules { Section, sections_in }
 import ../src/pages { Role }
 import ../src/reading {
-  entry_above, entry_of, fields_of, fields_read, last_entry, lines_of, role_at,
+  entry_above, entry_after, entry_of, fields_of, fields_read, last_entry, lines_of, role_at,
 }
 
 proof fn joined_parts_split(parts: [[u8]], separator: u8) {
@@ -153,23 +154,25 @@ proof fn true_entry_keeps_blanks(
 proof fn expanded_lines_lack(
   lines: [[u8]],
   roles: [Role],
+  carried: Entry,
   notation: Notation,
   separator: u8,
   byte: u8,
 ) {
-  require plain_separator(notation) == separator, has_true_entries(lines, roles, notation)
+  require plain_separator(notation) == separator, has_true_entries(lines, roles, carried, notation)
   require not roles.has(:turnover)
   require byte != ' ', byte == separator or every line in lines { not line.has(byte) }
+  require entry_lacks(carried, byte)
   decreases lines.size
-  claim last_entry(lines, roles, notation) is some(entry) and entry_lacks(entry, byte)
+  claim last_entry(lines, roles, carried, notation) is some(entry) and entry_lacks(entry, byte)
   claim byte == separator
-    or every line in expanded_lines(lines, roles, notation) { not line.has(byte) }
+    or every line in expanded_lines(lines, roles, carried, notation) { not line.has(byte) }
 
   if lines.last() is some(last) {
     earlier = lines[..lines.size - 1]
-    expanded_lines_lack(earlier, roles, notation, separator, byte)
+    expanded_lines_lack(earlier, roles, carried, notation, separator, byte)
     if role_at(roles, earlier.size) is :first_line
-        and entry_above(earlier, roles, notation) is some(above)
+        and entry_above(earlier, roles, carried, notation) is some(above)
         and entry_of(last, above, notation) is some(entry) {
       true_entry_lacks(entry, last, above, notation, separator, byte)
     }
@@ -179,57 +182,96 @@ proof fn expanded_lines_lack(
 proof fn expanded_lines_keep_blanks(
   lines: [[u8]],
   roles: [Role],
+  carried: Entry,
   notation: Notation,
   separator: u8,
 ) {
-  require plain_separator(notation) == separator, has_true_entries(lines, roles, notation)
-  require not roles.has(:turnover)
+  require plain_separator(notation) == separator, has_true_entries(lines, roles, carried, notation)
+  require not roles.has(:turnover), entry_lacks(carried, separator)
   decreases lines.size
-  claim lines_keep_blanks(expanded_lines(lines, roles, notation), lines, separator, notation)
+  claim lines_keep_blanks(
+    expanded_lines(lines, roles, carried, notation),
+    lines,
+    separator,
+    notation,
+  )
 
   if lines.last() is some(last) {
     earlier = lines[..lines.size - 1]
-    expanded_lines_keep_blanks(earlier, roles, notation, separator)
-    expanded_lines_lack(earlier, roles, notation, separator, separator)
+    expanded_lines_keep_blanks(earlier, roles, carried, notation, separator)
+    expanded_lines_lack(earlier, roles, carried, notation, separator, separator)
     if role_at(roles, earlier.size) is :first_line
-        and entry_above(earlier, roles, notation) is some(above)
+        and entry_above(earlier, roles, carried, notation) is some(above)
         and entry_of(last, above, notation) is some(entry) {
       true_entry_keeps_blanks(entry, last, above, notation, separator)
     }
   }
 }
 
-proof fn expanded_section_keeps_blanks(section: Section, notation: Notation, separator: u8) {
+spec fn lacks_breaks(entry: Entry, separator: u8) -> Bool {
+  entry_lacks(entry, separator) and entry_lacks(entry, '\n') and entry_lacks(entry, '\u{c}')
+}
+
+proof fn expanded_section_keeps_blanks(
+  section: Section,
+  carried: Entry,
+  notation: Notation,
+  separator: u8,
+) {
   require plain_separator(notation) == separator,
-    has_true_entries(lines_of(section.text), section.roles, notation),
+    has_true_entries(lines_of(section.text), section.roles, carried, notation),
     not section.roles.has(:turnover),
-    not section.text.has('\u{c}')
-  claim not expanded_section(section, notation).has('\u{c}')
+    not section.text.has('\u{c}'),
+    lacks_breaks(carried, separator)
+  claim last_entry(lines_of(section.text), section.roles, carried, notation) is some(entry)
+    and lacks_breaks(entry, separator)
+  claim not expanded_section(section, carried, notation).has('\u{c}')
   claim lines_keep_blanks(
-    lines_of(expanded_section(section, notation)),
+    lines_of(expanded_section(section, carried, notation)),
     lines_of(section.text),
     separator,
     notation,
   )
 
-  expanded_lines_lack(lines_of(section.text), section.roles, notation, separator, '\n')
-  expanded_lines_lack(lines_of(section.text), section.roles, notation, separator, '\u{c}')
-  expanded_lines_keep_blanks(lines_of(section.text), section.roles, notation, separator)
+  expanded_lines_lack(lines_of(section.text), section.roles, carried, notation, separator, '\n')
+  expanded_lines_lack(lines_of(section.text), section.roles, carried, notation, separator, '\u{c}')
+  expanded_lines_lack(
+    lines_of(section.text),
+    section.roles,
+    carried,
+    notation,
+    separator,
+    separator,
+  )
+  expanded_lines_keep_blanks(lines_of(section.text), section.roles, carried, notation, separator)
+}
+
+proof fn expanded_sections_keep_blanks(sections: [Section], notation: Notation, separator: u8) {
+  require plain_separator(notation) == separator,
+    every i, section in sections {
+      carried = entry_after(sections[..i], notation)
+      has_true_entries(lines_of(section.text), section.roles, carried, notation)
+        and not section.roles.has(:turnover)
+        and not section.text.has('\u{c}')
+    }
+
+  decreases sections.size
+  claim lacks_breaks(entry_after(sections, notation), separator)
+  claim every i, text in expanded_sections(sections, notation) {
+    not text.has('\u{c}')
+      and lines_keep_blanks(lines_of(text), lines_of(sections[i].text), separator, notation)
+  }
+
+  if sections.last() is some(last) {
+    earlier = sections[..sections.size - 1]
+    expanded_sections_keep_blanks(earlier, notation, separator)
+    expanded_section_keeps_blanks(last, entry_after(earlier, notation), notation, separator)
+  }
 }
 
 pub proof fn expansion_keeps_blanks(text: [u8], list: [u8], notation: Notation, separator: u8) {
   require plain_separator(notation) == separator, is_expansion_of(text, list, notation)
   claim keeps_blanks(text, list, separator, notation)
 
-  prove every section in sections_in(list, notation) {
-    not expanded_section(section, notation).has('\u{c}')
-      and lines_keep_blanks(
-        lines_of(expanded_section(section, notation)),
-        lines_of(section.text),
-        separator,
-        notation,
-      )
-  } by {
-    expanded_section_keeps_blanks(section, notation, separator)
-  }
+  expanded_sections_keep_blanks(sections_in(list, notation), notation, separator)
 }

@@ -1,4 +1,5 @@
 // Lemmas for the proof that expanding undoes adding marks.
+import ../src/filling { Entry }
 import ../src/notation { Notation }
 import ../src/pages { Role }
 import ../src/reading { lines_read_as, reading }
@@ -20,9 +21,10 @@ pub proof fn one_more_line(
   line: [u8],
   restored: [u8],
   roles: [Role],
+  carried: Entry,
   notation: Notation,
 ) {
-  require lines_read_as(marked, full, roles, notation),
-    reading(marked, line, roles, notation) == restored
-  claim lines_read_as(marked + [line], full + [restored], roles, notation)
+  require lines_read_as(marked, full, roles, carried, notation),
+    reading(marked, line, roles, carried, notation) == restored
+  claim lines_read_as(marked + [line], full + [restored], roles, carried, notation)
 }

@@ -1,13 +1,13 @@
 // What it means for a report to account for the marks that were left unfilled. None of this is ever
 // run.
 import ./fidelity { marks_in }
-import ./filling { Unfilled }
+import ./filling { Entry, Unfilled }
 import ./lines { Field }
 import ./matching { Reason }
 import ./notation { Notation }
 import ./page_rules { Section }
 import ./pages { Role }
-import ./reading { fields_of, last_entry, lines_of, role_at }
+import ./reading { entry_after, fields_of, last_entry, lines_of, role_at }
 import ./report { Occurrence, UnclearMark }
 
 // The marks that were left on this line, which is an entry's first or one of its turnovers.
@@ -19,8 +19,9 @@ pub spec fn leftovers_of(sections: [Section], notation: Notation) -> [Leftovers]
 
   last = sections.last() else return []
   earlier = sections[..sections.size - 1]
+  carried = entry_after(earlier, notation)
   leftovers_of(earlier, notation)
-    + leftovers_in(lines_of(last.text), last.roles, line_after(earlier), notation)
+    + leftovers_in(lines_of(last.text), last.roles, carried, line_after(earlier), notation)
 }
 
 // The number of the line that these sections end on.
@@ -31,18 +32,19 @@ pub spec fn line_after(sections: [Section]) -> Int {
 pub spec fn leftovers_in(
   lines: [[u8]],
   roles: [Role],
+  carried: Entry,
   first_line: Int,
   notation: Notation,
 ) -> [Leftovers] {
   decreases lines.size
 
   last = lines.last() else return []
-  before = leftovers_in(lines[..lines.size - 1], roles, first_line, notation)
+  before = leftovers_in(lines[..lines.size - 1], roles, carried, first_line, notation)
   line = first_line + lines.size - 1
   match role_at(roles, lines.size - 1) {
     :passed_over => before
     :first_line => {
-      entry = last_entry(lines, roles, notation) else return before
+      entry = last_entry(lines, roles, carried, notation) else return before
       before + [Leftovers { line, marks: entry.unfilled, is_turnover: false }]
     }
     :turnover => {

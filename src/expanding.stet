@@ -1,14 +1,18 @@
 // Fills in the marks of a whole list.
 import ../proofs/lemmas { splits_at_byte }
 import ./dependence { first_lines, is_report_of, leftovers_in, leftovers_of, line_after }
-import ./expansion { expanded_lines, expanded_section, has_true_entries, is_expansion_of }
+import ./expansion {
+  expanded_lines, expanded_section, expanded_sections, has_true_entries, is_expansion_of,
+}
 import ./filling { Entry, fill }
 import ./gathering { Gatherer }
 import ./lines { parse }
 import ./notation { Notation, form_feed }
 import ./page_rules { Section, sections_in }
 import ./pages { Role, find_roles }
-import ./reading { last_entry, lines_of, list_reads_as, reading, section_reads_as, sections_of }
+import ./reading {
+  entry_after, last_entry, lines_of, list_reads_as, reading, section_reads_as, sections_of,
+}
 import ./report { Origin, Report, UnclearMark }
 import ./turnovers { joined_on, marks_left }
 
@@ -46,7 +50,13 @@ pub fn expand(list: Str, notation: Notation, edit gatherer: Gatherer?) -> Expans
       }
     }
 
-    invariant sections == given[..at].map(done => expanded_section(done, notation))
+    invariant sections == expanded_sections(given[..at], notation)
+    invariant above == entry_after(given[..at], notation)
+    invariant every i in 0..at {
+      carried = entry_after(given[..i], notation)
+      has_true_entries(lines_of(given[i].text), given[i].roles, carried, notation)
+    }
+
     invariant origin.line == line_after(given[..at])
     invariant report.entries == leftovers_of(given[..at], notation)
 
@@ -80,36 +90,45 @@ fn expand_section(
   edit gatherer: Gatherer?,
 ) -> Text {
   proved require is_in_step(gatherer, report)
+  spec carried = old above
+
+  claim last_entry(lines_of(section), roles, carried, notation) == above
   claim is_in_step(gatherer, report)
   claim every full: List<u8> {
-    if section_reads_as(section, full, roles, notation) {
+    if section_reads_as(section, full, roles, carried, notation) {
       result == full and report.unclear == old report.unclear
     }
   }
 
-  claim result == expanded_section(Section { text: section, roles: proof_only(roles) }, notation)
-    and has_true_entries(lines_of(section), roles, notation)
+  claim result
+      == expanded_section(Section { text: section, roles: proof_only(roles) }, carried, notation)
+    and has_true_entries(lines_of(section), roles, carried, notation)
   claim origin.line == old origin.line + lines_of(section).size - 1
   claim report.entries
-    == old report.entries + leftovers_in(lines_of(section), roles, old origin.line, notation)
+    == old report.entries
+      + leftovers_in(lines_of(section), roles, carried, old origin.line, notation)
 
   proof splits_at_byte(section, "\n")
   lines = section.split_text("\n")
   var expanded = List<Text>()
   for row, line in lines {
-    invariant expanded == expanded_lines(lines[..row], roles, notation)
-      and has_true_entries(lines[..row], roles, notation)
-    invariant last_entry(lines[..row], roles, notation) == above
+    invariant expanded == expanded_lines(lines[..row], roles, carried, notation)
+      and has_true_entries(lines[..row], roles, carried, notation)
+    invariant last_entry(lines[..row], roles, carried, notation) == above
     invariant every i in 0..row {
-      if reading(lines[..i], lines[i], roles, notation) is some(text) { expanded[i] == text }
+      if reading(lines[..i], lines[i], roles, carried, notation) is some(text) {
+        expanded[i] == text
+      }
     }
 
-    invariant if every i in 0..row { reading(lines[..i], lines[i], roles, notation) is not none } {
+    invariant if every i in 0..row {
+      reading(lines[..i], lines[i], roles, carried, notation) is not none
+    } {
       report.unclear == old report.unclear
     }
 
     invariant report.entries
-      == old report.entries + leftovers_in(lines[..row], roles, origin.line, notation)
+      == old report.entries + leftovers_in(lines[..row], roles, carried, origin.line, notation)
     invariant is_in_step(gatherer, report)
 
     if notation.starts_afresh(row) { above = Entry {} }
@@ -135,7 +154,7 @@ fn expand_section(
 
   origin = origin.after(lines)
   prove every full: List<u8> {
-    if section_reads_as(section, full, roles, notation) { expanded.join("\n") == full }
+    if section_reads_as(section, full, roles, carried, notation) { expanded.join("\n") == full }
   } by {
     prove expanded == lines_of(full)
     parts_rejoin(full, expanded, "\n")

@@ -8,24 +8,42 @@ import ./notation { Notation }
 import ./page_rules { Section, sections_in }
 import ./pages { Role }
 import ./reading {
-  entry_above, entry_of, entry_with, fields_of, fields_read, last_entry, lines_of, role_at,
+  entry_above, entry_after, entry_of, entry_with, fields_of, fields_read, last_entry, lines_of,
+  role_at,
 }
 
 // The text is the list with each entry's first line replaced by one that's true to it.
 pub spec fn is_expansion_of(text: [u8], list: [u8], notation: Notation) -> Bool {
   sections = sections_in(list, notation)
-  text == sections.map(section => expanded_section(section, notation)).join("\u{c}")
-    and every section in sections {
-      has_true_entries(lines_of(section.text), section.roles, notation)
-    }
+  text == expanded_sections(sections, notation).join("\u{c}") and every i, section in sections {
+    carried = entry_after(sections[..i], notation)
+    has_true_entries(lines_of(section.text), section.roles, carried, notation)
+  }
 }
 
-pub spec fn expanded_section(section: Section, notation: Notation) -> [u8] {
+pub spec fn expanded_sections(sections: [Section], notation: Notation) -> [[u8]] {
+  decreases sections.size
+  claim result.size == sections.size and every i, section in sections {
+    result[i] == expanded_section(section, entry_after(sections[..i], notation), notation)
+  }
+
+  last = sections.last() else return []
+  earlier = sections[..sections.size - 1]
+  expanded_sections(earlier, notation)
+    + [expanded_section(last, entry_after(earlier, notation), notation)]
+}
+
+pub spec fn expanded_section(section: Section, carried: Entry, notation: Notation) -> [u8] {
   opaque
-  expanded_lines(lines_of(section.text), section.roles, notation).join("\n")
+  expanded_lines(lines_of(section.text), section.roles, carried, notation).join("\n")
 }
 
-pub spec fn expanded_lines(lines: [[u8]], roles: [Role], notation: Notation) -> [[u8]] {
+pub spec fn expanded_lines(
+  lines: [[u8]],
+  roles: [Role],
+  carried: Entry,
+  notation: Notation,
+) -> [[u8]] {
   decreases lines.size
   claim result.size == lines.size
 
@@ -34,34 +52,39 @@ pub spec fn expanded_lines(lines: [[u8]], roles: [Role], notation: Notation) -> 
 
   last = lines.last() else return []
   is_first_line = role_at(roles, lines.size - 1) is :first_line
-  text = if is_first_line and last_entry(lines, roles, notation) is some(entry) {
+  text = if is_first_line and last_entry(lines, roles, carried, notation) is some(entry) {
     entry.text.bytes
   } else {
     last
   }
 
-  expanded_lines(lines[..lines.size - 1], roles, notation) + [text]
+  expanded_lines(lines[..lines.size - 1], roles, carried, notation) + [text]
 }
 
-pub spec fn has_true_entries(lines: [[u8]], roles: [Role], notation: Notation) -> Bool {
+pub spec fn has_true_entries(
+  lines: [[u8]],
+  roles: [Role],
+  carried: Entry,
+  notation: Notation,
+) -> Bool {
   opaque
 
   decreases lines.size
 
   last = lines.last() else return true
   earlier = lines[..lines.size - 1]
-  has_true_entries(earlier, roles, notation) and match role_at(roles, earlier.size) {
+  has_true_entries(earlier, roles, carried, notation) and match role_at(roles, earlier.size) {
     :passed_over => true
-    :first_line => entry_above(earlier, roles, notation) is some(above)
+    :first_line => entry_above(earlier, roles, carried, notation) is some(above)
       and entry_of(last, above, notation) is some(entry)
       and is_true_to(entry, last, above, notation)
-    :turnover => entry_above(earlier, roles, notation) is some(above)
+    :turnover => entry_above(earlier, roles, carried, notation) is some(above)
       and entry_with(last, above, notation) is some(entry)
       and is_continued_by(entry, last, above, notation)
   }
 }
 
-// The entry is the one above with just the turnover's words added, if that started on this page.
+// The entry is the one above with just the turnover's words added, if that's within a mark's reach.
 pub spec fn is_continued_by(entry: Entry, line: [u8], above: Entry, notation: Notation) -> Bool {
   opaque
   turnover = fields_of(line, notation) else return false

@@ -11,8 +11,8 @@ import ./notation { Notation, form_feed }
 import ./page_rules { Section, line_shape, sections_in, shapes_in, shapes_of }
 import ./pages { Role, find_roles, shape_of }
 import ./reading {
-  entry_of, fields_of, last_entry, role_at, lines_read_as, list_reads_as, section_reads_as,
-  sections_of,
+  entry_after, entry_of, fields_of, last_entry, lines_of, role_at, lines_read_as, list_reads_as,
+  section_reads_as, sections_of,
 }
 import ./report { Occurrence, Origin }
 import ./turnovers { joined_on }
@@ -44,12 +44,15 @@ pub fn add_marks(list: Str, notation: Notation) -> Text fails NotInFull {
   proof splits_at_byte(list, form_feed)
   roles = find_roles(list, notation)
   spec given = sections_in(list, notation)
+  spec var written: [Section] = []
   full = list.split_text(form_feed)
   var sections = List<Text>(), origin = Origin {}, above = Entry {}
   for at, section in full {
-    invariant sections.size == at
+    invariant sections.size == at and written.size == at and above == entry_after(written, notation)
     invariant every i in 0..at {
-      section_reads_as(sections[i], given[i].text, roles[i], notation)
+      carried = entry_after(written[..i], notation)
+      written[i] == Section { text: sections[i], roles: proof_only(roles[i]) }
+        and section_reads_as(sections[i], given[i].text, roles[i], carried, notation)
         and shapes_in(sections[i], notation) == shapes_in(given[i].text, notation)
         and section_opens_in_full(sections[i], given[i], notation)
         and not has_marked_entry(given[i], notation)
@@ -60,6 +63,7 @@ pub fn add_marks(list: Str, notation: Notation) -> Text fails NotInFull {
     prove given[at] == Section { text: section, roles: proof_only(roles[at]) }
     later = Later { sections: full[at + 1..], roles: roles[at + 1..] }
     sections.push(mark_section(section, roles[at], later, notation, edit origin, edit above))
+    spec written = written + [Section { text: sections[at], roles: proof_only(roles[at]) }]
   }
 
   marked = sections.join(form_feed)
@@ -67,6 +71,7 @@ pub fn add_marks(list: Str, notation: Notation) -> Text fails NotInFull {
   // Each line keeps its shape, and so a reader gives it the same role.
   prove sections_of(marked) == sections
   prove shapes_of(marked, notation) == shapes_of(list, notation)
+  prove sections_in(marked, notation) == written
   marked
 }
 
@@ -82,10 +87,15 @@ fn mark_section(
 ) -> Text fails NotInFull {
   proved require not section.has('\u{c}')
   spec given = Section { text: section, roles: proof_only(roles) }
+  spec carried = old above
+
+  claim if succeeds {
+    last_entry(lines_of(result), roles, carried, notation) == above
+  }
 
   claim if succeeds { shapes_in(result, notation) == shapes_in(section, notation) }
   claim if succeeds {
-    section_reads_as(result, section, roles, notation) and not result.has('\u{c}')
+    section_reads_as(result, section, roles, carried, notation) and not result.has('\u{c}')
   }
 
   claim if succeeds { section_opens_in_full(result, given, notation) }
@@ -110,8 +120,11 @@ fn mark_lines(
   edit above: Entry,
 ) -> List<Text> fails NotInFull {
   proved require every line in lines { is_unbroken(line) }
+  spec carried = old above
+
+  claim if succeeds { last_entry(result, roles, carried, notation) == above }
   claim if succeeds {
-    lines_read_as(result, lines, roles, notation) and every i, line in result {
+    lines_read_as(result, lines, roles, carried, notation) and every i, line in result {
       is_unbroken(line) and line_shape(line, notation) == line_shape(lines[i], notation)
     }
   }
@@ -139,8 +152,8 @@ fn mark_lines(
     invariant marked.size == row
 
     // A reader of what's been written has the same entry above, and has restored each line so far.
-    invariant last_entry(marked, roles, notation) == above
-      and lines_read_as(marked, lines[..row], roles, notation)
+    invariant last_entry(marked, roles, carried, notation) == above
+      and lines_read_as(marked, lines[..row], roles, carried, notation)
     invariant if opens_page(roles, row, notation) {
       notation.starts_page(row) or not page_has_entry
     }
@@ -164,7 +177,7 @@ fn mark_lines(
     }
 
     // Adding this line doesn't change how the earlier ones read.
-    proof one_more_line(marked, lines[..row], text, line, roles, notation)
+    proof one_more_line(marked, lines[..row], text, line, roles, carried, notation)
     spec earlier = marked
     marked.push(text)
     prove marked[..row] == earlier

@@ -3,7 +3,7 @@
 import ./filling { Entry, fill, read_fields }
 import ./lines { Field, has_mark, parse }
 import ./notation { Notation }
-import ./page_rules { sections_in }
+import ./page_rules { Section, sections_in }
 import ./pages { Role }
 import ./turnovers { joined_on }
 
@@ -14,28 +14,57 @@ pub spec fn lines_of(section: [u8]) -> [[u8]] { section.parts('\n') }
 pub spec fn list_reads_as(marked: [u8], full: [u8], notation: Notation) -> Bool {
   sections = sections_in(marked, notation)
   sections.size == sections_of(full).size and every i in 0..sections.size {
-    section_reads_as(sections[i].text, sections_of(full)[i], sections[i].roles, notation)
+    carried = entry_after(sections[..i], notation)
+    section_reads_as(sections[i].text, sections_of(full)[i], sections[i].roles, carried, notation)
   }
 }
 
-// Here and below, roles has one for each line of the section.
-pub spec fn section_reads_as(marked: [u8], full: [u8], roles: [Role], notation: Notation) -> Bool {
-  opaque
-  lines_read_as(lines_of(marked), lines_of(full), roles, notation)
+// The entry that these sections end with, which is carried into the next.
+pub spec fn entry_after(sections: [Section], notation: Notation) -> Entry {
+  decreases sections.size
+
+  last = sections.last() else return Entry {}
+  carried = entry_after(sections[..sections.size - 1], notation)
+  last_entry(lines_of(last.text), last.roles, carried, notation) else Entry {}
 }
 
-pub spec fn lines_read_as(marked: [[u8]], full: [[u8]], roles: [Role], notation: Notation) -> Bool {
-  marked.size == full.size
-    and every i in 0..full.size { reading(marked[..i], marked[i], roles, notation) == full[i] }
+// Here and below, roles has one for each line of the section, and carried is the entry before it.
+pub spec fn section_reads_as(
+  marked: [u8],
+  full: [u8],
+  roles: [Role],
+  carried: Entry,
+  notation: Notation,
+) -> Bool {
+  opaque
+  lines_read_as(lines_of(marked), lines_of(full), roles, carried, notation)
+}
+
+pub spec fn lines_read_as(
+  marked: [[u8]],
+  full: [[u8]],
+  roles: [Role],
+  carried: Entry,
+  notation: Notation,
+) -> Bool {
+  marked.size == full.size and every i in 0..full.size {
+    reading(marked[..i], marked[i], roles, carried, notation) == full[i]
+  }
 }
 
 // What a line expands to after the earlier lines of its section, or none if any mark in it is left.
-pub spec fn reading(earlier: [[u8]], line: [u8], roles: [Role], notation: Notation) -> [u8]? {
+pub spec fn reading(
+  earlier: [[u8]],
+  line: [u8],
+  roles: [Role],
+  carried: Entry,
+  notation: Notation,
+) -> [u8]? {
   match role_at(roles, earlier.size) {
     :passed_over => line
     :turnover => if has_mark(try fields_of(line, notation)) { none } else { line }
     :first_line => {
-      above = try entry_above(earlier, roles, notation)
+      above = try entry_above(earlier, roles, carried, notation)
       entry = try entry_of(line, above, notation)
       if entry.unfilled.is_empty() { entry.text.bytes } else { none }
     }
@@ -45,25 +74,39 @@ pub spec fn reading(earlier: [[u8]], line: [u8], roles: [Role], notation: Notati
 pub spec fn role_at(roles: [Role], row: Int) -> Role { roles.get(row) else :passed_over }
 
 // The entry that a line is read against, after the earlier lines of its section.
-pub spec fn entry_above(earlier: [[u8]], roles: [Role], notation: Notation) -> Entry? {
-  if starts_page(earlier.size, notation) { Entry {} } else { last_entry(earlier, roles, notation) }
+pub spec fn entry_above(
+  earlier: [[u8]],
+  roles: [Role],
+  carried: Entry,
+  notation: Notation,
+) -> Entry? {
+  if starts_afresh(earlier.size, notation) {
+    Entry {}
+  } else {
+    last_entry(earlier, roles, carried, notation)
+  }
 }
 
 pub spec fn starts_page(row: Int, notation: Notation) -> Bool {
   row == 0 or (notation.lines_per_page is some(length) and row % length == 0)
 }
 
-// The last entry on the page that these lines end on. Nothing in it comes from a line that's passed
-// over.
-pub spec fn last_entry(lines: [[u8]], roles: [Role], notation: Notation) -> Entry? {
+// No mark looks past a page break, unless the list runs on.
+pub spec fn starts_afresh(row: Int, notation: Notation) -> Bool {
+  starts_page(row, notation) and not notation.runs_on
+}
+
+// The last entry on the page that these lines end on, or on any so far if the list runs on. Nothing
+// in it comes from a line that's passed over.
+pub spec fn last_entry(lines: [[u8]], roles: [Role], carried: Entry, notation: Notation) -> Entry? {
   decreases lines.size
 
-  line = lines.last() else return Entry {}
+  line = lines.last() else return carried
   earlier = lines[..lines.size - 1]
-  above = try if starts_page(earlier.size, notation) {
+  above = try if starts_afresh(earlier.size, notation) {
     some(Entry {})
   } else {
-    last_entry(earlier, roles, notation)
+    last_entry(earlier, roles, carried, notation)
   }
 
   match role_at(roles, earlier.size) {
