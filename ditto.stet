@@ -4,6 +4,7 @@
 pub module
 
 import ./proofs/blank_lemmas { expansion_keeps_blanks }
+import ./proofs/one_page_lemmas { expansion_runs_on }
 import ./src/blank_fields { keeps_blanks, plain_separator }
 import ./src/dependence { first_lines, is_report_of, leftovers_of }
 import ./src/expanding
@@ -14,6 +15,7 @@ import ./src/marking
 import ./src/marks
 import ./src/matching
 import ./src/notation as notations
+import ./src/one_page { is_expanded_as_one_page }
 import ./src/page_rules { sections_in }
 import ./src/report
 
@@ -60,6 +62,11 @@ pub fn expand(list: Str, notation: Notation) -> Text fails Unclear {
 pub fn expand_partly(list: Str, notation: Notation) -> Expansion {
   // Only marks and padding change, and each mark is either filled in from the entry above or left.
   claim is_expansion_of(result.text, list, notation)
+
+  // If the list runs on, each mark and repeating blank gets just what it would on a single page.
+  claim if notation.runs_on { is_expanded_as_one_page(result.text, list, notation) } by {
+    expansion_runs_on(result.text, list, notation)
+  }
 
   // A blank field stays blank and in its place, unless it's declared to repeat.
   claim if plain_separator(notation) is some(separator) {
