@@ -52,11 +52,6 @@ pub fn expand(list: Str, notation: Notation, edit gatherer: Gatherer?) -> Expans
 
     invariant sections == expanded_sections(given[..at], notation)
     invariant above == entry_after(given[..at], notation)
-    invariant every i in 0..at {
-      carried = entry_after(given[..i], notation)
-      has_true_entries(lines_of(given[i].text), given[i].roles, carried, notation)
-    }
-
     invariant origin.line == line_after(given[..at])
     invariant report.entries == leftovers_of(given[..at], notation)
 

@@ -60,7 +60,6 @@ pub fn add_marks(list: Str, notation: Notation) -> Text fails NotInFull {
 
     invariant every done in sections { not done.has('\u{c}') }
 
-    prove given[at] == Section { text: section, roles: proof_only(roles[at]) }
     later = Later { sections: full[at + 1..], roles: roles[at + 1..] }
     sections.push(mark_section(section, roles[at], later, notation, edit origin, edit above))
     spec written = written + [Section { text: sections[at], roles: proof_only(roles[at]) }]

@@ -37,6 +37,7 @@ pub fn joined_on(take entry: Entry, turnover: [Field]) -> Entry {
     append_piece(edit entry.fields[targets[at]], piece, edit next_unfilled)
   }
 
+  // These are the targets that is_joined asks for.
   prove is_joined_at(entry.fields, (old entry).fields, turnover, targets)
   entry.unfilled.append(marks_left(turnover))
   entry
