@@ -51,6 +51,7 @@ A phrase doesn't end inside `( )`, `[ ]`, `“ ”`, `‘ ’` or `" "`, which m
 | `fields` | `:whole_line`; `:separated_by("\t")`, which knows no quoting; or `:aligned`, where a tab or two spaces end a field |
 | `blanks` | `:stay_blank`; `:repeat_leading`, for those before a line's first text; `:repeat_in([1, 3])`, for separated fields numbered from 1; or `:repeat_all` |
 | `lines_per_page` | `none`, or a number. A form feed always starts a page too |
+| `runs_on` | `false`, so that a mark in a page's first entry is reported; or `true`, if the list [runs on](#lists-that-run-on) over its page breaks |
 
 ## Printed pages
 These options describe the page, for expanding and for adding marks. Any may be left out.
@@ -85,6 +86,18 @@ A turnover continues the entry before, even past blank lines, passed-over lines 
 - Nothing is rewrapped, and no mark is added to a turnover. A mark that's found in one is left, and reported with the reason `:in_turnover`.
 - A notation with turnovers is refused if it has separated fields or blanks that repeat.
 
+## Lists that run on
+With `runs_on: true`, the entry above a page's first entry is the last one before it, with all of its turnovers, whichever page they're on. Marks and blanks that repeat look past form feeds, the ends of counted pages and pages with no entries, and an unclear mark's dependents go on over them too.
+
+```stet
+notation = Notation([Mark.field("do.")], fields: :separated_by("|"), runs_on: true)
+Console.print(ditto.expand("Ann|Leeds\n\u{c}Tom|do.", notation))  // Tom is in Leeds too.
+```
+
+- A mark in the first entry of the whole list is still reported, with the reason `:first_on_page`.
+- Heads and feet are still found on every page, and lines and columns are counted as without the option.
+- `add_marks` still writes each page's first entry in full. It refuses a list if that entry has a true blank that `expand` would fill in from the page before.
+
 ## How a mark finds its source
 Fields are matched with those of the entry above, and then words within their field. If there are as many as above, they're paired by counting, and so is a run of marks that opens a field. Otherwise a mark means what it stands under, in a fixed-width font. A word or phrase mark that was spaced out to stand under one thing, and counts as another, is reported.
 
@@ -94,6 +107,7 @@ There's no quoting, so a mark is also reported, with the reason `:would_change_f
 - `:aligned` also reads ragged lists, which have the same gaps on every line, and the page can't always tell one from a table. So on a line with the same gaps as the entry above, a word mark that follows spaces and counts as a field of its own is reported if it stands under any part of a later word (not the first) of another field. That covers both `Ann    "` under `Mary Smith    baker` and `Al  "` under `Ely York  Leeds`, whichever blanks repeat.
 - A word mark that shares its field is counted, whatever it stands under. So `Ann    " Jr` under `Mary Smith    baker` becomes `Ann    baker Jr`, with no report.
 - Columns are known only from the entry above. So text at the far left of a column, under text at its far right, leaves a blank that may repeat.
+- In a list that runs on, columns are compared just as they stand on each page. So where a page is set further left or right than the one before, a mark at its top may be matched with the wrong column.
 - A wrapped line or a heading that the notation doesn't describe is an entry. So a dash below the first repeats the wrapped part, and a word mark under the second takes the word over it. Neither is reported.
 - With turnovers, an undeclared indented heading, or a row with a blank first field, reads as a turnover.
 - A word that's hyphenated at the end of a line isn't rejoined.
@@ -108,9 +122,10 @@ The claims are on the four calls in ditto.stet, and in proved.stet. They cover e
 | If `add_marks` accepts a list, `expand` with the same notation succeeds and restores it byte for byte. | This is checked on every call: `add_marks` reads each line back with the code of `expand`, and uses fewer marks if it wouldn't be restored. Which repeats get marks, and that a person would read them the same way, is only tested. |
 | Heads and feet are the first and last so many lines that aren't blank on each page, and an indented line that doesn't begin with a mark is a turnover just when it isn't passed over and an entry precedes it. With none of the page declared, each line that isn't blank is an entry. | Which lines are ruled or headings, and which are indented far enough and don't begin with a mark, is only tested. The other rows start from what was found. |
 | Turnovers, and lines that are passed over, are never changed in either direction. No mark is filled in from a line that's passed over. | |
-| `add_marks` leaves the first entry on each page as it was. | |
+| `add_marks` leaves the first entry on each page as it was, even if the list runs on. | |
+| If the list runs on, `expand` and `expand_partly` write each line just as they would if all of its entries and turnovers were on one page. | That the report's reasons and the fields of `whole_entries` are also those of one page is only tested. |
 | `add_marks` refuses a list that has a mark in an entry or a turnover. It accepts any other, unless an entry has a blank that's declared to repeat. | Which of those blanks it refuses, and the place that it names, are only tested. So is accepting any aligned list whose blanks repeat. |
-| Expanding keeps each line's words in order, and changes only its marks, its runs of spaces and the gaps before aligned words. Whitespace that's neither a gap nor a run of spaces is kept. Each mark is either left, or replaced by neighboring words of the entry above on the same page, none of which is an unfilled mark. A mark's own punctuation may end them, and replaces nothing but `, ; :` or one of its phrase's endings. | Which words those are, where a phrase ends, and whether a mark's punctuation is used at all, are only tested. So is the whitespace at the end of an aligned line. So is the width of the padding, and therefore that words stay apart and in their columns. Only the step that writes a filled aligned blank has a claim on that: at least two spaces part it from the field before. |
+| Expanding keeps each line's words in order, and changes only its marks, its runs of spaces and the gaps before aligned words. Whitespace that's neither a gap nor a run of spaces is kept. Each mark is either left, or replaced by neighboring words of the entry above, none of which is an unfilled mark. That entry is on the same page, unless the list runs on. A mark's own punctuation may end them, and replaces nothing but `, ; :` or one of its phrase's endings. | Which words those are, where a phrase ends, and whether a mark's punctuation is used at all, are only tested. So is the whitespace at the end of an aligned line. So is the width of the padding, and therefore that words stay apart and in their columns. Only the step that writes a filled aligned blank has a claim on that: at least two spaces part it from the field before. |
 | A word mark becomes one word, and a field mark a whole field. A separated field is only filled in from the field with the same number. | Which aligned field it's filled in from is only tested. So is that a word mark takes no word from a turnover. |
 | The entry that a mark is filled in from has each field of its turnovers once, at the end of one of its own. | Which field that is, and the space that joins them, are only tested. |
 | `whole_entries` gives exactly one entry for each line that starts one, in order and with that line's number. | Its fields' texts, and so that no word is lost or doubled, are only tested. |
@@ -120,4 +135,4 @@ The claims are on the four calls in ditto.stet, and in proved.stet. They cover e
 
 These rest on reading a line into fields and words. That's proved to lose nothing, and to take just the declared marks for marks. Where a word, an aligned field or a longer separator ends is only tested, and so are the characters that may follow a phrase mark.
 
-The tests have examples, and generated lists that are compared with plain models of a register, an index, counted words, a grid of words and printed pages. The models judge both expanding and `add_marks`, and call none of the package's code. Tables with uneven columns, ragged lists, bibliographies and headings with nested brackets and quotes are built from known answers. Untidy lists are checked by a separate reader for what expanding changed, untidy pages for the words of their whole entries, and others have separators that their words and padding can spell. test/large.stet tries lists of 100,000 lines, lines of 100,000 words, and entries with 100,000 turnovers.
+The tests have examples, and generated lists that are compared with plain models of a register, an index, counted words, a grid of words and printed pages. The models judge both expanding and `add_marks`, and call none of the package's code. Tables with uneven columns, ragged lists, bibliographies and headings with nested brackets and quotes are built from known answers. Untidy lists are checked by a separate reader for what expanding changed, untidy pages for the words of their whole entries, and others have separators that their words and padding can spell. The models of a register and of printed pages also run on, and untidy lists that run on are compared with the same lines on one page. test/large.stet tries lists of 100,000 lines or pages, lines of 100,000 words, and entries with 100,000 turnovers.
