@@ -117,22 +117,30 @@ There's no quoting, so a mark is also reported, with the reason `:would_change_f
 ## What's proved and what's tested
 The claims are on the four calls in ditto.stet, and in proved.stet. They cover every call that returns. Some indexes and sums are only checked at run time.
 
+Five things are only tested, whatever the table below says:
+- **That a mark gets the right words.** The proofs say where a filling may come from. They don't say which words or which aligned field it takes, where a phrase ends, or that a doubtful mark is reported and a clear one filled in.
+- **Where a word, an aligned field or a separator of several bytes ends,** and which punctuation may follow a phrase mark. Reading a line is proved to lose nothing, and to take just the declared marks for marks.
+- **Which lines are ruled, headings or indented.** The proofs start from the lines that were found to be.
+- **Aligned lists whose blanks repeat.** In these, it's only tested that a line keeps its own words and marks, and that just the declared blanks are filled in.
+- **The fields of `whole_entries`.** Their texts are only tested, including that no word is lost or doubled. What the table says of filling in is about the text from `expand` and `expand_partly`.
+
 | Proved | Where the proof stops |
 |-|-|
-| If `add_marks` accepts a list, `expand` with the same notation succeeds and restores it byte for byte. | This is checked on every call: `add_marks` reads each line back with the code of `expand`, and uses fewer marks if it wouldn't be restored. Which repeats get marks, and that a person would read them the same way, is only tested. |
-| Heads and feet are the first and last so many lines that aren't blank on each page, and an indented line that doesn't begin with a mark is a turnover just when it isn't passed over and an entry precedes it. With none of the page declared, each line that isn't blank is an entry. | Which lines are ruled or headings, and which are indented far enough and don't begin with a mark, is only tested. The other rows start from what was found. |
-| Turnovers, and lines that are passed over, are never changed in either direction. No mark is filled in from a line that's passed over. | |
+| If `add_marks` accepts a list, `expand` with the same notation succeeds and restores it byte for byte. | This is checked on every call: `add_marks` reads each line back, and uses fewer marks if it wouldn't be restored. Which repeats get marks, and that a person would read them the same way, are only tested. |
 | `add_marks` leaves the first entry on each page as it was, even if the list runs on. | |
-| If the list runs on, `expand` and `expand_partly` write each line just as they would if all of its entries and turnovers were on one page. | That the report's reasons and the fields of `whole_entries` are also those of one page is only tested. |
-| `add_marks` refuses a list that has a mark in an entry or a turnover. It accepts any other, unless an entry has a blank that's declared to repeat. | Which of those blanks it refuses, and the place that it names, are only tested. So is accepting any aligned list whose blanks repeat. |
-| Expanding keeps each line's words in order, and changes only its marks, its runs of spaces and the gaps before aligned words. Whitespace that's neither a gap nor a run of spaces is kept. Each mark is either left, or replaced by neighboring words of the entry above, none of which is an unfilled mark. That entry is on the same page, unless the list runs on. A mark's own punctuation may end them, and replaces nothing but `, ; :` or one of its phrase's endings. | Which words those are, where a phrase ends, and whether a mark's punctuation is used at all, are only tested. So is the whitespace at the end of an aligned line. So is the width of the padding, and therefore that words stay apart and in their columns. Only the step that writes a filled aligned blank has a claim on that: at least two spaces part it from the field before. |
-| A word mark becomes one word, and a field mark a whole field. A separated field is only filled in from the field with the same number. | Which aligned field it's filled in from is only tested. So is that a word mark takes no word from a turnover. |
-| The entry that a mark is filled in from has each field of its turnovers once, at the end of one of its own. | Which field that is, and the space that joins them, are only tested. |
-| `whole_entries` gives exactly one entry for each line that starts one, in order and with that line's number. | Its fields' texts, and so that no word is lost or doubled, are only tested. |
+| `add_marks` refuses a list that has a mark in an entry or a turnover. It accepts any other, unless an entry has a blank that's declared to repeat. | Which of those lists it refuses is only tested, and so is accepting any aligned list whose blanks repeat. So is the place that a refusal names. |
+| Heads and feet are the first and last so many lines that aren't blank on each page. | |
+| An indented line that doesn't begin with a mark is a turnover, unless it's passed over or no entry precedes it. If the notation describes no printed page, each line that isn't blank is an entry. | |
+| Turnovers, and lines that are passed over, are never changed in either direction. No mark is filled in from a line that's passed over. | |
+| Expanding keeps each line's words in order. It changes only marks, runs of spaces and the gaps between aligned fields. | The width of the padding is only tested, and so is that words stay apart and in their columns. So is the whitespace at the end of an aligned line. |
+| A mark is either left, or replaced by neighboring words of the entry above, none of which is an unfilled mark. That entry is on the same page, unless the list runs on. | |
+| A word mark becomes one word, and a field mark a whole field. A separated field is only filled in from the field with the same number. | That a word mark takes no word from a turnover is only tested. |
+| A mark's own punctuation replaces nothing but `, ; :` or one of its phrase's endings. | That it's used at all is only tested. |
+| For the marks below it, an entry includes its turnovers. Each of their fields is added once, to the end of one of the entry's. | Which field that is, and the space that joins them, are only tested. |
+| If the list runs on, each line is expanded just as it would be if all the entries and turnovers were on one page. | That the report's reasons are also those of one page is only tested. |
 | Each line has as many separated fields after expanding as before, whatever the separator. | This is checked on every call: a filled line is split again, and expanding would panic if leaving marks didn't mend it. Which marks are left for this, and that no separator moves, are only tested. |
-| Each mark that's left is reported, with its text and line: as unclear, or under every unclear mark that it goes back to through any chain of marks. That includes each mark in a turnover, and holds for `whole_entries` too. Nothing else is reported, and `expand` fails just when a mark is left. | Whether a mark is clear, its reason, which marks it directly needs, and its column are only tested. |
-| No blank is filled in unless it's declared to repeat. If the separator is one byte and not a space, the text that's returned splits into as many lines and fields as the list did, and an undeclared blank, of nothing or of spaces and tabs, is still blank. | That declared blanks do repeat is only tested, and so is that an aligned blank stays in its column. So is finding the blanks of an aligned line when some repeat, and the rows above on expanding start from what was found. |
-
-These rest on reading a line into fields and words. That's proved to lose nothing, and to take just the declared marks for marks. Where a word, an aligned field or a longer separator ends is only tested, and so are the characters that may follow a phrase mark.
+| No blank is filled in unless it's declared to repeat. If the separator is one byte and not a space, any other field that's empty or has only spaces and tabs is still blank when you split the returned text. | That declared blanks do repeat is only tested. So is that an aligned blank's column stays empty, since padding or a mark's filling may land in it. |
+| Each mark that's left is reported with its text and line, even in a turnover: as unclear, or under every unclear mark that it goes back to. Nothing else is reported, and `expand` fails just when a mark is left. This holds for the report of `whole_entries` too. | A mark's reason, its column and which marks it directly needs are only tested. |
+| `whole_entries` gives exactly one entry for each line that starts one, in order and with that line's number. | |
 
 The tests have examples, and generated lists that are compared with plain models of a register, an index, counted words, a grid of words and printed pages. The models judge both expanding and `add_marks`, and call none of the package's code. Tables with uneven columns, ragged lists, bibliographies and headings with nested brackets and quotes are built from known answers. Untidy lists are checked by a separate reader for what expanding changed, untidy pages for the words of their whole entries, and others have separators that their words and padding can spell. The models of a register and of printed pages also run on, and untidy lists that run on are compared with the same lines on one page. test/large.stet tries lists of 100,000 lines or pages, lines of 100,000 words, and entries with 100,000 turnovers.
