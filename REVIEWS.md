@@ -73,3 +73,77 @@ These follow README.md or NOTES.md, but each gives a wrong answer or loses an en
 | An apostrophe, or other quotation marks | A dash stands for `‘The Boys’ Own,` under `‘The Boys’ Own, Paper’, 12`, and for `«Hamlet,` under `«Hamlet, Prince», 12`. |
 | Quoted CSV | `Tom,do.,do.` under `Ann,"Leeds, York",baker` becomes `Tom,"Leeds,York"`. |
 | A hyphen at the end of a line | The whole entry has `Plan- tations`. |
+
+## 2027-01-09, second review, at 73be423
+I looked where the first review didn't, above all at the lines below an unclear mark. I called the package from a program that isn't committed.
+- About 150 lists by hand: indexes of several levels, dashes under dashes, wrapped cells, dot leaders, Markdown tables, Japanese, invisible characters, and expanding a partly expanded list again.
+- 900,000 tables from known cells, with left, right and centered columns and centered marks, read as aligned, as separated and as whole lines.
+- 230,000 tables that expand rightly, each tried again without its first line, so that its top marks are unclear. Bug 5 came from these.
+- 300,000 indexes from known phrases, with closed-up, padded and centered dashes, some wrapped and some cut at the top. The wrong answers that I looked at were all bug 5.
+- 300,000 untidy lists with control characters, combining marks, emoji and rare spaces: no panic, and each one that `add_marks` accepted was restored.
+- 19 odd shapes, at sizes of up to 20,000, such as deep brackets, empty pages and long chains of unclear marks. Only one took long for the size of its answer, and no real list has it: with two kinds of phrase mark, `add_marks` takes 4 seconds on a line of 20,000 phrases.
+
+### Bugs, worst first
+The numbers go on from the first review, whose bugs are still open. `<FF>` stands for a form feed.
+
+**5. The entries below an unclear, padded word mark get half of its field, and aren't reported.** The marks are `Mark.word('"')` and `Mark.field("do.")`, with `fields: :aligned`. The list doesn't run on.
+```
+Ann  farm labourer  Leeds
+<FF>Tom  farm    "      York
+Bo   do.            Ely
+```
+- Right: the `do.` is left, and listed as a dependent of the `"`, as it is when line 2 has `farm "` closed up. SPEC.md says that an unclear mark is reported with the later marks that depend on it, and this one does: with `runs_on`, it becomes `farm labourer`.
+- Got: line 3 is `Bo   farm           Ely`, and only 2:14 is reported. So `expand` fails, but `expand_partly` and `whole_entries` give line 3 as if it were sound. Its mark is gone from their answer, so mending line 2 there doesn't bring `labourer` back.
+- `whole_entries` gives line 2 the four fields `Tom`, `farm`, `"` and `York`. NOTES.md says that fields aren't parted by an unclear word mark's padding.
+- It also happens in the middle of a page, as when line 1 has a blank occupation and there's no form feed.
+- With `blanks: :repeat_all`, the other half is added to lines that have no mark and no blank. Here lines 3 and 4 become `Bo   Ely   Lynn` and `Al   York  Lynn`, and only 2:6 is reported. With `runs_on`, they stay as they are. Line 2 is padded just as `add_marks` pads it.
+  ```
+  Ann  Kings Cross
+  <FF>Tom  "     Lynn
+  Bo   Ely
+  Al   York
+  ```
+
+**6. A dash under another dash ignores its padding, so words are lost or added with no report.** The mark is `Mark.phrase("—")`, on whole lines.
+```
+Great Western Railway
+—     Northern Railway fares
+—                      tickets
+```
+- Right: `Great Northern Railway tickets`, or else a report. `tickets` starts exactly under `fares`, and that's what the program gives if line 2 is written in full. NOTES.md does say that a phrase mark under the same mark stands for the same phrase. But it also says that columns may end a phrase, and README.md says that a phrase mark that was spaced out to stand under one thing, and counts as another, is reported.
+- Got: `Great                  tickets`, and `expand` succeeds.
+- Going back a level adds words. Here line 3 should be `Great Northern Railway`, as it is if line 2 is in full, and it becomes `Great Western Railway Northern Railway`:
+  ```
+  Great Western Railway fares
+  —                     tickets
+  —     Northern Railway
+  ```
+- Commas don't help. Here line 3 loses `Mary`, and becomes `Smith,       nurse`. If line 2 is in full, the dash is reported.
+  ```
+  Smith, John, baker
+  —      Mary, cook
+  —            nurse
+  ```
+
+**7. With a phrase mark declared, `add_marks` puts no marks at all on a line that has a field which extends the one above.** Nothing is lost, and the list is still restored. The marks are `Mark.phrase("—")` and `Mark.field("do.")`, with the separator `|`.
+```
+Mary Ann|baker|Leeds
+Mary Ann Smith|baker|Leeds
+```
+- Right: `Mary Ann Smith|do.|do.`, which expands rightly in this notation, and is what it gives if the dash isn't declared. NOTES.md keeps a repeat in full if its own mark would be misread, and neither of these would be.
+- Got: the list, unchanged. Likewise `Railways, Great Western fares, 4` under `Railways, Great Western` gets no dash for `Railways,`.
+
+### For the owner to decide
+These aren't in the first review's table. They follow README.md or NOTES.md, but each gives a wrong answer with no report.
+
+| Should this be reported or prevented? | What happens |
+|-|-|
+| A wrapped cell with a mark on each of its lines | With `turnover_indent`, the second line begins with a mark, so it starts an entry. `do.` over `do.`, below `Agricultural` over `labourer`, makes up a whole entry that has only `Agricultural labourer`. |
+| Mending the text from `expand_partly`, and expanding that | A dash that was left after a filled one no longer counts as a mark. `—, —, 4` under `Cake, (plum, 3` comes back as `Cake, —, 4`. Once the bracket is closed, `expand` succeeds and keeps that dash. README.md doesn't say to mend the given list instead. |
+| A mark in a form that wasn't declared | `Do.`, or `do.` with an invisible direction mark after it, is ordinary text. The marks below it copy it, so `Bo\|do.` under `Tom\|Do.` becomes `Bo\|Do.` |
+| A separated row that lacks a field | `Tom\|do.` under `Ann\|baker\|Leeds` becomes `Tom\|baker`, though the counts differ. README.md says that fields are then matched by column, and later that they never are if they're separated. |
+| An aligned field that runs on past the one above | `"   "     Jr` under `Tom Smith` becomes the two fields `Tom Smith` and `Jr`, and a `do.` below it loses the `Jr`. |
+| A table that's read as whole lines | If two lines have as many words, a mark with no padding beside it is counted, even where it stands exactly under another word. With `house` under `house`, `New York  house "` under `Ely       house servant  120` becomes `New York  house 120`. |
+| A dash below joint authors | After `Smith, John. Poems.` and `———, and Jane Doe. Plays.`, the next `———.` is `Smith, John.` alone. In the usual styles it means both. |
+| Dot leaders | `Brown . . . . do.` is one aligned field, so a field mark there is ordinary text, and `expand` succeeds with it left in. |
+| A no-break space | It parts words, so a word mark under `10 000` or `St Albans` that's written with one takes just `10` or `St`. |
