@@ -136,3 +136,52 @@ test "an initial keeps its period" {
   expect expand("Ode, F. 1990.\n———, ed. 1992.\n———. 1993.", bibliography())
     == "Ode, F. 1990.\nOde, F., ed. 1992.\nOde, F. 1993."
 }
+
+test "padding under another dash goes down a level of an index, and up again" {
+  marked = """
+    Great Western Railway
+    —     Northern Railway fares
+    —                      tickets
+    """
+
+  full = """
+    Great Western Railway
+    Great Northern Railway fares
+    Great Northern Railway tickets
+    """
+
+  (given, filled) = each(
+    ("—     Eastern Railway", "Great Eastern Railway"),
+    ("— sold", "Great Northern Railway sold"),
+  )
+
+  expect expand("{marked}\n{given}", index()) == "{full}\n{filled}"
+}
+
+test "under another dash too, a phrase is unclear when punctuation and columns disagree" {
+  above = "Smith, John, baker"
+  below = "—            nurse"
+  expansion = expand_partly("{above}\n—      Mary, cook\n{below}", index())
+  expect expansion.text == "{above}\nSmith, Mary, cook\n{below}"
+  expect expansion.unclear.map(mark => "{mark}")
+    == ["3:1: '—' means one thing by counting and another by its column"]
+}
+
+test "a dash that's padded to no word stands for the same phrase as the dash above" {
+  list =
+    "Great Western Railway\n—     Northern Railway fares\n{"—".pad_end(each(3, 7, 22, 30))}sold"
+  expect expand(list, index()).lines()[2].words().list() == ["Great", "sold"]
+}
+
+test "counting goes on past an unknown phrase only if padding can't have changed its length" {
+  above = "—      Ann Smith, 3"
+  (below, filled, dependents) = each(
+    ("—      —, 4", "—      Ann Smith, 4", 1),
+    ("—          —, 4", "—          —, 4", 2),
+    ("—   —, 4", "—   —, 4", 2),
+  )
+
+  expansion = expand_partly("{above}\n{below}", index())
+  expect expansion.text == "{above}\n{filled}"
+  expect expansion.unclear.map(mark => mark.dependents.size) == [dependents]
+}
