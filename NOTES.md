@@ -1,7 +1,8 @@
 # Notes
 
 ## Open questions
-- **Should `add_marks` also mark a page's first entry when the list runs on?** I took it that it shouldn't, since the spec says that entry is always written in full, and the ticket doesn't lift that. So `Tom|Leeds` at the top of a page stays as it is after `Ann|Leeds`, though `expand` would read `Tom|do.` there.
+- **Which columns count for a padded dash, if the dash above it was closed up?** Filling that one in moves the words after it. I took "the filled-in line" to mean the columns that `expand` writes. So a dash that's padded only to where a word was printed stands for the same phrase as the dash above.
+- **Should a dash be reported if its padding agrees with the dash above, but not with the punctuation?** I took it that it should, since it's read as if that line were in full. So below `Apples` and `—      baked, 3`, the dash in `—      stewed, 4` is reported, as it is under `Apples baked, 3`.
 
 ## Rules that must always hold
 1. If I add marks to a list and then expand them, I get my list back, byte for byte.
@@ -33,7 +34,8 @@
 - A mark that depends on several unclear marks is listed under each.
 - Reports count lines by line feeds, and columns as a terminal shows them, with a tab stop every 8. Both start at 1.
 - The punctuation that may follow a mark is one of `, ; : .`, or one of a phrase mark's own endings. It replaces the source's `, ; :` or a phrase's ending, and is added after anything else. So a period stays unless it ends a phrase and isn't an initial's.
-- A phrase mark under the same mark stands for the same phrase, so counting goes on past it even if that phrase is unknown. After any other unfilled phrase mark, a mark that no column makes clear depends on that one.
+- Counting goes on past a phrase mark under the same mark, even if that one's phrase is unknown, unless its padding stops short of the next word above or ends just under a later one. After any other unfilled phrase mark, a mark that no column makes clear depends on that one.
+- Once a phrase mark is padded to a word of the filled-in line above, the later phrase marks of its field go by that line's columns too. Word marks always go by the page as it was given.
 - Where no punctuation ends a phrase, columns may. Failing that, the phrase is the rest of the field if that's one word, or the mark has punctuation, or nothing follows the mark. Otherwise it's reported.
 - A word's text, which a quotation mark has to come before or after, runs from its first letter or digit to its last. With neither, it's whatever isn't a bracket, a quotation mark or closing punctuation. So a quotation mark with a space on both sides is ordinary text.
 - A bracket counts anywhere in a word. Only the innermost open bracket or quote can be closed, so pairs that cross never close. A run of closing quotation marks is broken by anything that doesn't close a quote. Padding that would end a phrase inside a pair is reported.

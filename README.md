@@ -101,6 +101,15 @@ Console.print(ditto.expand("Ann|Leeds\n\u{c}Tom|do.", notation))  // Tom is in L
 ## How a mark finds its source
 Fields are matched with those of the entry above, and then words within their field. If there are as many as above, they're paired by counting, and so is a run of marks that opens a field. Otherwise a mark means what it stands under, in a fixed-width font. A word or phrase mark that was spaced out to stand under one thing, and counts as another, is reported.
 
+A phrase mark under the same mark stands for the same phrase. But if it's padded, and its next word starts exactly under a later word of the filled-in line above, it's read as if that line had been written in full. So an index may have several levels:
+
+```
+Great Western Railway               Great Western Railway
+—     Northern Railway fares        Great Northern Railway fares
+—                      tickets      Great Northern Railway tickets
+—     Eastern Railway               Great Eastern Railway
+```
+
 There's no quoting, so a mark is also reported, with the reason `:would_change_fields`, if filling it in would change how its line splits at the separator. With `", "`, that's so for `" x` under a field `Smith,`.
 
 ## Limits

@@ -110,7 +110,8 @@ fn phrase_mark(words: [Word], above: [Word], marks: [Mark]) -> (Text, Size)? {
 
   for mark in marks {
     if mark.meaning is not :phrase(_) { continue }
-    :found(size) = phrase_size(Ditto { meaning: mark.meaning, suffix: "" }, [], above) else continue
+    bare = Ditto { meaning: mark.meaning, suffix: "" }
+    :found(size) = phrase_size(bare, [], above, :as_given) else continue
     last = words.get(size - 1) else continue
     suffix = match boundary_after(words[..size], mark.meaning) {
       :ending => last_character(last.text)

@@ -252,7 +252,7 @@ fn Filler.add_word(edit self, take word: Word, is_filled: Bool) {
   claim @entry == old @entry
   claim @words.last() is some(last)
     and @words == old @words + [last]
-    and last == Word { ..old word, space: last.space }
+    and last == Word { ..old word, space: last.space, filled_span: last.filled_span }
     and is_respaced((old word).space, last.space, @is_aligned)
 
   // A blank that's filled in after another aligned field is at least two spaces from it.
@@ -282,7 +282,9 @@ fn Filler.add_word(edit self, take word: Word, is_filled: Bool) {
 }
 
 fn Filler.push(edit self, take word: Word) {
-  @column = column_after(column_after(@column, word.space), word.text)
+  start = column_after(@column, word.space)
+  @column = column_after(start, word.text)
+  word.filled_span = Span { start, end: @column }
   @span_end = word.span.end
   @words.push(word)
 }

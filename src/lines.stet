@@ -25,6 +25,9 @@ pub data Word {
   phrase: Phrase? = none,   // The phrase that it begins, if a mark stood for that.
   was_blank: Bool = false,  // Whether it begins a field that was blank on the given page.
   wrap: Wrap = :unwrapped,
+
+  // Where it stands once its line is filled in.
+  filled_span: Span = Span { start: 0, end: 0 },
 }
 
 // Only a word from an entry's first line has columns. Any other has an empty span, at the end of
@@ -35,6 +38,13 @@ pub type Wrap =
   | from_turnover  // A mark on the first line stood for it, and it had no columns above.
 
 pub fn Word.has_columns(self) -> Bool { @wrap is :unwrapped }
+
+// A filling that's wider or narrower than its mark may move the words after it.
+pub type Columns = as_given | as_filled
+
+pub fn Word.span_in(self, columns: Columns) -> Span {
+  if columns is :as_filled { @filled_span } else { @span }
+}
 
 // Those of a field's words that are on its entry's first line, once that's filled in.
 pub fn on_first_line(words: [Word]) -> [Word] {
@@ -274,7 +284,7 @@ fn read_words(field: Str, origin: Int) -> Field {
     line_column = column_after(line_column, space)
     span = Span { start, end: column }
     given_space = space.trim_prefix("{byte_order_mark}")
-    words.push(Word { space, text, span, given_space, space_start, line_column })
+    words.push(Word { space, text, span, given_space, space_start, line_column, filled_span: span })
     line_column += column - start
     rest = after_word
   }

@@ -2,20 +2,25 @@
 import unicode
 
 import ./boundaries { Nesting, boundary_after }
-import ./lines { Word }
+import ./lines { Columns, Word }
 import ./marks { Ditto, Meaning, letters_before_period }
 import ./matching { Match }
 
 // Returns how many of the words above a phrase mark stands for. The words above begin where the
 // phrase does, and following is what comes after the mark in its own field.
-pub fn phrase_size(ditto: Ditto, following: [Word], above: [Word]) -> Match {
+pub fn phrase_size(ditto: Ditto, following: [Word], above: [Word], columns: Columns) -> Match {
   first = above.first() else return :unclear(:nothing_above)
+  by_column = size_by_column(following, above, columns)
 
   // Under the same mark, filled in or not, it's the same phrase, even if no punctuation ends it.
-  if first.phrase is some(phrase) and phrase.meaning == ditto.meaning { return :found(phrase.size) }
-  if first.ditto?.meaning == ditto.meaning { return :found(1) }
+  // Only padding to a word of the filled-in line can make it another.
+  padded_size: Size? = if columns is :as_filled { by_column } else { none }
+  if first.ditto?.meaning == ditto.meaning { return :found(padded_size else 1) }
+  if padded_size is none and first.phrase is some(phrase) and phrase.meaning == ditto.meaning {
+    return :found(phrase.size)
+  }
 
-  match (size_by_punctuation(ditto.meaning, above), size_by_column(following, above)) {
+  match (size_by_punctuation(ditto.meaning, above), by_column) {
     (:certain(size), some(other)) if other != size => :unclear(:count_and_column_disagree)
     (:doubtful, some(size)) if not boundary_after(above[..size], ditto.meaning).is_ending() =>
       :unclear(:count_and_column_disagree)
@@ -27,6 +32,25 @@ pub fn phrase_size(ditto: Ditto, following: [Word], above: [Word]) -> Match {
       :found(above.size)
     else => :unclear(:phrase_has_no_end)
   }
+}
+
+// Whether the mark that begins words is under the same mark, and is padded to a later word of the
+// filled-in line. It's then read as if that line had been written in full.
+pub fn is_padded_to_filling(words: [Word], above: [Word]) -> Bool {
+  first = above.first() else return false
+  (first.phrase?.meaning else first.ditto?.meaning) == words[0].ditto?.meaning
+    and size_by_column(words[1..], above, :as_filled) is not none
+}
+
+// Whether the mark that begins words stands for just what the same mark above does, which is
+// unfilled. Padding that stops beneath that mark's own may be lined up with a word that it hides.
+pub fn repeats_unfilled_mark(words: [Word], above: [Word]) -> Bool {
+  if above.first()?.ditto?.meaning != words[0].ditto?.meaning { return false }
+  next = words.get(1) else return true
+  if not next.is_padded() { return true }
+  above.get(1) is some(after)
+    and after.filled_span.start <= next.span.start
+    and size_by_column(words[1..], above, :as_filled) is none | some(1)
 }
 
 // The mark as it applies to its source. A phrase that ends inside its closing quotation mark is
@@ -59,10 +83,11 @@ fn may_run_on(word: Str, next: Str) -> Bool {
 }
 
 // If the text after a mark was padded to start under a word, the phrase is all before that word.
-fn size_by_column(following: [Word], above: [Word]) -> Size? {
+fn size_by_column(following: [Word], above: [Word], columns: Columns) -> Size? {
   next = try following.first()
   if not next.is_padded() { return none }
-  size = above.partition_point(word => word.span.start < next.span.start)
+  size = above.partition_point(word => word.span_in(columns).start < next.span.start)
   over = try above.get(size)
-  if size > 0 and over.has_columns() and over.span.start == next.span.start { size } else { none }
+  is_lined_up = over.has_columns() and over.span_in(columns).start == next.span.start
+  if size > 0 and is_lined_up { size } else { none }
 }

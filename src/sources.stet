@@ -1,8 +1,8 @@
 // Decides which words of the field above each mark stands for.
 import ./fidelity { is_right_size }
-import ./lines { Word, on_first_line }
+import ./lines { Columns, Word, on_first_line }
 import ./matching { Reason, is_set_off, match_words }
-import ./phrases { phrase_size }
+import ./phrases { is_padded_to_filling, phrase_size, repeats_unfilled_mark }
 
 // Indexes among an entry's unfilled marks. A mark that needed none would be listed under none.
 pub type Needed = List<Size> where not it.is_empty()
@@ -72,18 +72,21 @@ fn matched_sources(
     return [copy_of(above, 0, above.size)]
   }
 
-  var sources = List<Source>(), used = 0, next_unfilled = unfilled_count
+  var sources = List<Source>(), used = 0, next_unfilled = unfilled_count, columns = Columns.as_given
   for i, word in words {
     invariant may_be_sources(sources, words[..i], above)
 
     if not word.is_phrase_mark() { break }
-    var source = phrase_source(words, i, above, used)
+
+    // Once one mark is lined up with the filled-in line, so are the phrase marks after it.
+    if is_padded_to_filling(words[i..], above[used..]) { columns = :as_filled }
+    var source = phrase_source(words, i, above, used, columns)
     if held.get(i) == true { hold_back(edit source) }
     sources.push(source)
     if source is :words(_, end) {
       used = end
-    } else if above.get(used)?.ditto?.meaning == word.ditto?.meaning {
-      // It stands for just what the unfilled mark above it does, so counting can go on.
+    } else if repeats_unfilled_mark(words[i..], above[used..]) {
+      // It stands for one word of the field above, so counting can go on.
       used += 1
       next_unfilled += 1
     } else {
@@ -95,13 +98,14 @@ fn matched_sources(
 }
 
 // The source of words[i], whose phrase begins at above[start].
-fn phrase_source(words: [Word], i: Size, above: [Word], start: Size) -> Source {
+fn phrase_source(words: [Word], i: Size, above: [Word], start: Size, columns: Columns) -> Source {
   claim if words[i].is_phrase_mark() { may_be_source(result, words[i], above) }
 
   ditto = words[i].ditto else panic("only a mark has a source")
-  match phrase_size(ditto, words[i + 1..], above[start..]) {
-    :found(size) if is_set_off(words, i, above) and is_under(words[i], above[start + size..]) =>
-      :unfilled(:unclear(:count_and_column_disagree))
+  match phrase_size(ditto, words[i + 1..], above[start..], columns) {
+    :found(size)
+      if is_set_off(words, i, above) and is_under(words[i], above[start + size..], columns) =>
+        :unfilled(:unclear(:count_and_column_disagree))
     :found(size) => copy_of(above, start, start + size)
     // An unfilled mark above may hide the punctuation that ends the phrase.
     :unclear(reason) => blame(unfilled_marks(above[start..]), reason)
@@ -109,8 +113,9 @@ fn phrase_source(words: [Word], i: Size, above: [Word], start: Size) -> Source {
 }
 
 // Whether a mark starts somewhere beneath these words.
-fn is_under(mark: Word, words: [Word]) -> Bool {
-  not words.is_empty() and words[0].span.start <= mark.span.start < words[words.size - 1].span.end
+fn is_under(mark: Word, words: [Word], columns: Columns) -> Bool {
+  last = words.last() else return false
+  words[0].span_in(columns).start <= mark.span.start < last.span_in(columns).end
 }
 
 // Returns the sources of all but the first word, which is the unfilled phrase mark with this index.

@@ -47,10 +47,12 @@ fn append_piece(edit field: Field, piece: Field, edit next_unfilled: Size) {
   claim gists_of(field.words) == gists_of((old field).words) + gists_in_turnover(piece.words)
 
   span = Span { start: field.span().end, end: field.span().end }
+  filled_end = field.words.last()?.filled_span.end else 0
+  filled_span = Span { start: filled_end, end: filled_end }
   for i, word in piece.words {
     space: Str = if i == 0 { " " } else { word.space }
     unfilled: Size? = if word.is_mark() { next_unfilled } else { none }
-    field.words.push(Word { ..word, space, span, unfilled, wrap: :in_turnover })
+    field.words.push(Word { ..word, space, span, unfilled, wrap: :in_turnover, filled_span })
     if word.is_mark() { next_unfilled += 1 }
   }
 }
