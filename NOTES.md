@@ -26,7 +26,9 @@
 - Words that a mark brought up from a turnover count as part of its first line, but have no columns. So where `do.` became `Agricultural labourer`, `Farm "` on the next line is `Farm labourer`.
 - Padding ends a phrase only at a word that has a column on the first line above.
 - Among aligned fields, `add_marks` uses no marks that would move a field of an entry that has a turnover, or that's the last before a form feed or the end of the list. The turnover might be joined to another field.
-- A whole entry keeps the whitespace between the words of a field, as expanding leaves it. Its aligned fields are parted where the expanded line has gaps, but not by an unclear word mark's padding.
+- A whole entry keeps the whitespace between the words of a field, as expanding leaves it. Its aligned fields are parted where the expanded line has gaps. An unclear word mark's padding parts them too, unless both sides stand under one field.
+- The padding of an aligned word or phrase mark that's left may or may not part two fields, unless the line above has a column that starts there. A mark below is left if its words, or which words share its field, hang on that. So is a repeating blank on either side of the padding.
+- The line below settles such padding if it has a field on each side, with a gap that's no mark's padding between them. It also does if a field starts exactly under the text after the padding, and the field before it is under the text before the mark.
 - A mark in a page's first entry is reported, and never refers to the page before, unless the list runs on. Then that's so only in the list's first entry, whichever page it's on.
 - A mark under a blank field is reported, since it may mean either the blank or the last value before it.
 - A blank that's declared to repeat stays blank under another blank, and in a page's first entry, or just in the list's first if the list runs on. Under an unfilled mark it stays blank, and is reported as a dependent with no text.

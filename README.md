@@ -110,11 +110,15 @@ Great Western Railway               Great Western Railway
 —     Eastern Railway               Great Eastern Railway
 ```
 
+Among aligned fields, an unclear mark's padding looks just like a gap: `farm    "` may be one field or two. A mark or a repeating blank below is left if its filling hangs on that, and is listed as a dependent. The rest of its line is still filled in.
+
 There's no quoting, so a mark is also reported, with the reason `:would_change_fields`, if filling it in would change how its line splits at the separator. With `", "`, that's so for `" x` under a field `Smith,`.
 
 ## Limits
 - `:aligned` also reads ragged lists, which have the same gaps on every line, and the page can't always tell one from a table. So on a line with the same gaps as the entry above, a word mark that follows spaces and counts as a field of its own is reported if it stands under any part of a later word (not the first) of another field. That covers both `Ann    "` under `Mary Smith    baker` and `Al  "` under `Ely York  Leeds`, whichever blanks repeat.
 - A word mark that shares its field is counted, whatever it stands under. So `Ann    " Jr` under `Mary Smith    baker` becomes `Ann    baker Jr`, with no report.
+- `whole_entries` parts an unclear mark's own line at its gaps, unless both sides stand under one field above. So `Tom  farm    "` at the top of a page has three fields.
+- If a line has a field before an unclear mark, and the next starts exactly under the text after that mark's padding, that text is taken for a field. So `do.` just under `Lynn` becomes `Lynn` below `Tom  "     Lynn`, if the line has a name under `Tom`.
 - Columns are known only from the entry above. So text at the far left of a column, under text at its far right, leaves a blank that may repeat.
 - In a list that runs on, columns are compared just as they stand on each page. So where a page is set further left or right than the one before, a mark at its top may be matched with the wrong column.
 - A wrapped line or a heading that the notation doesn't describe is an entry. So a dash below the first repeats the wrapped part, and a word mark under the second takes the word over it. Neither is reported.

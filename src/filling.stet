@@ -13,8 +13,9 @@ import ./lines {
 }
 import ./matching { Match, match_fields, rejoin_fields }
 import ./notation { Notation }
+import ./open_gaps { find_open_gaps, hanging_marks }
 import ./phrases { applied_to }
-import ./sources { Cause, find_sources, may_be_sources, without_source }
+import ./sources { Cause, find_sources, held_back, may_be_sources, without_source }
 
 // A mark that was left as it is. Its column is counted from the start of the line.
 pub data Unfilled { text: Text, column: Int, cause: Cause }
@@ -22,7 +23,15 @@ pub data Unfilled { text: Text, column: Int, cause: Cause }
 // A line whose marks have been filled in as far as they can be. Its words' spans are those of the
 // page as it was given, since that's what the next line's marks were lined up with. An Entry with
 // no fields stands for the top of a page, or just for the top of a list that runs on.
-pub data Entry { text: Text = "", fields: List<Field> = [], unfilled: List<Unfilled> = [] }
+pub data Entry {
+  text: Text = "",
+  fields: List<Field> = [],
+  unfilled: List<Unfilled> = [],
+
+  // For the gap before each aligned field and after the last, the unfilled marks whose padding it
+  // may be. It's empty if there are none.
+  open_gaps: List<List<Size>> = [],
+}
 
 pub fn Entry.is_empty(self) -> Bool { @fields.is_empty() }
 
@@ -49,7 +58,12 @@ pub fn fill(line: Str, above: Entry, notation: Notation) -> Entry {
   }
 
   if first_mark(fields) is none { return Entry { text: line, fields } }
-  if notation.fields is :aligned { fields = rejoin_fields(fields, above.fields, notation.marks) }
+  if notation.fields is :aligned {
+    fields = rejoin_fields(fields, above.fields, notation.marks)
+    var entry = fill_fields(fields, above, notation, hanging_marks(fields, above, notation))
+    entry.open_gaps = find_open_gaps(fields, entry.fields, above, notation)
+    return entry
+  }
 
   entry = fill_fields(fields, above, notation, held: [])
   :separated_by(separator) = notation.fields else return entry
@@ -61,8 +75,8 @@ pub fn fill(line: Str, above: Entry, notation: Notation) -> Entry {
   partial
 }
 
-// If held isn't empty, it says for each word of each field whether it has to be left.
-fn fill_fields(fields: [Field], above: Entry, notation: Notation, held: [List<Bool>]) -> Entry {
+// If held isn't empty, it says for each word of each field why it has to be left, if it does.
+fn fill_fields(fields: [Field], above: Entry, notation: Notation, held: [List<Cause?>]) -> Entry {
   claim fills_fields(fields, result.fields, above.fields, notation.fields)
   claim are_listed(marks_in(result.fields), result.unfilled)
   claim result.text == line_bytes(result.fields, notation.fields)
@@ -73,7 +87,7 @@ fn fill_fields(fields: [Field], above: Entry, notation: Notation, held: [List<Bo
     invariant fills_fields(fields[..i], filler.entry.fields, above.fields, notation.fields)
 
     limit = if filler.is_aligned { fields.get(i + 1)?.span().start } else { none }
-    held_words: [Bool] = if held.is_empty() { [] } else { held[i] }
+    held_words: [Cause?] = if held.is_empty() { [] } else { held[i] }
     filler.add_field(field, above, matches[i], limit else Int.max_value(), held_words)
   }
 
@@ -87,7 +101,7 @@ fn marks_to_hold(
   above: Entry,
   notation: Notation,
   separator: Str,
-) -> List<List<Bool>> {
+) -> List<List<Cause?>> {
   matches = match_fields(fields, above.fields, notation)
   List.filled_by(fields.size, i => fewest_held(fields[i].words.size, held => {
     var trial = Filler { is_aligned: false }
@@ -101,12 +115,13 @@ fn marks_to_hold(
 
 // Starts with every word held, which leaves a field as it was given, and lets go of each that it
 // safely can, from left to right. It tries whole runs, since a trial takes as long as the field is.
-fn fewest_held(size: Size, is_safe: fn([Bool]) -> Bool) -> List<Bool> {
-  var held = List.filled(size, true), runs: List<(Size, Size)> = [(0, size)]
+fn fewest_held(size: Size, is_safe: fn([Cause?]) -> Bool) -> List<Cause?> {
+  cause: Cause? = :unclear(:would_change_fields)
+  var held = List.filled(size, cause), runs: List<(Size, Size)> = [(0, size)]
   while runs.pop() is some((start, end)) {
-    held[start..end].fill(false)
+    held[start..end].fill(none)
     if is_safe(held) { continue }
-    held[start..end].fill(true)
+    held[start..end].fill(cause)
     middle = Size((start + end) / 2)
     if middle > start { runs.extend([(middle, end), (start, middle)]) }
   }
@@ -135,7 +150,7 @@ fn Filler.add_field(
   above: Entry,
   matched: Match,
   limit: Int,
-  held: [Bool],
+  held: [Cause?],
 ) {
   proved require @words.is_empty() and @lists_marks()
   claim @words.is_empty() and @lists_marks()
@@ -153,7 +168,7 @@ fn Filler.add_field(
   sources = match matched {
     :found(_) => find_sources(field.words, words_above, @entry.unfilled.size, held)
     _ if above.is_empty() => without_source(field.words, :unclear(:first_on_page))
-    :unclear(reason) => without_source(field.words, :unclear(reason))
+    :unclear(reason) => held_back(without_source(field.words, :unclear(reason)), held)
   }
 
   prove may_be_sources(sources, field.words, words_above)

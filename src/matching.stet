@@ -156,7 +156,7 @@ pub fn rejoin_fields(fields: [Field], above: [Field], marks: [Mark]) -> List<Fie
     invariant every field in rejoined { fields.has(field) or has_marks_found(field.words, marks) }
 
     whole = joined(pieces, marks)
-    if keeps_marks(pieces, whole) and overhead(whole.span(), spans_above) is :one(_) {
+    if keeps_marks(pieces, whole) and overhead(pieces[0].span(), spans_above) is :one(_) {
       prove mark_count(pieces) <= mark_count([whole])
       prove mark_count(done + pieces) == mark_count(done) + mark_count(pieces)
       rejoined.push(whole)
@@ -245,6 +245,13 @@ fn may_be_padding(pieces: [Field], above: Field, marks: [Mark]) -> Bool {
       and overhead(word.span, spans) is :one(at)
       and spans[at].start == word.span.start
   })
+}
+
+// Whether the gap between two fields is beside a mark that would still count if they were one.
+pub fn is_padding(left: Field, right: Field, marks: [Mark]) -> Bool {
+  if left.words.last()?.ditto is none and right.words.first()?.ditto is none { return false }
+  pieces: List<Field> = [left, right]
+  keeps_marks(pieces, joined(pieces, marks))
 }
 
 // Whether the pieces have marks, which still count in the whole. A field mark would turn into

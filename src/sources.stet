@@ -36,25 +36,33 @@ pub spec fn may_be_sources(sources: [Source], words: [Word], above: [Word]) -> B
 }
 
 // Returns a source for each word of a field. The earlier fields have unfilled_count unfilled marks.
-// Where held is true, a word is left, since filling it in would change how its line splits.
+// A mark is left if held has a cause for it.
 pub fn find_sources(
   words: [Word],
   above: [Word],
   unfilled_count: Size,
-  held: [Bool],
+  held: [Cause?],
 ) -> List<Source> {
   claim may_be_sources(result, words, above)
 
-  var sources = matched_sources(words, above, unfilled_count, held)
-  for i, is_held in held {
-    if is_held { hold_back(edit sources[i]) }
+  held_back(matched_sources(words, above, unfilled_count, held), held)
+}
+
+pub fn held_back(take sources: List<Source>, held: [Cause?]) -> List<Source> {
+  claim result.size == (old sources).size and every i, source in old sources {
+    result[i] == source or (source is not :itself and result[i] is :unfilled(_))
   }
 
+  for i, cause in held { hold_back(edit sources[i], cause) }
   sources
 }
 
-fn hold_back(edit source: Source) {
-  if source is :words(_, _) { source = :unfilled(:unclear(:would_change_fields)) }
+// A mark that's left anyway keeps its own cause, unless it's held for depending on others.
+fn hold_back(edit source: Source, held: Cause?) {
+  cause = held else return
+  if source is :words(_, _) or (source is :unfilled(_) and cause is :marks_above(_)) {
+    source = :unfilled(cause)
+  }
 }
 
 // Only phrase marks are held here, since the marks after one depend on it if it's left.
@@ -62,7 +70,7 @@ fn matched_sources(
   words: [Word],
   above: [Word],
   unfilled_count: Size,
-  held: [Bool],
+  held: [Cause?],
 ) -> List<Source> {
   claim may_be_sources(result, words, above)
 
@@ -81,7 +89,7 @@ fn matched_sources(
     // Once one mark is lined up with the filled-in line, so are the phrase marks after it.
     if is_padded_to_filling(words[i..], above[used..]) { columns = :as_filled }
     var source = phrase_source(words, i, above, used, columns)
-    if held.get(i) == true { hold_back(edit source) }
+    if i < held.size { hold_back(edit source, held[i]) }
     sources.push(source)
     if source is :words(_, end) {
       used = end

@@ -15,14 +15,15 @@ fn cell_in_full(edit rng: Rng) -> Cell {
   Cell { given: text, full: text }
 }
 
-// A word is repeated only where one starts in the same column above. Its mark is padded to its
-// width, and may be centered.
-fn cell_with_word_marks(edit rng: Rng, above: Str) -> Cell {
+// A word is repeated only where counting and columns give the same one above. Its mark is padded to
+// its width.
+fn cell_with_word_marks(edit rng: Rng, above: Str, is_centered: Bool) -> Cell {
   var given = "", full = ""
-  for _ in 0..1 + rng.below(3) {
-    is_mark = full.size < above.size and " {above}"[full.size] == ' ' and rng.below(3) > 0
+  for i in 0..1 + rng.below(3) {
+    is_beneath = full.size < above.size and " {above}"[full.size] == ' '
+    is_mark = is_beneath and above[..full.size].count(" ") == i and rng.below(3) > 0
     word = if is_mark { copy above[full.size..].cut(' ').0 } else { new_word(edit rng) }
-    mark = " ".repeat(rng.below(2) * (word.size - 1) / 2) + `"`
+    mark = " ".repeat(if is_centered { (word.size - 1) / 2 } else { 0 }) + `"`
     given.add((if is_mark { mark } else { word }).pad_end(word.size + 1))
     full.add("{word} ")
 
@@ -33,12 +34,12 @@ fn cell_with_word_marks(edit rng: Rng, above: Str) -> Cell {
   Cell { given: given.trim_end(), full: full.trim_end() }
 }
 
-fn cell_under(edit rng: Rng, above: Str, blanks: Blanks) -> Cell {
+fn cell_under(edit rng: Rng, above: Str, blanks: Blanks, is_centered: Bool) -> Cell {
   match rng.below(6) {
     0 if above != "" => Cell { given: "do.", full: above }
     1 => Cell { given: "", full: if blanks is :repeat_all { above } else { "" } }
     2 => cell_in_full(edit rng)
-    else => cell_with_word_marks(edit rng, above)
+    else => cell_with_word_marks(edit rng, above, is_centered)
   }
 }
 
@@ -68,11 +69,13 @@ fn check_entries(rows: [List<Cell>], widths: [Int], notation: Notation) {
 
 test "with its first line gone, a table's entries are right or reported" (seed: Int) {
   var rng = random.new(seed)
-  blanks = each(Blanks.stay_blank, :repeat_all)
+  (blanks, is_centered) = (each(Blanks.stay_blank, :repeat_all), each(false, true))
   lost = List.filled_by(2, _ => cell_in_full(edit rng))
-  var rows: List<List<Cell>> = [lost.map(cell => cell_with_word_marks(edit rng, cell.full))]
+  var rows: List<List<Cell>> = [
+    lost.map(cell => cell_with_word_marks(edit rng, cell.full, is_centered)),
+  ]
   for row in 0..4 {
-    rows.push(rows[row].map(cell => cell_under(edit rng, cell.full, blanks)))
+    rows.push(rows[row].map(cell => cell_under(edit rng, cell.full, blanks, is_centered)))
   }
 
   check_entries(rows, [40, 40], Notation(marks, :aligned, blanks))

@@ -76,3 +76,26 @@ test "padding does part two fields where the line above has them in two columns"
 test "an unclear field mark has no padding" {
   expect expand_partly("Tom  do.  York\ndo.", aligned()).text == "Tom  do.  York\nTom"
 }
+
+test "padding reaches past a blank that's left" {
+  list = "0     \"     Ely\n1  \"        labourer\n2  Kings"
+  expect expand_partly(list, aligned(:repeat_all)).text == list
+}
+
+test "a blank that's left neither parts the fields below it nor keeps them from repeating" {
+  top = "Tom  \"     Lynn\nBo   Al M"
+  (below, filled, dependents) = each(
+    ("Jo   do.", "Jo   Al M", 2),
+    ("Jo", "Jo   Al M", 2),
+    (`Jo   "  Kings`, `Jo   "  Kings`, 2),
+  )
+
+  expansion = expand_partly("{top}\n{below}", aligned(:repeat_all))
+  expect expansion.text == "{top}\n{filled}"
+  expect expansion.unclear.map(mark => mark.dependents.size) == [dependents]
+}
+
+test "an unclear mark isn't joined to the field before it across a whole column" {
+  list = "0       Ely\n1  Al        \"\n2  \"    York"
+  expect whole_entries(list, aligned()).entries[2].fields == ["2", `"`, "York"]
+}
