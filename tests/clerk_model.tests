@@ -80,3 +80,25 @@ test "with its first line gone, a table's entries are right or reported" (seed: 
 
   check_entries(rows, [40, 40], Notation(marks, :aligned, blanks))
 }
+
+// Tries one table with each of several gaps, some of which are just as wide as a mark's padding.
+fn check_narrow_table(edit rng: Rng, blanks: Blanks, is_centered: Bool) {
+  var rows: List<List<Cell>> = [List.filled_by(2, _ => cell_in_full(edit rng))]
+
+  // NOTES.md gives some reported lines no repeating blanks, so none could repeat below them either.
+  depth = if blanks is :repeat_all { 1 } else { 3 }
+  for row in 0..depth {
+    rows.push(rows[row].map(cell => cell_under(edit rng, cell.full, blanks, is_centered)))
+  }
+
+  widest = rows.map(cells => max(cells[0].given.size, cells[0].full.size)).max() else 0
+  for gap in 2..=6 {
+    check_entries(rows, [widest + gap, 0], Notation(marks, :aligned, blanks))
+  }
+}
+
+test "however wide its columns are, a table's entries are right or reported" (seed: Int) {
+  var rng = random.new(seed)
+  (blanks, is_centered) = (each(Blanks.stay_blank, :repeat_all), each(false, true))
+  for _ in 0..10 { check_narrow_table(edit rng, blanks, is_centered) }
+}
