@@ -116,7 +116,8 @@ There's no quoting, so a mark is also reported, with the reason `:would_change_f
 
 ## Limits
 - `:aligned` also reads ragged lists, which have the same gaps on every line, and the page can't always tell one from a table. So on a line with the same gaps as the entry above, a word mark that follows spaces and counts as a field of its own is reported if it stands under any part of a later word (not the first) of another field. That covers both `Ann    "` under `Mary Smith    baker` and `Al  "` under `Ely York  Leeds`, whichever blanks repeat.
-- A word mark that shares its field is counted, whatever it stands under. So `Ann    " Jr` under `Mary Smith    baker` becomes `Ann    baker Jr`, with no report.
+- On such a line, a gap may also be a mark's padding, as in `"   Brown` under `Tom Smith   baker`. If the line fits the columns that way too, each mark and repeating blank that the two readings differ on is reported, whether they differ on its words or on which words share its field.
+- A word mark that shares its field is counted, whatever it stands under, unless the field starts exactly under a later word. So `Ann    " Jr` under `Mary Smith    baker` becomes `Ann    baker Jr`, with no report.
 - `whole_entries` parts an unclear mark's own line at its gaps, unless both sides stand under one field above. So `Tom  farm    "` at the top of a page has three fields.
 - If a line has a field before an unclear mark, and the next starts exactly under the text after that mark's padding, that text is taken for a field. So `do.` just under `Lynn` becomes `Lynn` below `Tom  "     Lynn`, if the line has a name under `Tom`.
 - Columns are known only from the entry above. So text at the far left of a column, under text at its far right, leaves a blank that may repeat.

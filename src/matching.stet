@@ -97,7 +97,8 @@ pub fn match_fields(fields: [Field], above: [Field], notation: Notation) -> List
   }
 
   if notation.fields is :aligned {
-    var matches = match_aligned_fields(fields, above, notation.marks)
+    var matches = match_both_ways(fields, above, notation.marks)
+      else match_aligned_fields(fields, above, notation.marks)
     for i in marks_in_doubt(fields, above, notation.marks) {
       matches[i] = :unclear(:count_and_column_disagree)
     }
@@ -137,12 +138,76 @@ fn match_aligned_fields(fields: [Field], above: [Field], marks: [Mark]) -> List<
   })
 }
 
+// A line with the gaps of the one above may be ragged. If it also fits the columns, once some of
+// its gaps are taken for marks' padding, a field is only matched where the two readings agree.
+fn match_both_ways(fields: [Field], above: [Field], marks: [Mark]) -> List<Match>? {
+  if every i in 1..fields.size { not may_share_field(fields[i - 1], fields[i], above) } {
+    return none
+  }
+
+  pairs = paired_by_gaps(fields, above)
+  if pairs.is_empty() { return none }
+  (spans_above, later) = (above.map(field => field.span()), later_words(above))
+  overheads = fields.map(field => overhead(field.span(), spans_above))
+  if overheads.has(:tangled) { return none }
+
+  // A ragged line only lacks the fields that the line above did.
+  differs = Match.unclear(:count_and_column_disagree)
+  var matches = overheads.map(over => {
+    if over is :one(at) and above[at].was_blank() { Match.found(at) } else { differs }
+  })
+
+  for (i, counted) in pairs {
+    matches[i] = if overheads[i] == :one(counted) { :found(counted) } else { differs }
+  }
+
+  for i in 1..fields.size {
+    :one(at) = overheads[i] else continue
+    if overheads[i - 1] != overheads[i] { continue }
+    if not is_padding(fields[i - 1], fields[i], marks) { return none }
+    if not is_set_under_later_word(fields[i], later, marks) { return none }
+    matches[i] = differs
+    if not is_first_word_either_way(fields[i - 1], fields[i], above[at]) {
+      matches[i - 1] = differs
+    }
+  }
+
+  matches
+}
+
+// Whether a mark is beside the gap between two fields, and one field above reaches over that gap.
+fn may_share_field(left: Field, right: Field, above: [Field]) -> Bool {
+  if not is_beside_mark(left, right) { return false }
+  over = above.get(above.partition_point(field => field.span().end <= right.span().start))
+  over is some(field) and field.span().start < left.span().end
+}
+
+// Whether a field starts exactly under a later word, or is a word mark under any part of one. A tab
+// lines words up by chance.
+fn is_set_under_later_word(field: Field, later: [LaterWord], marks: [Mark]) -> Bool {
+  span = field.span()
+  word = later.get(later.partition_point(word => word.span.end <= span.start)) else return false
+  if is_spaced_word_mark(field, marks) { return word.span.start < span.end }
+  word.span.start == span.start and not field.gap().has('\t')
+}
+
+// Whether left is just a word mark under the first word above. The mark that begins right is then
+// reported, and stands for the doubt over the gap between them.
+fn is_first_word_either_way(left: Field, right: Field, above: Field) -> Bool {
+  left.words is [word]
+    and word.ditto?.meaning == :word
+    and word.span.start < above.words[0].span.end
+    and right.words[0].is_mark()
+}
+
 // Padding around a word mark looks like a gap between aligned fields. This puts the pieces back
 // together, where they stand under one field.
 pub fn rejoin_fields(fields: [Field], above: [Field], marks: [Mark]) -> List<Field> {
   claim is_regrouping(fields, result, marks)
 
-  if is_spaced_alike(fields, above) or not marks_in_doubt(fields, above, marks).is_empty() {
+  if is_spaced_alike(fields, above)
+      or not marks_in_doubt(fields, above, marks).is_empty()
+      or match_both_ways(fields, above, marks) is not none {
     return fields
   }
 
@@ -176,6 +241,7 @@ pub fn is_ragged(fields: [Field], above: [Field], marks: [Mark]) -> Bool {
     and every i in 1..fields.size {
       not may_be_padding(fields[i - 1..i + 1], above[i - 1], marks)
     }
+    and match_both_ways(fields, above, marks) is none
 }
 
 // Returns the indexes of the fields that are a word mark which counts as one field above, and
@@ -249,9 +315,13 @@ fn may_be_padding(pieces: [Field], above: Field, marks: [Mark]) -> Bool {
 
 // Whether the gap between two fields is beside a mark that would still count if they were one.
 pub fn is_padding(left: Field, right: Field, marks: [Mark]) -> Bool {
-  if left.words.last()?.ditto is none and right.words.first()?.ditto is none { return false }
+  if not is_beside_mark(left, right) { return false }
   pieces: List<Field> = [left, right]
   keeps_marks(pieces, joined(pieces, marks))
+}
+
+fn is_beside_mark(left: Field, right: Field) -> Bool {
+  left.words.last()?.ditto is not none or right.words.first()?.ditto is not none
 }
 
 // Whether the pieces have marks, which still count in the whole. A field mark would turn into
@@ -268,8 +338,9 @@ fn straddles(fields: [Field], others: [Field]) -> Bool {
 
 // Whether a line has the gaps of the one above, either as that was given or as it was filled in.
 fn is_spaced_alike(fields: [Field], above: [Field]) -> Bool {
-  gaps = fields.map(field => field.gap())
-  gaps == above.map(field => field.given_gap()) or gaps == above.map(field => field.gap())
+  fields.size == above.size
+    and ((every i, field in fields { field.gap() == above[i].given_gap() })
+      or every i, field in fields { field.gap() == above[i].gap() })
 }
 
 // Fields in different columns have at least a gap between them.
