@@ -120,7 +120,7 @@ fn match_aligned_fields(fields: [Field], above: [Field], marks: [Mark]) -> List<
 
   // If the line is spaced alike without its blanks, it may be ragged and not have them at all.
   if fields.find_where(field => field.is_blank_mark()) is some(first_blank)
-      and is_spaced_alike(fields.filter(field => not field.is_blank_mark()), above) {
+      and is_alike_without_blanks(fields, above) {
     return List.filled_by(fields.size, i => {
       if i < first_blank { by_column(overheads[i]) } else { :unclear(:count_and_column_disagree) }
     })
@@ -206,6 +206,7 @@ pub fn rejoin_fields(fields: [Field], above: [Field], marks: [Mark]) -> List<Fie
   claim is_regrouping(fields, result, marks)
 
   if is_spaced_alike(fields, above)
+      or is_alike_without_blanks(fields, above)
       or not marks_in_doubt(fields, above, marks).is_empty()
       or match_both_ways(fields, above, marks) is not none {
     return fields
@@ -341,6 +342,12 @@ fn is_spaced_alike(fields: [Field], above: [Field]) -> Bool {
   fields.size == above.size
     and ((every i, field in fields { field.gap() == above[i].given_gap() })
       or every i, field in fields { field.gap() == above[i].gap() })
+}
+
+// Whether a line has blanks that repeat, and has the gaps of the one above if they're left out.
+fn is_alike_without_blanks(fields: [Field], above: [Field]) -> Bool {
+  fields.size > above.size
+    and is_spaced_alike(fields.filter(field => not field.is_blank_mark()), above)
 }
 
 // Fields in different columns have at least a gap between them.

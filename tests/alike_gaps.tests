@@ -78,3 +78,8 @@ test "a word stays in full if its mark's padding would make the gaps alike" {
   full = "Tom Smith   baker\nTom Brown"
   expect add_marks(full, aligned()) == full
 }
+
+test "a blank doesn't turn a line that may be ragged into a row of a table" {
+  list = "Al Kings  M  Ely  Kings\n\"  M  Ely  M Al"
+  expect expand_partly(list, aligned(:repeat_all)).text == list
+}
