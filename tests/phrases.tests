@@ -1,4 +1,4 @@
-import ditto { Mark, Notation, Reason, expand, expand_partly }
+import ditto { Mark, Notation, Reason, add_marks, expand, expand_partly }
 
 fn index() -> Notation { Notation([Mark.phrase("—"), Mark.word(`"`)]) }
 
@@ -184,4 +184,24 @@ test "counting goes on past an unknown phrase only if padding can't have changed
   expansion = expand_partly("{above}\n{below}", index())
   expect expansion.text == "{above}\n{filled}"
   expect expansion.unclear.map(mark => mark.dependents.size) == [dependents]
+}
+
+test "a name isn't cut short at an initial that comes before a bracket or a quotation mark" {
+  list = each(
+    "Doolittle, H. (Hilda). Trilogy.\n———. Helen in Egypt.",
+    "Ali, M. ‘Abd al-Rahman. Poems.\n———. Tales.",
+  )
+
+  expect expand_partly(list, bibliography()).text == list
+  expect reasons(list, bibliography()) == [:phrase_has_no_end]
+}
+
+test "one author's dash isn't given to another with the same initial" {
+  full = "Smith, J. (John). Poems.\nSmith, J. (James). Tales."
+  expect add_marks(full, bibliography()) == full
+}
+
+test "a year in brackets follows a clear end" {
+  expect expand("Smith, J. (1990). Poems.\n———. (1991). Tales.", bibliography())
+    == "Smith, J. (1990). Poems.\nSmith, J. (1991). Tales."
 }
