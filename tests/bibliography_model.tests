@@ -1,5 +1,5 @@
 // Builds bibliographies from known names. A name may be reported, but never filled in wrongly.
-import ditto { Mark, Notation, expand_partly }
+import ditto { Mark, Notation, add_marks, expand_partly }
 
 fn dashes() -> Notation { Notation([Mark.phrase("———", ends_at: ".")]) }
 
@@ -47,4 +47,32 @@ test "a name is spelled the same all the way down, whatever follows each dash" (
   marked = are_edited.map(is_edited => if is_edited { "\n———, ed. 1990." } else { "\n———. 1990." })
   full = are_edited.map(is_edited => "\n{if is_edited { edited } else { entry }}")
   expect expand_partly(entry + marked.join(""), dashes()).text == entry + full.join("")
+}
+
+table Pair   | opening: Str | closing: Str {
+  round      | "("          | ")"
+  square     | "["          | "]"
+  spaced     | "( "         | " )"
+  double     | "“"          | "”"
+  single     | "‘"          | "’"
+  straight   | `"`          | `"`
+  typewriter | "'"          | "'"
+  french     | "«"          | "»"
+  german     | "„"          | "“"
+}
+
+type Pairs = List<Pair> where it.size <= 3
+
+test "brackets and quotes around the next word make no difference to a name's end" (pairs: Pairs) {
+  name = each("Ode, F.", "Ode, St.", "Ode, E\u{301}.", "Ode, Jane.")
+  (word, may_be_name) = each(("Hilda", true), ("Émile", true), ("1990", false))
+  var next = copy word
+  for pair in pairs { next = "{pair.opening}{next}{pair.closing}" }
+  above = "{name} {next}. Poems."
+  is_clear = not may_be_name or name == "Ode, Jane."
+
+  expansion = expand_partly("{above}\n———. Tales.", dashes())
+  expect expansion.text == if is_clear { "{above}\n{name} Tales." } else { "{above}\n———. Tales." }
+  expect expansion.unclear.is_empty() == is_clear
+  expect add_marks("{above}\n{name} Tales.", dashes()).contains("———") == is_clear
 }
