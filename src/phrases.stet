@@ -68,7 +68,7 @@ fn size_by_punctuation(meaning: Meaning, above: [Word]) -> Ending {
   var nesting = Nesting()
   for i, word in above {
     if not nesting.read(word, meaning).is_ending() { continue }
-    if above.get(i + 1) is some(next) and may_run_on(word.text, next.text) { return :doubtful }
+    if may_run_on(word.text, above[i + 1..]) { return :doubtful }
     return :certain(i + 1)
   }
 
@@ -77,9 +77,21 @@ fn size_by_punctuation(meaning: Meaning, above: [Word]) -> Ending {
 
 // A period after one or two letters ends the name in "Lewis, C. S. Perelandra", and doesn't in
 // "Fitzgerald, F. Scott" or "St. John". Nothing tells those apart.
-fn may_run_on(word: Str, next: Str) -> Bool {
-  1 <= letters_before_period(word) <= 2
-    and (next == "&" or (next.chars.first() is some(c) and unicode.is_letter(c)))
+fn may_run_on(word: Str, following: [Word]) -> Bool {
+  if not (1 <= letters_before_period(word) <= 2) { return false }
+  for next in following {
+    (_, text) = unicode.split_prefix_where(next.text, is_opening)
+    if text.chars.first() is some(c) { return text == "&" or unicode.is_letter(c) }
+    if next.is_mark() { break }
+  }
+
+  false
+}
+
+// Before a word's text, any quotation mark opens. This takes in those that don't enclose a phrase.
+fn is_opening(c: Char) -> Bool {
+  c is '"' | '\''
+    or unicode.category(c) is :open_punctuation | :initial_punctuation | :final_punctuation
 }
 
 // If the text after a mark was padded to start under a word, the phrase is all before that word.
