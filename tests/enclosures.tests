@@ -130,3 +130,36 @@ test "a declared mark opens nothing, so a dash below it doesn't depend on the re
   unclear = expand_partly("\"-, Ely \"-\n—, x", notation).unclear
   expect unclear.map(mark => mark.dependents.size) == [1, 0]
 }
+
+test "a phrase has no clear end after a closing quotation mark that may be an apostrophe" {
+  above =
+    each("‘Boys’ Own, The,’ reviewed, 6", "‘The Boys’ Own, Paper’, 12", "‘Boys’ Own,’ reviewed, 6")
+  list = "{above}\n— sold, 7"
+  expect expand_partly(list, index()).text == list
+  expect reports(list) == ["2:1: '—' stands for a phrase that has no clear end"]
+
+  full = "{above}\n{above}0"
+  expect add_marks(full, index()) == full
+}
+
+test "other apostrophes leave a phrase's end clear" {
+  (above, heading) = each(
+    ("‘Hamlet’, John’s copy, 4", "‘Hamlet’,"),
+    ("‘Hamlet,’ the Smiths’ copy, 4", "‘Hamlet,’"),
+    ("‘Hamlet’, ‘Macbeth’, 4", "‘Hamlet’,"),
+    ("Papers, ‘Boys’ Own, The,’ 4", "Papers,"),
+    ("‘Boys’ Own’ reviewed, 4", "‘Boys’ Own’ reviewed,"),
+  )
+
+  expect expand("{above}\n— sold, 7", index()) == "{above}\n{heading} sold, 7"
+}
+
+test "a closing quotation mark with nothing to close counts only in its own field" {
+  notation = Notation([Mark.phrase("—")], :separated_by("|"))
+  expect expand("‘Hamlet’, 4|the Smiths’\n— 7|x", notation).ends_with("\n‘Hamlet’, 7|x")
+}
+
+test "a dash under another stands for the same phrase, whatever apostrophes follow it" {
+  expect expand("‘Hamlet’, 3\n—, the Smiths’ copy, 4\n— sold, 7", index())
+    .ends_with("\n‘Hamlet’, sold, 7")
+}
