@@ -81,3 +81,32 @@ test "padding never ends a phrase inside a pair" {
   expansion = expand_partly(list, Notation([Mark.phrase("—", ends_at)]))
   expect expansion.text == list and expansion.unclear.size == 1
 }
+
+// Some of these end with an apostrophe, which looks just like a closing quotation mark.
+table TitleWord | text: Str {
+  plain         | "Own"
+  possessive    | "Boys’"
+  accented      | "Rene\u{301}’"
+  inner         | "John’s"
+}
+
+// Each word of a title may have a comma after it.
+type TitleWords = List<(TitleWord, Bool)> where 1 <= it.size <= 4
+
+test "a title with apostrophes is repeated whole, or not at all" (words: TitleWords) {
+  var title = "‘The"
+  for (word, has_comma) in words { title.add("{if has_comma { "," } else { "" }} {word.text}") }
+  heading = title + each(" Paper,’", " Paper’,")
+  (before, dashes) = each(("", "—"), ("Papers, ", "—, —"))
+  above = "{before}{heading} reviewed, 6"
+  full = "{above}\n{before}{heading} sold, 7"
+  notation = Notation([Mark.phrase("—")])
+
+  expansion = expand_partly("{above}\n{dashes} sold, 7", notation)
+  is_left = not expansion.unclear.is_empty()
+  expect expansion.text == if is_left { "{above}\n{before}— sold, 7" } else { full }
+  if words.all(((word, _)) => word is :plain | :inner) { expect not is_left }
+
+  marked = add_marks(full, notation).lines()[1].trim_prefix(if before == "" { "" } else { "—, " })
+  expect marked == if is_left { "{heading} sold, 7" } else { "—, sold, 7" }
+}
