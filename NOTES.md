@@ -3,6 +3,7 @@
 ## Open questions
 - **Which columns count for a padded dash, if the dash above it was closed up?** Filling that one in moves the words after it. I took "the filled-in line" to mean the columns that `expand` writes. So a dash that's padded only to where a word was printed stands for the same phrase as the dash above.
 - **Should a dash be reported if its padding agrees with the dash above, but not with the punctuation?** I took it that it should, since it's read as if that line were in full. So below `Apples` and `—      baked, 3`, the dash in `—      stewed, 4` is reported, as it is under `Apples baked, 3`.
+- **Does `‘Boys’ Own,’ reviewed, 6` have a phrase that "would end between the two" quotation marks?** Its comma is between them, but since the second closes nothing, the phrase would run on to `reviewed,`. I took it that it does, so a dash below is reported.
 
 ## Rules that must always hold
 1. If I add marks to a list and then expand them, I get my list back, byte for byte.
@@ -41,6 +42,7 @@
 - Where no punctuation ends a phrase, columns may. Failing that, the phrase is the rest of the field if that's one word, or the mark has punctuation, or nothing follows the mark. Otherwise it's reported.
 - A word's text, which a quotation mark has to come before or after, runs from its first letter or digit to its last. With neither, it's whatever isn't a bracket, a quotation mark or closing punctuation. So a quotation mark with a space on both sides is ordinary text.
 - A bracket counts anywhere in a word. Only the innermost open bracket or quote can be closed, so pairs that cross never close. A run of closing quotation marks is broken by anything that doesn't close a quote. Padding that would end a phrase inside a pair is reported.
+- A phrase that a mark stood for keeps its end for the same mark below, even if apostrophes later in its line would put that end in doubt.
 - A period after one or two letters and before a letter or `&`, as in "F. Scott", is no clear end for a phrase. Opening brackets and quotation marks of any kind, even `'` and `«`, are looked past, so that holds for "H. (Hilda)" and not for "J. (1990)". Such a mark is reported, unless its padding picks out one of the periods, and `add_marks` writes the phrase in full.
 - Among aligned fields, columns win over an equal count, since blanks make counts unreliable. Lines whose gaps are all alike are counted, and have no blanks, unless they also fit columns. Then a mark or a repeating blank that the two readings differ on is reported, whether they differ on its words or on which words share its field.
 - Such a line also fits columns if no field stands under two, and any that stand under one are parted only by a mark's padding. What follows that padding has to start exactly under a later word, or be a word mark alone under any part of one, and not follow a tab.

@@ -46,6 +46,8 @@ A mark has to be a word of its own, though one punctuation character may follow 
 
 A phrase doesn't end inside `( )`, `[ ]`, `“ ”`, `‘ ’` or `" "`, which may nest. If one opens within the phrase and never closes in its field, the mark is reported. A quotation mark opens only before a word's text, and closes only after it. One that closes nothing, as in `6"`, is ordinary text, and so are `'` and a declared mark. An ending just before a run of closing quotation marks that closes the outermost, as in `"Hamlet,"` or `“On ‘Hamlet,’”`, does end the phrase, which is then copied without the mark's own punctuation.
 
+A `’` straight after a letter may be an apostrophe. If it closes a quote, and a later closing `’` in the field has nothing to close, a phrase that would end between the two has no clear end. So the dash under `‘Boys’ Own, The,’` or `‘Boys’ Own,’ reviewed,` is reported, and `add_marks` writes that phrase in full.
+
 | Option | Values, with the default first |
 |-|-|
 | `fields` | `:whole_line`; `:separated_by("\t")`, which knows no quoting; or `:aligned`, where a tab or two spaces end a field |
@@ -124,6 +126,7 @@ There's no quoting, so a mark is also reported, with the reason `:would_change_f
 - In a list that runs on, columns are compared just as they stand on each page. So where a page is set further left or right than the one before, a mark at its top may be matched with the wrong column.
 - A wrapped line or a heading that the notation doesn't describe is an entry. So a dash below the first repeats the wrapped part, and a word mark under the second takes the word over it. Neither is reported.
 - With turnovers, an undeclared indented heading, or a row with a blank first field, reads as a turnover.
+- The text can't always tell an apostrophe from a closing `’`. A dash under `‘Hamlet’, the Smiths’ copy` is reported, though its title is whole. One under `‘Boys’ Own, 6`, whose quote never closes, or under `‘Class of 90’ Own, The,’`, whose apostrophe follows no letter, stands for the words up to the first comma, with no report.
 - A word that's hyphenated at the end of a line isn't rejoined.
 - A long filling may push fields out of line with their turnovers. And an entry whose first mark was indented past its source is still indented once it's filled in, so it may then read as a turnover. So give `whole_entries` the list as it was printed, and not the expanded one.
 - Each mark that would spell the separator costs a few passes over its field, so thousands of them in one field take seconds.

@@ -20,10 +20,51 @@ pub fn boundary_after(words: [Word], meaning: Meaning) -> Boundary {
   boundary
 }
 
-// What would close each bracket or quote that's open, from the outermost in.
-pub type Nesting { closers: List<Char> }
+// A `’` straight after a letter closed a quote in the word with the index first, and one in the
+// word last had nothing to close. So the first may be an apostrophe, and the quote may run to the
+// last.
+pub data DoubtfulQuote { first: Size, last: Size }
 
-pub fn Nesting.new() -> Nesting { Nesting { closers: [] } }
+// Of all those in a field, this is from the earliest to the latest.
+pub fn find_doubtful_quote(words: [Word], meaning: Meaning) -> DoubtfulQuote? {
+  if not words.any(word => word.text.contains("‘")) { return none }
+  var nesting = Nesting(), first: Size? = none, last = 0
+  for i, word in words {
+    spare_before = nesting.spare_closers
+    _ = nesting.read(word, meaning)
+    if nesting.has_closed_after_letter and first is none { first = i }
+    if nesting.spare_closers > spare_before { last = i }
+  }
+
+  if first is some(start) and start < last { DoubtfulQuote { first: start, last } } else { none }
+}
+
+// Whether the phrase from start up to end stops inside the quote. So does one that runs past an
+// ending just before the last closing quotation mark, as in `‘Boys’ Own,’ reviewed,`.
+pub fn DoubtfulQuote.hides_end(
+  self,
+  words: [Word],
+  start: Size,
+  end: Size,
+  meaning: Meaning,
+) -> Bool {
+  if @first < end <= @last { return true }
+  if not (start <= @last < end - 1) { return false }
+  (quoted, _) = unicode.split_suffix_where(words[@last].text, is_quote)
+  meaning.is_phrase_end(last_character(quoted))
+    and boundary_after(words[start..@last + 1], meaning) is not :enclosed
+}
+
+pub type Nesting {
+  // What would close each bracket or quote that's open, from the outermost in.
+  closers: List<Char>,
+  has_closed_after_letter: Bool,  // Whether a `’` straight after a letter has closed a quote.
+  spare_closers: Size,            // How many times a closing `’` has had nothing to close.
+}
+
+pub fn Nesting.new() -> Nesting {
+  Nesting { closers: [], has_closed_after_letter: false, spare_closers: 0 }
+}
 
 pub fn Nesting.is_open(self) -> Bool { not @closers.is_empty() }
 
@@ -52,13 +93,21 @@ fn Nesting.open_and_close(edit self, word: Str, meaning: Meaning) -> Str? {
     } else if @closers.last() == c and (is_bracket(c) or at >= end) {
       _ = @closers.pop()
       if is_bracket(c) { continue }
+      if c == '’' and ends_with_letter(word[..at]) { @has_closed_after_letter = true }
       before = last_character(word[..at])
       before_run = if meaning.is_phrase_end(before) { before } else { carried }
       if not @is_open() { quoted = before_run else quoted }
+    } else if c == '’' and at >= end {
+      @spare_closers += 1
     }
   }
 
   quoted
+}
+
+// An accent is part of its letter.
+fn ends_with_letter(text: Str) -> Bool {
+  text[unicode.grapheme_start(text, text.size - 1)..].chars.any(unicode.is_letter)
 }
 
 // Where a word's text starts and ends, in bytes. It runs from the first letter or digit to the

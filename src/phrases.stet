@@ -1,25 +1,44 @@
 // Finds where the phrase that a mark stands for ends, in the field above.
 import unicode
 
-import ./boundaries { Nesting, boundary_after }
+import ./boundaries { DoubtfulQuote, Nesting, boundary_after, find_doubtful_quote }
 import ./lines { Columns, Word }
 import ./marks { Ditto, Meaning, letters_before_period }
 import ./matching { Match }
 
-// Returns how many of the words above a phrase mark stands for. The words above begin where the
-// phrase does, and following is what comes after the mark in its own field.
-pub fn phrase_size(ditto: Ditto, following: [Word], above: [Word], columns: Columns) -> Match {
-  first = above.first() else return :unclear(:nothing_above)
-  by_column = size_by_column(following, above, columns)
+// The field above, as the phrase marks of one field read it.
+pub type Phrases { pub readonly words: [Word], quote: DoubtfulQuote?, pub columns: Columns }
+
+pub fn Phrases.new(words: [Word], meaning: Meaning) -> Phrases {
+  Phrases { words, quote: find_doubtful_quote(words, meaning), columns: :as_given }
+}
+
+// Returns how many of the words above a phrase mark stands for, if its phrase begins at the index
+// start. Following is what comes after the mark in its own field.
+pub fn Phrases.phrase_size(self, ditto: Ditto, following: [Word], start: Size) -> Match {
+  first = @words.get(start) else return :unclear(:nothing_above)
+  by_column = size_by_column(following, @words[start..], @columns)
 
   // Under the same mark, filled in or not, it's the same phrase, even if no punctuation ends it.
   // Only padding to a word of the filled-in line can make it another.
-  padded_size: Size? = if columns is :as_filled { by_column } else { none }
+  padded_size: Size? = if @columns is :as_filled { by_column } else { none }
   if first.ditto?.meaning == ditto.meaning { return :found(padded_size else 1) }
   if padded_size is none and first.phrase is some(phrase) and phrase.meaning == ditto.meaning {
     return :found(phrase.size)
   }
 
+  found = size_in_full(ditto, following, @words[start..], by_column)
+  if found is :found(size)
+      and @quote is some(quote)
+      and quote.hides_end(@words, start, start + size, ditto.meaning) {
+    return :unclear(:phrase_has_no_end)
+  }
+
+  found
+}
+
+// The words above begin where the phrase does, and are read as if they'd been written in full.
+fn size_in_full(ditto: Ditto, following: [Word], above: [Word], by_column: Size?) -> Match {
   match (size_by_punctuation(ditto.meaning, above), by_column) {
     (:certain(size), some(other)) if other != size => :unclear(:count_and_column_disagree)
     (:doubtful, some(size)) if not boundary_after(above[..size], ditto.meaning).is_ending() =>

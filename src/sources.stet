@@ -1,8 +1,9 @@
 // Decides which words of the field above each mark stands for.
 import ./fidelity { is_right_size }
 import ./lines { Columns, Word, on_first_line }
+import ./marks { Meaning }
 import ./matching { Reason, is_set_off, match_words }
-import ./phrases { is_padded_to_filling, phrase_size, repeats_unfilled_mark }
+import ./phrases { Phrases, is_padded_to_filling, repeats_unfilled_mark }
 
 // Indexes among an entry's unfilled marks. A mark that needed none would be listed under none.
 pub type Needed = List<Size> where not it.is_empty()
@@ -80,15 +81,19 @@ fn matched_sources(
     return [copy_of(above, 0, above.size)]
   }
 
-  var sources = List<Source>(), used = 0, next_unfilled = unfilled_count, columns = Columns.as_given
+  meaning = words.first()?.ditto?.meaning else Meaning.word
+  if meaning is :word { return word_sources(words, above, 0) }
+
+  var sources = List<Source>(), used = 0, next_unfilled = unfilled_count
+  var phrases = Phrases(above, meaning)
   for i, word in words {
     invariant may_be_sources(sources, words[..i], above)
 
     if not word.is_phrase_mark() { break }
 
     // Once one mark is lined up with the filled-in line, so are the phrase marks after it.
-    if is_padded_to_filling(words[i..], above[used..]) { columns = :as_filled }
-    var source = phrase_source(words, i, above, used, columns)
+    if is_padded_to_filling(words[i..], above[used..]) { phrases.columns = :as_filled }
+    var source = phrase_source(words, i, above, used, phrases)
     if i < held.size { hold_back(edit source, held[i]) }
     sources.push(source)
     if source is :words(_, end) {
@@ -106,14 +111,15 @@ fn matched_sources(
 }
 
 // The source of words[i], whose phrase begins at above[start].
-fn phrase_source(words: [Word], i: Size, above: [Word], start: Size, columns: Columns) -> Source {
+fn phrase_source(words: [Word], i: Size, above: [Word], start: Size, phrases: Phrases) -> Source {
   claim if words[i].is_phrase_mark() { may_be_source(result, words[i], above) }
 
   ditto = words[i].ditto else panic("only a mark has a source")
-  match phrase_size(ditto, words[i + 1..], above[start..], columns) {
+  match phrases.phrase_size(ditto, words[i + 1..], start) {
     :found(size)
-      if is_set_off(words, i, above) and is_under(words[i], above[start + size..], columns) =>
-        :unfilled(:unclear(:count_and_column_disagree))
+      if is_set_off(words, i, above)
+        and is_under(words[i], above[start + size..], phrases.columns) =>
+          :unfilled(:unclear(:count_and_column_disagree))
     :found(size) => copy_of(above, start, start + size)
     // An unfilled mark above may hide the punctuation that ends the phrase.
     :unclear(reason) => blame(unfilled_marks(above[start..]), reason)
