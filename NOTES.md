@@ -45,7 +45,7 @@
 - A phrase that a mark stood for keeps its end for the same mark below, even if apostrophes later in its line would put that end in doubt.
 - A period after one or two letters and before a letter or `&`, as in "F. Scott", is no clear end for a phrase. Opening brackets and quotation marks of any kind, even `'` and `«`, are looked past, so that holds for "H. (Hilda)" and not for "J. (1990)". Such a mark is reported, unless its padding picks out one of the periods, and `add_marks` writes the phrase in full.
 - Among aligned fields, columns win over an equal count, since blanks make counts unreliable. Lines whose gaps are all alike are counted, and have no blanks, unless they also fit columns. Then a mark or a repeating blank that the two readings differ on is reported, whether they differ on its words or on which words share its field.
-- Such a line also fits columns if no field stands under two, and any that stand under one are parted only by a mark's padding. What follows that padding has to start exactly under a later word, or be a word mark alone under any part of one, and not follow a tab.
+- Such a line also fits columns if no field stands under two, no field with a mark stands under nothing, and any that stand under one are parted only by a mark's padding. What follows that padding has to start exactly under a later word, or be a word mark alone under any part of one, and not follow a tab.
 - A word mark that's padded up to another mark isn't reported just for sharing its field, if it's the first word above in both readings. The other mark is.
 - A word mark is reported for standing under another field's later word even if it's also declared as a field or phrase mark, but not if it follows a tab. Its line then has no repeating blanks but those that the line above had.
 - A notation is refused if a word or phrase mark would make the separator with a space beside it, as `,,` does with `", "`.

@@ -27,7 +27,7 @@ pub data DoubtfulQuote { first: Size, last: Size }
 
 // Of all those in a field, this is from the earliest to the latest.
 pub fn find_doubtful_quote(words: [Word], meaning: Meaning) -> DoubtfulQuote? {
-  if not words.any(word => word.text.contains("‘")) { return none }
+  if words.count(word => not word.text.is_ascii() and word.text.contains("’")) < 2 { return none }
   var nesting = Nesting(), first: Size? = none, last = 0
   for i, word in words {
     spare_before = nesting.spare_closers
@@ -143,6 +143,6 @@ table closer_of(opener: Char) -> Char? {
 
 fn is_bracket(c: Char) -> Bool { c is '(' | ')' | '[' | ']' }
 
-fn is_quote(c: Char) -> Bool { c is '“' | '”' | '‘' | '’' | '"' }
+pub fn is_quote(c: Char) -> Bool { c is '“' | '”' | '‘' | '’' | '"' }
 
 fn is_bracket_or_quote(c: Char) -> Bool { is_bracket(c) or is_quote(c) }

@@ -149,7 +149,9 @@ fn match_both_ways(fields: [Field], above: [Field], marks: [Mark]) -> List<Match
   if pairs.is_empty() { return none }
   (spans_above, later) = (above.map(field => field.span()), later_words(above))
   overheads = fields.map(field => overhead(field.span(), spans_above))
-  if overheads.has(:tangled) { return none }
+  for i, over in overheads {
+    if over is :tangled or (over is :nothing and fields[i].mark_count() > 0) { return none }
+  }
 
   // A ragged line only lacks the fields that the line above did.
   differs = Match.unclear(:count_and_column_disagree)
@@ -221,8 +223,13 @@ pub fn rejoin_fields(fields: [Field], above: [Field], marks: [Mark]) -> List<Fie
     invariant texts_in(rejoined) == texts_in(done) and mark_count(rejoined) >= mark_count(done)
     invariant every field in rejoined { fields.has(field) or has_marks_found(field.words, marks) }
 
+    if pieces.size == 1 or overhead(pieces[0].span(), spans_above) is not :one(_) {
+      rejoined.extend(pieces)
+      continue
+    }
+
     whole = joined(pieces, marks)
-    if keeps_marks(pieces, whole) and overhead(pieces[0].span(), spans_above) is :one(_) {
+    if keeps_marks(pieces, whole) {
       prove mark_count(pieces) <= mark_count([whole])
       prove mark_count(done + pieces) == mark_count(done) + mark_count(pieces)
       rejoined.push(whole)
@@ -346,7 +353,7 @@ fn is_spaced_alike(fields: [Field], above: [Field]) -> Bool {
 
 // Whether a line has blanks that repeat, and has the gaps of the one above if they're left out.
 fn is_alike_without_blanks(fields: [Field], above: [Field]) -> Bool {
-  fields.size > above.size
+  fields.any(field => field.is_blank_mark())
     and is_spaced_alike(fields.filter(field => not field.is_blank_mark()), above)
 }
 

@@ -1,7 +1,7 @@
 // Finds where the phrase that a mark stands for ends, in the field above.
 import unicode
 
-import ./boundaries { DoubtfulQuote, Nesting, boundary_after, find_doubtful_quote }
+import ./boundaries { DoubtfulQuote, Nesting, boundary_after, find_doubtful_quote, is_quote }
 import ./lines { Columns, Word }
 import ./marks { Ditto, Meaning, letters_before_period }
 import ./matching { Match }
@@ -43,9 +43,10 @@ fn size_in_full(ditto: Ditto, following: [Word], above: [Word], by_column: Size?
     (:certain(size), some(other)) if other != size => :unclear(:count_and_column_disagree)
     (:doubtful, some(size)) if not boundary_after(above[..size], ditto.meaning).is_ending() =>
       :unclear(:count_and_column_disagree)
+    (:certain(size), _) => :found(size)
     (_, some(size)) if boundary_after(above[..size], ditto.meaning) is :enclosed =>
       :unclear(:phrase_has_no_end)
-    (:certain(size), _) | (_, some(size)) => :found(size)
+    (_, some(size)) => :found(size)
     // In "— Mary" under "Smith John", the mark could be either one word or both.
     (:absent, _) if above.size == 1 or following.is_empty() or not ditto.suffix.is_empty() =>
       :found(above.size)
@@ -77,6 +78,8 @@ pub fn repeats_unfilled_mark(words: [Word], above: [Word]) -> Bool {
 pub fn applied_to(ditto: Ditto, source: [Word]) -> Ditto {
   is_quoted = ditto.meaning is :phrase(_)
     and not ditto.suffix.is_empty()
+    and source.last() is some(last)
+    and last.text.chars.any(is_quote)
     and boundary_after(source, ditto.meaning) is :quoted_ending(_)
   if is_quoted { Ditto { ..ditto, suffix: "" } } else { ditto }
 }

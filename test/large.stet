@@ -32,6 +32,34 @@ fn main() {
 
   check_pages()
   check_running_on()
+  check_padding()
+  check_phrase_ends()
+}
+
+fn check_padding() {
+  (aligned, repeating) = (Notation(marks, :aligned), Notation(marks, :aligned, :repeat_all))
+  top = "a    \"    ".repeat(size)
+  check_left("many open gaps over blanks", "{top}\nx\ny", repeating, size)
+  check_left("many open gaps over word marks", "{top}\n{"\"    x    ".repeat(size)}", aligned, size)
+  check_left("many open gaps over one field", "{top}\n{"\" ".repeat(2 * size)}", aligned, size)
+  check_left("many open gaps over field marks", "{top}\n{" do.      ".repeat(size)}", aligned, size)
+  check_left("many lines below an open gap", "a  \"    b\n{"a  x\n".repeat(size)}", repeating, 1)
+
+  // Both lines have a gap of two spaces before each of as many fields.
+  alike = "{"Al ".repeat(size - 1)}Al{"  x".repeat(size - 1)}\n{"\"  ".repeat(size - 1)}\""
+  check_left("many marks that fit both ways", alike, aligned, size - 1)
+}
+
+fn check_phrase_ends() {
+  index = Notation(marks)
+  check_round_trip("many quoted phrases", long_lines("‘Hamlet’, "), index)
+  check_left("many apostrophes", "‘{"Boys’ Own, ".repeat(size)}\n— sold", index, 1)
+
+  dashes = "{"—    ".repeat(size)}x\n"
+  check_entries("many dashes under dashes", "{"Ely, ".repeat(size)}x\n{dashes}{dashes}", index, 3)
+
+  names = Notation([Mark.phrase("—", ends_at: ".")])
+  check_left("many brackets after an initial", "Ode, F. {"( ".repeat(size)}Hilda\n—. x", names, 1)
 }
 
 fn check_pages() {
