@@ -5,6 +5,7 @@ import ./fidelity { is_regrouping, mark_count, texts_in }
 import ./lines { Field, Word, field_gap, has_marks_found, joined }
 import ./marks { Mark, recognize }
 import ./notation { Notation }
+import ./sources { find_sources }
 
 // Why a mark has no clear source.
 pub table Reason            | explanation: Str {
@@ -223,13 +224,13 @@ pub fn rejoin_fields(fields: [Field], above: [Field], marks: [Mark]) -> List<Fie
     invariant texts_in(rejoined) == texts_in(done) and mark_count(rejoined) >= mark_count(done)
     invariant every field in rejoined { fields.has(field) or has_marks_found(field.words, marks) }
 
-    if pieces.size == 1 or overhead(pieces[0].span(), spans_above) is not :one(_) {
+    if pieces.size == 1 {
       rejoined.extend(pieces)
       continue
     }
 
     whole = joined(pieces, marks)
-    if keeps_marks(pieces, whole) {
+    if keeps_marks(pieces, whole) and is_under_one_field(whole, pieces, above, spans_above) {
       prove mark_count(pieces) <= mark_count([whole])
       prove mark_count(done + pieces) == mark_count(done) + mark_count(pieces)
       rejoined.push(whole)
@@ -239,6 +240,22 @@ pub fn rejoin_fields(fields: [Field], above: [Field], marks: [Mark]) -> List<Fie
   }
 
   rejoined
+}
+
+// Pieces may also be on either side of the field above. Joining those wrongly would cost the line
+// below a gap. So that field has to be known, and their marks be in a column or be filled in from
+// it.
+fn is_under_one_field(whole: Field, pieces: [Field], above: [Field], spans_above: [Span]) -> Bool {
+  :one(at) = overhead(whole.span(), spans_above) else return false
+  if overhead(pieces[0].span(), spans_above) is :one(_) { return true }
+  if above[at].words.any(word => word.unfilled is not none) { return false }
+  has_mark_in_column = pieces.any(piece => {
+    piece.mark_count() > 0 and overhead(with_gaps(piece.span()), spans_above) is not :nothing
+  })
+
+  has_mark_in_column
+    or find_sources(whole.words, above[at].words, unfilled_count: 0, held: [])
+      .all(source => source is not :unfilled(_))
 }
 
 // Whether two aligned lines are spaced alike, and not in columns at all. Gaps alone don't show

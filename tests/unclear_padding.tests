@@ -96,6 +96,10 @@ test "a blank that's left neither parts the fields below it nor keeps them from 
 }
 
 test "an unclear mark isn't joined to the field before it across a whole column" {
-  list = "0       Ely\n1  Al        \"\n2  \"    York"
+  list = "0       {each("Ely", "do.")}\n1  Al        \"\n2  \"    York"
   expect whole_entries(list, aligned()).entries[2].fields == ["2", `"`, "York"]
+}
+
+test "a dash that can be filled in may still be padded across the whole field above" {
+  expect expand("  Apples\n—        baked", aligned()) == "  Apples\nApples baked"
 }
