@@ -4,11 +4,12 @@
 - **Which columns count for a padded dash, if the dash above it was closed up?** Filling that one in moves the words after it. I took "the filled-in line" to mean the columns that `expand` writes. So a dash that's padded only to where a word was printed stands for the same phrase as the dash above.
 - **Should a dash be reported if its padding agrees with the dash above, but not with the punctuation?** I took it that it should, since it's read as if that line were in full. So below `Apples` and `—      baked, 3`, the dash in `—      stewed, 4` is reported, as it is under `Apples baked, 3`.
 - **Does `‘Boys’ Own,’ reviewed, 6` have a phrase that "would end between the two" quotation marks?** Its comma is between them, but since the second closes nothing, the phrase would run on to `reviewed,`. I took it that it does, so a dash below is reported.
+- **Should a line with a word mark under another field's later word report its blanks too?** Its mark is reported, and I kept the rule that it then has no new repeating blanks. So if it was a row of a table, a blank below one of those stays blank, with no report of its own. Other lines that fit both ways do report their blanks, as `Elizabeth Lee           "     "` does under `Ann Lee           M     Kings Lynn`.
 
 ## Rules that must always hold
 1. If I add marks to a list and then expand them, I get my list back, byte for byte.
 2. When marks are added, the first entry on each page is written in full, even if the list runs on.
-3. A mark with no clear source is never guessed at. It stays as it is, and I'm told of it and of each later mark that depends on it.
+3. A mark with no clear source is never guessed at. It stays as it is, and I'm told of it and of each later mark or repeating blank that depends on it.
 4. A blank field stays blank, unless I declared that it repeats.
 5. Expanding changes only the marks and the padding that keeps columns in line.
 6. Expanding never changes how many separated fields a line has.

@@ -122,20 +122,22 @@ There's no quoting, so a mark is also reported, with the reason `:would_change_f
 - A word mark that shares its field is counted, whatever it stands under, unless the field starts exactly under a later word. So `Ann    " Jr` under `Mary Smith    baker` becomes `Ann    baker Jr`, with no report.
 - `whole_entries` parts an unclear mark's own line at its gaps, unless both sides stand under one field above. So `Tom  farm    "` at the top of a page has three fields.
 - If a line has a field before an unclear mark, and the next starts exactly under the text after that mark's padding, that text is taken for a field. So `do.` just under `Lynn` becomes `Lynn` below `Tom  "     Lynn`, if the line has a name under `Tom`.
+- Two fields that stand under nothing, on either side of one field above, may be read as one if either has a word or phrase mark.
 - Columns are known only from the entry above. So text at the far left of a column, under text at its far right, leaves a blank that may repeat.
 - In a list that runs on, columns are compared just as they stand on each page. So where a page is set further left or right than the one before, a mark at its top may be matched with the wrong column.
 - A wrapped line or a heading that the notation doesn't describe is an entry. So a dash below the first repeats the wrapped part, and a word mark under the second takes the word over it. Neither is reported.
 - With turnovers, an undeclared indented heading, or a row with a blank first field, reads as a turnover.
-- The text can't always tell an apostrophe from a closing `’`. A dash under `‘Hamlet’, the Smiths’ copy` is reported, though its title is whole. One under `‘Boys’ Own, 6`, whose quote never closes, or under `‘Class of 90’ Own, The,’`, whose apostrophe follows no letter, stands for the words up to the first comma, with no report.
+- The text can't always tell an apostrophe from a closing `’`. A dash under `‘Hamlet’, the Smiths’ copy` is reported, though its title is whole. If no later `’` is left over in the field, or the apostrophe doesn't follow a letter, it closes the quote with no report. So a dash under `‘Boys’ Own, The, 6` stands for `‘Boys’ Own,`.
+- A padded dash under another goes by the columns of the filled-in line. If the dash above was closed up, those aren't the columns that were printed.
 - A word that's hyphenated at the end of a line isn't rejoined.
 - A long filling may push fields out of line with their turnovers. And an entry whose first mark was indented past its source is still indented once it's filled in, so it may then read as a turnover. So give `whole_entries` the list as it was printed, and not the expanded one.
-- Each mark that would spell the separator costs a few passes over its field, so thousands of them in one field take seconds.
+- Each mark that would spell the separator costs a few passes over its field, so thousands of them in one field take seconds. So do thousands of dashes in one field whose phrases only padding ends.
 
 ## What's proved and what's tested
 The claims are on the four calls in ditto.stet, and in proved.stet. They cover every call that returns. Some indexes and sums are only checked at run time.
 
 Five things are only tested, whatever the table below says:
-- **That a mark gets the right words.** The proofs say where a filling may come from. They don't say which words or which aligned field it takes, where a phrase ends, or that a doubtful mark is reported and a clear one filled in.
+- **That a mark gets the right words.** The proofs say where a filling may come from. They don't say which words or which aligned field it takes, where a phrase ends, or that a doubtful mark is reported and a clear one filled in. Nor do they say which marks and blanks hang on an unclear mark's padding.
 - **Where a word, an aligned field or a separator of several bytes ends,** and which punctuation may follow a phrase mark. Reading a line is proved to lose nothing, and to take just the declared marks for marks.
 - **Which lines are ruled, headings or indented.** The proofs start from the lines that were found to be.
 - **Aligned lists whose blanks repeat.** In these, it's only tested that a line keeps its own words and marks, and that just the declared blanks are filled in.
@@ -160,4 +162,4 @@ Five things are only tested, whatever the table below says:
 | Each mark that's left is reported with its text and line, even in a turnover: as unclear, or under every unclear mark that it goes back to. Nothing else is reported, and `expand` fails just when a mark is left. This holds for the report of `whole_entries` too. | A mark's reason, its column and which marks it directly needs are only tested. |
 | `whole_entries` gives exactly one entry for each line that starts one, in order and with that line's number. | |
 
-The tests have examples, and generated lists that are compared with plain models of a register, an index, counted words, a grid of words and printed pages. The models judge both expanding and `add_marks`, and call none of the package's code. Tables with uneven columns, ragged lists, bibliographies and headings with nested brackets and quotes are built from known answers. Untidy lists are checked by a separate reader for what expanding changed, untidy pages for the words of their whole entries, and others have separators that their words and padding can spell. The models of a register and of printed pages also run on, and untidy lists that run on are compared with the same lines on one page. test/large.stet tries lists of 100,000 lines or pages, lines of 100,000 words, and entries with 100,000 turnovers.
+The tests have examples, and generated lists that are compared with plain models of a register, an index, counted words, a grid of words and printed pages. The models judge both expanding and `add_marks`, and call none of the package's code. Tables with uneven columns, ragged lists, indexes of several levels, bibliographies, and headings with nested brackets, quotes and apostrophes are built from known answers. So are tables as a clerk would mark them, with narrow gaps or with their first line gone, in which each entry has to be right or reported. Untidy lists are checked by a separate reader for what expanding changed, untidy pages for the words of their whole entries, and others have separators that their words and padding can spell. The models of a register and of printed pages also run on, and untidy lists that run on are compared with the same lines on one page. test/large.stet tries lists of 100,000 lines or pages, lines of 100,000 words, and entries with 100,000 turnovers.
