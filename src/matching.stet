@@ -2,7 +2,7 @@
 // otherwise by column.
 import ./columns { Overhead, Span, line_up, overhead, overlaps }
 import ./fidelity { is_regrouping, mark_count, texts_in }
-import ./lines { Field, Word, field_gap, has_marks_found, joined }
+import ./lines { Field, Word, field_gap, has_marks_found, joined, on_first_line }
 import ./marks { Mark, recognize }
 import ./notation { Notation }
 import ./sources { find_sources }
@@ -248,7 +248,7 @@ pub fn rejoin_fields(fields: [Field], above: [Field], marks: [Mark]) -> List<Fie
 fn is_under_one_field(whole: Field, pieces: [Field], above: [Field], spans_above: [Span]) -> Bool {
   :one(at) = overhead(whole.span(), spans_above) else return false
   if overhead(pieces[0].span(), spans_above) is :one(_) { return true }
-  if above[at].words.any(word => word.unfilled is not none) { return false }
+  if on_first_line(above[at].words).any(word => word.unfilled is not none) { return false }
   has_mark_in_column = pieces.any(piece => {
     piece.mark_count() > 0 and overhead(with_gaps(piece.span()), spans_above) is not :nothing
   })

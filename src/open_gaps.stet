@@ -2,7 +2,7 @@
 // open: it may part two fields, or be inside one. So here the fields above are called pieces.
 import ./columns { Span }
 import ./filling { Entry }
-import ./lines { Field, Word, joined, spelled }
+import ./lines { Field, Word, joined, on_first_line, spelled }
 import ./marks { Mark }
 import ./matching { Match, is_padding, match_fields }
 import ./notation { Notation }
@@ -159,7 +159,7 @@ fn hold_run(
 ) {
   whole = joined(run.fields.map(i => fields[i]), marks)
   pieces = above.fields[run.pieces.start..run.pieces.end]
-  together = outcomes(whole.words, joined(pieces, marks).words.filter(word => not word.is_blank()))
+  together = outcomes(whole.words, as_one_field(pieces, marks))
   var apart = List<Outcome>(), places = List<(Size, Size)>()
   for i in run.fields {
     words_above: [Word] = if matches[i] is :found(at) { above.fields[at].words } else { [] }
@@ -180,6 +180,13 @@ fn hold_run(
     needed = marks_around(above, run.pieces.start + nearest)
     held[i][at] = :marks_above(needed + apart[k].needed() + together[k].needed())
   }
+}
+
+// The words of the pieces' first line, and then those of their turnovers.
+fn as_one_field(pieces: [Field], marks: [Mark]) -> List<Word> {
+  first_line = pieces.map(piece => Field { words: on_first_line(piece.words) })
+  turnovers = pieces.flat_map(piece => piece.words.filter(word => word.wrap is :in_turnover))
+  joined(first_line, marks).words.filter(word => not word.is_blank()) + turnovers
 }
 
 // What becomes of a word in one reading.

@@ -103,3 +103,18 @@ test "an unclear mark isn't joined to the field before it across a whole column"
 test "a dash that can be filled in may still be padded across the whole field above" {
   expect expand("  Apples\n—        baked", aligned()) == "  Apples\nApples baked"
 }
+
+test "a turnover makes no difference to whether a word mark hangs on the padding" {
+  turnover = each("", "    and dairy hand\n")
+  list = "farm    \"\n{turnover}Bo \""
+  expansion = expand_partly(list, Notation(marks, :aligned, turnover_indent: 4))
+  expect expansion.text == list
+  expect expansion.unclear.map(mark => mark.dependents.size) == [1]
+}
+
+test "nor does a mark in a turnover keep pieces from being joined under its entry" {
+  turnover = each("", "            x \"\n")
+  list = "   Al Ely\n{turnover}Bo         \""
+  expect expand_partly(list, Notation(marks, :aligned, turnover_indent: 12)).text
+    .ends_with("\nBo Ely")
+}
