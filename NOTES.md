@@ -1,11 +1,5 @@
 # Notes
 
-## Open questions
-- **Which columns count for a padded dash, if the dash above it was closed up?** Filling that one in moves the words after it. I took "the filled-in line" to mean the columns that `expand` writes. So a dash that's padded only to where a word was printed stands for the same phrase as the dash above.
-- **Should a dash be reported if its padding agrees with the dash above, but not with the punctuation?** I took it that it should, since it's read as if that line were in full. So below `Apples` and `—      baked, 3`, the dash in `—      stewed, 4` is reported, as it is under `Apples baked, 3`.
-- **Does `‘Boys’ Own,’ reviewed, 6` have a phrase that "would end between the two" quotation marks?** Its comma is between them, but since the second closes nothing, the phrase would run on to `reviewed,`. I took it that it does, so a dash below is reported.
-- **Should a line with a word mark under another field's later word report its blanks too?** Its mark is reported, and I kept the rule that it then has no new repeating blanks. So if it was a row of a table, a blank below one of those stays blank, with no report of its own. Other lines that fit both ways do report their blanks, as `Elizabeth Lee           "     "` does under `Ann Lee           M     Kings Lynn`.
-
 ## Rules that must always hold
 1. If I add marks to a list and then expand them, I get my list back, byte for byte.
 2. When marks are added, the first entry on each page is written in full, even if the list runs on.
@@ -48,7 +42,7 @@
 - Among aligned fields, columns win over an equal count, since blanks make counts unreliable. Lines whose gaps are all alike are counted, and have no blanks, unless they also fit columns. Then a mark or a repeating blank that the two readings differ on is reported, whether they differ on its words or on which words share its field.
 - Such a line also fits columns if no field stands under two, no field with a mark stands under nothing, and any that stand under one are parted only by a mark's padding. What follows that padding has to start exactly under a later word, or be a word mark alone under any part of one, and not follow a tab.
 - A word mark that's padded up to another mark isn't reported just for sharing its field, if it's the first word above in both readings. The other mark is.
-- A word mark is reported for standing under another field's later word even if it's also declared as a field or phrase mark, but not if it follows a tab. Its line then has no repeating blanks but those that the line above had.
+- A word mark is reported for standing under another field's later word even if it's also declared as a field or phrase mark, but not if it follows a tab. Its line then has no repeating blanks but those that the line above had. So if it was a row of a table, a blank below one of its blanks stays blank, with no report.
 - A notation is refused if a word or phrase mark would make the separator with a space beside it, as `,,` does with `", "`.
 - A mark or a repeating blank is left if its words or its padding would spell the separator, or move one. If it takes several marks to do that, the last is left.
 - A blank that's filled in among aligned fields is at least two spaces from the field before it, even if that moves it out of its column.

@@ -129,6 +129,7 @@ There's no quoting, so a mark is also reported, with the reason `:would_change_f
 - With turnovers, an undeclared indented heading, or a row with a blank first field, reads as a turnover.
 - The text can't always tell an apostrophe from a closing `’`. A dash under `‘Hamlet’, the Smiths’ copy` is reported, though its title is whole. If no later `’` is left over in the field, or the apostrophe doesn't follow a letter, it closes the quote with no report. So a dash under `‘Boys’ Own, The, 6` stands for `‘Boys’ Own,`.
 - A padded dash under another goes by the columns of the filled-in line. If the dash above was closed up, those aren't the columns that were printed.
+- A dash is reported if its padding agrees with the dash above, but not with the punctuation, as in `—      stewed, 4` below `Apples` and `—      baked, 3`.
 - A word that's hyphenated at the end of a line isn't rejoined.
 - A long filling may push fields out of line with their turnovers. And an entry whose first mark was indented past its source is still indented once it's filled in, so it may then read as a turnover. So give `whole_entries` the list as it was printed, and not the expanded one.
 - Each mark that would spell the separator costs a few passes over its field, so thousands of them in one field take seconds. So do thousands of dashes in one field whose phrases only padding ends.
