@@ -1,6 +1,6 @@
 import ditto { Mark, NotInFull, Notation, Occurrence, add_marks }
 
-fn quotes() -> Notation { Notation([Mark.word(`"`)]) }
+import ./helpers { quotes }
 
 test "repeated fields and words are marked, and the columns stay put" {
   full = """

@@ -1,18 +1,9 @@
 // Rows of a table whose gaps happen to be those of the row above, so that they may also be ragged.
-import ditto { Blanks, Mark, Notation, add_marks, expand, expand_partly, whole_entries }
+import ditto { Blanks, Mark, Notation, add_marks, expand, expand_partly }
 
-const marks: List<Mark> = [Mark.word(`"`), Mark.field("do."), Mark.phrase("—")]
+import ./helpers { aligned, fields_of, reports, usual_marks }
+
 const disagrees = "means one thing by counting and another by its column"
-
-fn aligned(blanks: Blanks = :stay_blank) -> Notation { Notation(marks, :aligned, blanks) }
-
-fn reports(list: Str, notation: Notation) -> List<Text> {
-  expand_partly(list, notation).unclear.map(mark => "{mark}")
-}
-
-fn fields_of(list: Str) -> List<List<Text>> {
-  whole_entries(list, aligned()).entries.map(entry => entry.fields)
-}
 
 test "word marks after a blank cell are reported if they also count as other fields" {
   above = `Ann Lee           M     Kings Lynn`
@@ -31,7 +22,7 @@ test "a mark is reported if the two readings differ on which words share its fie
   list = "Tom Smith   baker\n\"   Brown\ndo.         smith"
   expect expand_partly(list, aligned()).text == list
   expect reports(list, aligned()) == ["2:1: '\"' {disagrees} (needed by 3:1)"]
-  expect fields_of("Tom Smith    baker\n\"   Brown\ndo.          smith")[1..]
+  expect fields_of("Tom Smith    baker\n\"   Brown\ndo.          smith", aligned())[1..]
     == [["Tom Brown"], ["Tom Brown", "smith"]]
 }
 
@@ -44,7 +35,7 @@ test "that holds for any mark that may be padded, and for the blank that columns
   )
 
   blanks = each(Blanks.stay_blank, :repeat_all)
-  notation = Notation(marks + [Mark.field(each(`"`, "id."))], :aligned, blanks)
+  notation = Notation(usual_marks + [Mark.field(each(`"`, "id."))], :aligned, blanks)
   list = "{above}\n{below}\nx"
   expansion = expand_partly(list, notation)
   expect expansion.text.lines()[1] == below
@@ -71,7 +62,7 @@ test "a line that doesn't fit the columns is still counted" {
     ("Mary Smith    baker", `Ann    " Jr`, "Ann|baker Jr"),
   )
 
-  expect fields_of("{above}\n{below}")[1].join("|") == fields
+  expect fields_of("{above}\n{below}", aligned())[1].join("|") == fields
 }
 
 test "a word stays in full if its mark's padding would make the gaps alike" {

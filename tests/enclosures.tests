@@ -1,9 +1,9 @@
 // Phrases that have brackets or quotes in them.
 import ditto { Mark, Notation, add_marks, expand, expand_partly }
 
-fn index() -> Notation { Notation([Mark.phrase("—")]) }
+import ./helpers { reports }
 
-fn reports(list: Str) -> List<Text> { expand_partly(list, index()).unclear.map(mark => "{mark}") }
+fn index() -> Notation { Notation([Mark.phrase("—")]) }
 
 test "a dash stands for a whole heading, with its brackets and quotes" {
   marked = """
@@ -55,7 +55,8 @@ test "only a whole heading gets a dash" {
 test "a phrase has no clear end if a bracket in it never closes" {
   list = "Bank (Leeds, 3\n— rates, 4\n— loans, 5"
   expect expand_partly(list, index()).text == list
-  expect reports(list) == ["2:1: '—' stands for a phrase that has no clear end (needed by 3:1)"]
+  expect reports(list, index())
+    == ["2:1: '—' stands for a phrase that has no clear end (needed by 3:1)"]
   expect expand("Bank, old (Leeds, 3\n— rates, 4", index()).ends_with("\nBank, rates, 4")
 }
 
@@ -136,7 +137,7 @@ test "a phrase has no clear end after a closing quotation mark that may be an ap
     each("‘Boys’ Own, The,’ reviewed, 6", "‘The Boys’ Own, Paper’, 12", "‘Boys’ Own,’ reviewed, 6")
   list = "{above}\n— sold, 7"
   expect expand_partly(list, index()).text == list
-  expect reports(list) == ["2:1: '—' stands for a phrase that has no clear end"]
+  expect reports(list, index()) == ["2:1: '—' stands for a phrase that has no clear end"]
 
   full = "{above}\n{above}0"
   expect add_marks(full, index()) == full

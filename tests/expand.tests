@@ -1,13 +1,9 @@
 import ditto { Blanks, Mark, Notation, Occurrence, Unclear, UnclearMark, expand, expand_partly }
 
-fn quotes() -> Notation { Notation([Mark.word(`"`)]) }
+import ./helpers { quotes, reports }
 
 fn register() -> Notation {
   Notation([Mark.word(`"`), Mark.field("do.")], :separated_by("|"))
-}
-
-fn reports(list: Str, notation: Notation) -> List<Text> {
-  expand_partly(list, notation).unclear.map(mark => "{mark}")
 }
 
 test "a schedule is filled in, by column where its fields are missing" {

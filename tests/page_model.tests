@@ -1,5 +1,5 @@
 // Prints a register on pages, from cells that it knows, and compares what's read back.
-import ditto { Fields, Mark, Notation, WholeEntry, add_marks, expand, expand_partly, whole_entries }
+import ditto { Mark, Notation, WholeEntry, add_marks, expand, expand_partly, whole_entries }
 
 import ./modeling { Ledger, Value, occurrence }
 

@@ -1,16 +1,9 @@
 // Heads, feet, ruled lines and headings.
-import ditto { Mark, Notation, add_marks, expand, expand_partly, whole_entries }
+import ditto { Mark, Notation, expand, whole_entries }
+
+import ./helpers { expect_both_ways, reports }
 
 const marks: List<Mark> = [Mark.field(`"`)]
-
-fn reports(list: Str, notation: Notation) -> List<Text> {
-  expand_partly(list, notation).unclear.map(mark => "{mark}")
-}
-
-fn expect_both_ways(full: Str, marked: Str, notation: Notation) {
-  expect add_marks(full, notation) == marked
-  expect expand(marked, notation) == full
-}
 
 test "a running head is no entry, and counts toward its page's length" {
   full = """

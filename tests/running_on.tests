@@ -4,9 +4,7 @@ import ditto {
   expand_partly, whole_entries,
 }
 
-fn reports(list: Str, notation: Notation) -> List<Text> {
-  expand_partly(list, notation).unclear.map(mark => "{mark}")
-}
+import ./helpers { expect_both_ways, reports }
 
 fn index(runs_on: Bool = true) -> Notation {
   marks: List<Mark> = [Mark.phrase("—", ends_at: ",")]
@@ -99,11 +97,6 @@ test "a mark depends on those in the turnovers above, on every page" {
   notation = Notation([Mark.field("do."), Mark.word(`"`)], turnover_indent: 2, runs_on: true)
   expect reports("a\n  b \"\n\u{c}  c \"\n\u{c}do.", notation)
     == [`2:5: '"' is in a turnover (needed by 4:1)`, `3:5: '"' is in a turnover (needed by 4:1)`]
-}
-
-fn expect_both_ways(full: Str, marked: Str, notation: Notation) {
-  expect add_marks(full, notation) == marked
-  expect expand(marked, notation) == full
 }
 
 test "marks are added on every page" {

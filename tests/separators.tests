@@ -2,13 +2,13 @@
 import ditto { Blanks, Mark, Notation, add_marks, expand, expand_partly }
 import random { Rng }
 
+import ./untidy { pick }
+
 const separators: List<Text> = [", ", " - ", " -", "--", "||", ", a", " ", "  ", "   ", "a  a"]
 const marks: List<Mark> = [Mark.word(`"`), Mark.field("do."), Mark.phrase("———")]
 const words: List<Text> = ["a", "a,", "Smith,", "-", "-a", "a-", "a|", "|a", "Jonathan"]
 const mark_texts: List<Text> = [`"`, `"`, `";`, "do.", "———"]
 const spaces: List<Text> = [" ", " ", " ", "  ", "    ", "\t", "\u{a0}"]
-
-fn pick(edit rng: Rng, choices: [Text]) -> Text { choices[rng.below(choices.size)] }
 
 // Every other line has marks, if any are given.
 fn list_of(edit rng: Rng, separator: Str, choices: [Text]) -> Text {

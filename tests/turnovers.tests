@@ -3,12 +3,10 @@ import ditto {
   Fields, Mark, NotInFull, Notation, Occurrence, add_marks, expand, expand_partly, whole_entries,
 }
 
+import ./helpers { reports }
+
 fn accounts() -> Notation {
   Notation([Mark.word("do."), Mark.field("do.")], turnover_indent: 4)
-}
-
-fn reports(list: Str, notation: Notation) -> List<Text> {
-  expand_partly(list, notation).unclear.map(mark => "{mark}")
 }
 
 fn entries_of(list: Str, notation: Notation) -> List<(Int, List<Text>)> {

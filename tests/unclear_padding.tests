@@ -1,13 +1,7 @@
 // The entries below an unclear mark whose padding may or may not part two aligned fields.
-import ditto { Blanks, Mark, Notation, expand, expand_partly, whole_entries }
+import ditto { Notation, expand, expand_partly, whole_entries }
 
-const marks: List<Mark> = [Mark.word(`"`), Mark.field("do."), Mark.phrase("—")]
-
-fn aligned(blanks: Blanks = :stay_blank) -> Notation { Notation(marks, :aligned, blanks) }
-
-fn reports(list: Str, notation: Notation) -> List<Text> {
-  expand_partly(list, notation).unclear.map(mark => "{mark}")
-}
+import ./helpers { aligned, reports, usual_marks }
 
 const census = "Ann  farm labourer  Leeds\n\u{c}Tom  farm    \"      York\nBo   do.            do."
 
@@ -19,7 +13,7 @@ test "a field mark doesn't get half of a field that ends with an unclear word ma
 }
 
 test "it gets the whole field if the list runs on" {
-  expect whole_entries(census, Notation(marks, :aligned, runs_on: true)).entries[1..]
+  expect whole_entries(census, Notation(usual_marks, :aligned, runs_on: true)).entries[1..]
       .map(entry => entry.fields)
     == [["Tom", "farm labourer", "York"], ["Bo", "farm labourer", "York"]]
 }
@@ -107,7 +101,7 @@ test "a dash that can be filled in may still be padded across the whole field ab
 test "a turnover makes no difference to whether a word mark hangs on the padding" {
   turnover = each("", "    and dairy hand\n")
   list = "farm    \"\n{turnover}Bo \""
-  expansion = expand_partly(list, Notation(marks, :aligned, turnover_indent: 4))
+  expansion = expand_partly(list, Notation(usual_marks, :aligned, turnover_indent: 4))
   expect expansion.text == list
   expect expansion.unclear.map(mark => mark.dependents.size) == [1]
 }
@@ -115,6 +109,6 @@ test "a turnover makes no difference to whether a word mark hangs on the padding
 test "nor does a mark in a turnover keep pieces from being joined under its entry" {
   turnover = each("", "            x \"\n")
   list = "   Al Ely\n{turnover}Bo         \""
-  expect expand_partly(list, Notation(marks, :aligned, turnover_indent: 12)).text
+  expect expand_partly(list, Notation(usual_marks, :aligned, turnover_indent: 12)).text
     .ends_with("\nBo Ely")
 }

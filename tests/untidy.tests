@@ -9,7 +9,7 @@ const spaces: List<Text> = [" ", " ", " ", " ", "  ", "     ", "\t", "|", " | ",
 const breaks: List<Text> = ["\n", "\n", "\n", "\n", "\n", "\n", "\r\n", "\n\n", "\n\u{c}", "\u{c}"]
 pub const mark_texts: List<Text> = ["\"", "\"", "\",", "do.", "—", "—,"]
 
-fn pick(edit rng: Rng, choices: [Text]) -> Text { choices[rng.below(choices.size)] }
+pub fn pick(edit rng: Rng, choices: [Text]) -> Text { choices[rng.below(choices.size)] }
 
 // Each line is the one before, with a few of its words and spaces changed.
 pub fn untidy_list(edit rng: Rng, vocabulary: [Text]) -> Text {

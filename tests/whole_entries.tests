@@ -1,10 +1,8 @@
 import ditto { Mark, Notation, WholeEntry, whole_entries }
 
-const marks: List<Mark> = [Mark.word(`"`), Mark.field("do.")]
+import ./helpers { fields_of }
 
-fn fields_of(list: Str, notation: Notation) -> List<List<Text>> {
-  whole_entries(list, notation).entries.map(entry => entry.fields)
-}
+const marks: List<Mark> = [Mark.word(`"`), Mark.field("do.")]
 
 test "a list with no text has no entries" {
   expect fields_of(each("", "\n \n", "\u{feff}\u{c}"), Notation(marks)).is_empty()
