@@ -1,5 +1,5 @@
-// Rows of a table whose gaps happen to be those of the row above, so that they may also be ragged.
-import ditto { Blanks, Mark, Notation, add_marks, expand, expand_partly }
+// Aligned lines that have the gaps of the line above. Each may be ragged, a row of a table or both.
+import ditto { Blanks, Mark, Notation, Unclear, add_marks, expand, expand_partly }
 
 import ./helpers { aligned, fields_of, reports, usual_marks }
 
@@ -73,4 +73,104 @@ test "a word stays in full if its mark's padding would make the gaps alike" {
 test "a blank doesn't turn a line that may be ragged into a row of a table" {
   list = "Al Kings  M  Ely  Kings\n\"  M  Ely  M Al"
   expect expand_partly(list, aligned(:repeat_all)).text == list
+}
+
+test "a ragged list is still counted below a line that was filled in" {
+  notation = Notation([Mark.word(`"`), Mark.field("do.")], :aligned)
+  list = "Al  Jonathan  Montgomery Al  York\ndo.  Jonathan Bakewell  Smith a  Leeds"
+  expect expand("{list}\ndo.  \" Jonathan  a Ely  do.", notation).ends_with("a Ely  Leeds")
+  expect expand("\u{feff}Jonathan Smith  Leeds\nAl  do.", notation).ends_with("\nAl  Leeds")
+}
+
+test "columns aren't ignored because two gaps happen to be equal" {
+  notation = Notation([Mark.word(`"`), Mark.field("do.")], :aligned)
+  (above, below) = each(
+    (`Ann Lee               x`, `Ann Bakewell               do.`),
+    (`Robert Smith      12`, `"      "`),
+  )
+
+  expect expand("{above}\n{below}", notation) fails Unclear { marks: [_] }
+}
+
+test "a word mark under a later word of another field is reported, though the gaps are alike" {
+  (list, place) =
+    each(("Mary Smith    baker\nAnn    \"", "2:8"), ("Ely York  Leeds\nAl  \"", "2:5"))
+
+  notation = Notation([Mark.word(`"`)], :aligned, each(Blanks.stay_blank, :repeat_all))
+  expect expand_partly(list, notation).text == list
+  expect reports(list, notation)
+    == ["{place}: '\"' means one thing by counting and another by its column"]
+  expect expand("Jonathan Smith  Leeds\nAl  \"", notation).ends_with("\nAl  Leeds")
+}
+
+test "a word mark is counted after a tab, and under a mark that stood for several words" {
+  above = each("Johnny Smith\tLeeds\nAl\t", "Jonathan Smith  York\nditto.  Leeds\nAl  ")
+  notation = Notation([Mark.word(`"`), Mark.field("ditto.")], :aligned)
+  expect expand("{above}\"", notation).words().last() == "Leeds"
+}
+
+test "a ragged word mark is still counted under a later word of its own field" {
+  expect expand("Al  Kings Cross\nJonathan  \"", Notation([Mark.word(`"`)], :aligned))
+    == "Al  Kings Cross\nJonathan  Kings"
+}
+
+test "a ragged line that has every field has no blank" {
+  list = "Jonathan Smith  Leeds\nAl  York"
+  expect expand(list, Notation([Mark.field("do.")], :aligned, :repeat_all)) == list
+}
+
+test "a blank is reported if its line may be either ragged or in columns" {
+  list = "Ely    4    4\ndo.    do.    do.\n4    4    4"
+  expect expand_partly(list, Notation([Mark.field("do.")], :aligned, :repeat_all)).unclear
+      .map(mark => "{mark}")
+    == ["3:15: '' means one thing by counting and another by its column"]
+}
+
+test "a word mark under a surname is never the next column" {
+  (first_name, gap) = ("a".repeat(each(2..=8)), " ".repeat(each(2..=8)))
+  above = "{first_name} Smith{gap}12"
+  below = each(`"`, "b").pad_end(first_name.size + 1) + `"`
+  marks: List<Mark> = [Mark.word(`"`), Mark.field(each(`"`, "do."))]
+  filled = expand_partly("{above}\n{below}", Notation(marks, :aligned)).text.lines()[1]
+
+  // If its padding is as wide as the gap above, the list may be ragged, so the mark is left.
+  expect filled.words().last() == if gap.size == first_name.size { `"` } else { "Smith" }
+}
+
+type NameWidth = Int where 1 <= it <= 5
+
+fn every_blanks() -> Blanks { each(Blanks.stay_blank, :repeat_leading, :repeat_all) }
+
+test "with the gaps of the line above, a word mark is left if it's under any later word" (
+  widths: [NameWidth; 3],
+) {
+  name = List.filled_by(3, i => "abc"[i..i + 1].repeat(widths[i])).join(" ")
+  (gap, gap_width) = each(("  ", 2), ("    ", 4), ("\u{3000}", 2))
+  mark = each(`"`, "do.")
+  start = each(1 + gap_width..max(name.size, 2 + gap_width))
+  list = "{name}{gap}Leeds\n{"x".repeat(start - gap_width)}{gap}{mark}"
+  marks: List<Mark> = [Mark.word(mark), Mark.field(each(mark, "id."))]
+  expansion = expand_partly(list, Notation(marks, :aligned, every_blanks()))
+
+  over_mark = name.pad_end(start + mark.size)[start..start + mark.size]
+  if over_mark.has('b') or over_mark.has('c') {
+    expect expansion.text == list
+    expect expansion.unclear.map(unclear => "{unclear}")
+      == ["2:{start + 1}: '{mark}' means one thing by counting and another by its column"]
+  } else if start < name.size {
+    expect expansion.text == list.replace(mark, "Leeds")
+  }
+}
+
+test "a word mark under a surname is left whichever columns beside it are blank" {
+  (day, indent) = each(("", ""), ("Mon  ", "     "))
+  (remark, gap) = (each("", "  late"), " ".repeat(each(2..=4)))
+  below = "{indent}{"x".repeat(each(5..10) - gap.size)}{gap}\""
+  list = "{day}Anna Brown{gap}clerk{remark}\n{indent}Mary Smith{gap}baker\n{below}"
+  blanks = every_blanks()
+  expansion = expand_partly(list, Notation([Mark.word(`"`)], :aligned, blanks))
+  before = if blanks is :stay_blank { indent } else { day }
+  after = if blanks is :repeat_all { remark.trim() } else { "" }
+  expect expansion.text.lines()[2].strip_prefix(before + below.trim())?.trim() == after
+  expect expansion.unclear.map(unclear => unclear.mark.place()) == ["3:{below.size}"]
 }

@@ -55,17 +55,6 @@ test "an aligned column isn't blank if text comes within a gap of it" {
   expect expand(list, schedule(:repeat_all)) == list
 }
 
-test "a ragged line that has every field has no blank" {
-  list = "Jonathan Smith  Leeds\nAl  York"
-  expect expand(list, schedule(:repeat_all)) == list
-}
-
-test "a blank is reported if its line may be either ragged or in columns" {
-  list = "Ely    4    4\ndo.    do.    do.\n4    4    4"
-  expect expand_partly(list, schedule(:repeat_all)).unclear.map(mark => "{mark}")
-    == ["3:15: '' means one thing by counting and another by its column"]
-}
-
 test "a filled blank stays a field of its own, however far the field before it has grown" {
   notation = Notation([Mark.phrase("—")], :aligned, :repeat_all)
   expect expand("Smith, Al  Leeds\n— Thomas", notation) == "Smith, Al  Leeds\nSmith, Thomas  Leeds"

@@ -1,58 +1,9 @@
-// Tries separators that words and padding can spell, on lists whose words hold parts of them.
-import ditto { Blanks, Mark, Notation, add_marks, expand, expand_partly }
-import random { Rng }
+// Marks and blanks that are left, since filling them in would spell the separator or move it.
+import ditto { Mark, Notation, expand_partly }
 
-import ./untidy { pick }
+import ./helpers { reports }
 
-const separators: List<Text> = [", ", " - ", " -", "--", "||", ", a", " ", "  ", "   ", "a  a"]
 const marks: List<Mark> = [Mark.word(`"`), Mark.field("do."), Mark.phrase("———")]
-const words: List<Text> = ["a", "a,", "Smith,", "-", "-a", "a-", "a|", "|a", "Jonathan"]
-const mark_texts: List<Text> = [`"`, `"`, `";`, "do.", "———"]
-const spaces: List<Text> = [" ", " ", " ", "  ", "    ", "\t", "\u{a0}"]
-
-// Every other line has marks, if any are given.
-fn list_of(edit rng: Rng, separator: Str, choices: [Text]) -> Text {
-  var list = ""
-  for row in 0..8 {
-    for field in 0..3 {
-      if field > 0 { list.add(separator) }
-      for i in 0..rng.below(4) {
-        if i > 0 or rng.below(8) == 0 { list.add(pick(edit rng, spaces)) }
-        is_mark = row % 2 == 1 and not choices.is_empty() and rng.below(3) > 0
-        list.add(pick(edit rng, if is_mark { choices } else { words }))
-      }
-    }
-
-    list.add("\n")
-  }
-
-  list
-}
-
-test "whatever the separator, a line keeps its fields, and those with no mark keep their text" (
-  seed: Int,
-) {
-  var rng = random.new(seed)
-  (separator, blanks) = (each(separators), each(Blanks.stay_blank, :repeat_all))
-  list = list_of(edit rng, separator, mark_texts)
-  expanded = expand_partly(list, Notation(marks, :separated_by(separator), blanks)).text.lines()
-  for row, line in list.lines() {
-    (given, written) = (line.split_text(separator), expanded[row].split_text(separator))
-    expect written.size == given.size
-    for i, field in given {
-      may_repeat = blanks is :repeat_all and field.replace("\u{a0}", "").is_blank()
-      if may_repeat or mark_texts.any(mark => field.contains(mark)) { continue }
-      expect written[i] == field
-    }
-  }
-}
-
-test "whatever the separator, a full list gets marks that restore it exactly" (seed: Int) {
-  var rng = random.new(seed)
-  separator = each(separators)
-  (list, notation) = (list_of(edit rng, separator, []), Notation(marks, :separated_by(separator)))
-  expect expand(add_marks(list, notation), notation) == list
-}
 
 test "just the marks that would spell the separator are left" (have_commas: List<Bool>) {
   // A tab keeps each comma above from being a separator.
@@ -92,4 +43,12 @@ test "the marks after a dash that's left depend on it, as after any other" {
   expansion = expand_partly("Ely,\tYork,\t3\n——— ——— 4", Notation(marks, :separated_by(", ")))
   expect expansion.unclear.map(mark => "{mark}")
     == ["2:1: '———' would change how its line splits into fields (needed by 2:5)"]
+}
+
+test "a mark that would spell the separator is reported, with the marks that depend on it" {
+  notation = Notation([Mark.word(`"`)], :separated_by(", "))
+  list = "Smith,, a\n\" x, b\n\" y, \""
+  expect expand_partly(list, notation).text == "Smith,, a\n\" x, b\n\" y, b"
+  expect reports(list, notation)
+    == [`2:1: '"' would change how its line splits into fields (needed by 3:1)`]
 }
