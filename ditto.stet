@@ -5,18 +5,18 @@ pub module
 
 import ./proofs/blank_lemmas { expansion_keeps_blanks }
 import ./proofs/one_page_lemmas { expansion_runs_on }
-import ./src/blank_fields { keeps_blanks, plain_separator }
-import ./src/dependence { first_lines, is_report_of, leftovers_of }
+import ./specs/blank_fields { keeps_blanks, plain_separator }
+import ./specs/dependence { first_lines, is_report_of, leftovers_of }
+import ./specs/expansion { is_expansion_of }
+import ./specs/full_lists { has_declared_blank, has_marked_entry, pages_open_in_full }
+import ./specs/one_page { is_expanded_as_one_page }
+import ./specs/page_rules { sections_in }
 import ./src/expanding
-import ./src/expansion { is_expansion_of }
-import ./src/full_lists { has_declared_blank, has_marked_entry, pages_open_in_full }
 import ./src/gathering { Gatherer }
 import ./src/marking
 import ./src/marks
 import ./src/matching
 import ./src/notation as notations
-import ./src/one_page { is_expanded_as_one_page }
-import ./src/page_rules { sections_in }
 import ./src/report
 
 pub type Mark = marks.Mark

@@ -1,23 +1,23 @@
 // Lemmas for the proof that blank fields stay blank. Expanding never brings a separator or a line
 // break into a field, so the text splits into the same fields as the list did.
-import ../src/blank_fields {
+import ../specs/blank_fields {
   is_white, keeps_blanks, line_keeps_blanks, lines_keep_blanks, plain_separator,
 }
-import ../src/blanks { is_declared_blank }
-import ../src/expansion {
+import ../specs/expansion {
   expanded_lines, expanded_section, expanded_sections, has_true_entries, is_expansion_of,
   is_true_to,
 }
-import ../src/fidelity { fills_field, fills_word, fills_words, is_repadded }
+import ../specs/fidelity { fills_field, fills_word, fills_words, is_repadded }
+import ../specs/page_rules { Section, sections_in }
+import ../specs/reading {
+  entry_above, entry_after, entry_of, fields_of, fields_read, last_entry, lines_of, role_at,
+}
+import ../src/blanks { is_declared_blank }
 import ../src/filling { Entry }
 import ../src/lines { Field, Word, field_bytes, has_marks_found, separator_of, word_bytes }
 import ../src/marks { Mark }
 import ../src/notation { Notation }
-import ../src/page_rules { Section, sections_in }
 import ../src/pages { Role }
-import ../src/reading {
-  entry_above, entry_after, entry_of, fields_of, fields_read, last_entry, lines_of, role_at,
-}
 
 proof fn joined_parts_split(parts: [[u8]], separator: u8) {
   require parts.size > 0, every part in parts { not part.has(separator) }

@@ -1,5 +1,5 @@
 // Lemmas for the proof that an expanded entry is true to its line.
-import ../src/fidelity { fills_words }
+import ../specs/fidelity { fills_words }
 import ../src/lines { Word }
 
 pub proof fn words_fill_themselves(words: [Word], is_aligned: Bool) {

@@ -1,8 +1,8 @@
 // Lemmas for the proof that expanding undoes adding marks.
+import ../specs/reading { lines_read_as, reading }
 import ../src/filling { Entry }
 import ../src/notation { Notation }
 import ../src/pages { Role }
-import ../src/reading { lines_read_as, reading }
 
 // Splitting at a text of one ASCII character is splitting at that byte.
 pub proof fn splits_at_byte(text: [u8], separator: [u8]) {

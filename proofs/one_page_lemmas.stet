@@ -1,15 +1,15 @@
 // Lemmas for the proof that a list that runs on is expanded as if it were on one page. The entry
 // that's carried into each section is the one at the bottom of all the lines before.
-import ../src/expansion { expanded_lines, expanded_sections, has_true_entries, is_expansion_of }
-import ../src/filling { Entry }
-import ../src/notation { Notation }
-import ../src/one_page {
+import ../specs/expansion { expanded_lines, expanded_sections, has_true_entries, is_expansion_of }
+import ../specs/one_page {
   Line, all_lines, bottom_entry, is_expanded_as_one_page, sections_as_one_page, with_roles,
   written_below,
 }
-import ../src/page_rules { Section, sections_in }
+import ../specs/page_rules { Section, sections_in }
+import ../specs/reading { entry_after, last_entry, lines_of }
+import ../src/filling { Entry }
+import ../src/notation { Notation }
 import ../src/pages { Role }
-import ../src/reading { entry_after, last_entry, lines_of }
 
 proof fn lines_run_on(
   top: [Line],

@@ -1,18 +1,18 @@
 // Fills in the marks of a whole list.
 import ../proofs/lemmas { splits_at_byte }
-import ./dependence { first_lines, is_report_of, leftovers_in, leftovers_of, line_after }
-import ./expansion {
+import ../specs/dependence { first_lines, is_report_of, leftovers_in, leftovers_of, line_after }
+import ../specs/expansion {
   expanded_lines, expanded_section, expanded_sections, has_true_entries, is_expansion_of,
+}
+import ../specs/page_rules { Section, sections_in }
+import ../specs/reading {
+  entry_after, last_entry, lines_of, list_reads_as, reading, section_reads_as, sections_of,
 }
 import ./filling { Entry, fill }
 import ./gathering { Gatherer }
 import ./lines { parse }
 import ./notation { Notation, form_feed }
-import ./page_rules { Section, sections_in }
 import ./pages { Role, find_roles }
-import ./reading {
-  entry_after, last_entry, lines_of, list_reads_as, reading, section_reads_as, sections_of,
-}
 import ./report { Origin, Report, UnclearMark }
 import ./turnovers { joined_on, marks_left }
 

@@ -1,12 +1,12 @@
 // Fills in the marks of one line from the entry above.
 import ../proofs/fidelity_lemmas { words_fill_themselves }
-import ./blanks { mark_blanks }
-import ./columns { Span, column_after, refitted }
-import ./expansion { is_true_to }
-import ./fidelity {
+import ../specs/expansion { is_true_to }
+import ../specs/fidelity {
   are_listed, fills_field, fills_fields, fills_words, is_copied_word, is_copy, is_kept, is_repadded,
   is_respaced, marks_among, marks_in, only_spaces,
 }
+import ./blanks { mark_blanks }
+import ./columns { Span, column_after, refitted }
 import ./lines {
   Field, Phrase, Word, field_gap, first_mark, is_gap, is_spaces, line_bytes, parse, print,
   splits_into,

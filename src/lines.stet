@@ -1,10 +1,10 @@
 // Takes a line apart into fields and words, in such a way that it can be put back exactly.
 import unicode
 
-import ./columns { Span, column_after }
 import ../proofs/lemmas { splits_at_byte }
-import ./blank_fields { is_white, plain_separator }
-import ./fidelity { is_field_gap, marks_among, texts_in, texts_of }
+import ../specs/blank_fields { is_white, plain_separator }
+import ../specs/fidelity { is_field_gap, marks_among, texts_in, texts_of }
+import ./columns { Span, column_after }
 import ./marks { Ditto, Mark, Meaning, Position, is_reading_of, recognize }
 import ./notation { Fields, Notation }
 

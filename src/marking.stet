@@ -1,19 +1,19 @@
 // Adds marks to a full list, using only those that read back as what they replaced.
 import ../proofs/lemmas { one_more_line, splits_at_byte }
-import ./drafting { WordMarks, draft }
-import ./filling { Entry, fill, read_fields }
-import ./full_lists {
+import ../specs/full_lists {
   has_declared_blank, has_marked_entry, is_marked_entry, line_has_declared_blank, opens_page,
   pages_open_in_full, section_opens_in_full, stays_in_full,
 }
-import ./lines { Field, first_mark, has_mark, parse }
-import ./notation { Notation, form_feed }
-import ./page_rules { Section, line_shape, sections_in, shapes_in, shapes_of }
-import ./pages { Role, find_roles, shape_of }
-import ./reading {
+import ../specs/page_rules { Section, line_shape, sections_in, shapes_in, shapes_of }
+import ../specs/reading {
   entry_after, entry_of, fields_of, last_entry, lines_of, role_at, lines_read_as, list_reads_as,
   section_reads_as, sections_of,
 }
+import ./drafting { WordMarks, draft }
+import ./filling { Entry, fill, read_fields }
+import ./lines { Field, first_mark, has_mark, parse }
+import ./notation { Notation, form_feed }
+import ./pages { Role, find_roles, shape_of }
 import ./report { Occurrence, Origin }
 import ./turnovers { joined_on }
 

@@ -1,7 +1,7 @@
 // The marks that a user declares, and how they're recognized among a list's words.
 import unicode
 
-import ./fidelity { is_punctuated }
+import ../specs/fidelity { is_punctuated }
 
 // One of these may follow any mark, as in `do.,`.
 pub const punctuation = ",;:."

@@ -1,7 +1,7 @@
 // Pairs a line's fields and words with those of the entry above: by counting where that works, and
 // otherwise by column.
+import ../specs/fidelity { is_regrouping, mark_count, texts_in }
 import ./columns { Overhead, Span, line_up, overhead, overlaps }
-import ./fidelity { is_regrouping, mark_count, texts_in }
 import ./lines { Field, Word, field_gap, has_marks_found, joined, on_first_line }
 import ./marks { Mark, recognize }
 import ./notation { Notation }

@@ -1,10 +1,10 @@
 // Says which lines of a printed page start or continue entries, and which are passed over.
 import ../proofs/lemmas { splits_at_byte }
-import ./lines { parse }
-import ./notation { Notation, form_feed }
-import ./page_rules {
+import ../specs/page_rules {
   first_roles, has_entries, lines_above, lines_below, roles_for, shapes_in, shapes_of,
 }
+import ./lines { parse }
+import ./notation { Notation, form_feed }
 
 pub type Role =
   | passed_over  // It's blank or ruled, or is a head, a foot or a heading.

@@ -1,9 +1,9 @@
 // Traces each mark that couldn't be filled in back to the unclear marks that it depends on.
-import ./columns { column_after }
-import ./dependence {
+import ../specs/dependence {
   Leftovers, dependents_in, dependents_listed, dependents_of, goes_back_to, has_root, is_report_of,
   last_goes_back_to, marks_in_last, roots_in, roots_listed, roots_of,
 }
+import ./columns { column_after }
 import ./filling { Unfilled }
 import ./matching { Reason }
 

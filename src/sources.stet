@@ -1,5 +1,5 @@
 // Decides which words of the field above each mark stands for.
-import ./fidelity { is_right_size }
+import ../specs/fidelity { is_right_size }
 import ./lines { Columns, Word, on_first_line }
 import ./marks { Meaning }
 import ./matching { Reason, is_set_off, match_words }

@@ -1,8 +1,8 @@
 // Reads the lines that continue an entry. They're never changed.
+import ../specs/dependence { left_in }
+import ../specs/joining { added_to, gists_in_turnover, gists_of, is_joined, is_joined_at }
 import ./columns { Span }
-import ./dependence { left_in }
 import ./filling { Entry, Unfilled }
-import ./joining { added_to, gists_in_turnover, gists_of, is_joined, is_joined_at }
 import ./lines { Field, Word, has_mark }
 
 // The marks in a turnover's fields, none of which is filled in.

@@ -1,14 +1,14 @@
 // What it means for a report to account for the marks that were left unfilled. None of this is ever
 // run.
+import ../src/filling { Entry, Unfilled }
+import ../src/lines { Field }
+import ../src/matching { Reason }
+import ../src/notation { Notation }
+import ../src/pages { Role }
+import ../src/report { Occurrence, UnclearMark }
 import ./fidelity { marks_in }
-import ./filling { Entry, Unfilled }
-import ./lines { Field }
-import ./matching { Reason }
-import ./notation { Notation }
 import ./page_rules { Section }
-import ./pages { Role }
 import ./reading { entry_after, fields_of, last_entry, lines_of, role_at }
-import ./report { Occurrence, UnclearMark }
 
 // The marks that were left on this line, which is an entry's first or one of its turnovers.
 pub spec data Leftovers { line: Int, marks: List<Unfilled>, is_turnover: Bool }

@@ -1,12 +1,12 @@
 // What it means for a text to be the expansion of a list. None of this is ever run.
-import ./blanks { marks_declared_blanks }
+import ../src/blanks { marks_declared_blanks }
+import ../src/filling { Entry }
+import ../src/lines { has_marks_found, is_split_at_separator, line_bytes }
+import ../src/notation { Notation }
+import ../src/pages { Role }
 import ./fidelity { are_listed, fills_line, marks_in }
-import ./filling { Entry }
 import ./joining { is_joined }
-import ./lines { has_marks_found, is_split_at_separator, line_bytes }
-import ./notation { Notation }
 import ./page_rules { Section, sections_in }
-import ./pages { Role }
 import ./reading {
   entry_above, entry_after, entry_of, entry_with, fields_of, fields_read, last_entry, lines_of,
   role_at,

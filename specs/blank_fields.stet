@@ -1,8 +1,8 @@
 // What it means for a separated list's blank fields to stay blank, in terms of the text that a user
 // would split. None of this is ever run.
-import ./blanks { is_declared_blank }
+import ../src/blanks { is_declared_blank }
+import ../src/notation { Notation }
 import ./fidelity { is_repadded }
-import ./notation { Notation }
 import ./reading { fields_of, lines_of, sections_of }
 
 // The separator, if it's one byte that padding can't be mistaken for.

@@ -2,10 +2,10 @@
 // run.
 import unicode
 
-import ./filling { Unfilled }
-import ./lines { Field, Word, has_marks_found }
-import ./marks { Ditto, Mark, Meaning }
-import ./notation { Fields, Notation }
+import ../src/filling { Unfilled }
+import ../src/lines { Field, Word, has_marks_found }
+import ../src/marks { Ditto, Mark, Meaning }
+import ../src/notation { Fields, Notation }
 
 // The fields that were read are filled in, though aligned ones may be put together first.
 pub spec fn fills_line(

@@ -1,9 +1,9 @@
 // What a list would expand to if all of its entries were on one page. None of this is ever run, and
 // it doesn't look at where a page starts.
-import ./filling { Entry }
-import ./notation { Notation }
+import ../src/filling { Entry }
+import ../src/notation { Notation }
+import ../src/pages { Role }
 import ./page_rules { Section, sections_in }
-import ./pages { Role }
 import ./reading { entry_of, entry_with, lines_of, role_at }
 
 pub data Line { text: List<u8>, role: Role }

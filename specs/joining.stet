@@ -1,5 +1,5 @@
 // What it means for a turnover to be joined on to its entry. None of this is ever run.
-import ./lines { Field, Word }
+import ../src/lines { Field, Word }
 
 // What the next entry may repeat of a word. It can't repeat a mark that was left.
 pub spec data Gist { text: [u8], is_left: Bool }

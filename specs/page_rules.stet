@@ -1,6 +1,6 @@
 // What role each line of a list has, by the rules for printed pages. None of this is ever run.
-import ./notation { Notation }
-import ./pages { Role, Shape, shape_of }
+import ../src/notation { Notation }
+import ../src/pages { Role, Shape, shape_of }
 import ./reading { lines_of, sections_of, starts_page }
 
 // The text between two form feeds, with a role for each of its lines.

@@ -1,11 +1,11 @@
 // What it means for a marked list to read as a full one. Adding marks and expanding them each make
 // their claims in these terms, and proved.stet puts the two together. None of this is ever run.
-import ./filling { Entry, fill, read_fields }
-import ./lines { Field, has_mark, parse }
-import ./notation { Notation }
+import ../src/filling { Entry, fill, read_fields }
+import ../src/lines { Field, has_mark, parse }
+import ../src/notation { Notation }
+import ../src/pages { Role }
+import ../src/turnovers { joined_on }
 import ./page_rules { Section, sections_in }
-import ./pages { Role }
-import ./turnovers { joined_on }
 
 pub spec fn sections_of(list: [u8]) -> [[u8]] { list.parts('\u{c}') }
 

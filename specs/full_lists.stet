@@ -1,10 +1,10 @@
 // The terms in which add_marks says what it leaves in full, and what it refuses. None of this is
 // ever run.
-import ./blanks { is_declared_blank }
-import ./lines { has_mark }
-import ./notation { Notation }
+import ../src/blanks { is_declared_blank }
+import ../src/lines { has_mark }
+import ../src/notation { Notation }
+import ../src/pages { Role }
 import ./page_rules { Section, sections_in }
-import ./pages { Role }
 import ./reading { fields_of, lines_of, role_at, sections_of }
 
 // Whether marked differs from full only in entries' first lines, and not in the first on any page.
