@@ -15,8 +15,8 @@ import ./src/expanding
 import ./src/gathering { Gatherer }
 import ./src/marking
 import ./src/marks
-import ./src/matching
 import ./src/notation as notations
+import ./src/reasons
 import ./src/report
 
 pub type Mark = marks.Mark
@@ -32,7 +32,7 @@ pub type Expansion = expanding.Expansion
 pub type WholeEntry = gathering.WholeEntry
 pub type UnclearMark = report.UnclearMark
 pub type Occurrence = report.Occurrence
-pub type Reason = matching.Reason
+pub type Reason = reasons.Reason
 pub type NotInFull = marking.NotInFull
 
 // A list's entries in order. Any marks that are left in them are named in unclear.

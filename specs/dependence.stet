@@ -1,10 +1,11 @@
 // What it means for a report to account for the marks that were left unfilled. None of this is ever
 // run.
+import ../src/field_matching
 import ../src/filling { Entry, Unfilled }
 import ../src/lines { Field }
-import ../src/matching { Reason }
 import ../src/notation { Notation }
 import ../src/pages { Role }
+import ../src/reasons { Reason }
 import ../src/report { Occurrence, UnclearMark }
 import ./fidelity { marks_in }
 import ./page_rules { Section }

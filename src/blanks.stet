@@ -1,9 +1,9 @@
 // Turns each blank field that was declared to repeat into a field mark with no text, so that it's
 // filled in or reported as any other mark is.
 import ./columns { overhead }
+import ./field_matching { is_ragged, marks_in_doubt, with_gaps }
 import ./lines { Field, Word, has_mark }
 import ./marks { Ditto }
-import ./matching { is_ragged, marks_in_doubt, with_gaps }
 import ./notation { Blanks, Notation }
 
 pub fn mark_blanks(edit fields: List<Field>, above: [Field], notation: Notation) {

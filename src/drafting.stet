@@ -3,9 +3,9 @@
 import ./blanks { repeats }
 import ./boundaries { boundary_after }
 import ./columns { Span, column_after, overhead, tab_width }
+import ./field_matching { is_ragged, match_fields }
 import ./lines { Field, Word, is_gap, is_spaces, on_first_line, spelled }
 import ./marks { Ditto, Mark, Position, last_character, recognize }
-import ./matching { is_ragged, match_fields }
 import ./notation { Notation }
 import ./phrases { Phrases, applied_to }
 

@@ -1,12 +1,14 @@
 // The padding of a mark that's left looks just like a gap between aligned fields. Such a gap is
 // open: it may part two fields, or be inside one. So here the fields above are called pieces.
 import ./columns { Span }
+import ./field_matching { is_padding, match_fields }
 import ./filling { Entry }
 import ./lines { Field, Word, joined, on_first_line, spelled }
 import ./marks { Mark }
-import ./matching { Match, is_padding, match_fields }
+import ./matches { Match }
 import ./notation { Notation }
-import ./sources { Cause, find_sources }
+import ./reasons { Cause }
+import ./sources { find_sources }
 
 // Returns the open gaps of a line, which has these fields as it was given and as it was filled in.
 pub fn find_open_gaps(

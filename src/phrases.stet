@@ -2,9 +2,10 @@
 import unicode
 
 import ./boundaries { DoubtfulQuote, Nesting, boundary_after, find_doubtful_quote, is_quote }
+import ./field_matching
 import ./lines { Columns, Word }
 import ./marks { Ditto, Meaning, letters_before_period }
-import ./matching { Match }
+import ./matches { Match }
 
 // The field above, as the phrase marks of one field read it.
 pub type Phrases { pub readonly words: [Word], quote: DoubtfulQuote?, pub columns: Columns }

@@ -4,8 +4,9 @@ import ../specs/dependence {
   last_goes_back_to, marks_in_last, roots_in, roots_listed, roots_of,
 }
 import ./columns { column_after }
+import ./field_matching
 import ./filling { Unfilled }
-import ./matching { Reason }
+import ./reasons { Reason }
 
 // One mark in a list. Lines and columns are counted from 1, and a column is as a terminal shows it.
 // The text is empty for a blank field that was declared to repeat.

@@ -2,17 +2,9 @@
 import ../specs/fidelity { is_right_size }
 import ./lines { Columns, Word, on_first_line }
 import ./marks { Meaning }
-import ./matching { Reason, is_set_off, match_words }
 import ./phrases { Phrases, is_padded_to_filling, repeats_unfilled_mark }
-
-// Indexes among an entry's unfilled marks. A mark that needed none would be listed under none.
-pub type Needed = List<Size> where not it.is_empty()
-
-// Why a mark can't be filled in.
-pub type Cause =
-  | unclear(Reason)
-  | marks_above(Needed)  // It depends on these unfilled marks of the entry above.
-  | earlier_mark(Size)   // It depends on this unfilled mark of its own entry.
+import ./reasons { Cause, Reason }
+import ./word_matching { is_set_off, match_words }
 
 pub type Source =
   | itself             // It's ordinary text.

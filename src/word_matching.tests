@@ -1,6 +1,6 @@
 import ./lines { parse }
 import ./marks { Mark }
-import ./notation { Fields }
+import ./notation { Notation }
 
 // The matches of just the marks in line.
 fn word_matches(above: Str, line: Str) -> List<Match> {
@@ -12,11 +12,6 @@ fn word_matches(above: Str, line: Str) -> List<Match> {
   }
 
   matches
-}
-
-fn field_matches(above: Str, line: Str, layout: Fields = :aligned) -> List<Match> {
-  plain = Notation([], layout)
-  match_fields(parse(line, plain), parse(above, plain), plain)
 }
 
 test "words are counted when there are as many as above" {
@@ -55,29 +50,6 @@ test "more marks than words above can't be counted" {
   expect word_matches("Jonathan Smith", `" " " baker`).all(found => found is :unclear(_))
 }
 
-test "separated fields are always counted" {
-  expect field_matches("a|b", "long|x|y", :separated_by("|"))
-    == [:found(0), :found(1), :unclear(:nothing_above)]
-}
-
-test "aligned fields are matched by column when blanks throw the count off" {
-  above = "Mon  09:00         Leeds"
-  fewer = "Tue                York"
-  other = "Tue         late   York"
-  expect field_matches(above, fewer) == [:found(0), :found(2)]
-  expect field_matches(above, other) == [:found(0), :unclear(:nothing_above), :found(2)]
-}
-
-test "ragged fields are counted" {
-  expect field_matches("Jonathan Smith  Leeds", "Al  York") == [:found(0), :found(1)]
-}
-
-test "a field that spans two columns doesn't shift the others" {
-  above = "Mon  09:00  Leeds         x"
-  below = "Tue  no service     late  y"
-  expect field_matches(above, below)[2..] == [:unclear(:count_and_column_disagree), :found(3)]
-}
-
 test "a word that was counted for one mark isn't also found by column for another" {
   above = `Jonathan Smith of Old Leeds`
   below = `" " Annie "`
@@ -86,11 +58,4 @@ test "a word that was counted for one mark isn't also found by column for anothe
 
 test "a tab shows that a mark was put in its column" {
   expect word_matches("Al Bert Ed", "Jo\t\" York") == [:unclear(:count_and_column_disagree)]
-}
-
-test "a field is in the column above unless a whole gap is between them" {
-  expect field_matches("a  1", "b    2") == [:found(0), :found(1)]
-  expect field_matches("a  1", "b     2") == [:found(0), :unclear(:nothing_above)]
-  expect field_matches("a    1", "b  2") == [:found(0), :found(1)]
-  expect field_matches("a     1", "b  2") == [:found(0), :unclear(:nothing_above)]
 }
