@@ -1,8 +1,8 @@
 // Turns each blank field that was declared to repeat into a field mark with no text, so that it's
 // filled in or reported as any other mark is.
 import ./columns { overhead }
-import ./field_matching { is_ragged, marks_in_doubt, with_gaps }
-import ./lines { Field, Word, has_mark }
+import ./field_matching { is_ragged, marks_in_doubt }
+import ./lines { Field, Word, has_mark, with_gaps }
 import ./marks { Ditto }
 import ./notation { Blanks, Notation }
 

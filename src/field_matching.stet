@@ -1,12 +1,12 @@
 // Pairs a line's fields with those of the entry above: by counting where that works, and otherwise
 // by column.
-import ../specs/fidelity { is_regrouping, mark_count, texts_in }
+import ../specs/fidelity { mark_count }
 import ./columns { Span, line_up, overhead }
-import ./lines { Field, field_gap, has_marks_found, joined, on_first_line }
+import ./lines { Field, field_gap, with_gaps }
 import ./marks { Mark, recognize }
 import ./matches { Match, by_column }
 import ./notation { Notation }
-import ./sources { find_sources }
+import ./padding { has_field_over_gap, is_beside_mark, keeps_marks_if_joined, lines_up_if_joined }
 
 // Returns a match for each field of a line.
 pub fn match_fields(fields: [Field], above: [Field], notation: Notation) -> List<Match> {
@@ -60,10 +60,12 @@ fn match_aligned_fields(fields: [Field], above: [Field], marks: [Mark]) -> List<
 
 // A line with the gaps of the one above may be ragged. If it also fits the columns, once some of
 // its gaps are taken for marks' padding, a field is only matched where the two readings agree.
-fn match_both_ways(fields: [Field], above: [Field], marks: [Mark]) -> List<Match>? {
-  if every i in 1..fields.size { not may_share_field(fields[i - 1], fields[i], above) } {
-    return none
+pub fn match_both_ways(fields: [Field], above: [Field], marks: [Mark]) -> List<Match>? {
+  may_be_padded = any i in 1..fields.size {
+    is_beside_mark(fields[i - 1], fields[i]) and has_field_over_gap(fields[i - 1], fields[i], above)
   }
+
+  if not may_be_padded { return none }
 
   pairs = paired_by_gaps(fields, above)
   if pairs.is_empty() { return none }
@@ -86,7 +88,7 @@ fn match_both_ways(fields: [Field], above: [Field], marks: [Mark]) -> List<Match
   for i in 1..fields.size {
     :one(at) = overheads[i] else continue
     if overheads[i - 1] != overheads[i] { continue }
-    if not is_padding(fields[i - 1], fields[i], marks) { return none }
+    if not keeps_marks_if_joined(fields[i - 1], fields[i], marks) { return none }
     if not is_set_under_later_word(fields[i], later, marks) { return none }
     matches[i] = differs
     if not is_first_word_either_way(fields[i - 1], fields[i], above[at]) {
@@ -95,13 +97,6 @@ fn match_both_ways(fields: [Field], above: [Field], marks: [Mark]) -> List<Match
   }
 
   matches
-}
-
-// Whether a mark is beside the gap between two fields, and one field above reaches over that gap.
-fn may_share_field(left: Field, right: Field, above: [Field]) -> Bool {
-  if not is_beside_mark(left, right) { return false }
-  over = above.get(above.partition_point(field => field.span().end <= right.span().start))
-  over is some(field) and field.span().start < left.span().end
 }
 
 // Whether a field starts exactly under a later word, or is a word mark under any part of one. A tab
@@ -122,68 +117,13 @@ fn is_first_word_either_way(left: Field, right: Field, above: Field) -> Bool {
     and right.words[0].is_mark()
 }
 
-// Padding around a word mark looks like a gap between aligned fields. This puts the pieces back
-// together, where they stand under one field.
-pub fn rejoin_fields(fields: [Field], above: [Field], marks: [Mark]) -> List<Field> {
-  claim is_regrouping(fields, result, marks)
-
-  if is_spaced_alike(fields, above)
-      or is_alike_without_blanks(fields, above)
-      or not marks_in_doubt(fields, above, marks).is_empty()
-      or match_both_ways(fields, above, marks) is not none {
-    return fields
-  }
-
-  spans_above = above.map(field => field.span())
-  var rejoined = List<Field>()
-  runs = fields.chunks_by(field => overhead(field.span(), spans_above))
-  for at, pieces in runs {
-    spec done = runs[..at].flat_map(run => run)
-
-    invariant texts_in(rejoined) == texts_in(done) and mark_count(rejoined) >= mark_count(done)
-    invariant every field in rejoined { fields.has(field) or has_marks_found(field.words, marks) }
-
-    if pieces.size == 1 {
-      rejoined.extend(pieces)
-      continue
-    }
-
-    whole = joined(pieces, marks)
-    if keeps_marks(pieces, whole) and is_under_one_field(whole, pieces, above, spans_above) {
-      prove mark_count(pieces) <= mark_count([whole])
-      prove mark_count(done + pieces) == mark_count(done) + mark_count(pieces)
-      rejoined.push(whole)
-    } else {
-      rejoined.extend(pieces)
-    }
-  }
-
-  rejoined
-}
-
-// Pieces may also be on either side of the field above. Joining those wrongly would cost the line
-// below a gap. So that field has to be known, and their marks be in a column or be filled in from
-// it.
-fn is_under_one_field(whole: Field, pieces: [Field], above: [Field], spans_above: [Span]) -> Bool {
-  :one(at) = overhead(whole.span(), spans_above) else return false
-  if overhead(pieces[0].span(), spans_above) is :one(_) { return true }
-  if on_first_line(above[at].words).any(word => word.unfilled is not none) { return false }
-  has_mark_in_column = pieces.any(piece => {
-    piece.mark_count() > 0 and overhead(with_gaps(piece.span()), spans_above) is not :nothing
-  })
-
-  has_mark_in_column
-    or find_sources(whole.words, above[at].words, unfilled_count: 0, held: [])
-      .all(source => source is not :unfilled(_))
-}
-
 // Whether two aligned lines are spaced alike, and not in columns at all. Gaps alone don't show
 // that, since a longer name and a blank after it can leave the same gap as the line above has.
 pub fn is_ragged(fields: [Field], above: [Field], marks: [Mark]) -> Bool {
   is_spaced_alike(fields, above)
     and (straddles(fields, above) or straddles(above, fields))
     and every i in 1..fields.size {
-      not may_be_padding(fields[i - 1..i + 1], above[i - 1], marks)
+      not lines_up_if_joined(fields[i - 1..i + 1], above[i - 1], marks)
     }
     and match_both_ways(fields, above, marks) is none
 }
@@ -244,36 +184,6 @@ fn later_words(fields: [Field]) -> List<LaterWord> {
   later
 }
 
-// Whether the gap between two pieces may be a mark's padding, since each of their words starts just
-// where one of the field above does. That shows nothing after a tab, which lines words up by
-// chance.
-fn may_be_padding(pieces: [Field], above: Field, marks: [Mark]) -> Bool {
-  whole = joined(pieces, marks)
-  spans = above.words.filter_map(word => if word.has_columns() { word.span } else { none })
-  keeps_marks(pieces, whole) and whole.words.all(word => {
-    not word.space.has('\t')
-      and overhead(word.span, spans) is :one(at)
-      and spans[at].start == word.span.start
-  })
-}
-
-// Whether the gap between two fields is beside a mark that would still count if they were one.
-pub fn is_padding(left: Field, right: Field, marks: [Mark]) -> Bool {
-  if not is_beside_mark(left, right) { return false }
-  pieces: List<Field> = [left, right]
-  keeps_marks(pieces, joined(pieces, marks))
-}
-
-fn is_beside_mark(left: Field, right: Field) -> Bool {
-  left.words.last()?.ditto is not none or right.words.first()?.ditto is not none
-}
-
-// Whether the pieces have marks, which still count in the whole. A field mark would turn into
-// ordinary text, and so go unreported.
-inline fn keeps_marks(pieces: [Field], whole: Field) -> Bool {
-  0 < pieces.sum(piece => piece.mark_count()) <= whole.mark_count()
-}
-
 // Whether one of the fields is in the same column as two of the others.
 fn straddles(fields: [Field], others: [Field]) -> Bool {
   spans = others.map(field => field.span())
@@ -281,14 +191,14 @@ fn straddles(fields: [Field], others: [Field]) -> Bool {
 }
 
 // Whether a line has the gaps of the one above, either as that was given or as it was filled in.
-fn is_spaced_alike(fields: [Field], above: [Field]) -> Bool {
+pub fn is_spaced_alike(fields: [Field], above: [Field]) -> Bool {
   fields.size == above.size
     and ((every i, field in fields { field.gap() == above[i].given_gap() })
       or every i, field in fields { field.gap() == above[i].gap() })
 }
 
 // Whether a line has blanks that repeat, and has the gaps of the one above if they're left out.
-fn is_alike_without_blanks(fields: [Field], above: [Field]) -> Bool {
+pub fn is_alike_without_blanks(fields: [Field], above: [Field]) -> Bool {
   fields.any(field => field.is_blank_mark())
     and is_spaced_alike(fields.filter(field => not field.is_blank_mark()), above)
 }
@@ -296,9 +206,4 @@ fn is_alike_without_blanks(fields: [Field], above: [Field]) -> Bool {
 // Fields in different columns have at least a gap between them.
 fn is_same_column(a: Span, b: Span) -> Bool {
   a.start < b.end + field_gap and b.start < a.end + field_gap
-}
-
-// The columns that a field has to itself.
-pub fn with_gaps(span: Span) -> Span {
-  Span { start: span.start - field_gap, end: span.end + field_gap }
 }

@@ -7,7 +7,7 @@ import ../specs/fidelity {
 }
 import ./blanks { mark_blanks }
 import ./columns { Span, column_after, refitted }
-import ./field_matching { match_fields, rejoin_fields }
+import ./field_matching { match_fields }
 import ./lines {
   Field, Phrase, Word, field_gap, first_mark, is_gap, is_spaces, line_bytes, parse, print,
   splits_into,
@@ -17,6 +17,7 @@ import ./notation { Notation }
 import ./open_gaps { find_open_gaps, hanging_marks }
 import ./phrases { applied_to }
 import ./reasons { Cause }
+import ./rejoining { rejoin_fields }
 import ./sources { find_sources, held_back, may_be_sources, without_source }
 
 // A mark that was left as it is. Its column is counted from the start of the line.

@@ -83,6 +83,11 @@ pub fn Field.span(self) -> Span {
   Span { start: @words.first()?.span.start else 0, end: @words.last()?.span.end else 0 }
 }
 
+// The columns that a field has to itself.
+pub fn with_gaps(span: Span) -> Span {
+  Span { start: span.start - field_gap, end: span.end + field_gap }
+}
+
 // Where an aligned field starts on the given page, even if a mark was then filled in elsewhere.
 pub fn Field.given_start(self) -> Int { @words[0].line_column }
 

@@ -1,12 +1,13 @@
 // The padding of a mark that's left looks just like a gap between aligned fields. Such a gap is
 // open: it may part two fields, or be inside one. So here the fields above are called pieces.
 import ./columns { Span }
-import ./field_matching { is_padding, match_fields }
+import ./field_matching { match_fields }
 import ./filling { Entry }
 import ./lines { Field, Word, joined, on_first_line, spelled }
 import ./marks { Mark }
 import ./matches { Match }
 import ./notation { Notation }
+import ./padding { keeps_marks_if_joined }
 import ./reasons { Cause }
 import ./sources { find_sources }
 
@@ -37,7 +38,10 @@ pub fn find_open_gaps(
     if starts_column { continue }
     beside =
       [filled[left].words.last()?.unfilled, field.words.first()?.unfilled].filter_map(mark => mark)
-    if beside.is_empty() or not is_padding(given[left], given[right], notation.marks) { continue }
+    if beside.is_empty() or not keeps_marks_if_joined(given[left], given[right], notation.marks) {
+      continue
+    }
+
     gaps.grow_to(given.size + 1, [])
     for gap in left + 1..right + 1 { gaps[gap].extend(beside) }
   }
@@ -125,7 +129,8 @@ fn runs_of(fields: [Field], over: [Range], above: Entry, marks: [Mark]) -> List<
       // several, a field that starts exactly under a piece shows which.
       starts_field = run.pieces.end < over[i].start < over[i].end
         and field.span().start == above.fields[over[i].start].span().start
-      if not starts_field and is_padding(fields[run.fields[run.fields.size - 1]], field, marks) {
+      if not starts_field
+          and keeps_marks_if_joined(fields[run.fields[run.fields.size - 1]], field, marks) {
         run.fields.push(i)
         run.pieces.end = over[i].end
         continue
