@@ -1,6 +1,5 @@
 // What it means for a report to account for the marks that were left unfilled. None of this is ever
 // run.
-import ../src/field_matching
 import ../src/filling { Entry, Unfilled }
 import ../src/lines { Field }
 import ../src/notation { Notation }

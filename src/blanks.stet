@@ -1,7 +1,7 @@
 // Turns each blank field that was declared to repeat into a field mark with no text, so that it's
 // filled in or reported as any other mark is.
+import ./arrangement { Arrangement }
 import ./columns { overhead }
-import ./field_matching { is_ragged, marks_in_doubt }
 import ./lines { Field, Word, has_mark, with_gaps }
 import ./marks { Ditto }
 import ./notation { Blanks, Notation }
@@ -78,15 +78,11 @@ fn mark_empty_fields(edit fields: [Field], above: [Field], blanks: Blanks) {
 fn mark_missing_columns(edit fields: List<Field>, above: [Field], notation: Notation) {
   claim fields == old fields or has_mark(fields)
 
-  // A ragged line has every field, wherever they stand.
-  if is_ragged(fields, above, notation.marks) { return }
-
-  // One that may be ragged only lacks the fields that the line above did.
-  may_be_ragged = not marks_in_doubt(fields, above, notation.marks).is_empty()
+  arrangement = Arrangement(fields, above, notation.marks)
   spans = fields.map(field => field.span())
   var missing = List<Field>()
   for i, source in above {
-    if may_be_ragged and not source.was_blank() { continue }
+    if not arrangement.may_lack(source) { continue }
     span = source.span()
     is_clear = overhead(with_gaps(span), spans) is :nothing
     if is_clear and repeats(notation.blanks, i, span.end <= spans[0].start) {

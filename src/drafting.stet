@@ -1,9 +1,10 @@
 // Proposes a line with marks in place of its repeats. A draft may be one that a reader would
 // misread, so marking.stet reads each one back before it's used.
+import ./arrangement { Arrangement }
 import ./blanks { repeats }
 import ./boundaries { boundary_after }
 import ./columns { Span, column_after, overhead, tab_width }
-import ./field_matching { is_ragged, match_fields }
+import ./field_matching { match_aligned, match_by_number }
 import ./lines { Field, Word, is_gap, is_spaces, on_first_line, spelled }
 import ./marks { Ditto, Mark, Position, last_character, recognize }
 import ./notation { Notation }
@@ -14,9 +15,15 @@ pub type WordMarks = counted_or_beneath | beneath_only | no_words
 
 pub fn draft(fields: [Field], above: [Field], notation: Notation, word_marks: WordMarks) -> Text {
   last_with_text = fields.find_last_where(field => not field.words.is_empty())
-  is_in_columns = notation.fields is :aligned and not is_ragged(fields, above, notation.marks)
+  (matches, is_in_columns) = if notation.fields is :aligned {
+    arrangement = Arrangement(fields, above, notation.marks)
+    (match_aligned(fields, above, arrangement), not arrangement.is_ragged())
+  } else {
+    (match_by_number(fields, above), false)
+  }
+
   var pen = Pen { is_in_columns }, is_leading = true
-  for i, matched in match_fields(fields, above, notation) {
+  for i, matched in matches {
     field = fields[i]
     source: [Word] = if matched is :found(at) { above[at].words } else { [] }
     if i > 0 and notation.fields is :separated_by(separator) { pen.start_field(separator) }

@@ -1,9 +1,11 @@
 import ./lines { parse }
-import ./notation { Fields }
+import ./notation { Fields, Notation }
 
 fn field_matches(above: Str, line: Str, layout: Fields = :aligned) -> List<Match> {
   plain = Notation([], layout)
-  match_fields(parse(line, plain), parse(above, plain), plain)
+  (fields, fields_above) = (parse(line, plain), parse(above, plain))
+  if layout is not :aligned { return match_by_number(fields, fields_above) }
+  match_aligned(fields, fields_above, Arrangement(fields, fields_above, []))
 }
 
 test "separated fields are always counted" {

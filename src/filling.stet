@@ -2,16 +2,18 @@
 import ../proofs/fidelity_lemmas { words_fill_themselves }
 import ../specs/expansion { is_true_to }
 import ../specs/fidelity {
-  are_listed, fills_field, fills_fields, fills_words, is_copied_word, is_copy, is_kept, is_repadded,
-  is_respaced, marks_among, marks_in, only_spaces,
+  are_listed, fills_field, fills_fields, fills_words, is_copied_word, is_copy, is_kept,
+  is_regrouping, is_repadded, is_respaced, marks_among, marks_in, only_spaces,
 }
+import ./arrangement { Arrangement }
 import ./blanks { mark_blanks }
 import ./columns { Span, column_after, refitted }
-import ./field_matching { match_fields }
+import ./field_matching { are_by_number, match_aligned, match_by_number }
 import ./lines {
   Field, Phrase, Word, field_gap, first_mark, is_gap, is_spaces, line_bytes, parse, print,
   splits_into,
 }
+import ./marks { Mark }
 import ./matches { Match }
 import ./notation { Notation }
 import ./open_gaps { find_open_gaps, hanging_marks }
@@ -62,29 +64,53 @@ pub fn fill(line: Str, above: Entry, notation: Notation) -> Entry {
 
   if first_mark(fields) is none { return Entry { text: line, fields } }
   if notation.fields is :aligned {
-    fields = rejoin_fields(fields, above.fields, notation.marks)
-    var entry = fill_fields(fields, above, notation, hanging_marks(fields, above, notation))
-    entry.open_gaps = find_open_gaps(fields, entry.fields, above, notation)
+    matches = rejoin_and_match(edit fields, above.fields, notation.marks)
+    held = hanging_marks(fields, matches, above, notation.marks)
+    var entry = fill_fields(fields, matches, above, notation, held)
+    entry.open_gaps = find_open_gaps(fields, matches, entry.fields, above, notation.marks)
     return entry
   }
 
-  entry = fill_fields(fields, above, notation, held: [])
+  matches = match_by_number(fields, above.fields)
+  entry = fill_fields(fields, matches, above, notation, held: [])
   :separated_by(separator) = notation.fields else return entry
   if splits_into(entry.text, separator, entry.fields) { return entry }
 
-  held = marks_to_hold(fields, above, notation, separator)
-  partial = fill_fields(fields, above, notation, held)
+  held = marks_to_hold(fields, matches, above, notation, separator)
+  partial = fill_fields(fields, matches, above, notation, held)
   if not splits_into(partial.text, separator, partial.fields) { panic("a field was split") }
   partial
 }
 
+// Returns a match for each field of an aligned line, once any that padding split are rejoined.
+fn rejoin_and_match(edit fields: List<Field>, above: [Field], marks: [Mark]) -> List<Match> {
+  claim is_regrouping(old fields, fields, marks)
+
+  var arrangement = Arrangement(fields, above, marks)
+  if arrangement.is_only_tabular() {
+    rejoined = rejoin_fields(fields, above, marks)
+    if rejoined.size < fields.size {
+      fields = rejoined
+      arrangement = Arrangement(fields, above, marks)
+    }
+  }
+
+  match_aligned(fields, above, arrangement)
+}
+
 // If held isn't empty, it says for each word of each field why it has to be left, if it does.
-fn fill_fields(fields: [Field], above: Entry, notation: Notation, held: [List<Cause?>]) -> Entry {
+fn fill_fields(
+  fields: [Field],
+  matches: [Match],
+  above: Entry,
+  notation: Notation,
+  held: [List<Cause?>],
+) -> Entry {
+  proved require notation.fields is :aligned or are_by_number(matches)
   claim fills_fields(fields, result.fields, above.fields, notation.fields)
   claim are_listed(marks_in(result.fields), result.unfilled)
   claim result.text == line_bytes(result.fields, notation.fields)
 
-  matches = match_fields(fields, above.fields, notation)
   var filler = Filler { is_aligned: notation.fields is :aligned }
   for i, field in fields {
     invariant fills_fields(fields[..i], filler.entry.fields, above.fields, notation.fields)
@@ -101,11 +127,11 @@ fn fill_fields(fields: [Field], above: Entry, notation: Notation, held: [List<Ca
 // Splitting starts afresh after each separator, so each field can be tried by itself.
 fn marks_to_hold(
   fields: [Field],
+  matches: [Match],
   above: Entry,
   notation: Notation,
   separator: Str,
 ) -> List<List<Cause?>> {
-  matches = match_fields(fields, above.fields, notation)
   List.filled_by(fields.size, i => fewest_held(fields[i].words.size, held => {
     var trial = Filler { is_aligned: false }
     trial.add_field(fields[i], above, matches[i], Int.max_value(), held)

@@ -1,12 +1,10 @@
 // The padding of a mark that's left looks just like a gap between aligned fields. Such a gap is
 // open: it may part two fields, or be inside one. So here the fields above are called pieces.
 import ./columns { Span }
-import ./field_matching { match_fields }
 import ./filling { Entry }
 import ./lines { Field, Word, joined, on_first_line, spelled }
 import ./marks { Mark }
 import ./matches { Match }
-import ./notation { Notation }
 import ./padding { keeps_marks_if_joined }
 import ./reasons { Cause }
 import ./sources { find_sources }
@@ -14,12 +12,13 @@ import ./sources { find_sources }
 // Returns the open gaps of a line, which has these fields as it was given and as it was filled in.
 pub fn find_open_gaps(
   given: [Field],
+  matches: [Match],
   filled: [Field],
   above: Entry,
-  notation: Notation,
+  marks: [Mark],
 ) -> List<List<Size>> {
   if given.size < 2 or not filled.any(has_unfilled_end) { return [] }
-  over = pieces_over(given, match_fields(given, above.fields, notation), above)
+  over = pieces_over(given, matches, above)
   var gaps = List<List<Size>>(), previous: Size? = none
   for right, field in filled {
     // A blank that's left may be no field at all, but only room for the field before it.
@@ -38,9 +37,7 @@ pub fn find_open_gaps(
     if starts_column { continue }
     beside =
       [filled[left].words.last()?.unfilled, field.words.first()?.unfilled].filter_map(mark => mark)
-    if beside.is_empty() or not keeps_marks_if_joined(given[left], given[right], notation.marks) {
-      continue
-    }
+    if beside.is_empty() or not keeps_marks_if_joined(given[left], given[right], marks) { continue }
 
     gaps.grow_to(given.size + 1, [])
     for gap in left + 1..right + 1 { gaps[gap].extend(beside) }
@@ -87,9 +84,13 @@ fn overlapped_by(span: Span, pieces: [Field]) -> Range {
 
 // Gives a cause for each mark or repeating blank of a line whose filling hangs on an open gap
 // above. The result has a place for each word of each field, or is empty if no gap is open.
-pub fn hanging_marks(fields: [Field], above: Entry, notation: Notation) -> List<List<Cause?>> {
+pub fn hanging_marks(
+  fields: [Field],
+  matches: [Match],
+  above: Entry,
+  marks: [Mark],
+) -> List<List<Cause?>> {
   if above.open_gaps.is_empty() { return [] }
-  matches = match_fields(fields, above.fields, notation)
   over = pieces_over(fields, matches, above)
   var held = fields.map(field => List<Cause?>.filled(field.words.size, none))
   for i, field in fields {
@@ -102,14 +103,12 @@ pub fn hanging_marks(fields: [Field], above: Entry, notation: Notation) -> List<
     }
   }
 
-  for run in widened(runs_of(fields, over, above, notation.marks), above) {
+  for run in widened(runs_of(fields, over, above, marks), above) {
     (first, last) = (run.pieces.start, run.pieces.end - 1)
     is_in_doubt = first <= last
       and are_open(above, first + 1, last)
       and (is_open(above, first) or is_open(above, first + 1))
-    if is_in_doubt {
-      hold_run(edit held, run, fields, matches, above, notation.marks)
-    }
+    if is_in_doubt { hold_run(edit held, run, fields, matches, above, marks) }
   }
 
   held

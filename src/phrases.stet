@@ -2,7 +2,6 @@
 import unicode
 
 import ./boundaries { DoubtfulQuote, Nesting, boundary_after, find_doubtful_quote, is_quote }
-import ./field_matching
 import ./lines { Columns, Word }
 import ./marks { Ditto, Meaning, letters_before_period }
 import ./matches { Match }

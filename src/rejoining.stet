@@ -1,25 +1,15 @@
 // Puts an aligned field back together, where a mark's padding split it into pieces.
 import ../specs/fidelity { is_regrouping, mark_count, texts_in }
 import ./columns { Span, overhead }
-import ./field_matching {
-  is_alike_without_blanks, is_spaced_alike, marks_in_doubt, match_both_ways,
-}
 import ./lines { Field, has_marks_found, joined, on_first_line, with_gaps }
 import ./marks { Mark }
 import ./padding { keeps_marks }
 import ./sources { find_sources }
 
-// Padding around a word mark looks like a gap between aligned fields. This puts the pieces back
-// together, where they stand under one field.
+// Joins the pieces that stand under one field. That goes by columns, so it's only for a line that
+// can't be ragged.
 pub fn rejoin_fields(fields: [Field], above: [Field], marks: [Mark]) -> List<Field> {
   claim is_regrouping(fields, result, marks)
-
-  if is_spaced_alike(fields, above)
-      or is_alike_without_blanks(fields, above)
-      or not marks_in_doubt(fields, above, marks).is_empty()
-      or match_both_ways(fields, above, marks) is not none {
-    return fields
-  }
 
   spans_above = above.map(field => field.span())
   var rejoined = List<Field>()

@@ -4,7 +4,6 @@ import ../specs/dependence {
   last_goes_back_to, marks_in_last, roots_in, roots_listed, roots_of,
 }
 import ./columns { column_after }
-import ./field_matching
 import ./filling { Unfilled }
 import ./reasons { Reason }
 
