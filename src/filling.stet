@@ -9,6 +9,7 @@ import ./arrangement { Arrangement }
 import ./blanks { mark_blanks }
 import ./columns { Span, column_after, refitted }
 import ./field_matching { are_by_number, match_aligned, match_by_number }
+import ./holds { FieldHolds, Holds, no_holds }
 import ./lines {
   Field, Phrase, Word, field_gap, first_mark, is_gap, is_spaces, line_bytes, parse, print,
   splits_into,
@@ -20,7 +21,8 @@ import ./open_gaps { find_open_gaps, hanging_marks }
 import ./phrases { applied_to }
 import ./reasons { Cause }
 import ./rejoining { rejoin_fields }
-import ./sources { find_sources, held_back, may_be_sources, without_source }
+import ./separator_holds { separator_holds }
+import ./sources { find_sources, may_be_sources }
 
 // A mark that was left as it is. Its column is counted from the start of the line.
 pub data Unfilled { text: Text, column: Int, cause: Cause }
@@ -65,19 +67,19 @@ pub fn fill(line: Str, above: Entry, notation: Notation) -> Entry {
   if first_mark(fields) is none { return Entry { text: line, fields } }
   if notation.fields is :aligned {
     matches = rejoin_and_match(edit fields, above.fields, notation.marks)
-    held = hanging_marks(fields, matches, above, notation.marks)
-    var entry = fill_fields(fields, matches, above, notation, held)
+    holds = hanging_marks(fields, matches, above, notation.marks)
+    var entry = fill_fields(fields, matches, above, notation, holds)
     entry.open_gaps = find_open_gaps(fields, matches, entry.fields, above, notation.marks)
     return entry
   }
 
   matches = match_by_number(fields, above.fields)
-  entry = fill_fields(fields, matches, above, notation, held: [])
+  entry = fill_fields(fields, matches, above, notation, no_holds)
   :separated_by(separator) = notation.fields else return entry
   if splits_into(entry.text, separator, entry.fields) { return entry }
 
-  held = marks_to_hold(fields, matches, above, notation, separator)
-  partial = fill_fields(fields, matches, above, notation, held)
+  holds = separator_holds(fields, matches, above.fields, separator)
+  partial = fill_fields(fields, matches, above, notation, holds)
   if not splits_into(partial.text, separator, partial.fields) { panic("a field was split") }
   partial
 }
@@ -98,13 +100,12 @@ fn rejoin_and_match(edit fields: List<Field>, above: [Field], marks: [Mark]) -> 
   match_aligned(fields, above, arrangement)
 }
 
-// If held isn't empty, it says for each word of each field why it has to be left, if it does.
 fn fill_fields(
   fields: [Field],
   matches: [Match],
   above: Entry,
   notation: Notation,
-  held: [List<Cause?>],
+  holds: Holds,
 ) -> Entry {
   proved require notation.fields is :aligned or are_by_number(matches)
   claim fills_fields(fields, result.fields, above.fields, notation.fields)
@@ -116,46 +117,23 @@ fn fill_fields(
     invariant fills_fields(fields[..i], filler.entry.fields, above.fields, notation.fields)
 
     limit = if filler.is_aligned { fields.get(i + 1)?.span().start } else { none }
-    held_words: [Cause?] = if held.is_empty() { [] } else { held[i] }
-    filler.add_field(field, above, matches[i], limit else Int.max_value(), held_words)
+    filler.add_field(field, above.fields, matches[i], limit else Int.max_value(), holds.in_field(i))
   }
 
   filler.entry.text = print(filler.entry.fields, notation.fields)
   filler.entry
 }
 
-// Splitting starts afresh after each separator, so each field can be tried by itself.
-fn marks_to_hold(
-  fields: [Field],
-  matches: [Match],
-  above: Entry,
-  notation: Notation,
-  separator: Str,
-) -> List<List<Cause?>> {
-  List.filled_by(fields.size, i => fewest_held(fields[i].words.size, held => {
-    var trial = Filler { is_aligned: false }
-    trial.add_field(fields[i], above, matches[i], Int.max_value(), held)
-
-    // The field's end may also run into the separator after it.
-    if i + 1 < fields.size { trial.entry.fields.push(Field {}) }
-    splits_into(print(trial.entry.fields, notation.fields), separator, trial.entry.fields)
-  }))
-}
-
-// Starts with every word held, which leaves a field as it was given, and lets go of each that it
-// safely can, from left to right. It tries whole runs, since a trial takes as long as the field is.
-fn fewest_held(size: Size, is_safe: fn([Cause?]) -> Bool) -> List<Cause?> {
-  cause: Cause? = :unclear(:would_change_fields)
-  var held = List.filled(size, cause), runs: List<(Size, Size)> = [(0, size)]
-  while runs.pop() is some((start, end)) {
-    held[start..end].fill(none)
-    if is_safe(held) { continue }
-    held[start..end].fill(cause)
-    middle = Size((start + end) / 2)
-    if middle > start { runs.extend([(middle, end), (start, middle)]) }
-  }
-
-  held
+// The fields of a line that has just this separated one.
+pub fn filled_alone(
+  field: Field,
+  matched: Match,
+  above: [Field],
+  holds: FieldHolds,
+) -> List<Field> {
+  var filler = Filler { is_aligned: false }
+  filler.add_field(field, above, matched, Int.max_value(), holds)
+  filler.entry.fields
 }
 
 // Builds an Entry from left to right. Padding shrinks or grows to keep each word in its column.
@@ -176,10 +154,10 @@ spec fn Filler.lists_marks(self) -> Bool {
 fn Filler.add_field(
   edit self,
   field: Field,
-  above: Entry,
+  above: [Field],
   matched: Match,
   limit: Int,
-  held: [Cause?],
+  holds: FieldHolds,
 ) {
   proved require @words.is_empty() and @lists_marks()
   claim @words.is_empty() and @lists_marks()
@@ -188,18 +166,14 @@ fn Filler.add_field(
     and fills_field(
       field,
       written,
-      if matched is :found(i) { above.fields[i].words } else { [] },
+      if matched is :found(i) { above[i].words } else { [] },
       @is_aligned,
     )
 
   if not @is_aligned { (@column, @span_end) = (0, 0) }
-  words_above: [Word] = if matched is :found(i) { above.fields[i].words } else { [] }
-  sources = match matched {
-    :found(_) => find_sources(field.words, words_above, @entry.unfilled.size, held)
-    _ if above.is_empty() => without_source(field.words, :unclear(:first_on_page))
-    :unclear(reason) => held_back(without_source(field.words, :unclear(reason)), held)
-  }
-
+  words_above: [Word] = if matched is :found(i) { above[i].words } else { [] }
+  sources = find_sources(field.words, matched, above, holds)
+  unfilled_before = @entry.unfilled.size
   prove may_be_sources(sources, field.words, words_above)
   for i, word in field.words {
     invariant fills_words(field.words[..i], @words, words_above, @is_aligned)
@@ -207,6 +181,7 @@ fn Filler.add_field(
     match sources[i] {
       :itself => @add_word(word, is_filled: false)
       :unfilled(cause) => @leave_mark(word, cause)
+      :after_phrase(index) => @leave_mark(word, :earlier_mark(unfilled_before + index))
       :words(start, end) => {
         @fill_mark(word, words_above[start..end], field.words.get(i + 1)?.span.start else limit)
       }

@@ -2,12 +2,12 @@
 // open: it may part two fields, or be inside one. So here the fields above are called pieces.
 import ./columns { Span }
 import ./filling { Entry }
+import ./holds { Holds, no_holds }
 import ./lines { Field, Word, joined, on_first_line, spelled }
 import ./marks { Mark }
 import ./matches { Match }
 import ./padding { keeps_marks_if_joined }
-import ./reasons { Cause }
-import ./sources { find_sources }
+import ./sources { trial_sources }
 
 // Returns the open gaps of a line, which has these fields as it was given and as it was filled in.
 pub fn find_open_gaps(
@@ -82,24 +82,18 @@ fn overlapped_by(span: Span, pieces: [Field]) -> Range {
   }
 }
 
-// Gives a cause for each mark or repeating blank of a line whose filling hangs on an open gap
-// above. The result has a place for each word of each field, or is empty if no gap is open.
-pub fn hanging_marks(
-  fields: [Field],
-  matches: [Match],
-  above: Entry,
-  marks: [Mark],
-) -> List<List<Cause?>> {
-  if above.open_gaps.is_empty() { return [] }
+// Holds each mark or repeating blank of a line whose filling hangs on an open gap above.
+pub fn hanging_marks(fields: [Field], matches: [Match], above: Entry, marks: [Mark]) -> Holds {
+  if above.open_gaps.is_empty() { return no_holds }
   over = pieces_over(fields, matches, above)
-  var held = fields.map(field => List<Cause?>.filled(field.words.size, none))
+  var holds = no_holds
   for i, field in fields {
     // There's no blank under a piece that's part of another field. Only padding can make it so.
     if field.is_blank_mark() and over[i].start < over[i].end {
       needed = marks_around(above, over[i].start).filter(mark => above.unfilled[mark].text != "")
       if needed.is_empty() { continue }
       unfilled = above.fields[over[i].start].words.filter_map(word => word.unfilled)
-      held[i][0] = :marks_above(needed + unfilled)
+      holds.add(i, 0, :marks_above(needed + unfilled))
     }
   }
 
@@ -108,10 +102,10 @@ pub fn hanging_marks(
     is_in_doubt = first <= last
       and are_open(above, first + 1, last)
       and (is_open(above, first) or is_open(above, first + 1))
-    if is_in_doubt { hold_run(edit held, run, fields, matches, above, marks) }
+    if is_in_doubt { hold_run(edit holds, run, fields, matches, above, marks) }
   }
 
-  held
+  holds
 }
 
 // Neighboring fields of a line, which are one field under these pieces if the open gaps are
@@ -156,7 +150,7 @@ fn widened(runs: [Run], above: Entry) -> List<Run> {
 
 // Reads a run with its pieces apart and with them together, and holds the marks that differ.
 fn hold_run(
-  edit held: [List<Cause?>],
+  edit holds: Holds,
   run: Run,
   fields: [Field],
   matches: [Match],
@@ -184,7 +178,7 @@ fn hold_run(
     if not differs[k] and not closes_gap { continue }
     nearest = min(overlapped_by(whole.words[k].span, pieces).start, pieces.size - 1)
     needed = marks_around(above, run.pieces.start + nearest)
-    held[i][at] = :marks_above(needed + apart[k].needed() + together[k].needed())
+    holds.add(i, at, :marks_above(needed + apart[k].needed() + together[k].needed()))
   }
 }
 
@@ -208,10 +202,10 @@ fn Outcome.needed(self) -> List<Size> {
 }
 
 fn outcomes(words: [Word], above: [Word]) -> List<Outcome> {
-  find_sources(words, above, unfilled_count: 0, held: []).map(source => match source {
+  trial_sources(words, above).map(source => match source {
     :itself => Outcome.text
     :words(start, end) => :filled(spelled(above[start..end]))
     :unfilled(:marks_above(needed)) => :dependent(needed)
-    :unfilled(_) => :unclear
+    :unfilled(_) | :after_phrase(_) => :unclear
   })
 }

@@ -4,7 +4,7 @@ import ./columns { Span, overhead }
 import ./lines { Field, has_marks_found, joined, on_first_line, with_gaps }
 import ./marks { Mark }
 import ./padding { keeps_marks }
-import ./sources { find_sources }
+import ./sources { trial_sources }
 
 // Joins the pieces that stand under one field. That goes by columns, so it's only for a line that
 // can't be ragged.
@@ -50,6 +50,5 @@ fn is_under_one_field(whole: Field, pieces: [Field], above: [Field], spans_above
   })
 
   has_mark_in_column
-    or find_sources(whole.words, above[at].words, unfilled_count: 0, held: [])
-      .all(source => source is not :unfilled(_))
+    or trial_sources(whole.words, above[at].words).all(source => not source.is_left())
 }

@@ -1,7 +1,9 @@
 // Decides which words of the field above each mark stands for.
 import ../specs/fidelity { is_right_size }
-import ./lines { Columns, Word, on_first_line }
+import ./holds { FieldHolds, no_field_holds }
+import ./lines { Columns, Field, Word, on_first_line }
 import ./marks { Meaning }
+import ./matches { Match }
 import ./phrases { Phrases, is_padded_to_filling, repeats_unfilled_mark }
 import ./reasons { Cause, Reason }
 import ./word_matching { is_set_off, match_words }
@@ -10,12 +12,15 @@ pub type Source =
   | itself             // It's ordinary text.
   | words(Size, Size)  // It repeats this range of the words above.
   | unfilled(Cause)
+  | after_phrase(Size)  // It depends on the unfilled mark of its own field with this index.
+
+pub fn Source.is_left(self) -> Bool { self is :unfilled(_) | :after_phrase(_) }
 
 // Only ordinary text stands for itself, and a mark is only filled in from words that are known.
 pub spec fn may_be_source(source: Source, word: Word, above: [Word]) -> Bool {
   match source {
     :itself => word.ditto is none
-    :unfilled(_) => word.ditto is not none
+    :unfilled(_) | :after_phrase(_) => word.ditto is not none
     :words(start, end) => word.ditto is some(ditto)
       and start <= end <= above.size
       and is_right_size(ditto.meaning, end - start, above.size)
@@ -28,46 +33,32 @@ pub spec fn may_be_sources(sources: [Source], words: [Word], above: [Word]) -> B
     and every i in 0..words.size { may_be_source(sources[i], words[i], above) }
 }
 
-// Returns a source for each word of a field. The earlier fields have unfilled_count unfilled marks.
-// A mark is left if held has a cause for it.
+// Returns a source for each word of a field, which has this match among the fields above.
 pub fn find_sources(
   words: [Word],
-  above: [Word],
-  unfilled_count: Size,
-  held: [Cause?],
+  matched: Match,
+  above: [Field],
+  holds: FieldHolds,
 ) -> List<Source> {
+  claim may_be_sources(result, words, if matched is :found(at) { above[at].words } else { [] })
+
+  holds.applied_to(match matched {
+    :found(at) => sources_under(words, above[at].words, holds)
+    _ if above.is_empty() => without_source(words, :first_on_page)
+    :unclear(reason) => without_source(words, reason)
+  })
+}
+
+// The sources that a field's words would have under these, if nothing were held.
+pub fn trial_sources(words: [Word], above: [Word]) -> List<Source> {
+  sources_under(words, above, no_field_holds)
+}
+
+// A held mark still gets its source here. But counting can't go on past a held phrase mark.
+fn sources_under(words: [Word], above: [Word], holds: FieldHolds) -> List<Source> {
   claim may_be_sources(result, words, above)
 
-  held_back(matched_sources(words, above, unfilled_count, held), held)
-}
-
-pub fn held_back(take sources: List<Source>, held: [Cause?]) -> List<Source> {
-  claim result.size == (old sources).size and every i, source in old sources {
-    result[i] == source or (source is not :itself and result[i] is :unfilled(_))
-  }
-
-  for i, cause in held { hold_back(edit sources[i], cause) }
-  sources
-}
-
-// A mark that's left anyway keeps its own cause, unless it's held for depending on others.
-fn hold_back(edit source: Source, held: Cause?) {
-  cause = held else return
-  if source is :words(_, _) or (source is :unfilled(_) and cause is :marks_above(_)) {
-    source = :unfilled(cause)
-  }
-}
-
-// Only phrase marks are held here, since the marks after one depend on it if it's left.
-fn matched_sources(
-  words: [Word],
-  above: [Word],
-  unfilled_count: Size,
-  held: [Cause?],
-) -> List<Source> {
-  claim may_be_sources(result, words, above)
-
-  if above.is_empty() { return without_source(words, :unclear(:nothing_above)) }
+  if above.is_empty() { return without_source(words, :nothing_above) }
   if words.any(word => word.is_field_mark()) {
     if words.size > 1 { panic("a field mark is alone in its field") }
     return [copy_of(above, 0, above.size)]
@@ -76,7 +67,7 @@ fn matched_sources(
   meaning = words.first()?.ditto?.meaning else Meaning.word
   if meaning is :word { return word_sources(words, above, 0) }
 
-  var sources = List<Source>(), used = 0, next_unfilled = unfilled_count
+  var sources = List<Source>(), used = 0, left_count = 0
   var phrases = Phrases(above, meaning)
   for i, word in words {
     invariant may_be_sources(sources, words[..i], above)
@@ -85,17 +76,16 @@ fn matched_sources(
 
     // Once one mark is lined up with the filled-in line, so are the phrase marks after it.
     if is_padded_to_filling(words[i..], above[used..]) { phrases.columns = :as_filled }
-    var source = phrase_source(words, i, above, used, phrases)
-    if i < held.size { hold_back(edit source, held[i]) }
+    source = phrase_source(words, i, above, used, phrases)
     sources.push(source)
-    if source is :words(_, end) {
+    if source is :words(_, end) and not holds.has(i) {
       used = end
     } else if repeats_unfilled_mark(words[i..], above[used..]) {
       // It stands for one word of the field above, so counting can go on.
       used += 1
-      next_unfilled += 1
+      left_count += 1
     } else {
-      return sources + after_unknown_phrase(words[i..], above, used, next_unfilled)
+      return sources + after_unknown_phrase(words[i..], above, used, left_count)
     }
   }
 
@@ -124,8 +114,8 @@ fn is_under(mark: Word, words: [Word], columns: Columns) -> Bool {
   words[0].span_in(columns).start <= mark.span.start < last.span_in(columns).end
 }
 
-// Returns the sources of all but the first word, which is the unfilled phrase mark with this index.
-// Counting can't go on past it, so only a column can make a later mark clear.
+// Returns the sources of all but the first word, a phrase mark with this index among its field's
+// unfilled marks. Counting can't go on past it, so only a column can make a later mark clear.
 fn after_unknown_phrase(words: [Word], above: [Word], start: Size, index: Size) -> List<Source> {
   proved require not words.is_empty() and words.all(word => not word.is_field_mark())
   claim may_be_sources(result, words[1..], above)
@@ -133,13 +123,13 @@ fn after_unknown_phrase(words: [Word], above: [Word], start: Size, index: Size) 
   sources = word_sources(words, above, start)
   List.filled_by(words.size - 1, i => {
     is_lost = words[i + 1].is_phrase_mark() or sources[i + 1] is :unfilled(:unclear(_))
-    if is_lost { Source.unfilled(:earlier_mark(index)) } else { sources[i + 1] }
+    if is_lost { Source.after_phrase(index) } else { sources[i + 1] }
   })
 }
 
 // The sources in a field none of whose marks can be filled in.
-pub fn without_source(words: [Word], cause: Cause) -> List<Source> {
-  words.map(word => if word.is_mark() { Source.unfilled(cause) } else { :itself })
+fn without_source(words: [Word], reason: Reason) -> List<Source> {
+  words.map(word => if word.is_mark() { Source.unfilled(:unclear(reason)) } else { :itself })
 }
 
 // Matches words against those of the first line above, from the index start.
