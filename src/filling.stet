@@ -17,7 +17,8 @@ import ./lines {
 import ./marks { Mark }
 import ./matches { Match }
 import ./notation { Notation }
-import ./open_gaps { find_open_gaps, hanging_marks }
+import ./open_gaps { OpenGaps, find_open_gaps, no_open_gaps }
+import ./padding_holds { padding_holds }
 import ./phrases { applied_to }
 import ./reasons { Cause }
 import ./rejoining { rejoin_fields }
@@ -27,6 +28,9 @@ import ./sources { find_sources, may_be_sources }
 // A mark that was left as it is. Its column is counted from the start of the line.
 pub data Unfilled { text: Text, column: Int, cause: Cause }
 
+// Whether it's a blank field that was declared to repeat.
+pub fn Unfilled.is_blank(self) -> Bool { @text.is_empty() }
+
 // A line whose marks have been filled in as far as they can be. Its words' spans are those of the
 // page as it was given, since that's what the next line's marks were lined up with. An Entry with
 // no fields stands for the top of a page, or just for the top of a list that runs on.
@@ -34,10 +38,7 @@ pub data Entry {
   text: Text = "",
   fields: List<Field> = [],
   unfilled: List<Unfilled> = [],
-
-  // For the gap before each aligned field and after the last, the unfilled marks whose padding it
-  // may be. It's empty if there are none.
-  open_gaps: List<List<Size>> = [],
+  open_gaps: OpenGaps = no_open_gaps,  // Only aligned fields have any.
 }
 
 pub fn Entry.is_empty(self) -> Bool { @fields.is_empty() }
@@ -67,7 +68,7 @@ pub fn fill(line: Str, above: Entry, notation: Notation) -> Entry {
   if first_mark(fields) is none { return Entry { text: line, fields } }
   if notation.fields is :aligned {
     matches = rejoin_and_match(edit fields, above.fields, notation.marks)
-    holds = hanging_marks(fields, matches, above, notation.marks)
+    holds = padding_holds(fields, matches, above, notation.marks)
     var entry = fill_fields(fields, matches, above, notation, holds)
     entry.open_gaps = find_open_gaps(fields, matches, entry.fields, above, notation.marks)
     return entry

@@ -1,5 +1,5 @@
 // A mark is held if it has to be left, though its own field may give it a source. That's so if its
-// filling hangs on an unclear mark's padding (open_gaps.stet), or would spell the separator
+// filling hangs on an unclear mark's padding (padding_holds.stet), or would spell the separator
 // (separator_holds.stet). Those files find the holds, and only this one applies them.
 import ./reasons { Cause }
 import ./sources { Source }
