@@ -63,7 +63,7 @@ pub spec fn first_lines(lines: [Leftovers]) -> [Int] {
 pub spec fn left_in(turnover: [Field]) -> [Unfilled] {
   marks_in(turnover).map(mark => Unfilled {
     text: mark.text,
-    column: mark.line_column,
+    column: mark.as_read.line_column,
     cause: :unclear(:in_turnover),
   })
 }

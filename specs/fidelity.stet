@@ -82,7 +82,7 @@ pub spec fn fills_word(given: Word, written: [Word], above: [Word], is_aligned: 
 pub spec fn is_kept(given: Word, written: Word) -> Bool {
   written.text == given.text
     and written.ditto == given.ditto
-    and written.line_column == given.line_column
+    and written.as_read.line_column == given.as_read.line_column
 }
 
 pub spec fn is_right_size(meaning: Meaning, size: Int, size_above: Int) -> Bool {
@@ -164,6 +164,6 @@ pub spec fn are_listed(marks: [Word], unfilled: [Unfilled]) -> Bool {
     mark.unfilled is some(index)
       and index == i
       and unfilled[i].text == mark.text
-      and unfilled[i].column == mark.line_column
+      and unfilled[i].column == mark.as_read.line_column
   }
 }

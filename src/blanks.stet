@@ -2,7 +2,7 @@
 // filled in or reported as any other mark is.
 import ./arrangement { Arrangement }
 import ./columns { overhead }
-import ./lines { Field, Word, has_mark, with_gaps }
+import ./lines { AsRead, Field, Word, has_mark, with_gaps }
 import ./marks { Ditto }
 import ./notation { Blanks, Notation }
 
@@ -103,5 +103,6 @@ fn mark_missing_columns(edit fields: List<Field>, above: [Field], notation: Nota
 
 fn blank_mark(source: Field, line_column: Int) -> Word {
   ditto = Ditto { meaning: :field, suffix: "" }
-  Word { space: "", text: "", span: source.span(), line_column, ditto, was_blank: true }
+  as_read = AsRead { line_column }
+  Word { space: "", text: "", span: source.span(), as_read, ditto, was_blank: true }
 }

@@ -81,8 +81,11 @@ fn Pen.space_before(self, word: Word) -> Text {
     return @space_to(word.span.start, word.space)
   }
 
-  if not word.space.starts_with("\t") { return " ".repeat(word.space_start - @column) + word.space }
-  "\t".repeat(word.space_start / tab_width - @column / tab_width) + word.space
+  if not word.space.starts_with("\t") {
+    return " ".repeat(word.as_read.space_start - @column) + word.space
+  }
+
+  "\t".repeat(word.as_read.space_start / tab_width - @column / tab_width) + word.space
 }
 
 // Returns what to write for whitespace that ends at this column in the full line. Padding grows to

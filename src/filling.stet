@@ -11,7 +11,7 @@ import ./columns { Span, column_after, refitted }
 import ./field_matching { are_by_number, match_aligned, match_by_number }
 import ./holds { FieldHolds, Holds, no_holds }
 import ./lines {
-  Field, Phrase, Word, field_gap, first_mark, is_gap, is_spaces, line_bytes, parse, print,
+  AsRead, Field, Phrase, Word, field_gap, first_mark, is_gap, is_spaces, line_bytes, parse, print,
   splits_into,
 }
 import ./marks { Mark }
@@ -204,7 +204,7 @@ fn Filler.leave_mark(edit self, mark: Word, take cause: Cause) {
 
   word = Word { ..mark, unfilled: @entry.unfilled.size }
   if mark.is_blank() { @push(word) } else { @add_word(word, is_filled: false) }
-  @entry.unfilled.push(Unfilled { text: mark.text, column: mark.line_column, cause })
+  @entry.unfilled.push(Unfilled { text: mark.text, column: mark.as_read.line_column, cause })
 }
 
 // The next word begins at the column limit.
@@ -219,11 +219,7 @@ fn Filler.fill_mark(edit self, mark: Word, source: [Word], limit: Int) {
   claim mark.ditto is some(ditto) and is_copy(@words[start..], source, ditto)
 
   ditto = mark.ditto else panic("only a mark has a source")
-  whole = Span { start: source[0].span.start, end: source[source.size - 1].span.end }
-
-  // A mark beneath its source passes the source's columns on, so the marks below it needn't be
-  // exactly in line with each other.
-  is_beneath = source[0].has_columns() and (whole.contains(mark.span) or mark.span.contains(whole))
+  is_beneath = stands_beneath(mark, source)
   room = Span { start: @span_end, end: limit }
   phrase: Phrase? = if mark.is_phrase_mark() {
     Phrase { meaning: ditto.meaning, size: source.size }
@@ -244,7 +240,10 @@ fn Filler.fill_mark(edit self, mark: Word, source: [Word], limit: Int) {
       word.text
     }
 
+    // A mark beneath its source passes the source's columns on, so the marks below it needn't be
+    // exactly in line with each other. Any other gives its own to each of its words.
     span = if is_beneath { word.span.clipped_to(room) } else { mark.span }
+    line_column = mark.as_read.line_column
     if i == 0 {
       @add_word(Word { ..mark, text, span, ditto: none, unfilled: none, phrase }, is_filled: true)
     } else if word.has_columns() {
@@ -252,20 +251,24 @@ fn Filler.fill_mark(edit self, mark: Word, source: [Word], limit: Int) {
         space: word.space,
         text,
         span,
-        given_space: word.space,
-        line_column: mark.line_column,
+        as_read: AsRead { space: word.space, line_column },
       })
     } else {
-      no_columns = Span { start: @span_end, end: @span_end }
       @push(Word {
         space: word.space,
         text,
-        span: no_columns,
-        line_column: mark.line_column,
+        span: Span { start: @span_end, end: @span_end },
+        as_read: AsRead { line_column },
         wrap: :from_turnover,
       })
     }
   }
+}
+
+// Whether a mark is within its source's columns, or covers them.
+fn stands_beneath(mark: Word, source: [Word]) -> Bool {
+  whole = Span { start: source[0].span.start, end: source[source.size - 1].span.end }
+  source[0].has_columns() and (whole.contains(mark.span) or mark.span.contains(whole))
 }
 
 fn Filler.add_word(edit self, take word: Word, is_filled: Bool) {
@@ -291,7 +294,11 @@ fn Filler.add_word(edit self, take word: Word, is_filled: Bool) {
     splits_field = @is_aligned and is_gap(word.space)
     word.space = if splits_field { " " } else { resized(word.space, max(room, 1)) }
   } else if @is_aligned and is_gap(word.space) and not is_spaces(word.space) {
-    gap = refitted(word.space, word.space_start, Span { start: @column, end: word.span.start })
+    gap = refitted(word.space, word.as_read.space_start, Span {
+      start: @column,
+      end: word.span.start,
+    })
+
     if is_indent or is_gap(gap) { word.space = gap }
   } else {
     word.space = resized(word.space, max(room, field_gap))

@@ -82,3 +82,12 @@ test "a field keeps one space before its separator when there's no room" {
 test "a mark's punctuation replaces a colon too" {
   expect filled(["Leeds: x", `", y`]) == "Leeds, y"
 }
+
+test "a word has one span on the given page, and another once its line is filled in" {
+  quotes = Notation([Mark.word(`"`)])
+  words =
+    fill(`Jo     " Jr`, fill("Mary Smith baker", Entry {}, quotes), quotes).fields[0].words[1..]
+  expect words.map(word => (word.span.start, word.span.end)) == [(5, 9), (9, 11)]
+  expect words.map(word => (word.filled_span.start, word.filled_span.end)) == [(5, 10), (11, 13)]
+  expect words.map(word => word.as_read.line_column) == [7, 9]
+}

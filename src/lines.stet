@@ -13,21 +13,36 @@ pub const field_gap = 2
 
 const byte_order_mark: Char = '\u{feff}'
 
+// A word of a line, which filling in may move. Here `Smith` takes the place of the mark:
+//
+//   Mary Smith baker   The entry above
+//   Jo     " Jr        As given      `Smith` has the span 5..9, and `Jr` has 9..11.
+//   Jo   Smith Jr      As filled in  Their filled spans are 5..10 and 11..13.
 pub data Word {
-  space: Text,  // The whitespace before it.
+  space: Text,  // The whitespace before it, which filling may resize.
   text: Text,
+
+  // Its columns on the given page, which the next line's marks are matched with. A word that was
+  // filled in has its source's, as far as there's room, if the mark stood beneath that. Otherwise
+  // it has the mark's.
   span: Span,
-  given_space: Text = "",   // The whitespace before it on the given page, which filling may resize.
-  space_start: Int = 0,     // The column at which that whitespace begins.
-  line_column: Int = 0,     // Where it, or the mark that stood for it, starts in the whole line.
+
+  // Its columns in the expanded line. Like span, it's counted from its field's origin.
+  filled_span: Span = Span { start: 0, end: 0 },
+
+  as_read: AsRead = AsRead {},
   ditto: Ditto? = none,     // What it means, if it's a mark.
   unfilled: Size? = none,   // If it's a mark with no source, its index among those of its entry.
   phrase: Phrase? = none,   // The phrase that it begins, if a mark stood for that.
   was_blank: Bool = false,  // Whether it begins a field that was blank on the given page.
   wrap: Wrap = :unwrapped,
+}
 
-  // Where it stands once its line is filled in.
-  filled_span: Span = Span { start: 0, end: 0 },
+// What was read of a word, or of the mark that stood for it. Filling in never changes this.
+pub data AsRead {
+  space: Text = "",      // The whitespace before it.
+  space_start: Int = 0,  // Where that whitespace begins, counted from its field's origin.
+  line_column: Int = 0,  // Where it begins, counted from the start of the line as in a report.
 }
 
 // Only a word from an entry's first line has columns. Any other has an empty span, at the end of
@@ -39,7 +54,7 @@ pub type Wrap =
 
 pub fn Word.has_columns(self) -> Bool { @wrap is :unwrapped }
 
-// A filling that's wider or narrower than its mark may move the words after it.
+// Which of a word's two spans to go by.
 pub type Columns = as_given | as_filled
 
 pub fn Word.span_in(self, columns: Columns) -> Span {
@@ -89,7 +104,7 @@ pub fn with_gaps(span: Span) -> Span {
 }
 
 // Where an aligned field starts on the given page, even if a mark was then filled in elsewhere.
-pub fn Field.given_start(self) -> Int { @words[0].line_column }
+pub fn Field.given_start(self) -> Int { @words[0].as_read.line_column }
 
 // The whitespace before the field's first word.
 pub fn Field.gap(self) -> Str {
@@ -97,7 +112,7 @@ pub fn Field.gap(self) -> Str {
 }
 
 pub fn Field.given_gap(self) -> Str {
-  if @words.is_empty() { "" } else { @words[0].given_space }
+  if @words.is_empty() { "" } else { @words[0].as_read.space }
 }
 
 pub fn Field.is_blank_mark(self) -> Bool { @words is [word] and word.is_blank() }
@@ -288,8 +303,8 @@ fn read_words(field: Str, origin: Int) -> Field {
     column = column_after(start, text)
     line_column = column_after(line_column, space)
     span = Span { start, end: column }
-    given_space = space.trim_prefix("{byte_order_mark}")
-    words.push(Word { space, text, span, given_space, space_start, line_column, filled_span: span })
+    as_read = AsRead { space: space.trim_prefix("{byte_order_mark}"), space_start, line_column }
+    words.push(Word { space, text, span, filled_span: span, as_read })
     line_column += column - start
     rest = after_word
   }

@@ -250,7 +250,7 @@ fn mark_line(
 
 fn refuse_marks(fields: [Field], origin: Origin) fails NotInFull {
   if first_mark(fields) is some(mark) {
-    fail NotInFull { mark: origin.locate(mark.text, mark.line_column) }
+    fail NotInFull { mark: origin.locate(mark.text, mark.as_read.line_column) }
   }
 }
 

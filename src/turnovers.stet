@@ -12,7 +12,7 @@ pub fn marks_left(turnover: [Field]) -> List<Unfilled> {
   marks = turnover.flat_map(field => field.words.filter(word => word.is_mark()))
   marks.map(mark => Unfilled {
     text: mark.text,
-    column: mark.line_column,
+    column: mark.as_read.line_column,
     cause: :unclear(:in_turnover),
   })
 }

@@ -62,7 +62,8 @@ pub fn is_set_off(words: [Word], i: Size, above: [Word]) -> Bool {
   first = above.first() else return false
 
   // It's past the first word above, though the text before it left room to stand under that word.
-  had_room = word.space_start == 0 or word.space_start + field_gap <= first.span.start
+  had_room =
+    word.as_read.space_start == 0 or word.as_read.space_start + field_gap <= first.span.start
   if had_room and word.span.start >= first.span.end { return true }
-  word.space.size > first.given_space.size and word.span.start > first.span.start
+  word.space.size > first.as_read.space.size and word.span.start > first.span.start
 }
