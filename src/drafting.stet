@@ -8,7 +8,7 @@ import ./field_matching { match_aligned, match_by_number }
 import ./lines { Field, Word, is_gap, is_spaces, on_first_line, spelled }
 import ./marks { Ditto, Mark, Position, last_character, recognize }
 import ./notation { Notation }
-import ./phrases { Phrases, applied_to }
+import ./phrases { PhraseFinder, applied_to }
 
 // Which repeated words get a word mark, from the boldest choice to the safest.
 pub type WordMarks = counted_or_beneath | beneath_only | no_words
@@ -102,12 +102,12 @@ fn field_mark(field: Field, marks: [Mark]) -> Text? {
 // Writes a mark for each leading phrase that's repeated, and returns how many words those cover.
 fn Pen.write_phrases(edit self, words: [Word], above: [Word], marks: [Mark]) -> Size {
   first = marks.first_where(mark => mark.meaning is :phrase(_)) else return 0
-  phrases = Phrases(above, first.meaning)
+  finder = PhraseFinder(above, first.meaning)
   var done = 0
   while done < words.size {
     decreases words.size - done
 
-    (text, size) = phrase_mark(words[done..], phrases, done, marks) else break
+    (text, size) = phrase_mark(words[done..], finder, done, marks) else break
     @write(words[done], text)
     done += size
   }
@@ -117,14 +117,14 @@ fn Pen.write_phrases(edit self, words: [Word], above: [Word], marks: [Mark]) -> 
 
 // Returns a mark for the phrase that begins words, and the words above from start, with how many it
 // replaces. The phrase's closing punctuation follows the mark, as in "—, John".
-fn phrase_mark(words: [Word], phrases: Phrases, start: Size, marks: [Mark]) -> (Text, Size)? {
+fn phrase_mark(words: [Word], finder: PhraseFinder, start: Size, marks: [Mark]) -> (Text, Size)? {
   claim if result is some((_, size)) { 1 <= size <= words.size }
 
-  above = phrases.words[start..]
+  above = finder.words[start..]
   for mark in marks {
     if mark.meaning is not :phrase(_) { continue }
     bare = Ditto { meaning: mark.meaning, suffix: "" }
-    :found(size) = phrases.phrase_size(bare, [], start) else continue
+    :words(size) = finder.phrase_size(start, bare, [], :as_given) else continue
     last = words.get(size - 1) else continue
     suffix = match boundary_after(words[..size], mark.meaning) {
       :ending => last_character(last.text)

@@ -66,7 +66,7 @@ pub fn on_first_line(words: [Word]) -> [Word] {
   words[..words.partition_point(word => word.wrap is not :in_turnover)]
 }
 
-// The meaning of a phrase mark, and how many words it stood for.
+// A phrase that's been filled in: the meaning of its mark, and how many words that stood for.
 pub data Phrase { meaning: Meaning, size: Size }
 
 pub fn Word.is_mark(self) -> Bool { @ditto is not none }

@@ -2,7 +2,7 @@
 import ./columns { Overhead }
 import ./reasons { Reason }
 
-// The index of the matching field or word above, or of the word that follows a phrase.
+// The index of the matching field or word above.
 pub type Match = found(Size) | unclear(Reason)
 
 pub table by_column(overhead: Overhead) -> Match {

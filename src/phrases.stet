@@ -4,31 +4,41 @@ import unicode
 import ./boundaries { DoubtfulQuote, Nesting, boundary_after, find_doubtful_quote, is_quote }
 import ./lines { Columns, Word }
 import ./marks { Ditto, Meaning, letters_before_period }
-import ./matches { Match }
+import ./reasons { Reason }
 
-// The field above, as the phrase marks of one field read it.
-pub type Phrases { pub readonly words: [Word], quote: DoubtfulQuote?, pub columns: Columns }
+// How many of the words above a phrase mark stands for, or why that isn't clear.
+pub type PhraseSize = words(Size) | unclear(Reason)
 
-pub fn Phrases.new(words: [Word], meaning: Meaning) -> Phrases {
-  Phrases { words, quote: find_doubtful_quote(words, meaning), columns: :as_given }
+// Finds the phrases of one field above. It searches that for a doubtful quote just once, however
+// many marks ask.
+pub type PhraseFinder { pub readonly words: [Word], quote: DoubtfulQuote? }
+
+pub fn PhraseFinder.new(words: [Word], meaning: Meaning) -> PhraseFinder {
+  PhraseFinder { words, quote: find_doubtful_quote(words, meaning) }
 }
 
-// Returns how many of the words above a phrase mark stands for, if its phrase begins at the index
-// start. Following is what comes after the mark in its own field.
-pub fn Phrases.phrase_size(self, ditto: Ditto, following: [Word], start: Size) -> Match {
+// The size of the phrase that begins at the index start. Following is what comes after its mark in
+// the mark's own field, and any padding before that is compared with these columns above.
+pub fn PhraseFinder.phrase_size(
+  self,
+  start: Size,
+  ditto: Ditto,
+  following: [Word],
+  columns: Columns,
+) -> PhraseSize {
   first = @words.get(start) else return :unclear(:nothing_above)
-  by_column = size_by_column(following, @words[start..], @columns)
+  by_column = size_by_column(following, @words[start..], columns)
 
   // Under the same mark, filled in or not, it's the same phrase, even if no punctuation ends it.
   // Only padding to a word of the filled-in line can make it another.
-  padded_size: Size? = if @columns is :as_filled { by_column } else { none }
-  if first.ditto?.meaning == ditto.meaning { return :found(padded_size else 1) }
+  padded_size: Size? = if columns is :as_filled { by_column } else { none }
+  if first.ditto?.meaning == ditto.meaning { return :words(padded_size else 1) }
   if padded_size is none and first.phrase is some(phrase) and phrase.meaning == ditto.meaning {
-    return :found(phrase.size)
+    return :words(phrase.size)
   }
 
   found = size_in_full(ditto, following, @words[start..], by_column)
-  if found is :found(size)
+  if found is :words(size)
       and @quote is some(quote)
       and quote.hides_end(@words, start, start + size, ditto.meaning) {
     return :unclear(:phrase_has_no_end)
@@ -38,28 +48,33 @@ pub fn Phrases.phrase_size(self, ditto: Ditto, following: [Word], start: Size) -
 }
 
 // The words above begin where the phrase does, and are read as if they'd been written in full.
-fn size_in_full(ditto: Ditto, following: [Word], above: [Word], by_column: Size?) -> Match {
+fn size_in_full(ditto: Ditto, following: [Word], above: [Word], by_column: Size?) -> PhraseSize {
   match (size_by_punctuation(ditto.meaning, above), by_column) {
     (:certain(size), some(other)) if other != size => :unclear(:count_and_column_disagree)
     (:doubtful, some(size)) if not boundary_after(above[..size], ditto.meaning).is_ending() =>
       :unclear(:count_and_column_disagree)
-    (:certain(size), _) => :found(size)
+    (:certain(size), _) => :words(size)
     (_, some(size)) if boundary_after(above[..size], ditto.meaning) is :enclosed =>
       :unclear(:phrase_has_no_end)
-    (_, some(size)) => :found(size)
+    (_, some(size)) => :words(size)
     // In "— Mary" under "Smith John", the mark could be either one word or both.
     (:absent, _) if above.size == 1 or following.is_empty() or not ditto.suffix.is_empty() =>
-      :found(above.size)
+      :words(above.size)
     else => :unclear(:phrase_has_no_end)
   }
 }
 
-// Whether the mark that begins words is under the same mark, and is padded to a later word of the
-// filled-in line. It's then read as if that line had been written in full.
-pub fn is_padded_to_filling(words: [Word], above: [Word]) -> Bool {
-  first = above.first() else return false
-  (first.phrase?.meaning else first.ditto?.meaning) == words[0].ditto?.meaning
-    and size_by_column(words[1..], above, :as_filled) is not none
+// The columns above that the phrase mark which begins words goes by, if the mark before it went by
+// earlier. Under the same mark, one that's padded to a later word of the filled-in line is read as
+// if that line had been written in full, and so are the phrase marks after it.
+pub fn columns_for(words: [Word], above: [Word], earlier: Columns) -> Columns {
+  first = above.first() else return earlier
+  is_under_same_mark = (first.phrase?.meaning else first.ditto?.meaning) == words[0].ditto?.meaning
+  if is_under_same_mark and size_by_column(words[1..], above, :as_filled) is not none {
+    :as_filled
+  } else {
+    earlier
+  }
 }
 
 // Whether the mark that begins words stands for just what the same mark above does, which is

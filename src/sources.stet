@@ -4,15 +4,15 @@ import ./holds { FieldHolds, no_field_holds }
 import ./lines { Columns, Field, Word, on_first_line }
 import ./marks { Meaning }
 import ./matches { Match }
-import ./phrases { Phrases, is_padded_to_filling, repeats_unfilled_mark }
+import ./phrases { PhraseFinder, columns_for, repeats_unfilled_mark }
 import ./reasons { Cause, Reason }
 import ./word_matching { is_set_off, match_words }
 
 pub type Source =
-  | itself             // It's ordinary text.
-  | words(Size, Size)  // It repeats this range of the words above.
-  | unfilled(Cause)
-  | after_phrase(Size)  // It depends on the unfilled mark of its own field with this index.
+  | itself              // It's ordinary text.
+  | words(Size, Size)   // It repeats this range of the words above.
+  | unfilled(Cause)     // It's left.
+  | after_phrase(Size)  // It's left, and depends on its field's unfilled mark with this index.
 
 pub fn Source.is_left(self) -> Bool { self is :unfilled(_) | :after_phrase(_) }
 
@@ -67,16 +67,14 @@ fn sources_under(words: [Word], above: [Word], holds: FieldHolds) -> List<Source
   meaning = words.first()?.ditto?.meaning else Meaning.word
   if meaning is :word { return word_sources(words, above, 0) }
 
-  var sources = List<Source>(), used = 0, left_count = 0
-  var phrases = Phrases(above, meaning)
+  finder = PhraseFinder(above, meaning)
+  var sources = List<Source>(), used = 0, left_count = 0, columns = Columns.as_given
   for i, word in words {
     invariant may_be_sources(sources, words[..i], above)
 
     if not word.is_phrase_mark() { break }
-
-    // Once one mark is lined up with the filled-in line, so are the phrase marks after it.
-    if is_padded_to_filling(words[i..], above[used..]) { phrases.columns = :as_filled }
-    source = phrase_source(words, i, above, used, phrases)
+    columns = columns_for(words[i..], above[used..], earlier: columns)
+    source = phrase_source(words, i, above, used, finder, columns)
     sources.push(source)
     if source is :words(_, end) and not holds.has(i) {
       used = end
@@ -93,16 +91,22 @@ fn sources_under(words: [Word], above: [Word], holds: FieldHolds) -> List<Source
 }
 
 // The source of words[i], whose phrase begins at above[start].
-fn phrase_source(words: [Word], i: Size, above: [Word], start: Size, phrases: Phrases) -> Source {
+fn phrase_source(
+  words: [Word],
+  i: Size,
+  above: [Word],
+  start: Size,
+  finder: PhraseFinder,
+  columns: Columns,
+) -> Source {
   claim if words[i].is_phrase_mark() { may_be_source(result, words[i], above) }
 
   ditto = words[i].ditto else panic("only a mark has a source")
-  match phrases.phrase_size(ditto, words[i + 1..], start) {
-    :found(size)
-      if is_set_off(words, i, above)
-        and is_under(words[i], above[start + size..], phrases.columns) =>
-          :unfilled(:unclear(:count_and_column_disagree))
-    :found(size) => copy_of(above, start, start + size)
+  match finder.phrase_size(start, ditto, words[i + 1..], columns) {
+    :words(size)
+      if is_set_off(words, i, above) and is_under(words[i], above[start + size..], columns) =>
+        :unfilled(:unclear(:count_and_column_disagree))
+    :words(size) => copy_of(above, start, start + size)
     // An unfilled mark above may hide the punctuation that ends the phrase.
     :unclear(reason) => blame(unfilled_marks(above[start..]), reason)
   }
