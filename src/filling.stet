@@ -317,8 +317,8 @@ fn Filler.push(edit self, take word: Word) {
 }
 
 // Two or more spaces are padding. This keeps any other whitespace as it is.
-fn resized(space: Str, width: Int) -> Text {
-  claim is_repadded(space, result)
+fn resized(take space: Text, width: Int) -> Text {
+  claim is_repadded(old space, result)
 
   if space.size > 1 and is_spaces(space) { " ".repeat(width) } else { space }
 }

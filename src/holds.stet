@@ -35,7 +35,7 @@ pub fn FieldHolds.has(self, word: Size) -> Bool { @causes.get(word) is some(some
 
 // Leaves each held mark. One that's left anyway keeps its own cause, unless it's held for depending
 // on others.
-pub fn FieldHolds.applied_to(self, take sources: List<Source>) -> List<Source> {
+pub inline fn FieldHolds.applied_to(self, take sources: List<Source>) -> List<Source> {
   claim result.size == (old sources).size and every i, source in old sources {
     result[i] == source or (source is not :itself and result[i] is :unfilled(_))
   }

@@ -12,6 +12,7 @@ import ./notation { Fields, Notation }
 pub const field_gap = 2
 
 const byte_order_mark: Char = '\u{feff}'
+const byte_order_text: Text = "{byte_order_mark}"
 
 // A word of a line, which filling in may move. Here `Smith` takes the place of the mark:
 //
@@ -303,7 +304,7 @@ fn read_words(field: Str, origin: Int) -> Field {
     column = column_after(start, text)
     line_column = column_after(line_column, space)
     span = Span { start, end: column }
-    as_read = AsRead { space: space.trim_prefix("{byte_order_mark}"), space_start, line_column }
+    as_read = AsRead { space: space.trim_prefix(byte_order_text), space_start, line_column }
     words.push(Word { space, text, span, filled_span: span, as_read })
     line_column += column - start
     rest = after_word

@@ -158,7 +158,9 @@ fn read_both_ways(
 fn as_one_field(pieces: [Field], marks: [Mark]) -> List<Word> {
   first_line = pieces.map(piece => Field { words: on_first_line(piece.words) })
   turnovers = pieces.flat_map(piece => piece.words.filter(word => word.wrap is :in_turnover))
-  joined(first_line, marks).words.filter(word => not word.is_blank()) + turnovers
+  var words = joined(first_line, marks).words
+  words.retain(word => not word.is_blank())
+  words + turnovers
 }
 
 // What becomes of a word in one reading.

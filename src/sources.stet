@@ -34,7 +34,7 @@ pub spec fn may_be_sources(sources: [Source], words: [Word], above: [Word]) -> B
 }
 
 // Returns a source for each word of a field, which has this match among the fields above.
-pub fn find_sources(
+pub inline fn find_sources(
   words: [Word],
   matched: Match,
   above: [Field],
