@@ -85,7 +85,7 @@ test "with its first line gone, a table's entries are right or reported" (seed: 
 fn check_narrow_table(edit rng: Rng, blanks: Blanks, is_centered: Bool) {
   var rows: List<List<Cell>> = [List.filled_by(2, _ => cell_in_full(edit rng))]
 
-  // NOTES.md gives some reported lines no repeating blanks, so none could repeat below them either.
+  // By README.md's limits, some reported lines have no repeating blanks, nor any below them.
   depth = if blanks is :repeat_all { 1 } else { 3 }
   for row in 0..depth {
     rows.push(rows[row].map(cell => cell_under(edit rng, cell.full, blanks, is_centered)))
